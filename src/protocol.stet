@@ -1,0 +1,40 @@
+// Parses a line into a request. README.md lists the commands.
+import ./datasets { Dataset }
+import ./rejection { Rejection }
+
+pub type Name = Text where is_name(it)
+
+fn is_name(text: Str) -> Bool {
+  1 <= text.size <= 40 and text.bytes.all(c => c is 'a'..='z' | '0'..='9' | '-')
+}
+
+pub type Request = help | quit | staff(StaffRequest)
+
+pub type StaffRequest = new(name: Name, dataset: Dataset, rows: Text, columns: Text)
+
+table Verb | usage: Str                       | about: Str {
+  help     | "HELP"                           | "list the commands"
+  quit     | "QUIT"                           | "end the session"
+  new      | "NEW table dataset rows columns" | "start a table from two of a dataset's dimensions"
+}
+
+// Each command's usage, and what it does.
+pub fn help() -> List<List<Text>> { Verb.all.map(verb => [verb.usage, verb.about]) }
+
+pub fn parse(line: [u8]) -> Request {
+  text = line.utf8() else fail Rejection.unknown
+  words = text.words().list()
+  first = words.first() else fail Rejection.unknown
+  verb = Verb.from_name(first.lower_ascii()) else fail Rejection.unknown
+  match (verb, words[1..]) {
+    (:help, []) => :help
+    (:quit, []) => :quit
+    (:new, [name, dataset, rows, columns]) =>
+      :staff(:new(parse_name(name), parse_dataset(dataset), rows, columns))
+    else => fail Rejection.usage
+  }
+}
+
+fn parse_name(word: Str) -> Name { Name.of(word) else fail Rejection.name }
+
+fn parse_dataset(word: Str) -> Dataset { Dataset.from_name(word) else fail Rejection.dataset }

@@ -1,0 +1,12 @@
+// Why a request was rejected. The client gets "ERR", the case's name and its message. No message
+// holds anything from a table.
+pub table Rejection | message: Str {
+  unknown           | "there's no such command; try HELP"
+  usage             | "those aren't the command's arguments; try HELP"
+  name              | "a table's name has 1 to 40 of a-z, 0-9 and -"
+  dataset           | "there's no such dataset"
+  dimension         | "the dataset has no such dimension"
+  same              | "the rows and the columns need different dimensions"
+  exists            | "a table already has that name"
+  full              | "the desk has no room for more"
+}

@@ -1,0 +1,26 @@
+// The stored data, and the rules that every change to it has to follow.
+import server/saved_state
+import server/store
+import ./layout { Layout }
+import ./protocol { Name }
+import ./rejection { Rejection }
+
+const max_tables = 1_000
+
+pub data Draft { layout: Layout }
+
+pub type State { pub readonly drafts: store.Table<Name, Draft> = store.Table(max_rows: max_tables) }
+
+pub State is store.Tables
+
+pub const database = saved_state.Database<State>.new()
+
+pub State is saved_state.Stored {
+  fn rules(_before: State, _after: State, edit _tx: saved_state.Tx) {}
+}
+
+pub fn State.create(edit self, name: Name, layout: Layout) {
+  if @drafts.has(name) { fail Rejection.exists }
+  if @drafts.size() >= max_tables { fail Rejection.full }
+  @drafts.insert(name, Draft { layout })
+}
