@@ -6,8 +6,15 @@ with scenarios
 
 const greeting = "OK 1\nPublic Table Release Desk. HELP lists the commands.\n"
 
+fn token_of(name: Str) -> Text { "{name}-0123456789abcdef" }
+
+// The connections "ann" and "bo" begin signed in, and any other is public.
 fn with_server(scenario: fn()) {
-  scenarios.run(main, settings: ["--listen", "127.0.0.1:8090"], scenario)
+  settings = ["--listen", "127.0.0.1:8090", "TOKENS=ann:{token_of("ann")},bo:{token_of("bo")}"]
+  scenarios.run(main, settings: settings.map(setting => setting[..]), () => {
+    for name in ["ann", "bo"] { log_in(name, name) }
+    scenario()
+  })
 }
 
 // Sends a request on the named connection, which stays open. Returns the reply without a new
@@ -24,6 +31,10 @@ fn status(connection: Str, request: Str) -> Text {
     ["ERR", word, ..] => word
     else => "no reply"
   }
+}
+
+fn log_in(connection: Str, name: Str) {
+  expect send(connection, "LOGIN {token_of(name)}") == "OK 1\nsigned in as {name}"
 }
 
 test "a session begins with a greeting, skips blank lines and ends at QUIT" {
@@ -45,24 +56,44 @@ test "a new table is saved, and a bad one is told why not" {
 
     power_loss()
     start([])
+    log_in("later", "ann")
     expect status("later", "NEW homes housing region age") == "exists"
   })
 }
 
-test "when several statisticians take one name at once, only one gets it" {
+test "when two statisticians take one name at once, only one gets it" {
   with_server(() => {
     simulate(only: [], () => {
-      replies = tasks.map_index(3, i => status("client-{i}", "NEW homes housing region age"))
-      expect replies.sorted() == ["OK", "exists", "exists"]
+      replies = tasks.map(["ann", "bo"], name => status(name, "NEW homes housing region age"))
+      expect replies.sorted() == ["OK", "exists"]
     })
   })
 }
 
-test "a line that isn't a command closes the connection, and the lines after it aren't run" {
+test "only a session that's signed in may do a statistician's work" {
+  with_server(() => {
+    expect status("visitor", "NEW homes housing region age") == "denied"
+    expect status("ann", "LOGOUT") == "OK"
+    expect status("ann", "NEW homes housing region age") == "denied"
+    expect status("bo", "NEW homes housing region age") == "OK"
+  })
+}
+
+test "a wrong token closes the connection, even one that was signed in" {
+  with_server(() => {
+    reply = write_bytes(each("visitor", "ann"), "LOGIN guess\nNEW homes housing region age\n", 1s)
+    expect reply.bytes().ends_with("ERR token that token isn't valid\n")
+    expect reply.is_closed()
+  })
+}
+
+test "a line that isn't a command closes a stranger's connection, but not a statistician's" {
   with_server(() => {
     reply = write_bytes("stranger", "HELLO\nHELP\n", 1s)
     expect reply.bytes() == "{greeting}ERR unknown there's no such command; try HELP\n"
     expect reply.is_closed()
+    expect status("ann", "HELLO") == "unknown"
+    expect status("ann", "HELP") == "OK"
     expect status("talker", "x".repeat(1_025)) == "long"
   })
 }

@@ -8,13 +8,15 @@ fn is_name(text: Str) -> Bool {
   1 <= text.size <= 40 and text.bytes.all(c => c is 'a'..='z' | '0'..='9' | '-')
 }
 
-pub type Request = help | quit | staff(StaffRequest)
+pub type Request = help | quit | login(token: Text) | logout | staff(StaffRequest)
 
 pub type StaffRequest = new(name: Name, dataset: Dataset, rows: Text, columns: Text)
 
 table Verb | usage: Str                       | about: Str {
   help     | "HELP"                           | "list the commands"
   quit     | "QUIT"                           | "end the session"
+  login    | "LOGIN token"                    | "sign in as a statistician, for the commands below"
+  logout   | "LOGOUT"                         | "go back to being a member of the public"
   new      | "NEW table dataset rows columns" | "start a table from two of a dataset's dimensions"
 }
 
@@ -29,6 +31,8 @@ pub fn parse(line: [u8]) -> Request {
   match (verb, words[1..]) {
     (:help, []) => :help
     (:quit, []) => :quit
+    (:login, [token]) => :login(token)
+    (:logout, []) => :logout
     (:new, [name, dataset, rows, columns]) =>
       :staff(:new(parse_name(name), parse_dataset(dataset), rows, columns))
     else => fail Rejection.usage

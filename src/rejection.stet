@@ -3,6 +3,9 @@
 pub table Rejection | message: Str {
   unknown           | "there's no such command; try HELP"
   usage             | "those aren't the command's arguments; try HELP"
+  token             | "that token isn't valid"
+  denied            | "only statisticians may do that; LOGIN first"
+  busy              | "the desk is busy; try again later"
   name              | "a table's name has 1 to 40 of a-z, 0-9 and -"
   dataset           | "there's no such dataset"
   dimension         | "the dataset has no such dimension"

@@ -2,10 +2,11 @@
 import server/rules
 import ./layout { Layout }
 import ./protocol { StaffRequest }
+import ./sign_in { Statistician }
 import ./state { database }
 
 // Returns the lines of the reply.
-pub fn run(request: StaffRequest) -> List<Text> {
+pub fn run(_who: Statistician, request: StaffRequest) -> List<Text> {
   match request {
     :new(name, dataset, rows, columns) => {
       layout = Layout(dataset, rows, columns)

@@ -3,9 +3,11 @@ import error
 import net
 import tasks
 import unicode
+import server/config
 import server/listener
 import ./protocol
 import ./rejection { Rejection }
+import ./sign_in { Statistician }
 import ./staff
 
 const max_line_size = 1_024
@@ -17,20 +19,22 @@ pub const options: listener.Options = listener.Options {
   files_per_connection: 0,
 }
 
-pub fn handle_connection(edit connection: listener.Connection) {
+// A session is public until it signs in.
+type Session { statistician: Statistician? = none }
+
+data Reply { text: Text, is_last: Bool = false }
+
+pub fn handle_connection(edit connection: listener.Connection, tokens: config.Tokens) {
+  var session = Session {}
   connection.send(ok(["Public Table Release Desk. HELP lists the commands."]))
   loop {
     connection.mark_idle()  // A shutdown doesn't wait for a connection that is between requests.
     line = connection.read_line(max_line_size)
     if line.trim().is_empty() { continue }
 
-    reply = respond(line) catch e {
+    reply = session.respond(line, connection.socket, tokens) catch e {
       match e {
-        Rejection(reason) => Reply {
-          text: "ERR {reason.name} {reason.message}\n",
-          // The client may be speaking another protocol, so its later lines mustn't run.
-          is_last: reason is :unknown,
-        }
+        Rejection(reason) => session.reject(reason)
         error.Error(failure) => not_saved(failure)
       }
     }
@@ -40,17 +44,37 @@ pub fn handle_connection(edit connection: listener.Connection) {
   }
 }
 
-data Reply { text: Text, is_last: Bool = false }
-
-fn respond(line: [u8]) -> Reply {
-  match protocol.parse(line) {
-    :help => Reply {
-      text: ok(unicode.format_table(protocol.help(), []).lines().map(it => copy it)),
+fn Session.respond(edit self, line: [u8], socket: net.Conn, tokens: config.Tokens) -> Reply {
+  lines: List<Text> = match protocol.parse(line) {
+    :help => unicode.format_table(protocol.help(), []).lines().map(it => copy it)
+    :quit => return Reply { text: ok([]), is_last: true }
+    :login(token) => {
+      @statistician = none
+      statistician = sign_in.verify(socket, token, tokens)
+      @statistician = statistician
+      ["signed in as {statistician.name}"]
     }
-    :quit => Reply { text: ok([]), is_last: true }
-    :staff(request) => Reply { text: ok(staff.run(request)) }
+    :logout => {
+      @statistician = none
+      []
+    }
+    :staff(request) => {
+      statistician = @statistician else fail Rejection.denied
+      staff.run(statistician, request)
+    }
   }
+
+  Reply { text: ok(lines) }
 }
+
+fn Session.reject(self, reason: Rejection) -> Reply {
+  // A stranger who sends something that isn't a command may be speaking another protocol, so their
+  // later lines mustn't run. A statistician has only mistyped.
+  is_last = reason is :token or (reason is :unknown and @statistician is none)
+  Reply { text: rejected(reason), is_last }
+}
+
+fn rejected(reason: Rejection) -> Text { "ERR {reason.name} {reason.message}\n" }
 
 fn ok(lines: [Text]) -> Text {
   var text = "OK {lines.size}\n"
@@ -67,7 +91,7 @@ fn not_saved(failure: error.Error) -> Reply {
 // The listener calls this whenever a connection ends, unless handle_connection returned normally.
 pub fn send_goodbye(socket: net.Conn, reason: listener.EndReason) {
   match reason {
-    :full => _ = Net.write(socket, "ERR busy the desk is busy; try again later\n")
+    :full => _ = Net.write(socket, rejected(:busy))
     :too_long => _ = Net.write(socket, "ERR long a line has at most {max_line_size} bytes\n")
     :draining | :idle | :stopped(_) | :closed | :aborted => {}
   }
