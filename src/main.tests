@@ -61,6 +61,29 @@ test "a new table is saved, and a bad one is told why not" {
   })
 }
 
+test "a statistician browses the datasets, and sees a table's true counts" {
+  with_server(() => {
+    expect send("ann", "DATASETS").contains("\n  shift: early day late\nclinics: Patients")
+    expect send("ann", "TABLES") == "OK 0"
+    expect status("ann", "DRAFT shifts") == "missing"
+
+    created = send("ann", "NEW shifts commuting mode shift")
+    expect created == """
+      OK 8
+      shifts: commuting, mode by shift
+      mode   early   day  late  Total
+      car      426   633   427   1486
+      bus       14   289   531    834
+      walk      53   315   188    556
+      cycle     31   122    66    219
+      ferry     21    37    14     72
+      Total    545  1396  1226   3167
+      """
+    expect send("bo", "DRAFT shifts") == created
+    expect send("bo", "TABLES") == "OK 1\nshifts  commuting, mode by shift"
+  })
+}
+
 test "when two statisticians take one name at once, only one gets it" {
   with_server(() => {
     simulate(only: [], () => {

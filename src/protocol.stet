@@ -10,14 +10,21 @@ fn is_name(text: Str) -> Bool {
 
 pub type Request = help | quit | login(token: Text) | logout | staff(StaffRequest)
 
-pub type StaffRequest = new(name: Name, dataset: Dataset, rows: Text, columns: Text)
+pub type StaffRequest =
+  | datasets
+  | tables
+  | new(name: Name, dataset: Dataset, rows: Text, columns: Text)
+  | draft(name: Name)
 
 table Verb | usage: Str                       | about: Str {
   help     | "HELP"                           | "list the commands"
   quit     | "QUIT"                           | "end the session"
   login    | "LOGIN token"                    | "sign in as a statistician, for the commands below"
   logout   | "LOGOUT"                         | "go back to being a member of the public"
+  datasets | "DATASETS"                       | "list the datasets, with their dimensions and categories"
+  tables   | "TABLES"                         | "list all tables, released or not"
   new      | "NEW table dataset rows columns" | "start a table from two of a dataset's dimensions"
+  draft    | "DRAFT table"                    | "show a table with its true counts"
 }
 
 // Each command's usage, and what it does.
@@ -33,8 +40,11 @@ pub fn parse(line: [u8]) -> Request {
     (:quit, []) => :quit
     (:login, [token]) => :login(token)
     (:logout, []) => :logout
+    (:datasets, []) => :staff(:datasets)
+    (:tables, []) => :staff(:tables)
     (:new, [name, dataset, rows, columns]) =>
       :staff(:new(parse_name(name), parse_dataset(dataset), rows, columns))
+    (:draft, [name]) => :staff(:draft(parse_name(name)))
     else => fail Rejection.usage
   }
 }

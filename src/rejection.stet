@@ -10,6 +10,7 @@ pub table Rejection | message: Str {
   dataset           | "there's no such dataset"
   dimension         | "the dataset has no such dimension"
   same              | "the rows and the columns need different dimensions"
+  missing           | "there's no such table"
   exists            | "a table already has that name"
   full              | "the desk has no room for more"
 }

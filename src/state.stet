@@ -19,8 +19,12 @@ pub State is saved_state.Stored {
   fn rules(_before: State, _after: State, edit _tx: saved_state.Tx) {}
 }
 
-pub fn State.create(edit self, name: Name, layout: Layout) {
+pub fn State.draft(self, name: Name) -> Draft { @drafts.get(name) else fail Rejection.missing }
+
+pub fn State.create(edit self, name: Name, layout: Layout) -> Draft {
   if @drafts.has(name) { fail Rejection.exists }
   if @drafts.size() >= max_tables { fail Rejection.full }
-  @drafts.insert(name, Draft { layout })
+  draft = Draft { layout }
+  @drafts.insert(name, draft)
+  draft
 }

@@ -2,11 +2,11 @@
 import error
 import net
 import tasks
-import unicode
 import server/config
 import server/listener
 import ./protocol
 import ./rejection { Rejection }
+import ./render
 import ./sign_in { Statistician }
 import ./staff
 
@@ -46,7 +46,7 @@ pub fn handle_connection(edit connection: listener.Connection, tokens: config.To
 
 fn Session.respond(edit self, line: [u8], socket: net.Conn, tokens: config.Tokens) -> Reply {
   lines: List<Text> = match protocol.parse(line) {
-    :help => unicode.format_table(protocol.help(), []).lines().map(it => copy it)
+    :help => render.listing(protocol.help())
     :quit => return Reply { text: ok([]), is_last: true }
     :login(token) => {
       @statistician = none
