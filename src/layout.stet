@@ -62,6 +62,92 @@ pub fn Layout.title(self) -> Text {
   "{@dataset.name}, {@dimension_name(@rows)} by {@dimension_name(@columns)}"
 }
 
+// ## Editing
+
+pub type Edit = pick(rows: Text, columns: Text) | merge(names: List<Text>) | split(name: Text)
+
+pub fn Layout.edited(self, change: Edit) -> Layout {
+  match change {
+    :pick(rows, columns) => {
+      picked = Layout(@dataset, rows, columns)
+      Layout {
+        dataset: @dataset,
+        rows: @with_merges(picked.rows),
+        columns: @with_merges(picked.columns),
+      }
+    }
+    :merge(names) => {
+      axis = @axis_with(names.first() else fail Rejection.merge)
+      @with_axis(merged(axis, @categories(axis), names))
+    }
+    :split(name) => {
+      axis = @axis_with(name)
+      @with_axis(split(axis, @categories(axis), name))
+    }
+  }
+}
+
+fn Layout.categories(self, axis: Axis) -> List<Text> {
+  @dataset.contents().dimensions[axis.dimension].categories
+}
+
+// A dimension that stays in the table keeps its merges, even if it moves from rows to columns.
+fn Layout.with_merges(self, axis: Axis) -> Axis {
+  if axis.dimension == @rows.dimension { return @rows }
+  if axis.dimension == @columns.dimension { return @columns }
+  axis
+}
+
+fn Layout.with_axis(self, axis: Axis) -> Layout {
+  if axis.dimension == @rows.dimension { return Layout { ..self, rows: axis } }
+  Layout { ..self, columns: axis }
+}
+
+fn Layout.axis_with(self, name: Str) -> Axis {
+  if find_label(@rows, @categories(@rows), name) is not none { return @rows }
+  if find_label(@columns, @categories(@columns), name) is not none { return @columns }
+  fail Rejection.category
+}
+
+// A row or column can be named by its label, or by any category in it.
+fn find_label(axis: Axis, categories: [Text], name: Str) -> Text? {
+  at = try (categories.find(name) else axis.labels.find(name))
+  axis.labels[at]
+}
+
+// The new label lists the categories, so that a reader can always tell what was counted.
+fn merged(axis: Axis, categories: [Text], names: [Text]) -> Axis {
+  var old_labels = Set<Text>()
+  for name in names {
+    old_labels.add(find_label(axis, categories, name) else fail Rejection.merge)
+  }
+
+  if old_labels.size < 2 { fail Rejection.merge }
+
+  var members = List<Text>()
+  for at, category in categories {
+    if old_labels.has(axis.labels[at]) { members.push(category) }
+  }
+
+  new_label = members.join("+")
+  Axis {
+    ..axis,
+    labels: axis.labels.map(label => if old_labels.has(label) { new_label } else { label }),
+  }
+}
+
+fn split(axis: Axis, categories: [Text], name: Str) -> Axis {
+  old_label = find_label(axis, categories, name) else fail Rejection.category
+  if categories.has(old_label) { fail Rejection.unmerged }
+
+  var labels = axis.labels
+  for at, category in categories {
+    if labels[at] == old_label { labels[at] = category }
+  }
+
+  Axis { ..axis, labels }
+}
+
 // ## Counting
 
 // The number of people in the dataset who belong under both headings.

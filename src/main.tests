@@ -84,6 +84,24 @@ test "a statistician browses the datasets, and sees a table's true counts" {
   })
 }
 
+test "a statistician picks rows and columns, and merges and splits categories" {
+  with_server(() => {
+    expect status("ann", "NEW shifts commuting region mode") == "OK"
+    expect status("ann", "MERGE shifts car") == "usage"
+    expect status("ann", "MERGE other car bus") == "missing"
+    expect status("ann", "MERGE shifts walk cycle bus ferry") == "OK"
+    expect send("bo", "PICK shifts mode shift") == """
+      OK 5
+      shifts: commuting, mode by shift
+      mode                  early   day  late  Total
+      car                     426   633   427   1486
+      bus+walk+cycle+ferry    119   763   799   1681
+      Total                   545  1396  1226   3167
+      """
+    expect send("ann", "SPLIT shifts bus").contains("\nbus       14   289   531    834\n")
+  })
+}
+
 test "when two statisticians take one name at once, only one gets it" {
   with_server(() => {
     simulate(only: [], () => {

@@ -1,5 +1,6 @@
 // Parses a line into a request. README.md lists the commands.
 import ./datasets { Dataset }
+import ./layout { Edit }
 import ./rejection { Rejection }
 
 pub type Name = Text where is_name(it)
@@ -15,16 +16,20 @@ pub type StaffRequest =
   | tables
   | new(name: Name, dataset: Dataset, rows: Text, columns: Text)
   | draft(name: Name)
+  | change(name: Name, change: Edit)
 
-table Verb | usage: Str                       | about: Str {
-  help     | "HELP"                           | "list the commands"
-  quit     | "QUIT"                           | "end the session"
-  login    | "LOGIN token"                    | "sign in as a statistician, for the commands below"
-  logout   | "LOGOUT"                         | "go back to being a member of the public"
-  datasets | "DATASETS"                       | "list the datasets, with their dimensions and categories"
-  tables   | "TABLES"                         | "list all tables, released or not"
-  new      | "NEW table dataset rows columns" | "start a table from two of a dataset's dimensions"
-  draft    | "DRAFT table"                    | "show a table with its true counts"
+table Verb | usage: Str                         | about: Str {
+  help     | "HELP"                             | "list the commands"
+  quit     | "QUIT"                             | "end the session"
+  login    | "LOGIN token"                      | "sign in as a statistician, for the commands below"
+  logout   | "LOGOUT"                           | "go back to being a member of the public"
+  datasets | "DATASETS"                         | "list the datasets, with their dimensions and categories"
+  tables   | "TABLES"                           | "list all tables, released or not"
+  new      | "NEW table dataset rows columns"   | "start a table from two of a dataset's dimensions"
+  draft    | "DRAFT table"                      | "show a table with its true counts"
+  pick     | "PICK table rows columns"          | "pick the dimensions again"
+  merge    | "MERGE table category category..." | "count several rows or columns as one"
+  split    | "SPLIT table category"             | "undo a merge"
 }
 
 // Each command's usage, and what it does.
@@ -45,6 +50,10 @@ pub fn parse(line: [u8]) -> Request {
     (:new, [name, dataset, rows, columns]) =>
       :staff(:new(parse_name(name), parse_dataset(dataset), rows, columns))
     (:draft, [name]) => :staff(:draft(parse_name(name)))
+    (:pick, [name, rows, columns]) => :staff(:change(parse_name(name), :pick(rows, columns)))
+    (:merge, [name, _, _, ..]) =>
+      :staff(:change(parse_name(name), :merge(words[2..].map(word => copy word))))
+    (:split, [name, category]) => :staff(:change(parse_name(name), :split(category)))
     else => fail Rejection.usage
   }
 }

@@ -10,6 +10,9 @@ pub table Rejection | message: Str {
   dataset           | "there's no such dataset"
   dimension         | "the dataset has no such dimension"
   same              | "the rows and the columns need different dimensions"
+  category          | "the table has no such category"
+  merge             | "name two or more of the table's rows, or two or more of its columns"
+  unmerged          | "that category isn't merged with another"
   missing           | "there's no such table"
   exists            | "a table already has that name"
   full              | "the desk has no room for more"

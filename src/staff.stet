@@ -17,6 +17,8 @@ pub fn run(_who: Statistician, request: StaffRequest) -> List<Text> {
       show(name, database.change(rules.no_caller(), (state, _) => state.create(name, layout)))
     }
     :draft(name) => show(name, database.state().draft(name))
+    :change(name, change) =>
+      show(name, database.change(rules.no_caller(), (state, _) => state.change(name, change)))
   }
 }
 

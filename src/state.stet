@@ -1,7 +1,7 @@
 // The stored data, and the rules that every change to it has to follow.
 import server/saved_state
 import server/store
-import ./layout { Layout }
+import ./layout { Edit, Layout }
 import ./protocol { Name }
 import ./rejection { Rejection }
 
@@ -26,5 +26,11 @@ pub fn State.create(edit self, name: Name, layout: Layout) -> Draft {
   if @drafts.size() >= max_tables { fail Rejection.full }
   draft = Draft { layout }
   @drafts.insert(name, draft)
+  draft
+}
+
+pub fn State.change(edit self, name: Name, change: Edit) -> Draft {
+  draft = Draft { layout: @draft(name).layout.edited(change) }
+  @drafts.put(name, draft)
   draft
 }
