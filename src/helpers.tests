@@ -36,3 +36,10 @@ pub fn people_under(dataset: Dataset, row: Str, column: Str) -> List<Int> {
     if is_counted { Int(record.count) } else { 0 }
   })
 }
+
+pub fn with_totals(inner: [List<Int>]) -> List<List<Int>> {
+  var counts: List<List<Int>> = inner.map(row => row + [row.sum()])
+  totals = List.filled_by(counts[0].size, column => counts.sum(row => row[column]))
+  counts.push(totals)
+  counts
+}
