@@ -70,7 +70,7 @@ test "a statistician browses the datasets, and sees a table's true counts" {
     created = send("ann", "NEW shifts commuting mode shift")
     expect created == """
       OK 8
-      shifts: commuting, mode by shift
+      shifts: commuting, mode by shift (needs review)
       mode   early   day  late  Total
       car      426   633   427   1486
       bus       14   289   531    834
@@ -80,7 +80,7 @@ test "a statistician browses the datasets, and sees a table's true counts" {
       Total    545  1396  1226   3167
       """
     expect send("bo", "DRAFT shifts") == created
-    expect send("bo", "TABLES") == "OK 1\nshifts  commuting, mode by shift"
+    expect send("bo", "TABLES") == "OK 1\nshifts  commuting, mode by shift  needs review"
   })
 }
 
@@ -92,13 +92,56 @@ test "a statistician picks rows and columns, and merges and splits categories" {
     expect status("ann", "MERGE shifts walk cycle bus ferry") == "OK"
     expect send("bo", "PICK shifts mode shift") == """
       OK 5
-      shifts: commuting, mode by shift
+      shifts: commuting, mode by shift (needs review)
       mode                  early   day  late  Total
       car                     426   633   427   1486
       bus+walk+cycle+ferry    119   763   799   1681
       Total                   545  1396  1226   3167
       """
     expect send("ann", "SPLIT shifts bus").contains("\nbus       14   289   531    834\n")
+  })
+}
+
+test "a review shows the small counts, and the reason for each extra cell" {
+  with_server(() => {
+    expect status("ann", "NEW travel commuting region mode") == "OK"
+    reviewed = send("ann", "REVIEW travel")
+    expect reviewed == """
+      OK 15
+      travel: commuting, region by mode (review 1 awaits approval)
+      region        car  bus  walk  cycle  ferry  Total
+      Ashford       745  444   250     99      0   1538
+      Brightwater   354  143   144     65     20    726
+      Caldmoor      172  145    85   (29)    [1]    432
+      Dunmere       134   46    46     11     10    247
+      Fernvale       46   31    19   (11)    [4]    111
+      Holm           26   20   (8)    [3]     20     77
+      Skerry          9    5   [4]    [1]   (17)     36
+      Total        1486  834   556    219     72   3167
+      hidden: 5 [small] and 4 (extra)
+        Caldmoor/cycle protects Caldmoor/ferry
+        Fernvale/cycle protects Fernvale/ferry
+        Holm/walk protects Holm/cycle
+        Skerry/ferry protects Caldmoor/ferry
+      """
+    expect send("bo", "DRAFT travel") == reviewed
+    expect send("bo", "REVIEW travel") == reviewed
+
+    expect send("bo", "MERGE travel walk cycle").contains("(needs review)")
+    expect send("bo", "REVIEW travel").contains("(review 2 awaits approval)")
+  })
+}
+
+test "a review that overlaps an edit never outlives it" {
+  with_server(() => {
+    expect status("ann", "NEW travel commuting region mode") == "OK"
+    simulate(only: [], () => {
+      (review, _) =
+        tasks.all(() => send("ann", "REVIEW travel"), () => send("bo", "MERGE travel walk cycle"))
+      draft = send("bo", "DRAFT travel")
+      expect draft.contains("walk+cycle")
+      expect draft.contains("awaits approval") == review.contains("walk+cycle")
+    })
   })
 }
 

@@ -17,6 +17,7 @@ pub type StaffRequest =
   | new(name: Name, dataset: Dataset, rows: Text, columns: Text)
   | draft(name: Name)
   | change(name: Name, change: Edit)
+  | review(name: Name)
 
 table Verb | usage: Str                         | about: Str {
   help     | "HELP"                             | "list the commands"
@@ -30,6 +31,7 @@ table Verb | usage: Str                         | about: Str {
   pick     | "PICK table rows columns"          | "pick the dimensions again"
   merge    | "MERGE table category category..." | "count several rows or columns as one"
   split    | "SPLIT table category"             | "undo a merge"
+  review   | "REVIEW table"                     | "work out which cells to hide, and show why"
 }
 
 // Each command's usage, and what it does.
@@ -54,6 +56,7 @@ pub fn parse(line: [u8]) -> Request {
     (:merge, [name, _, _, ..]) =>
       :staff(:change(parse_name(name), :merge(words[2..].map(word => copy word))))
     (:split, [name, category]) => :staff(:change(parse_name(name), :split(category)))
+    (:review, [name]) => :staff(:review(parse_name(name)))
     else => fail Rejection.usage
   }
 }

@@ -15,5 +15,6 @@ pub table Rejection | message: Str {
   unmerged          | "that category isn't merged with another"
   missing           | "there's no such table"
   exists            | "a table already has that name"
+  changed           | "the table was edited meanwhile; REVIEW it again"
   full              | "the desk has no room for more"
 }

@@ -1,11 +1,16 @@
 // The statisticians' commands. A change gets its reply only once it's on disk.
+import cores
 import server/rules
 import ./datasets { Dataset }
+import ./drafts { Draft }
 import ./layout { Layout }
 import ./protocol { Name, StaffRequest }
+import ./rejection { Rejection }
 import ./render
+import ./review { Review }
 import ./sign_in { Statistician }
-import ./state { database, Draft }
+import ./state { database }
+import ./worksheet
 
 // Returns the lines of the reply.
 pub fn run(_who: Statistician, request: StaffRequest) -> List<Text> {
@@ -14,12 +19,23 @@ pub fn run(_who: Statistician, request: StaffRequest) -> List<Text> {
     :tables => list_tables()
     :new(name, dataset, rows, columns) => {
       layout = Layout(dataset, rows, columns)
-      show(name, database.change(rules.no_caller(), (state, _) => state.create(name, layout)))
+      draft = database.change(rules.no_caller(), (state, _) => state.create(name, layout))
+      worksheet.show(name, draft)
     }
-    :draft(name) => show(name, database.state().draft(name))
-    :change(name, change) =>
-      show(name, database.change(rules.no_caller(), (state, _) => state.change(name, change)))
+    :draft(name) => worksheet.show(name, database.state().draft(name))
+    :change(name, change) => {
+      draft = database.change(rules.no_caller(), (state, _) => state.change(name, change))
+      worksheet.show(name, draft)
+    }
+    :review(name) => worksheet.show(name, review_table(name))
   }
+}
+
+// The work is done outside the change, so that other sessions don't wait for it.
+fn review_table(name: Name) -> Draft {
+  layout = database.state().draft(name).layout()
+  review = cores.compute(() => Review(layout)) else fail Rejection.busy
+  database.change(rules.no_caller(), (state, _) => state.record_review(name, review))
 }
 
 fn describe(dataset: Dataset) -> List<Text> {
@@ -33,12 +49,9 @@ fn describe(dataset: Dataset) -> List<Text> {
 
 fn list_tables() -> List<Text> {
   drafts = database.state().drafts.all().to_list()
-  render.listing(drafts.map(((name, draft)) => [name, draft.layout.title()]))
-}
-
-fn show(name: Name, draft: Draft) -> List<Text> {
-  layout = draft.layout
-  var lines: List<Text> = ["{name}: {layout.title()}"]
-  lines.append(render.grid(layout, layout.counts().map(row => row.map(count => "{count}"))))
-  lines
+  render.listing(drafts.map(((name, draft)) => [
+    name,
+    draft.layout().title(),
+    worksheet.stage(draft),
+  ]))
 }

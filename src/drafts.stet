@@ -1,0 +1,31 @@
+// The stages that a table goes through, as statisticians see it.
+import ./layout { Edit, Layout }
+import ./rejection { Rejection }
+import ./review { Review }
+
+// No two reviews have the same number, even in different tables.
+pub type ReviewNumber = distinct Int
+
+pub type Draft = editing(Layout) | reviewed(review: Review, number: ReviewNumber)
+
+pub fn Draft.layout(self) -> Layout {
+  match self {
+    :editing(layout) => layout
+    :reviewed(review, _) => review.layout
+  }
+}
+
+pub fn Draft.edited(self, change: Edit) -> Draft {
+  // Any edit requires another review.
+  claim if succeeds { result is :editing(_) }
+
+  :editing(@layout().edited(change))
+}
+
+// A review that finds the same as the last one keeps its number, so that a second look doesn't get
+// in the way of someone else's approval.
+pub fn Draft.with_review(self, review: Review, next_number: ReviewNumber) -> Draft {
+  if review.layout != @layout() { fail Rejection.changed }
+  if self is :reviewed(last, _) and last == review { return self }
+  :reviewed(review, next_number)
+}

@@ -1,0 +1,62 @@
+// Shows a draft to a statistician, with its true counts and the reason for each hidden cell.
+import ./drafts { Draft }
+import ./exposure { Position, positions }
+import ./layout { Layout }
+import ./protocol { Name }
+import ./render
+import ./review { Review }
+import ./suppression { Mark }
+
+pub fn stage(draft: Draft) -> Text {
+  match draft {
+    :editing(_) => "needs review"
+    :reviewed(_, number) => "review {number} awaits approval"
+  }
+}
+
+pub fn show(name: Name, draft: Draft) -> List<Text> {
+  heading: List<Text> = ["{name}: {draft.layout().title()} ({stage(draft)})"]
+  body = match draft {
+    :editing(layout) => render.grid(layout, layout.counts().map(row => row.map(count => "{count}")))
+    :reviewed(review, _) => show_review(review)
+  }
+
+  heading + body
+}
+
+fn show_review(review: Review) -> List<Text> {
+  counts = review.layout.counts()
+  var cells = counts.map(_ => List<Text>()), reasons = List<Text>()
+  for at in positions(counts) {
+    (count, mark) = (counts[at.row][at.column], review.marks[at.row][at.column])
+    cells[at.row].push(marked(count, mark))
+    if reason(review.layout, mark) is some(why) {
+      reasons.push("  {cell_name(review.layout, at)} {why}")
+    }
+  }
+
+  small_count = review.marks.sum(row => row.count(mark => mark is :small))
+  var lines = render.grid(review.layout, cells)
+  lines.push("hidden: {small_count} [small] and {reasons.size} (extra)")
+  lines + reasons
+}
+
+fn marked(count: Int, mark: Mark) -> Text {
+  match mark {
+    :shown => "{count}"
+    :small => "[{count}]"
+    :protects(_) => "({count})"
+  }
+}
+
+// Why an extra cell is hidden.
+fn reason(layout: Layout, mark: Mark) -> Text? {
+  match mark {
+    :shown | :small => none
+    :protects(small) => "protects {cell_name(layout, small)}"
+  }
+}
+
+fn cell_name(layout: Layout, at: Position) -> Text {
+  "{layout.rows.headings()[at.row]}/{layout.columns.headings()[at.column]}"
+}
