@@ -6,12 +6,18 @@ import ./review { Review }
 // No two reviews have the same number, even in different tables.
 pub type ReviewNumber = distinct Int
 
-pub type Draft = editing(Layout) | reviewed(review: Review, number: ReviewNumber)
+// A table's releases are numbered from 1.
+pub type Edition = distinct Int
+
+pub type Draft =
+  | editing(Layout)
+  | reviewed(review: Review, number: ReviewNumber)
+  | released(review: Review, edition: Edition, approver: Text)
 
 pub fn Draft.layout(self) -> Layout {
   match self {
     :editing(layout) => layout
-    :reviewed(review, _) => review.layout
+    :reviewed(review, _) | :released(review, _, _) => review.layout
   }
 }
 
@@ -25,7 +31,21 @@ pub fn Draft.edited(self, change: Edit) -> Draft {
 // A review that finds the same as the last one keeps its number, so that a second look doesn't get
 // in the way of someone else's approval.
 pub fn Draft.with_review(self, review: Review, next_number: ReviewNumber) -> Draft {
+  if self is :released(_, _, _) { fail Rejection.released }
   if review.layout != @layout() { fail Rejection.changed }
   if self is :reviewed(last, _) and last == review { return self }
   :reviewed(review, next_number)
+}
+
+// An approval names the review that was read, since someone may have edited the table and reviewed
+// it again.
+pub fn Draft.review_to_approve(self, number: ReviewNumber) -> Review {
+  claim succeeds == (self is :reviewed(_, latest) and latest == number)
+  claim if succeeds { self is :reviewed(review, _) and result == review }
+
+  match self {
+    :editing(_) => fail Rejection.unreviewed
+    :released(_, _, _) => fail Rejection.released
+    :reviewed(review, latest) => if latest == number { review } else { fail Rejection.stale }
+  }
 }

@@ -145,6 +145,42 @@ test "a review that overlaps an edit never outlives it" {
   })
 }
 
+test "only a table's latest review can be approved, and any edit requires another" {
+  with_server(() => {
+    for request in ["NEW travel commuting region mode", "MERGE travel car bus"] {
+      expect status("ann", request) == "OK"
+    }
+
+    expect status("ann", "APPROVE travel 1") == "unreviewed"
+    expect status("ann", "REVIEW travel") == "OK"
+    change = each("MERGE travel walk cycle", "SPLIT travel car", "PICK travel region mode")
+    expect status("bo", change) == "OK"
+    expect status("ann", "APPROVE travel 1") == "unreviewed"
+    expect status("bo", "REVIEW travel") == "OK"
+    expect status("ann", "APPROVE travel 1") == "stale"
+    expect status("ann", "APPROVE travel two") == "usage"
+
+    expect status("bo", "MERGE travel car car") == "merge"  // This isn't an edit.
+    expect send("ann", "APPROVE travel 2") == "OK 1\nreleased travel edition 1"
+    expect status("ann", "APPROVE travel 2") == "released"
+    expect status("ann", "REVIEW travel") == "released"
+    expect send("bo", "TABLES").ends_with("edition 1, approved by ann")
+  })
+}
+
+test "when two statisticians approve at once, there's one release" {
+  with_server(() => {
+    for request in ["NEW travel commuting region mode", "REVIEW travel"] {
+      expect status("ann", request) == "OK"
+    }
+
+    simulate(only: [], () => {
+      replies = tasks.map(["ann", "bo"], name => status(name, "APPROVE travel 1"))
+      expect replies.sorted() == ["OK", "released"]
+    })
+  })
+}
+
 test "when two statisticians take one name at once, only one gets it" {
   with_server(() => {
     simulate(only: [], () => {

@@ -1,5 +1,6 @@
 // Parses a line into a request. README.md lists the commands.
 import ./datasets { Dataset }
+import ./drafts { ReviewNumber }
 import ./layout { Edit }
 import ./rejection { Rejection }
 
@@ -18,6 +19,7 @@ pub type StaffRequest =
   | draft(name: Name)
   | change(name: Name, change: Edit)
   | review(name: Name)
+  | approve(name: Name, review: ReviewNumber)
 
 table Verb | usage: Str                         | about: Str {
   help     | "HELP"                             | "list the commands"
@@ -32,6 +34,7 @@ table Verb | usage: Str                         | about: Str {
   merge    | "MERGE table category category..." | "count several rows or columns as one"
   split    | "SPLIT table category"             | "undo a merge"
   review   | "REVIEW table"                     | "work out which cells to hide, and show why"
+  approve  | "APPROVE table review"             | "release the table as the review with that number left it"
 }
 
 // Each command's usage, and what it does.
@@ -57,10 +60,14 @@ pub fn parse(line: [u8]) -> Request {
       :staff(:change(parse_name(name), :merge(words[2..].map(word => copy word))))
     (:split, [name, category]) => :staff(:change(parse_name(name), :split(category)))
     (:review, [name]) => :staff(:review(parse_name(name)))
+    (:approve, [name, review]) =>
+      :staff(:approve(parse_name(name), ReviewNumber(parse_number(review))))
     else => fail Rejection.usage
   }
 }
 
 fn parse_name(word: Str) -> Name { Name.of(word) else fail Rejection.name }
+
+fn parse_number(word: Str) -> Int { word.parse_digits(10) else fail Rejection.usage }
 
 fn parse_dataset(word: Str) -> Dataset { Dataset.from_name(word) else fail Rejection.dataset }

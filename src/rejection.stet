@@ -16,5 +16,8 @@ pub table Rejection | message: Str {
   missing           | "there's no such table"
   exists            | "a table already has that name"
   changed           | "the table was edited meanwhile; REVIEW it again"
+  unreviewed        | "the table needs a review first"
+  stale             | "that isn't the table's latest review; see its DRAFT"
+  released          | "the table hasn't been edited since it was released"
   full              | "the desk has no room for more"
 }

@@ -13,7 +13,7 @@ import ./state { database }
 import ./worksheet
 
 // Returns the lines of the reply.
-pub fn run(_who: Statistician, request: StaffRequest) -> List<Text> {
+pub fn run(who: Statistician, request: StaffRequest) -> List<Text> {
   match request {
     :datasets => Dataset.all.flat_map(dataset => describe(dataset))
     :tables => list_tables()
@@ -28,6 +28,14 @@ pub fn run(_who: Statistician, request: StaffRequest) -> List<Text> {
       worksheet.show(name, draft)
     }
     :review(name) => worksheet.show(name, review_table(name))
+    :approve(name, number) => {
+      edition = database.change(rules.no_caller(), (state, tx) => {
+        tx.log_after_commit("{who.name} approved review {number} of {name}")
+        state.approve(name, number, who.name)
+      })
+
+      ["released {name} edition {edition}"]
+    }
   }
 }
 

@@ -1,16 +1,21 @@
 // The stored data, and the rules that every change to it has to follow.
 import server/saved_state
 import server/store
-import ./drafts { Draft, ReviewNumber }
+import ./drafts { Draft, Edition, ReviewNumber }
 import ./layout { Edit, Layout }
 import ./protocol { Name }
 import ./rejection { Rejection }
+import ./release { Release }
 import ./review { Review }
 
 const max_tables = 1_000
+const max_releases = 1_000
+
+pub type Releases = store.Table<(Name, Edition), Release>
 
 pub type State {
   pub readonly drafts: store.Table<Name, Draft> = store.Table(max_rows: max_tables),
+  pub readonly releases: Releases = store.Table(max_rows: max_releases),
   reviews_made: Int = 0,
 }
 
@@ -19,7 +24,17 @@ pub State is store.Tables
 pub const database = saved_state.Database<State>.new()
 
 pub State is saved_state.Stored {
-  fn rules(_before: State, _after: State, edit _tx: saved_state.Tx) {}
+  // This runs after every change, and nothing is saved if a rule is broken.
+  fn rules(before: State, after: State, edit tx: saved_state.Tx) {
+    are_frozen = after.releases.all_old_rows(before.releases, _ => false)
+    tx.guard_rule("a release is never changed or removed", are_frozen)
+
+    were_reviewed = after.releases.all_changes(before.releases, (key, _, release) => {
+      before.drafts.get(key.0) is some(:reviewed(review, _)) and release == review.release()
+    })
+
+    tx.guard_rule("what's released is what was reviewed", were_reviewed)
+  }
 }
 
 pub fn State.draft(self, name: Name) -> Draft { @drafts.get(name) else fail Rejection.missing }
@@ -44,4 +59,13 @@ pub fn State.record_review(edit self, name: Name, review: Review) -> Draft {
   if draft is :reviewed(_, number) and number == next_number { @reviews_made += 1 }
   @drafts.put(name, draft)
   draft
+}
+
+pub fn State.approve(edit self, name: Name, number: ReviewNumber, approver: Str) -> Edition {
+  review = @draft(name).review_to_approve(number)
+  if @releases.size() >= max_releases { fail Rejection.full }
+  edition = Edition(@releases.count_under(name) + 1)
+  @releases.insert((name, edition), review.release())
+  @drafts.put(name, :released(review, edition, approver))
+  edition
 }

@@ -11,6 +11,7 @@ pub fn stage(draft: Draft) -> Text {
   match draft {
     :editing(_) => "needs review"
     :reviewed(_, number) => "review {number} awaits approval"
+    :released(_, edition, approver) => "edition {edition}, approved by {approver}"
   }
 }
 
@@ -18,7 +19,7 @@ pub fn show(name: Name, draft: Draft) -> List<Text> {
   heading: List<Text> = ["{name}: {draft.layout().title()} ({stage(draft)})"]
   body = match draft {
     :editing(layout) => render.grid(layout, layout.counts().map(row => row.map(count => "{count}")))
-    :reviewed(review, _) => show_review(review)
+    :reviewed(review, _) | :released(review, _, _) => show_review(review)
   }
 
   heading + body

@@ -1,0 +1,66 @@
+// A table as the public sees it. It holds no hidden value, and no reason for hiding one.
+import server/store
+import ./exposure
+import ./layout { Layout }
+
+// A hidden cell is none. The last row and the last column are the totals.
+pub type Release { pub readonly layout: Layout, pub readonly cells: List<List<Int?>> }
+  // No row or column has exactly one hidden cell. A hidden total counts as one.
+  claim every row in @cells { row.count(cell => cell is none) != 1 }
+  // allow(slow-guard): a table has no more rows or columns than a dimension has categories.
+  claim every row in @cells {
+    every column in 0..row.size { hidden_in_column(@cells, column) != 1 }
+  }
+  // No count from 1 to 4 is shown.
+  claim every row in @cells {
+    every cell in row { not (cell is some(count) and 1 <= count <= 4) }
+  }
+
+pub Release is store.Row
+
+// Panics if hiding just those cells would break one of the rules above.
+pub fn Release.new(layout: Layout, is_hidden: [List<Bool>]) -> Release {
+  claim result.layout == layout
+
+  // Every visible number is the true count, and nothing is left of a hidden one.
+  spec rows = layout.rows.headings()
+  spec columns = layout.columns.headings()
+  claim result.cells.size == rows.size
+  claim every r, row in result.cells {
+    row.size == columns.size and every c, cell in row {
+      if is_hidden[r][c] {
+        cell is none
+      } else {
+        cell is some(count) and count == layout.true_count(rows[r], columns[c])
+      }
+    }
+  }
+
+  counts = layout.counts()
+  cells = List.filled_by(counts.size, r => {
+    List.filled_by(counts[r].size, c => if is_hidden[r][c] { none } else { some(counts[r][c]) })
+  })
+
+  if shows_small_count(cells) { panic("a review has to hide every small count") }
+  if has_lone_hidden_in_row(cells) or has_lone_hidden_in_column(cells) {
+    panic("a review mustn't leave a hidden cell alone in its line")
+  }
+
+  Release { layout, cells }
+}
+
+fn shows_small_count(cells: [List<Int?>]) -> Bool {
+  cells.any(row => row.any(cell => cell is some(count) and exposure.is_small(count)))
+}
+
+fn has_lone_hidden_in_row(cells: [List<Int?>]) -> Bool {
+  cells.any(row => row.count(cell => cell is none) == 1)
+}
+
+fn has_lone_hidden_in_column(cells: [List<Int?>]) -> Bool {
+  cells.any(row => row.size.any_below(column => hidden_in_column(cells, column) == 1))
+}
+
+fn hidden_in_column(cells: [List<Int?>], column: Int) -> Size {
+  cells.count(row => row.get(column) is some(none))
+}

@@ -1,0 +1,40 @@
+// These tests break each rule in `State.rules` on purpose, which the commands never do.
+
+fn travel() -> Layout { Layout(:commuting, "region", "mode") }
+
+// Returns whether the rules allow this edit, starting from a State in which "out" is released,
+// "ready" is reviewed and "raw" is neither.
+fn is_allowed(make_edit: fn(edit State) fails Rejection) -> Bool {
+  var before = State {}
+  for name in ["out", "ready", "raw"] { _ = before.create(name, travel()) }
+  _ = before.record_review("out", Review(travel()))
+  _ = before.approve("out", ReviewNumber(1), "ann")
+  _ = before.record_review("ready", Review(travel()))
+
+  var after = copy before, tx = saved_state.fake_tx("", Moment.epoch())
+  make_edit(edit after)
+  saved_state.run_rules(before, after, edit tx)
+  tx.broken_rule is none
+}
+
+fn other_release() -> Release { Review(Layout(:commuting, "mode", "shift")).release() }
+
+test "a release can't be changed or removed" {
+  expect not is_allowed(state => state.releases.put(("out", Edition(1)), other_release()))
+  expect not is_allowed(state => state.releases.remove(("out", Edition(1))))
+}
+
+test "nothing is released but what was reviewed" {
+  expect is_allowed(state => { _ = state.approve("ready", ReviewNumber(2), "ann") })
+  expect not is_allowed(state => state.releases.put(("ready", Edition(1)), other_release()))
+  expect not is_allowed(state => {
+    state.releases.put(("raw", Edition(1)), Review(travel()).release())
+  })
+}
+
+test "a review of a layout that has since been edited isn't recorded" {
+  var state = State {}
+  _ = state.create("travel", travel())
+  _ = state.change("travel", :merge(["car", "bus"]))
+  expect state.record_review("travel", Review(travel())) fails Rejection.changed
+}
