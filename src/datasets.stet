@@ -14,8 +14,7 @@ pub data Dimension { name: Text, categories: List<Text> }
 // The number of people who have one combination of categories, given by position in each dimension.
 pub data Record { categories: [Size; 3], count: Count }
 
-// Combinations that nobody has are left out of `records`.
-pub data Contents { dimensions: [Dimension; 3], records: List<Record> }
+data Contents { dimensions: [Dimension; 3], records: List<Record> }
 
 pub table Dataset | about: Str {
   housing         | "Households, by the householder's age and tenure"
@@ -23,7 +22,12 @@ pub table Dataset | about: Str {
   clinics         | "Patients, by main condition and visits in the year"
 }
 
-pub fn Dataset.contents(self) -> read Contents {
+pub fn Dataset.dimensions(self) -> [Dimension] { @contents().dimensions }
+
+// These are confidential. Combinations that nobody has are left out.
+pub fn Dataset.records(self) -> [Record] { @contents().records }
+
+fn Dataset.contents(self) -> read Contents {
   match self {
     :housing => housing
     :commuting => commuting
@@ -32,7 +36,7 @@ pub fn Dataset.contents(self) -> read Contents {
 }
 
 pub fn Dataset.find_dimension(self, name: Str) -> DimensionId? {
-  try @contents().dimensions.find_where(dimension => dimension.name == name)
+  try @dimensions().find_where(dimension => dimension.name == name)
 }
 
 const region: Dimension = Dimension {
@@ -115,7 +119,7 @@ fn by_region(second: Dimension, third: Dimension, counts: [List<List<Count>>]) -
 }
 
 test "a category's name is enough to find it, and can't be mistaken for a merged one" {
-  names = each(Dataset.all).contents().dimensions.flat_map(dimension => dimension.categories)
+  names = each(Dataset.all).dimensions().flat_map(dimension => dimension.categories)
   expect Set.of(names).size == names.size
   expect names.all(name => not name.has(' ') and not name.has('+') and name != "Total")
 }

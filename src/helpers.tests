@@ -9,7 +9,7 @@ pub data Plan { rows: DimensionId, uses_next: Bool, steps: List<Step> }
 pub data Step { on_rows: Bool, first: u8, second: u8 }
 
 pub fn Plan.layout(self, dataset: Dataset) -> Layout {
-  dimensions = dataset.contents().dimensions
+  dimensions = dataset.dimensions()
   rows = dimensions[@rows]
   columns = dimensions[(@rows + if @uses_next { 1 } else { 2 }) % 3]
   var layout = Layout(dataset, rows.name, columns.name)
@@ -26,9 +26,8 @@ pub fn Plan.layout(self, dataset: Dataset) -> Layout {
 // How many people each of the dataset's records adds to a cell, going only by the labels that a
 // reader sees.
 pub fn people_under(dataset: Dataset, row: Str, column: Str) -> List<Int> {
-  contents = dataset.contents()
-  contents.records.map(record => {
-    names = List.filled_by(3, at => contents.dimensions[at].categories[record.categories[at]])
+  dataset.records().map(record => {
+    names = List.filled_by(3, at => dataset.dimensions()[at].categories[record.categories[at]])
     is_counted = [row, column].all(label => {
       label == "Total" or label.split('+').any(name => names.has(name))
     })

@@ -51,11 +51,11 @@ pub fn Layout.new(dataset: Dataset, rows: Str, columns: Str) -> Layout {
 
 fn axis_named(dataset: Dataset, name: Str) -> Axis {
   dimension = dataset.find_dimension(name) else fail Rejection.dimension
-  Axis { dimension, labels: dataset.contents().dimensions[dimension].categories }
+  Axis { dimension, labels: dataset.dimensions()[dimension].categories }
 }
 
 pub fn Layout.dimension_name(self, axis: Axis) -> Text {
-  @dataset.contents().dimensions[axis.dimension].name
+  @dataset.dimensions()[axis.dimension].name
 }
 
 pub fn Layout.title(self) -> Text {
@@ -88,7 +88,7 @@ pub fn Layout.edited(self, change: Edit) -> Layout {
 }
 
 fn Layout.categories(self, axis: Axis) -> List<Text> {
-  @dataset.contents().dimensions[axis.dimension].categories
+  @dataset.dimensions()[axis.dimension].categories
 }
 
 // A dimension that stays in the table keeps its merges, even if it moves from rows to columns.
@@ -152,7 +152,7 @@ fn split(axis: Axis, categories: [Text], name: Str) -> Axis {
 
 // The number of people in the dataset who belong under both headings.
 pub spec fn Layout.true_count(self, row: Heading, column: Heading) -> Int {
-  @dataset.contents().records.sum(record => {
+  @dataset.records().sum(record => {
     if belongs(record, @rows, row) and belongs(record, @columns, column) { record.count } else { 0 }
   })
 }
@@ -165,7 +165,7 @@ spec fn belongs(record: Record, axis: Axis, heading: Heading) -> Bool {
 pub fn Layout.count(self, row: Heading, column: Heading) -> Int {
   claim result == @true_count(row, column)
 
-  @dataset.contents().records.sum(record => {
+  @dataset.records().sum(record => {
     if @rows.covers(row, record) and @columns.covers(column, record) {
       Int(record.count)
     } else {

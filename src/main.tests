@@ -37,6 +37,10 @@ fn log_in(connection: Str, name: Str) {
   expect send(connection, "LOGIN {token_of(name)}") == "OK 1\nsigned in as {name}"
 }
 
+fn run_all(requests: [Str]) {
+  for request in requests { expect status("ann", request) == "OK" }
+}
+
 test "a session begins with a greeting, skips blank lines and ends at QUIT" {
   with_server(() => {
     reply = write_bytes("visitor", "\r\nquit\r\nHELP\r\n", 1s)
@@ -147,10 +151,7 @@ test "a review that overlaps an edit never outlives it" {
 
 test "only a table's latest review can be approved, and any edit requires another" {
   with_server(() => {
-    for request in ["NEW travel commuting region mode", "MERGE travel car bus"] {
-      expect status("ann", request) == "OK"
-    }
-
+    run_all(["NEW travel commuting region mode", "MERGE travel car bus"])
     expect status("ann", "APPROVE travel 1") == "unreviewed"
     expect status("ann", "REVIEW travel") == "OK"
     change = each("MERGE travel walk cycle", "SPLIT travel car", "PICK travel region mode")
@@ -168,12 +169,67 @@ test "only a table's latest review can be approved, and any edit requires anothe
   })
 }
 
+test "the public browses and downloads a release, in which all hidden cells look alike" {
+  with_server(() => {
+    run_all(["NEW travel commuting region mode", "REVIEW travel", "APPROVE travel 1"])
+    expect send("visitor", "RELEASES") == "OK 1\ntravel  edition 1  commuting, region by mode"
+    expect send("visitor", "SHOW travel") == """
+      OK 11
+      travel: commuting, region by mode (edition 1)
+      region        car  bus  walk  cycle  ferry  Total
+      Ashford       745  444   250     99      0   1538
+      Brightwater   354  143   144     65     20    726
+      Caldmoor      172  145    85      x      x    432
+      Dunmere       134   46    46     11     10    247
+      Fernvale       46   31    19      x      x    111
+      Holm           26   20     x      x     20     77
+      Skerry          9    5     x      x      x     36
+      Total        1486  834   556    219     72   3167
+      x = hidden to protect confidentiality
+      """
+    expect send("visitor", "DOWNLOAD travel") == """
+      OK 9
+      region,car,bus,walk,cycle,ferry,Total
+      Ashford,745,444,250,99,0,1538
+      Brightwater,354,143,144,65,20,726
+      Caldmoor,172,145,85,x,x,432
+      Dunmere,134,46,46,11,10,247
+      Fernvale,46,31,19,x,x,111
+      Holm,26,20,x,x,20,77
+      Skerry,9,5,x,x,x,36
+      Total,1486,834,556,219,72,3167
+      """
+    expect status("visitor", "SHOW travel {each(0, 2, Int.max_value())}") == "unreleased"
+    expect status("visitor", "SHOW travel 1 2") == "usage"
+  })
+}
+
+fn public_view() -> List<Text> {
+  ["RELEASES", "SHOW travel", "DOWNLOAD travel", "SHOW travel 2"].map(
+    request => send("visitor", request)
+  )
+}
+
+test "nothing that the public sees changes until an approval, and old editions stay" {
+  with_server(() => {
+    empty = public_view()
+    run_all(["NEW travel commuting region mode", "REVIEW travel"])
+    expect public_view() == empty
+
+    run_all(["APPROVE travel 1"])
+    first = public_view()
+    run_all(["MERGE travel car bus", "REVIEW travel"])
+    expect public_view() == first
+
+    expect send("ann", "APPROVE travel 2") == "OK 1\nreleased travel edition 2"
+    expect send("visitor", "DOWNLOAD travel").contains("\nAshford,1189,250,99,0,1538\n")
+    expect send("visitor", "SHOW travel 1") == first[1]
+  })
+}
+
 test "when two statisticians approve at once, there's one release" {
   with_server(() => {
-    for request in ["NEW travel commuting region mode", "REVIEW travel"] {
-      expect status("ann", request) == "OK"
-    }
-
+    run_all(["NEW travel commuting region mode", "REVIEW travel"])
     simulate(only: [], () => {
       replies = tasks.map(["ann", "bo"], name => status(name, "APPROVE travel 1"))
       expect replies.sorted() == ["OK", "released"]
@@ -192,7 +248,22 @@ test "when two statisticians take one name at once, only one gets it" {
 
 test "only a session that's signed in may do a statistician's work" {
   with_server(() => {
-    expect status("visitor", "NEW homes housing region age") == "denied"
+    run_all(["NEW travel commuting region mode", "REVIEW travel"])
+    for request in [
+      "DATASETS",
+      "TABLES",
+      "NEW homes housing region age",
+      "DRAFT travel",
+      "DRAFT nothing",
+      "PICK travel mode shift",
+      "MERGE travel car bus",
+      "SPLIT travel car",
+      "REVIEW travel",
+      "APPROVE travel 1",
+    ] {
+      expect status("visitor", request) == "denied"
+    }
+
     expect status("ann", "LOGOUT") == "OK"
     expect status("ann", "NEW homes housing region age") == "denied"
     expect status("bo", "NEW homes housing region age") == "OK"

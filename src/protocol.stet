@@ -1,6 +1,6 @@
 // Parses a line into a request. README.md lists the commands.
 import ./datasets { Dataset }
-import ./drafts { ReviewNumber }
+import ./drafts { Edition, ReviewNumber }
 import ./layout { Edit }
 import ./rejection { Rejection }
 
@@ -10,7 +10,18 @@ fn is_name(text: Str) -> Bool {
   1 <= text.size <= 40 and text.bytes.all(c => c is 'a'..='z' | '0'..='9' | '-')
 }
 
-pub type Request = help | quit | login(token: Text) | logout | staff(StaffRequest)
+pub type Request =
+  | help
+  | quit
+  | login(token: Text)
+  | logout
+  | public(PublicRequest)
+  | staff(StaffRequest)
+
+pub type PublicRequest =
+  | releases
+  | show(name: Name, edition: Edition?)
+  | download(name: Name, edition: Edition?)
 
 pub type StaffRequest =
   | datasets
@@ -24,6 +35,9 @@ pub type StaffRequest =
 table Verb | usage: Str                         | about: Str {
   help     | "HELP"                             | "list the commands"
   quit     | "QUIT"                             | "end the session"
+  releases | "RELEASES"                         | "list the released tables"
+  show     | "SHOW table [edition]"             | "show a released table"
+  download | "DOWNLOAD table [edition]"         | "get a released table as CSV"
   login    | "LOGIN token"                      | "sign in as a statistician, for the commands below"
   logout   | "LOGOUT"                           | "go back to being a member of the public"
   datasets | "DATASETS"                         | "list the datasets, with their dimensions and categories"
@@ -48,6 +62,9 @@ pub fn parse(line: [u8]) -> Request {
   match (verb, words[1..]) {
     (:help, []) => :help
     (:quit, []) => :quit
+    (:releases, []) => :public(:releases)
+    (:show, [name, ..]) => :public(:show(parse_name(name), parse_edition(words[2..])))
+    (:download, [name, ..]) => :public(:download(parse_name(name), parse_edition(words[2..])))
     (:login, [token]) => :login(token)
     (:logout, []) => :logout
     (:datasets, []) => :staff(:datasets)
@@ -69,5 +86,13 @@ pub fn parse(line: [u8]) -> Request {
 fn parse_name(word: Str) -> Name { Name.of(word) else fail Rejection.name }
 
 fn parse_number(word: Str) -> Int { word.parse_digits(10) else fail Rejection.usage }
+
+fn parse_edition(words: [Str]) -> Edition? {
+  match words {
+    [] => none
+    [word] => Edition(parse_number(word))
+    else => fail Rejection.usage
+  }
+}
 
 fn parse_dataset(word: Str) -> Dataset { Dataset.from_name(word) else fail Rejection.dataset }

@@ -14,6 +14,7 @@ pub table Rejection | message: Str {
   merge             | "name two or more of the table's rows, or two or more of its columns"
   unmerged          | "that category isn't merged with another"
   missing           | "there's no such table"
+  unreleased        | "there's no such release"
   exists            | "a table already has that name"
   changed           | "the table was edited meanwhile; REVIEW it again"
   unreviewed        | "the table needs a review first"

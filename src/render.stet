@@ -1,4 +1,5 @@
 // Lays tables out as lines of text.
+import csv
 import unicode
 import ./layout { Layout }
 
@@ -21,6 +22,12 @@ pub fn grid(layout: Layout, cells: [List<Text>]) -> List<Text> {
   var alignments: List<unicode.Align> = [:left]
   alignments.grow_by(layout.columns.headings().size, :right)
   lines_of(unicode.format_table(with_headings(layout, cells), alignments))
+}
+
+pub fn as_csv(layout: Layout, cells: [List<Text>]) -> List<Text> {
+  var writer = csv.Writer.for_programs(',')
+  for row in with_headings(layout, cells) { writer.write_row(row) }
+  lines_of(writer.take_text())
 }
 
 pub fn listing(rows: [List<Text>]) -> List<Text> { lines_of(unicode.format_table(rows, [])) }

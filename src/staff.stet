@@ -48,7 +48,7 @@ fn review_table(name: Name) -> Draft {
 
 fn describe(dataset: Dataset) -> List<Text> {
   var lines: List<Text> = ["{dataset.name}: {dataset.about}"]
-  for dimension in dataset.contents().dimensions {
+  for dimension in dataset.dimensions() {
     lines.push("  {dimension.name}: {dimension.categories.join(" ")}")
   }
 

@@ -5,10 +5,12 @@ import tasks
 import server/config
 import server/listener
 import ./protocol
+import ./public
 import ./rejection { Rejection }
 import ./render
 import ./sign_in { Statistician }
 import ./staff
+import ./state { database }
 
 const max_line_size = 1_024
 
@@ -58,6 +60,7 @@ fn Session.respond(edit self, line: [u8], socket: net.Conn, tokens: config.Token
       @statistician = none
       []
     }
+    :public(request) => public.run(database.state().releases, request)
     :staff(request) => {
       statistician = @statistician else fail Rejection.denied
       staff.run(statistician, request)
