@@ -1,0 +1,95 @@
+// Follows what a reader can work out by adding and subtracting published numbers, from any tables.
+//
+// Every cell is a sum of some of its dataset's records, so it's a vector with a weight for each. A
+// reader can work a cell out if its vector is a linear combination of the published ones, which
+// Gaussian elimination decides. Empty records have no weight, as if the reader knew them all.
+import ./exposure { Position }
+
+// Weights are kept modulo a prime, so that they're exact and can't overflow. The answer differs
+// from that of fractions only if the prime happens to divide a determinant, a chance of one in
+// 2^31.
+const prime = 2_147_483_647
+
+type Weight = Int where 0 <= it < prime
+
+// A sum of records, or the part of one that a reader doesn't know yet. Its first weight that isn't
+// 0 is 1, so two of these are equal exactly when knowing one gives away the other.
+pub data Sum { weights: List<Weight> }
+
+pub fn Sum.of(is_included: [Bool]) -> Sum {
+  Sum { weights: is_included.map(included => if included { 1 } else { 0 }) }
+}
+
+fn Sum.pivot(self) -> Size? { @weights.find_where(weight => weight != 0) }
+
+fn Sum.is_known(self) -> Bool { @pivot() is none }
+
+// What's still unknown of this sum once the facts are known. Each fact has to be what's unknown of
+// it after those before it.
+fn Sum.given(self, facts: [Sum]) -> Sum {
+  var rest = self
+  for fact in facts {
+    factor = rest.weights[fact.pivot() else continue]
+    if factor == 0 { continue }
+    for at, weight in fact.weights {
+      rest.weights[at] = (rest.weights[at] + (prime - factor) * weight) % prime
+    }
+  }
+
+  scale = inverse(rest.weights[rest.pivot() else return rest])
+  Sum { weights: rest.weights.map(weight => weight * scale % prime) }
+}
+
+// By Fermat's little theorem, this is weight^(prime - 2).
+fn inverse(weight: Weight) -> Weight {
+  var product: Weight = 1, square = weight, exponent = prime - 2
+  while exponent > 0 {
+    if exponent % 2 == 1 { product = product * square % prime }
+    square = square * square % prime
+    exponent /= 2
+  }
+
+  product
+}
+
+// What a reader doesn't know yet of a new table's cells, and of the counts that have to stay
+// secret.
+pub type Reader { cells: List<List<Sum>>, secrets: Set<Sum> }
+
+pub fn Reader.new(cells: [List<Sum>], published: Set<Sum>, secrets: Set<Sum>) -> Reader {
+  var facts = List<Sum>()
+  for sum in published {
+    news = sum.given(facts)
+    if not news.is_known() { facts.push(news) }
+  }
+
+  after_learning(cells, secrets, facts)
+}
+
+fn after_learning(cells: [List<Sum>], secrets: Set<Sum>, facts: [Sum]) -> Reader {
+  Reader {
+    cells: cells.map(row => row.map(cell => cell.given(facts))),
+    secrets: Set.of(secrets.map(secret => secret.given(facts))),
+  }
+}
+
+pub fn Reader.show(edit self, cell: Position) {
+  self = after_learning(@cells, @secrets, [@cells[cell.row][cell.column]])
+}
+
+pub fn Reader.knows(self, cell: Position) -> Bool { @cells[cell.row][cell.column].is_known() }
+
+// For each cell, whether the reader can't work it out.
+pub fn Reader.unknown_cells(self) -> List<List<Bool>> {
+  @cells.map(row => row.map(cell => not cell.is_known()))
+}
+
+// What `unknown_cells` would be after showing a cell.
+pub fn Reader.unknown_cells_if_shown(self, cell: Position) -> List<List<Bool>> {
+  news = @cells[cell.row][cell.column]
+  @cells.map(row => row.map(other => not other.is_known() and other != news))
+}
+
+pub fn Reader.would_learn_secret(self, cell: Position) -> Bool {
+  not @knows(cell) and @secrets.has(@cells[cell.row][cell.column])
+}

@@ -1,0 +1,47 @@
+// Sums are written as letters, so "ab" is the first two of four records.
+fn sum(letters: Str) -> Sum { Sum.of("abcd".bytes.map(record => letters.has(record))) }
+
+fn reader(cells: [Str], published: [Str], secrets: [Str] = []) -> Reader {
+  Reader(
+    [cells.map(cell => sum(cell))],
+    Set.of(published.map(cell => sum(cell))),
+    Set.of(secrets.map(cell => sum(cell))),
+  )
+}
+
+const first: Position = Position { row: 0, column: 0 }
+
+test "a reader subtracts one table's number from another's" {
+  expect reader(["a", "c", "ac", ""], ["ab", "b"]).unknown_cells() == [[false, true, true, false]]
+}
+
+test "a reader can halve, too" {
+  expect reader(["a", "d"], ["ab", "bc"]).unknown_cells() == [[true, true]]
+  expect reader(["a", "d"], ["ab", "bc", "ac"]).unknown_cells() == [[false, true]]
+}
+
+test "a secret is given away by the last number that's needed for it" {
+  var someone = reader(["bc", "ac"], ["ab"], secrets: ["a"])
+  second = Position { row: 0, column: 1 }
+  expect not someone.would_learn_secret(first) and not someone.would_learn_secret(second)
+  someone.show(first)
+  expect someone.knows(first) and someone.would_learn_secret(second)
+}
+
+test "looking ahead agrees with showing the cell" (
+  cells: [[Bool; 4]; 5],
+  published: List<[Bool; 4]>,
+) {
+  var someone = Reader(
+    [cells.map(cell => Sum.of(cell))],
+    Set.of(published.first_items(3).map(cell => Sum.of(cell))),
+    Set(),
+  )
+  expected = someone.unknown_cells_if_shown(first)
+  someone.show(first)
+  expect someone.unknown_cells() == expected
+}
+
+test "a weight times its inverse is 1" (weight: Weight) {
+  expect weight == 0 or weight * inverse(weight) % prime == 1
+}
