@@ -1,6 +1,7 @@
 // What a table counts: its dataset, and what its rows and columns stand for.
 import server/store
 import ./datasets { Dataset, DimensionId, Record }
+import ./exposure { Position }
 import ./rejection { Rejection }
 
 // `labels` names the row or column that each of the dimension's categories is counted in. So no
@@ -60,6 +61,10 @@ pub fn Layout.dimension_name(self, axis: Axis) -> Text {
 
 pub fn Layout.title(self) -> Text {
   "{@dataset.name}, {@dimension_name(@rows)} by {@dimension_name(@columns)}"
+}
+
+pub fn Layout.cell_name(self, at: Position) -> Text {
+  "{@rows.headings()[at.row]}/{@columns.headings()[at.column]}"
 }
 
 // ## Editing

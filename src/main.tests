@@ -227,6 +227,49 @@ test "nothing that the public sees changes until an approval, and old editions s
   })
 }
 
+test "when two tables from one dataset are approved at once, one needs another review" {
+  with_server(() => {
+    run_all([
+      "NEW ann commuting region mode",
+      "NEW bo commuting region shift",
+      "NEW cy housing age tenure",
+      "REVIEW ann",
+      "REVIEW bo",
+      "REVIEW cy",
+    ])
+    simulate(only: [], () => {
+      replies = tasks.map(
+        [("ann", 1), ("bo", 2)],
+        ((name, review)) => status(name, "APPROVE {name} {review}"),
+      )
+      expect replies.sorted() == ["OK", "overtaken"]
+
+      late = if replies[0] == "OK" { "bo" } else { "ann" }
+      run_all(["REVIEW {late}", "APPROVE {late} 4", "APPROVE cy 3"])
+    })
+  })
+}
+
+test "a review is refused if earlier releases would give a small count away" {
+  with_server(() => {
+    run_all(["NEW travel commuting region mode", "MERGE travel bus ferry"])
+    for at, third in ["Fernvale", "Dunmere"] {
+      run_all([
+        "MERGE travel Holm Skerry {third}",
+        "REVIEW travel",
+        "APPROVE travel {at + 1}",
+        "SPLIT travel Holm",
+      ])
+    }
+
+    run_all(["MERGE travel Holm Skerry"])
+    expect send("ann", "REVIEW travel")
+      == "ERR exposed earlier releases would give away Holm+Skerry/cycle; merge it with more"
+    expect status("ann", "APPROVE travel 3") == "unreviewed"
+    run_all(["MERGE travel walk cycle", "REVIEW travel"])
+  })
+}
+
 test "when two statisticians approve at once, there's one release" {
   with_server(() => {
     run_all(["NEW travel commuting region mode", "REVIEW travel"])

@@ -6,8 +6,8 @@
 import ./exposure { Position }
 
 // Weights are kept modulo a prime, so that they're exact and can't overflow. The answer differs
-// from that of fractions only if the prime happens to divide a determinant, a chance of one in
-// 2^31.
+// from that of fractions only if the prime happens to divide a determinant, a chance of about one
+// in 2^31.
 const prime = 2_147_483_647
 
 type Weight = Int where 0 <= it < prime
@@ -74,7 +74,8 @@ fn after_learning(cells: [List<Sum>], secrets: Set<Sum>, facts: [Sum]) -> Reader
 }
 
 pub fn Reader.show(edit self, cell: Position) {
-  self = after_learning(@cells, @secrets, [@cells[cell.row][cell.column]])
+  news = copy @cells[cell.row][cell.column]
+  self = after_learning(@cells, @secrets, [news])
 }
 
 pub fn Reader.knows(self, cell: Position) -> Bool { @cells[cell.row][cell.column].is_known() }

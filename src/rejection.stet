@@ -19,6 +19,7 @@ pub table Rejection | message: Str {
   changed           | "the table was edited meanwhile; REVIEW it again"
   unreviewed        | "the table needs a review first"
   stale             | "that isn't the table's latest review; see its DRAFT"
+  overtaken         | "its dataset has had a release since; REVIEW it again"
   released          | "the table hasn't been edited since it was released"
   full              | "the desk has no room for more"
 }

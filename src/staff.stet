@@ -41,8 +41,10 @@ pub fn run(who: Statistician, request: StaffRequest) -> List<Text> {
 
 // The work is done outside the change, so that other sessions don't wait for it.
 fn review_table(name: Name) -> Draft {
-  layout = database.state().draft(name).layout()
-  review = cores.compute(() => Review(layout)) else fail Rejection.busy
+  saved = database.state()
+  layout = saved.draft(name).layout()
+  earlier = saved.releases_from(layout.dataset)
+  review = cores.compute(() => Review(layout, earlier)) else fail Rejection.busy
   database.change(rules.no_caller(), (state, _) => state.record_review(name, review))
 }
 

@@ -1,6 +1,7 @@
 // The stored data, and the rules that every change to it has to follow.
 import server/saved_state
 import server/store
+import ./datasets { Dataset }
 import ./drafts { Draft, Edition, ReviewNumber }
 import ./layout { Edit, Layout }
 import ./protocol { Name }
@@ -30,7 +31,9 @@ pub State is saved_state.Stored {
     tx.guard_rule("a release is never changed or removed", are_frozen)
 
     were_reviewed = after.releases.all_changes(before.releases, (key, _, release) => {
-      before.drafts.get(key.0) is some(:reviewed(review, _)) and release == review.release()
+      before.drafts.get(key.0) is some(:reviewed(review, _))
+        and before.is_up_to_date(review)
+        and release == review.release()
     })
 
     tx.guard_rule("what's released is what was reviewed", were_reviewed)
@@ -38,6 +41,15 @@ pub State is saved_state.Stored {
 }
 
 pub fn State.draft(self, name: Name) -> Draft { @drafts.get(name) else fail Rejection.missing }
+
+pub fn State.releases_from(self, dataset: Dataset) -> List<Release> {
+  @releases.all().values().filter(release => release.layout.dataset == dataset)
+}
+
+// Whether the review allowed for everything that's been released.
+fn State.is_up_to_date(self, review: Review) -> Bool {
+  review.releases_seen == @releases_from(review.layout.dataset).size
+}
 
 pub fn State.create(edit self, name: Name, layout: Layout) -> Draft {
   if @drafts.has(name) { fail Rejection.exists }
@@ -63,6 +75,7 @@ pub fn State.record_review(edit self, name: Name, review: Review) -> Draft {
 
 pub fn State.approve(edit self, name: Name, number: ReviewNumber, approver: Str) -> Edition {
   review = @draft(name).review_to_approve(number)
+  if not @is_up_to_date(review) { fail Rejection.overtaken }
   if @releases.size() >= max_releases { fail Rejection.full }
   edition = Edition(@releases.count_under(name) + 1)
   @releases.insert((name, edition), review.release())

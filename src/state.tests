@@ -2,14 +2,19 @@
 
 fn travel() -> Layout { Layout(:commuting, "region", "mode") }
 
+fn reviewed(layout: Layout, earlier: [Release] = []) -> Review {
+  Review(layout, earlier) catch _ { panic("the table can be protected") }
+}
+
 // Returns whether the rules allow this edit, starting from a State in which "out" is released,
-// "ready" is reviewed and "raw" is neither.
+// "ready" is reviewed, "late" was reviewed before "out" was released, and "raw" is neither.
 fn is_allowed(make_edit: fn(edit State) fails Rejection) -> Bool {
   var before = State {}
-  for name in ["out", "ready", "raw"] { _ = before.create(name, travel()) }
-  _ = before.record_review("out", Review(travel()))
+  for name in ["out", "ready", "late", "raw"] { _ = before.create(name, travel()) }
+  _ = before.record_review("out", reviewed(travel()))
+  _ = before.record_review("late", reviewed(travel()))
   _ = before.approve("out", ReviewNumber(1), "ann")
-  _ = before.record_review("ready", Review(travel()))
+  _ = before.record_review("ready", reviewed(travel(), before.releases_from(:commuting)))
 
   var after = copy before, tx = saved_state.fake_tx("", Moment.epoch())
   make_edit(edit after)
@@ -17,7 +22,7 @@ fn is_allowed(make_edit: fn(edit State) fails Rejection) -> Bool {
   tx.broken_rule is none
 }
 
-fn other_release() -> Release { Review(Layout(:commuting, "mode", "shift")).release() }
+fn other_release() -> Release { reviewed(Layout(:commuting, "mode", "shift")).release() }
 
 test "a release can't be changed or removed" {
   expect not is_allowed(state => state.releases.put(("out", Edition(1)), other_release()))
@@ -25,10 +30,10 @@ test "a release can't be changed or removed" {
 }
 
 test "nothing is released but what was reviewed" {
-  expect is_allowed(state => { _ = state.approve("ready", ReviewNumber(2), "ann") })
+  expect is_allowed(state => { _ = state.approve("ready", ReviewNumber(3), "ann") })
   expect not is_allowed(state => state.releases.put(("ready", Edition(1)), other_release()))
   expect not is_allowed(state => {
-    state.releases.put(("raw", Edition(1)), Review(travel()).release())
+    state.releases.put((each("raw", "late"), Edition(1)), reviewed(travel()).release())
   })
 }
 
@@ -36,5 +41,5 @@ test "a review of a layout that has since been edited isn't recorded" {
   var state = State {}
   _ = state.create("travel", travel())
   _ = state.change("travel", :merge(["car", "bus"]))
-  expect state.record_review("travel", Review(travel())) fails Rejection.changed
+  expect state.record_review("travel", reviewed(travel())) fails Rejection.changed
 }

@@ -4,23 +4,34 @@
 // something away. So every extra cell that stays hidden is needed, though another choice might need
 // fewer.
 import ./exposure { is_small, Position, positions }
+import ./reader { Reader }
 
 // Whether a cell is hidden, and why. Only statisticians may see this.
 pub type Mark =
   | shown
   | small
   | protects(Position)  // Showing it would expose that small count.
+  | protects_elsewhere  // With earlier releases, it would give away a count that they don't show.
+
+// What the reader already knows would expose this small count, even if everything were hidden.
+pub data AlreadyExposed { cell: Position }
 
 // The last row and the last column of `counts` are its totals.
-pub fn choose(counts: [List<Int>]) -> List<List<Mark>> {
+pub fn choose(counts: [List<Int>], take reader: Reader) -> List<List<Mark>> {
+  if exposure.find_exposed(counts, reader.unknown_cells()) is some(cell) {
+    fail AlreadyExposed { cell }
+  }
+
   var marks =
     counts.map(row => row.map(count => if is_small(count) { Mark.small } else { Mark.shown }))
-  var is_hidden = counts.map(row => row.map(count => count > 0))
   for cell in candidates(counts) {
-    is_hidden[cell.row][cell.column] = false
-    if exposure.find_exposed(counts, is_hidden) is some(exposed) {
-      is_hidden[cell.row][cell.column] = true
+    if reader.knows(cell) { continue }  // Hiding it would protect nothing.
+    if exposure.find_exposed(counts, reader.unknown_cells_if_shown(cell)) is some(exposed) {
       marks[cell.row][cell.column] = :protects(exposed)
+    } else if reader.would_learn_secret(cell) {
+      marks[cell.row][cell.column] = :protects_elsewhere
+    } else {
+      reader.show(cell)
     }
   }
 

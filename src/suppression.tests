@@ -1,15 +1,34 @@
 import ./helpers { with_totals }
+import ./reader { Sum }
+
+// Chooses for a reader who has seen no other table. Each cell that isn't a total is one record.
+fn choose_alone(counts: [List<Int>]) -> List<List<Mark>> {
+  (last_row, last_column) = (counts.size - 1, counts[0].size - 1)
+  records = positions(counts)
+    .filter(at => at.row < last_row and at.column < last_column and counts[at.row][at.column] > 0)
+  cells = List.filled_by(last_row + 1, row => List.filled_by(last_column + 1, column => {
+    Sum.of(
+      records.map(
+        at => (row == at.row or row == last_row) and (column == at.column or column == last_column)
+      )
+    )
+  }))
+
+  choose(counts, Reader(cells, Set(), Set())) catch _ {
+    panic("a table alone can always be protected")
+  }
+}
 
 // Draws each row, with s for a small count and x for an extra hidden cell.
 fn pattern(inner: [List<Int>]) -> List<Text> {
-  choose(with_totals(inner)).map(row => row.map(mark => symbol(mark)).join(""))
+  choose_alone(with_totals(inner)).map(row => row.map(mark => symbol(mark)).join(""))
 }
 
 fn symbol(mark: Mark) -> Str {
   match mark {
     :shown => "."
     :small => "s"
-    :protects(_) => "x"
+    :protects(_) | :protects_elsewhere => "x"
   }
 }
 
@@ -43,7 +62,7 @@ test "no small count is exposed, no line has one hidden cell, and every extra ce
 ) {
   counts =
     with_totals(List.filled_by(height, r => List.filled_by(width, c => Int(cells[5 * r + c]))))
-  marks = choose(counts)
+  marks = choose_alone(counts)
   is_hidden = marks.map(row => row.map(mark => mark is not :shown))
 
   expect exposure.find_exposed(counts, is_hidden) is none

@@ -8,6 +8,7 @@ import ./protocol
 import ./public
 import ./rejection { Rejection }
 import ./render
+import ./review { Unprotectable }
 import ./sign_in { Statistician }
 import ./staff
 import ./state { database }
@@ -37,6 +38,9 @@ pub fn handle_connection(edit connection: listener.Connection, tokens: config.To
     reply = session.respond(line, connection.socket, tokens) catch e {
       match e {
         Rejection(reason) => session.reject(reason)
+        Unprotectable(small) => Reply {
+          text: "ERR exposed earlier releases would give away {small.cell_name}; merge it with more\n",
+        }
         error.Error(failure) => not_saved(failure)
       }
     }

@@ -32,7 +32,7 @@ fn show_review(review: Review) -> List<Text> {
     (count, mark) = (counts[at.row][at.column], review.marks[at.row][at.column])
     cells[at.row].push(marked(count, mark))
     if reason(review.layout, mark) is some(why) {
-      reasons.push("  {cell_name(review.layout, at)} {why}")
+      reasons.push("  {review.layout.cell_name(at)} {why}")
     }
   }
 
@@ -46,7 +46,7 @@ fn marked(count: Int, mark: Mark) -> Text {
   match mark {
     :shown => "{count}"
     :small => "[{count}]"
-    :protects(_) => "({count})"
+    :protects(_) | :protects_elsewhere => "({count})"
   }
 }
 
@@ -54,10 +54,7 @@ fn marked(count: Int, mark: Mark) -> Text {
 fn reason(layout: Layout, mark: Mark) -> Text? {
   match mark {
     :shown | :small => none
-    :protects(small) => "protects {cell_name(layout, small)}"
+    :protects(small) => "protects {layout.cell_name(small)}"
+    :protects_elsewhere => "protects a count that earlier releases don't show"
   }
-}
-
-fn cell_name(layout: Layout, at: Position) -> Text {
-  "{layout.rows.headings()[at.row]}/{layout.columns.headings()[at.column]}"
 }

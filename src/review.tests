@@ -1,0 +1,101 @@
+import ./helpers { people_under, Plan }
+
+// Reviews and releases each layout in turn.
+fn release_all(layouts: [Layout]) -> List<Release> {
+  var releases = List<Release>()
+  for layout in layouts { releases.push(Review(layout, releases).release()) }
+  releases
+}
+
+fn travel() -> Layout { Layout(:commuting, "region", "mode") }
+
+test "a later edition keeps hiding what an earlier one hid" {
+  // By itself, this table has no small count to protect.
+  merged =
+    travel().edited(:merge(["walk", "cycle", "ferry", "bus"])).edited(:merge(["Holm", "Skerry"]))
+  expect Review(merged, []).marks.all(row => row.all(mark => mark is :shown))
+
+  // This one has none either, but it would show Caldmoor's 1 ferry passenger by subtraction.
+  revealing = travel().edited(:merge(["walk", "cycle"])).edited(:merge(["bus", "ferry"]))
+  expect Review(revealing, []).release().cells[2] == [172, 146, 114, 432]
+  expect release_all([travel(), revealing])[1].cells[2] == [172, none, none, 432]
+}
+
+test "two tables that merge a small count away differently can't be subtracted" {
+  with_cycle = travel().edited(:merge(["walk", "cycle", "ferry"]))
+  with_bus = travel().edited(:merge(["walk", "cycle"])).edited(:merge(["bus", "ferry"]))
+  releases = release_all([with_cycle, with_bus])
+  expect releases[0].cells[2] == [172, 145, 115, 432]
+  expect releases[1].cells[2] == [172, none, none, 432]
+}
+
+test "a total that one table hides isn't shown by another" {
+  releases =
+    release_all([Layout(:clinics, "region", "condition"), Layout(:clinics, "visits", "region")])
+  by_row = releases[0].cells.map(row => row[row.size - 1])
+  expect by_row == [920, 439, 333, 206, 76, none, none, 2018]
+  expect releases[1].cells.last() == by_row
+}
+
+test "the same table can be released again, with the same cells hidden" {
+  dataset = each(Dataset.all)
+  (rows, columns) = each((0, 1), (0, 2), (1, 2))
+  layout = Layout(dataset, dataset.dimensions()[rows].name, dataset.dimensions()[columns].name)
+  releases = release_all([layout, layout])
+  expect releases[0] == releases[1]
+}
+
+// A snooper who goes only by the releases' labels, and has a method of their own: they keep an
+// orthonormal basis of the sums that they've seen, in floating point.
+type Snooper { basis: List<List<F64>> = [] }
+
+// Returns the unit vector of what's new in a cell, or none if it follows from what's been seen.
+fn Snooper.news(self, people: [Int]) -> List<F64>? {
+  var rest = people.map(count => if count > 0 { 1.0 } else { 0.0 })
+  for direction in @basis {
+    var along = 0.0
+    for at, value in direction { along += value * rest[at] }
+    for at, value in direction { rest[at] -= along * value }
+  }
+
+  length = rest.sum(value => value * value).sqrt()
+  if length < 1e-6 { none } else { rest.map(value => value / length) }
+}
+
+// Each cell as it's published, and the people who are really in it.
+fn cells_of(release: Release) -> List<(Int?, List<Int>)> {
+  layout = release.layout
+  (rows, columns) = (layout.rows.headings(), layout.columns.headings())
+  positions(release.cells).map(at => {
+    people = people_under(layout.dataset, "{rows[at.row]}", "{columns[at.column]}")
+    (release.cells[at.row][at.column], people)
+  })
+}
+
+test "across any releases, what's shown is true and what's hidden can't be worked out" (
+  dataset: Dataset,
+  plans: [Plan; 4],
+) {
+  set_time_limit(120s)
+  var releases = List<Release>()
+  for plan in plans {
+    review = Review(plan.layout(dataset), releases) catch _ {
+      expect not releases.is_empty()
+      continue
+    }
+
+    releases.push(review.release())
+  }
+
+  var snooper = Snooper {}
+  cells = releases.flat_map(release => cells_of(release))
+  for (published, people) in cells {
+    count = published else continue
+    expect count == people.sum()
+    if snooper.news(people) is some(direction) { snooper.basis.push(direction) }
+  }
+
+  for (published, people) in cells {
+    if published is none { expect snooper.news(people) is not none }
+  }
+}
