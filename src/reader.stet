@@ -52,30 +52,47 @@ fn inverse(weight: Weight) -> Weight {
   product
 }
 
-// What a reader doesn't know yet of a new table's cells, and of the counts that have to stay
-// secret.
-pub type Reader { cells: List<List<Sum>>, secrets: Set<Sum> }
-
-pub fn Reader.new(cells: [List<Sum>], published: Set<Sum>, secrets: Set<Sum>) -> Reader {
-  var facts = List<Sum>()
-  for sum in published {
+// Adds to `facts` what each of the sums tells that they don't.
+fn learn_all(edit facts: List<Sum>, sums: Set<Sum>) {
+  for sum in sums {
     news = sum.given(facts)
     if not news.is_known() { facts.push(news) }
   }
-
-  after_learning(cells, secrets, facts)
 }
 
-fn after_learning(cells: [List<Sum>], secrets: Set<Sum>, facts: [Sum]) -> Reader {
+fn cells_given(cells: [List<Sum>], facts: [Sum]) -> List<List<Sum>> {
+  cells.map(row => row.map(cell => cell.given(facts)))
+}
+
+// The cells of earlier releases.
+pub data History { shown: Set<Sum> = Set(), hidden: Set<Sum> = Set() }
+
+// Someone who has kept every earlier release, and is now being shown a new table.
+pub type Reader {
+  cells: List<List<Sum>>,  // What they don't know of each cell.
+  cells_beyond_hidden: List<List<Sum>>,  // What they wouldn't know even if nothing had been hidden.
+  secrets: Set<Sum>,  // What they don't know of other counts that they mustn't learn.
+}
+
+pub fn Reader.new(cells: [List<Sum>], history: History, secrets: Set<Sum>) -> Reader {
+  var facts = List<Sum>()
+  learn_all(edit facts, history.shown)
+  var all_facts = copy facts
+  learn_all(edit all_facts, history.hidden)
+
   Reader {
-    cells: cells.map(row => row.map(cell => cell.given(facts))),
+    cells: cells_given(cells, facts),
+    cells_beyond_hidden: cells_given(cells, all_facts),
     secrets: Set.of(secrets.map(secret => secret.given(facts))),
   }
 }
 
 pub fn Reader.show(edit self, cell: Position) {
-  news = copy @cells[cell.row][cell.column]
-  self = after_learning(@cells, @secrets, [news])
+  news = [copy @cells[cell.row][cell.column]]
+  news_beyond_hidden = [copy @cells_beyond_hidden[cell.row][cell.column]]
+  @cells = cells_given(@cells, news)
+  @cells_beyond_hidden = cells_given(@cells_beyond_hidden, news_beyond_hidden)
+  @secrets = Set.of(@secrets.map(secret => secret.given(news)))
 }
 
 pub fn Reader.knows(self, cell: Position) -> Bool { @cells[cell.row][cell.column].is_known() }
@@ -91,6 +108,10 @@ pub fn Reader.unknown_cells_if_shown(self, cell: Position) -> List<List<Bool>> {
   @cells.map(row => row.map(other => not other.is_known() and other != news))
 }
 
+// Whether showing a cell would give away a secret, or any new sum or difference of the cells that
+// earlier releases hide. Even a sum is too much, since two that add up to 5 must both be small.
 pub fn Reader.would_learn_secret(self, cell: Position) -> Bool {
-  not @knows(cell) and @secrets.has(@cells[cell.row][cell.column])
+  if @knows(cell) { return false }
+  @cells_beyond_hidden[cell.row][cell.column].is_known()
+    or @secrets.has(@cells[cell.row][cell.column])
 }

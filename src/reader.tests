@@ -1,12 +1,11 @@
 // Sums are written as letters, so "ab" is the first two of four records.
 fn sum(letters: Str) -> Sum { Sum.of("abcd".bytes.map(record => letters.has(record))) }
 
-fn reader(cells: [Str], published: [Str], secrets: [Str] = []) -> Reader {
-  Reader(
-    [cells.map(cell => sum(cell))],
-    Set.of(published.map(cell => sum(cell))),
-    Set.of(secrets.map(cell => sum(cell))),
-  )
+fn sums(words: [Str]) -> Set<Sum> { Set.of(words.map(letters => sum(letters))) }
+
+fn reader(cells: [Str], shown: [Str], hidden: [Str] = [], secrets: [Str] = []) -> Reader {
+  history = History { shown: sums(shown), hidden: sums(hidden) }
+  Reader([cells.map(cell => sum(cell))], history, sums(secrets))
 }
 
 const first: Position = Position { row: 0, column: 0 }
@@ -28,13 +27,23 @@ test "a secret is given away by the last number that's needed for it" {
   expect someone.knows(first) and someone.would_learn_secret(second)
 }
 
+test "nothing new may be learned of the cells that were hidden, not even their sum" {
+  expect reader(["ab"], [], hidden: ["a", "b"]).would_learn_secret(first)
+  expect not reader(["ab"], ["abc", "c"], hidden: ["a", "b"]).would_learn_secret(first)
+
+  var someone = reader(["abc", "c"], [], hidden: ["a", "b"])
+  expect not someone.would_learn_secret(first)
+  someone.show(first)
+  expect someone.would_learn_secret(Position { row: 0, column: 1 })
+}
+
 test "looking ahead agrees with showing the cell" (
   cells: [[Bool; 4]; 5],
   published: List<[Bool; 4]>,
 ) {
   var someone = Reader(
     [cells.map(cell => Sum.of(cell))],
-    Set.of(published.first_items(3).map(cell => Sum.of(cell))),
+    History { shown: Set.of(published.first_items(3).map(cell => Sum.of(cell))) },
     Set(),
   )
   expected = someone.unknown_cells_if_shown(first)

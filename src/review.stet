@@ -3,7 +3,7 @@ import server/store
 import ./datasets { Dataset }
 import ./exposure { is_small, positions }
 import ./layout { Layout }
-import ./reader { Reader, Sum }
+import ./reader { History, Reader, Sum }
 import ./release { Release }
 import ./suppression { Mark }
 
@@ -22,7 +22,8 @@ pub data Unprotectable { cell_name: Text }
 
 // `earlier` is all that has been released from the layout's dataset.
 pub fn Review.new(layout: Layout, earlier: [Release]) -> Review {
-  marks = suppression.choose(layout.counts(), reader_of(layout, earlier)) catch e {
+  snooper = Reader(sums_of(layout), history_of(earlier), small_counts(layout.dataset))
+  marks = suppression.choose(layout.counts(), snooper) catch e {
     fail Unprotectable { cell_name: layout.cell_name(e.cell) }
   }
 
@@ -34,18 +35,22 @@ pub fn Review.release(self) -> Release {
   Release(@layout, @marks.map(row => row.map(mark => mark is not :shown)))
 }
 
-// Someone who has kept every earlier release. They mustn't learn what those hide.
-fn reader_of(layout: Layout, earlier: [Release]) -> Reader {
-  var published = Set<Sum>(), secrets = small_counts(layout.dataset)
-  for release in earlier {
+fn history_of(releases: [Release]) -> History {
+  var history = History {}
+  for release in releases {
     sums = sums_of(release.layout)
     for at in positions(sums) {
-      sum = sums[at.row][at.column]
-      if release.cells[at.row][at.column] is none { secrets.add(sum) } else { published.add(sum) }
+      edit cells = if release.cells[at.row][at.column] is none {
+        history.hidden
+      } else {
+        history.shown
+      }
+
+      cells.add(sums[at.row][at.column])
     }
   }
 
-  Reader(sums_of(layout), published, secrets)
+  history
 }
 
 // The dataset's small counts, by one, two or all three dimensions. They're secret even if no table

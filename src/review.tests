@@ -21,6 +21,13 @@ test "a later edition keeps hiding what an earlier one hid" {
   expect release_all([travel(), revealing])[1].cells[2] == [172, none, none, 432]
 }
 
+test "a later edition doesn't show that two hidden cells add up to 5" {
+  // Skerry has 4 who walk and 1 who cycles.
+  merged = travel().edited(:merge(["walk", "cycle"])).edited(:merge(["bus", "ferry"]))
+  expect Review(merged, []).release().cells[6][2] == 5
+  expect release_all([travel(), merged])[1].cells[6][2] is none
+}
+
 test "two tables that merge a small count away differently can't be subtracted" {
   with_cycle = travel().edited(:merge(["walk", "cycle", "ferry"]))
   with_bus = travel().edited(:merge(["walk", "cycle"])).edited(:merge(["bus", "ferry"]))

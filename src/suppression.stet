@@ -11,7 +11,7 @@ pub type Mark =
   | shown
   | small
   | protects(Position)  // Showing it would expose that small count.
-  | protects_elsewhere  // With earlier releases, it would give away a count that they don't show.
+  | protects_elsewhere  // With earlier releases, it would tell of a count that they don't show.
 
 // What the reader already knows would expose this small count, even if everything were hidden.
 pub data AlreadyExposed { cell: Position }

@@ -1,5 +1,5 @@
 import ./helpers { with_totals }
-import ./reader { Sum }
+import ./reader { History, Sum }
 
 // Chooses for a reader who has seen no other table. Each cell that isn't a total is one record.
 fn choose_alone(counts: [List<Int>]) -> List<List<Mark>> {
@@ -14,7 +14,7 @@ fn choose_alone(counts: [List<Int>]) -> List<List<Mark>> {
     )
   }))
 
-  choose(counts, Reader(cells, Set(), Set())) catch _ {
+  choose(counts, Reader(cells, History {}, Set())) catch _ {
     panic("a table alone can always be protected")
   }
 }
