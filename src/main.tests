@@ -1,6 +1,6 @@
 // These tests run the real main on a simulated network, disk and clock.
 import tasks
-import server/scenarios { checkpoint, power_loss, send_sigterm, start, write_bytes }
+import server/scenarios { checkpoint, power_loss, send_sigterm, set_disk_fault, start, write_bytes }
 
 with scenarios
 
@@ -329,6 +329,56 @@ test "a line that isn't a command closes a stranger's connection, but not a stat
     expect status("ann", "HELLO") == "unknown"
     expect status("ann", "HELP") == "OK"
     expect status("talker", "x".repeat(1_025)) == "long"
+  })
+}
+
+test "a release and a waiting review survive a power failure" {
+  with_server(() => {
+    run_all(["NEW travel commuting region mode", "REVIEW travel", "APPROVE travel 1"])
+    run_all(["MERGE travel car bus", "REVIEW travel"])
+    (published, draft) = (send("visitor", "SHOW travel"), send("ann", "DRAFT travel"))
+
+    power_loss()
+    start([])
+    expect send("later", "SHOW travel") == published
+    log_in("later", "bo")
+    expect send("later", "DRAFT travel") == draft
+    expect status("later", "APPROVE travel 2") == "OK"
+  })
+}
+
+test "an approval that can't be saved releases nothing, and can be tried again" {
+  with_server(() => {
+    run_all(["NEW travel commuting region mode", "REVIEW travel"])
+    set_disk_fault(:full)
+    expect status("ann", "APPROVE travel 1") == "down"
+    expect send("visitor", "RELEASES") == "OK 0"
+
+    set_disk_fault(:ok)
+    expect send("ann", "APPROVE travel 1") == "OK 1\nreleased travel edition 1"
+  })
+}
+
+test "whatever fails, an approval happens whole or not at all, and a confirmed one is kept" {
+  with_server(() => {
+    run_all(["NEW shifts commuting mode shift", "REVIEW shifts"])
+    reply = simulate(() => status("ann", "APPROVE shifts 1"))
+
+    log_in("later", "ann")
+    outcome = (status("visitor", "SHOW shifts"), status("later", "APPROVE shifts 1"))
+    expect outcome == ("OK", "released") or (outcome == ("unreleased", "OK") and reply != "OK")
+  })
+}
+
+test "whatever fails, an edit is never kept without voiding the review" {
+  with_server(() => {
+    run_all(["NEW shifts commuting mode shift", "REVIEW shifts"])
+    reply = simulate(() => status("ann", "MERGE shifts car bus"))
+
+    log_in("later", "ann")
+    is_edited = send("later", "DRAFT shifts").contains("car+bus")
+    expect is_edited or reply != "OK"
+    expect status("later", "APPROVE shifts 1") == if is_edited { "unreviewed" } else { "OK" }
   })
 }
 
