@@ -3,7 +3,7 @@
 ## Open questions
 1. **How small is small?** The spec doesn't say. Here it's 1 to 4. A zero identifies nobody, so it's always shown.
 2. **Is it enough that the desk never says why a cell is hidden?** All hidden cells look alike, and a table's numbers never show that one of them is small. But they can show that one is too large to be small, and so was hidden for another's sake. Preventing that would hide most of a table. Nor does a review allow for a reader who reasons from how the desk picks its extra cells.
-3. **Do two releases of one dataset have to protect each other?** The spec speaks of one table, but a second could give away what the first hides. Here they do: adding and subtracting across releases finds no hidden value, and a release tells no new sum or difference of the cells that earlier ones hide. Two gaps remain. Reasoning from bounds, such as "these two add up to 2, so both are 1", is ruled out within each table, but not across tables. And subtraction can give the small count of a merged group that no release has as a cell. A table that has that cell is then refused.
+3. **Do two releases of one dataset have to protect each other?** The spec speaks of one table, but a second could give away what the first hides. Here they do: adding and subtracting across releases finds no hidden value, nor a small count of any table that could be made, and a release tells no new sum or difference of the cells that earlier ones hide. A gap remains. Reasoning from bounds, such as "these two add up to 2, so both are 1", is ruled out within each table, but not across tables. So several releases together can show that a count is small, though not by subtraction alone. A review that meets such a count is refused.
 4. **Can a release be withdrawn?** Not here, since "approval freezes the table" and the public may have a copy. An edit starts the next edition, and the earlier ones stay.
 
 ## Rules that must always hold

@@ -252,21 +252,13 @@ test "when two tables from one dataset are approved at once, one needs another r
 
 test "a review is refused if earlier releases would give a small count away" {
   with_server(() => {
-    run_all(["NEW travel commuting region mode", "MERGE travel bus ferry"])
-    for at, third in ["Fernvale", "Dunmere"] {
-      run_all([
-        "MERGE travel Holm Skerry {third}",
-        "REVIEW travel",
-        "APPROVE travel {at + 1}",
-        "SPLIT travel Holm",
-      ])
-    }
-
-    run_all(["MERGE travel Holm Skerry"])
-    expect send("ann", "REVIEW travel")
-      == "ERR exposed earlier releases would give away Holm+Skerry/cycle; merge it with more"
-    expect status("ann", "APPROVE travel 3") == "unreviewed"
-    run_all(["MERGE travel walk cycle", "REVIEW travel"])
+    run_all(["NEW care clinics visits region", "MERGE care twice monthly"])
+    run_all(["REVIEW care", "APPROVE care 1", "SPLIT care twice", "MERGE care Caldmoor Skerry"])
+    run_all(["REVIEW care", "APPROVE care 2", "SPLIT care Skerry", "MERGE care Fernvale Holm"])
+    expect send("ann", "REVIEW care")
+      == "ERR exposed earlier releases would give away twice/Skerry; merge it with more"
+    expect status("ann", "APPROVE care 3") == "unreviewed"
+    run_all(["MERGE care Holm Skerry", "REVIEW care"])
   })
 }
 

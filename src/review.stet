@@ -1,7 +1,7 @@
 // The outcome of reviewing a table: which cells to hide, and why.
 import server/store
-import ./datasets { Dataset }
-import ./exposure { is_small, positions }
+import ./datasets { Dataset, DimensionId, Record }
+import ./exposure { is_small, positions, smallest_safe_count }
 import ./layout { Layout }
 import ./reader { History, Reader, Sum }
 import ./release { Release }
@@ -53,29 +53,54 @@ fn history_of(releases: [Release]) -> History {
   history
 }
 
-// The dataset's small counts, by one, two or all three dimensions. They're secret even if no table
-// has them, since two tables that merge one away differently could be subtracted.
+// The dataset's small records, and the small counts of any table that could be made from it.
+// They're secret even if no release has them, since two that merge one away differently could be
+// subtracted.
 fn small_counts(dataset: Dataset) -> Set<Sum> {
   records = dataset.records()
   var found = Set<Sum>()
   for record in records {
-    for dimensions in 1..8 {  // A bit for each dimension.
-      is_alike = records.map(other => {
-        3.all_below(
-          at => ((dimensions >> at) & 1) == 0 or other.categories[at] == record.categories[at]
-        )
-      })
+    if is_small(record.count) { found.add(Sum.of(records.map(other => other == record))) }
+  }
 
-      var count = 0
-      for at, other in records {
-        if is_alike[at] { count += other.count }
+  for (down, across) in [(0, 1), (0, 2), (1, 2)] {
+    columns = every_group(dataset, across)
+    for in_row in every_group(dataset, down) {
+      for in_column in columns {
+        if has_small_count(records, in_row, in_column) { found.add(cell_sum(in_row, in_column)) }
       }
-
-      if is_small(count) { found.add(Sum.of(is_alike)) }
     }
   }
 
   found
+}
+
+// For each way to merge some of a dimension's categories, which records it covers.
+fn every_group(dataset: Dataset, dimension: DimensionId) -> List<List<Bool>> {
+  var groups: List<List<Bool>> = [dataset.records().map(_ => false)]
+  for category in 0..dataset.dimensions()[dimension].categories.size {
+    larger = groups.map(group => List.filled_by(group.size, at => {
+      group[at] or dataset.records()[at].categories[dimension] == category
+    }))
+
+    groups.extend(larger)
+  }
+
+  groups
+}
+
+fn has_small_count(records: [Record], in_row: [Bool], in_column: [Bool]) -> Bool {
+  var count = 0
+  for at, record in records {
+    if in_row[at] and in_column[at] { count += record.count }
+    if count >= smallest_safe_count { return false }
+  }
+
+  is_small(count)
+}
+
+fn cell_sum(in_row: [Bool], in_column: [Bool]) -> Sum {
+  Sum.of(List.filled_by(in_row.size, at => in_row[at] and in_column[at]))
 }
 
 fn sums_of(layout: Layout) -> List<List<Sum>> {
@@ -84,7 +109,5 @@ fn sums_of(layout: Layout) -> List<List<Sum>> {
     layout.rows.headings().map(row => records.map(record => layout.rows.covers(row, record)))
   in_columns = layout.columns.headings()
     .map(column => records.map(record => layout.columns.covers(column, record)))
-  in_rows.map(in_row => in_columns.map(in_column => {
-    Sum.of(List.filled_by(records.size, at => in_row[at] and in_column[at]))
-  }))
+  in_rows.map(in_row => in_columns.map(in_column => cell_sum(in_row, in_column)))
 }

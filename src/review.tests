@@ -36,6 +36,17 @@ test "two tables that merge a small count away differently can't be subtracted" 
   expect releases[1].cells[2] == [172, none, none, 432]
 }
 
+test "subtraction doesn't give the small count of a group that no release has" {
+  // Holm and Skerry have 4 cyclists between them, and Fernvale has 11.
+  merged = travel().edited(:merge(["bus", "ferry"]))
+  releases = release_all(["Fernvale", "Dunmere"].map(third => {
+    merged.edited(:merge(["Holm", "Skerry", third]))
+  }))
+
+  expect releases[0].cells[4] == [81, 97, 31, 15, 224]
+  expect releases[1].cells[4][3] is none
+}
+
 test "a total that one table hides isn't shown by another" {
   releases =
     release_all([Layout(:clinics, "region", "condition"), Layout(:clinics, "visits", "region")])
@@ -82,6 +93,7 @@ fn cells_of(release: Release) -> List<(Int?, List<Int>)> {
 test "across any releases, what's shown is true and what's hidden can't be worked out" (
   dataset: Dataset,
   plans: [Plan; 4],
+  unreleased: Plan,
 ) {
   set_time_limit(120s)
   var releases = List<Release>()
@@ -104,5 +116,10 @@ test "across any releases, what's shown is true and what's hidden can't be worke
 
   for (published, people) in cells {
     if published is none { expect snooper.news(people) is not none }
+  }
+
+  // Nor can they work out a small count of a table that wasn't released.
+  for (_, people) in cells_of(Review(unreleased.layout(dataset), []).release()) {
+    if 1 <= people.sum() <= 4 { expect snooper.news(people) is not none }
   }
 }
