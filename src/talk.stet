@@ -20,6 +20,7 @@ pub const options: listener.Options = listener.Options {
   request_read_timeout: 1m,
   shutdown_timeout: 4s,
   files_per_connection: 0,
+  memory_per_connection: 256 << 10,  // A full desk's RELEASES is about 90 KB.
 }
 
 // A session is public until it signs in.

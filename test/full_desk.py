@@ -1,0 +1,145 @@
+#!/usr/bin/env python3
+"""Fills the built desk to its limits from several sessions at once, kills it, and reads it all back.
+
+The test runner sets PROGRAM and PORT.
+"""
+import csv
+import os
+import random
+import socket
+import subprocess
+from concurrent.futures import ThreadPoolExecutor
+from itertools import takewhile
+
+LIMIT = 1000  # of tables, and of releases
+TOKEN = "ann-0123456789abcdef"
+PORT = int(os.environ["PORT"])
+
+# The largest dataset's dimensions.
+CATEGORIES = {
+    "region": "Ashford Brightwater Caldmoor Dunmere Fernvale Holm Skerry".split(),
+    "condition": "asthma diabetes heart arthritis cancer epilepsy".split(),
+    "visits": "once twice quarterly monthly".split(),
+}
+
+
+class Session:
+    def __init__(self, signs_in=False):
+        self.stream = socket.create_connection(("127.0.0.1", PORT), timeout=60).makefile("rw")
+        self.reply()
+        if signs_in:
+            self.run(f"LOGIN {TOKEN}")
+
+    def reply(self):
+        """Returns "OK" and the reply's lines, or the word that follows "ERR"."""
+        status, rest = self.stream.readline().split()[:2]
+        if status == "ERR":
+            return rest, []
+        return status, [self.stream.readline().rstrip("\n") for _ in range(int(rest))]
+
+    def send(self, request):
+        print(request, file=self.stream, flush=True)
+        return self.reply()
+
+    def status(self, request):
+        return self.send(request)[0]
+
+    def run(self, request):
+        status, lines = self.send(request)
+        assert status == "OK", f"{request} gave {status}"
+        return lines
+
+
+def start():
+    server = subprocess.Popen(
+        [os.environ["PROGRAM"], "--listen", f"127.0.0.1:{PORT}"],
+        env={"TOKENS": f"ann:{TOKEN}"},
+        stdout=subprocess.PIPE,
+        stderr=open("log", "a"),
+    )
+    assert server.stdout.readline().startswith(b"listening on"), open("log").read()
+    return server
+
+
+def name(number):
+    return f"{number:040}"  # as long as a name can be
+
+
+def in_sessions(work, signs_in):
+    """Calls work(session, number) for each table, from 8 sessions at once."""
+
+    def take_share(first):
+        session = Session(signs_in)
+        for number in range(first, LIMIT, 8):
+            work(session, number)
+
+    with ThreadPoolExecutor(8) as pool:
+        list(pool.map(take_share, range(8)))
+
+
+def build(session, number):
+    choice = random.Random(number)
+    rows, columns = choice.sample(list(CATEGORIES), 2)
+    session.run(f"NEW {name(number)} clinics {rows} {columns}")
+    merged = choice.sample(CATEGORIES[choice.choice([rows, columns])], choice.choice([2, 3]))
+    session.run(f"MERGE {name(number)} {' '.join(merged)}")
+
+
+def review(session, table):
+    """Returns the review's number, from a heading that ends "(review 7 awaits approval)"."""
+    status, lines = session.send(f"REVIEW {table}")
+    if status == "exposed":
+        # Earlier releases leave no way to protect the smallest region, so do as the desk advises.
+        session.run(f"MERGE {table} Skerry Holm Fernvale")
+        status, lines = session.send(f"REVIEW {table}")
+    assert status == "OK", f"REVIEW {table} gave {status}"
+    return lines[0].split()[-3]
+
+
+def release(session, number):
+    """Returns the table as statisticians see it, with its hidden counts in brackets."""
+    table = name(number)
+    session.run(f"APPROVE {table} {review(session, table)}")
+    grid = takewhile(lambda line: not line.startswith("hidden:"), session.run(f"DRAFT {table}")[1:])
+    return [line.split() for line in grid]
+
+
+def check_download(session, number, worksheet):
+    published = list(csv.reader(session.run(f"DOWNLOAD {name(number)}")))
+    assert published == [["x" if cell[0] in "[(" else cell for cell in row] for row in worksheet]
+    for line in published + list(zip(*published)):
+        assert line.count("x") != 1, published
+        assert not set(line) & {"1", "2", "3", "4"}, published
+    assert published[-1][-1] == "2018", published
+
+
+def check_limits(ann):
+    assert len(ann.run("TABLES")) == LIMIT
+    assert ann.status("NEW another housing region age") == "full"
+
+    table = name(0)
+    ann.run(f"PICK {table} region condition")
+    ann.run(f"MERGE {table} asthma {' diabetes heart' * 64}".ljust(1024))
+    ann.run(f"SPLIT {table} asthma")
+    assert ann.status(f"APPROVE {table} {review(ann, table)}") == "full"
+    assert ann.status("HELP".ljust(1025)) == "long"
+
+
+server = start()
+try:
+    in_sessions(build, signs_in=True)
+    ann = Session(signs_in=True)
+    worksheets = [release(ann, number) for number in range(LIMIT)]
+    check_limits(ann)
+
+    server.kill()
+    server.wait()
+    server = start()
+    assert len(Session().run("RELEASES")) == LIMIT
+    assert Session().run(f"SHOW {name(LIMIT - 1)} 1")[0].endswith("(edition 1)")
+    in_sessions(lambda visitor, n: check_download(visitor, n, worksheets[n]), signs_in=False)
+
+    server.terminate()
+    assert server.wait(20) == 0
+finally:
+    server.kill()
