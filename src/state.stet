@@ -28,7 +28,8 @@ pub State is saved_state.Stored {
   // This runs after every change, and nothing is saved if a rule is broken.
   fn rules(before: State, after: State, edit tx: saved_state.Tx) {
     are_frozen = after.releases.all_old_rows(before.releases, _ => false)
-    tx.guard_rule("a release is never changed or removed", are_frozen)
+    kept_are_frozen = tx.keeps_rule("a release is never changed or removed", are_frozen)
+    proved require kept_are_frozen
 
     were_reviewed = after.releases.all_changes(before.releases, (key, _, release) => {
       before.drafts.get(key.0) is some(:reviewed(review, _))
@@ -36,7 +37,8 @@ pub State is saved_state.Stored {
         and release == review.release()
     })
 
-    tx.guard_rule("what's released is what was reviewed", were_reviewed)
+    kept_were_reviewed = tx.keeps_rule("what's released is what was reviewed", were_reviewed)
+    proved require kept_were_reviewed
   }
 }
 
