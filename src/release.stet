@@ -62,5 +62,7 @@ fn has_lone_hidden_in_column(cells: [List<Int?>]) -> Bool {
 }
 
 fn hidden_in_column(cells: [List<Int?>], column: Int) -> Size {
+  claim result == cells.count(row => 0 <= column < row.size and row[column] is none)
+
   cells.count(row => row.get(column) is some(none))
 }
