@@ -13,3 +13,15 @@
 4. Public sessions see only what has been released, and never a hidden value or why it was hidden.
 5. What's released is exactly what was reviewed, so any edit requires another review.
 6. A release never changes, and isn't lost once it's confirmed.
+
+## Other rules
+- Any statistician may edit, review or approve any table, even their own. Tables aren't deleted.
+- Totals are hidden if they're small, and otherwise only as a last resort.
+- Review numbers count up across all tables. A second review that finds the same keeps its number, and a rejected edit voids nothing.
+- A release voids the waiting reviews of its dataset's other tables (`ERR overtaken`).
+- A review is refused if earlier releases leave no way to protect one of its small counts (`ERR exposed`).
+- A merged row or column is labeled with its categories, as in `Holm+Skerry`, and can be named by any of them. `PICK` keeps the merges of a dimension that stays.
+- `SHOW` and `DOWNLOAD` give the latest edition unless one is named. To the public, an unreleased table is the same as a missing one.
+- Commands may be in any case, but names and categories must match exactly. A table's name has 1 to 40 of `a-z`, `0-9` and `-`.
+- The desk holds up to 1,000 tables and 1,000 releases (`ERR full`).
+- A connection is closed after a wrong token, a line over 1,024 bytes, 15 idle minutes, or an unknown command from the public.
