@@ -1,6 +1,8 @@
 // These tests run the real main on a simulated network, disk and clock.
 import tasks
-import server/scenarios { checkpoint, power_loss, send_sigterm, set_disk_fault, start, write_bytes }
+import server/scenarios {
+  checkpoint, power_loss, send_sigterm, set_disk_fault, start, wait, write_bytes,
+}
 
 with scenarios
 
@@ -351,10 +353,16 @@ test "an approval that can't be saved releases nothing, and can be tried again" 
   })
 }
 
+fn status_under_faults(request: Str) -> Text {
+  reply = simulate(() => status("ann", request))
+  wait(1m)  // If the connection was cut, the change may still be on its way to a slow disk.
+  reply
+}
+
 test "whatever fails, an approval happens whole or not at all, and a confirmed one is kept" {
   with_server(() => {
     run_all(["NEW shifts commuting mode shift", "REVIEW shifts"])
-    reply = simulate(() => status("ann", "APPROVE shifts 1"))
+    reply = status_under_faults("APPROVE shifts 1")
 
     log_in("later", "ann")
     outcome = (status("visitor", "SHOW shifts"), status("later", "APPROVE shifts 1"))
@@ -365,7 +373,7 @@ test "whatever fails, an approval happens whole or not at all, and a confirmed o
 test "whatever fails, an edit is never kept without voiding the review" {
   with_server(() => {
     run_all(["NEW shifts commuting mode shift", "REVIEW shifts"])
-    reply = simulate(() => status("ann", "MERGE shifts car bus"))
+    reply = status_under_faults("MERGE shifts car bus")
 
     log_in("later", "ann")
     is_edited = send("later", "DRAFT shifts").contains("car+bus")
