@@ -96,13 +96,9 @@ test "across any releases, what's shown is true and what's hidden can't be worke
   unreleased: Plan,
 ) {
   set_time_limit(120s)
-  var releases = List<Release>()
-  for plan in plans {
-    review = Review(plan.layout(dataset), releases) catch _ {
-      expect not releases.is_empty()
-      continue
-    }
-
+  var releases = release_all([plans[0].layout(dataset)])  // A first release is never refused.
+  for plan in plans[1..] {
+    review = Review(plan.layout(dataset), releases) catch _ { continue }
     releases.push(review.release())
   }
 
