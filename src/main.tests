@@ -264,6 +264,64 @@ test "a review is refused if earlier releases would give a small count away" {
   })
 }
 
+// Reviews a table and approves it. Returns its download.
+fn publish(name: Str) -> Text {
+  (_, heading_end) = send("ann", "REVIEW {name}").cut_text("(review ")
+  number = heading_end?.words().first() else panic("the review was refused")
+  run_all(["APPROVE {name} {number}"])
+  send("visitor", "DOWNLOAD {name}")
+}
+
+test "a second edition hides more if two hidden cells would have to be 1 each" {
+  with_server(() => {
+    run_all(["NEW t clinics region condition", "MERGE t diabetes epilepsy"])
+    _ = publish("t")
+    run_all(["SPLIT t diabetes"])
+    expect send("ann", "REVIEW t").contains("\n  Holm/diabetes protects ")
+    expect publish("t").contains("\nHolm,x,x,")
+  })
+}
+
+test "a second edition hides more if two hidden cells would have to add up to 5" {
+  with_server(() => {
+    run_all(["NEW t commuting region mode", "MERGE t bus walk cycle"])
+    expect publish("t").contains("\nSkerry,x,10,x,36\n")
+    run_all(["SPLIT t bus"])
+    expect publish("t").contains("\nSkerry,x,x,x,x,x,36\n")
+  })
+}
+
+test "a review is refused if hiding more can't keep a count from being known as small" {
+  with_server(() => {
+    run_all(["NEW t commuting region mode", "MERGE t Caldmoor Fernvale"])
+    expect publish("t").contains("\nCaldmoor+Fernvale,218,176,104,40,5,543\n")
+    run_all(["SPLIT t Caldmoor"])
+    expect send("ann", "REVIEW t")
+      == "ERR exposed earlier releases would give away Caldmoor/ferry; merge it with more"
+    expect send("ann", "TABLES").ends_with("needs review")
+    expect send("visitor", "RELEASES") == "OK 1\nt  edition 1  commuting, region by mode"
+
+    run_all(["PICK t region shift"])
+    expect not publish("t").has('x')
+  })
+}
+
+test "a merged edition can follow the detailed one" {
+  with_server(() => {
+    run_all(["NEW t commuting region mode"])
+    _ = publish("t")
+    run_all(["MERGE t Caldmoor Fernvale"])
+    expect publish("t").contains("\nCaldmoor+Fernvale,218,176,104,x,x,543\n")
+  })
+}
+
+test "one table under two names has the same download" {
+  with_server(() => {
+    run_all(["NEW one clinics region condition", "NEW two clinics region condition"])
+    expect publish("one") == publish("two")
+  })
+}
+
 test "when two statisticians approve at once, there's one release" {
   with_server(() => {
     run_all(["NEW travel commuting region mode", "REVIEW travel"])

@@ -63,6 +63,22 @@ test "the same table can be released again, with the same cells hidden" {
   expect releases[0] == releases[1]
 }
 
+test "a dataset's three unmerged tables hide the same number of cells in any order" {
+  (dataset, hidden) = each(
+    (Dataset.housing, [7, 0, 0]),
+    (Dataset.commuting, [9, 0, 0]),
+    (Dataset.clinics, [14, 13, 4]),
+  )
+  order = each([0, 1, 2], [0, 2, 1], [1, 0, 2], [1, 2, 0], [2, 0, 1], [2, 1, 0])
+  releases = release_all(order.map(at => {
+    (rows, columns) = [(0, 1), (0, 2), (1, 2)][at]
+    Layout(dataset, dataset.dimensions()[rows].name, dataset.dimensions()[columns].name)
+  }))
+
+  expect releases.map(release => release.cells.sum(row => row.count(cell => cell is none)))
+    == order.map(at => hidden[at])
+}
+
 // A snooper who goes only by the releases' labels, and has a method of their own: they keep an
 // orthonormal basis of the sums that they've seen, in floating point.
 type Snooper { basis: List<List<F64>> = [] }
