@@ -1,0 +1,119 @@
+// Searches for other counts that a dataset could have, given all that a reader knows of it.
+//
+// There's a count for each combination of categories, even an empty one. A reader knows that counts
+// are whole and not negative, what each shown cell adds up to, and that no hidden cell is zero.
+//
+// Across tables that's no longer a question about flows, as it is in exposure.stet. So this solves
+// it in fractions, and tries the whole numbers on either side of each one (branch and bound).
+import ./simplex { Effort, GaveUp, Limit, Tableau }
+
+// The positions of the combinations that a cell adds up.
+pub data Cell { parts: List<Size> }
+
+pub fn Cell.count(self, counts: [Int]) -> Int { @parts.sum(part => counts[part]) }
+
+pub type Puzzle {
+  pub readonly truth: List<Int>,
+  shown: List<(Cell, Int)> = [],
+  hidden: List<Cell> = [],
+  tableau: Tableau?,  // This has the shown cells, and is none if its numbers grew too large.
+}
+
+pub fn Puzzle.new(truth: List<Int>) -> Puzzle { Puzzle { truth, tableau: Tableau(truth) } }
+
+// Tells the reader a cell's true count.
+pub fn Puzzle.show(edit self, cell: Cell) {
+  count = cell.count(@truth)
+  @shown.push((cell, count))
+
+  edit tableau = @tableau else return
+  {
+    if count == 0 {
+      for part in cell.parts { tableau.fix([part]) }  // Every search would have to find this out.
+    } else {
+      tableau.fix(cell.parts)
+    }
+  } catch GaveUp(_) {
+    @tableau = none
+  }
+}
+
+// Tells the reader that a cell isn't zero.
+pub fn Puzzle.hide(edit self, cell: Cell) { @hidden.push(cell) }
+
+pub fn Puzzle.fits(self, counts: [Int]) -> Bool {
+  counts.size == @truth.size
+    and counts.all(count => count >= 0)
+    and @shown.all(((cell, count)) => cell.count(counts) == count)
+    and @hidden.all(cell => cell.count(counts) > 0)
+}
+
+pub type Outcome = found(List<Int>) | impossible | undecided
+
+// One hard search mustn't use up the effort that others need, or much memory.
+const max_steps = 100_000_000
+const max_limits = 200
+
+// Looks for counts that fit, and keep a cell within a limit.
+pub fn Puzzle.solve(self, cell: Cell, limit: Limit, edit effort: Effort) -> Outcome {
+  claim if result is :found(counts) { @fits(counts) and limit.allows(cell.count(counts)) }
+
+  tableau = @tableau else return :undecided
+  allowed = min(effort.steps_left, max_steps)
+  var share = Effort { steps_left: allowed }
+  outcome = @search(tableau, cell, limit, max_limits, edit share) catch GaveUp(_) {
+    Outcome.undecided
+  }
+
+  effort.steps_left -= allowed - share.steps_left
+  if outcome is :found(counts) and not (@fits(counts) and limit.allows(cell.count(counts))) {
+    panic("a search finds only counts that fit")
+  }
+
+  outcome
+}
+
+fn Puzzle.search(
+  self,
+  take tableau: Tableau,
+  cell: Cell,
+  limit: Limit,
+  limits_left: Int,
+  edit effort: Effort,
+) -> Outcome {
+  if limits_left == 0 { fail GaveUp {} }
+  if not tableau.restrict(cell.parts, limit, edit effort) { return :impossible }
+
+  if @find_fraction(tableau, edit effort) is some((uneven, below)) {
+    // The side that's nearer the truth is likelier to fit.
+    var sides = [Limit.at_most(below), Limit.at_least(below + 1)]
+    if below < uneven.count(@truth) { sides.reverse() }
+    outcome = @search(copy tableau, uneven, sides[0], limits_left - 1, edit effort)
+    if outcome is not :impossible { return outcome }
+    return @search(tableau, uneven, sides[1], limits_left - 1, edit effort)
+  }
+
+  // Few of the hidden cells ever come near zero, so each joins the tableau only when it does.
+  counts = List.filled_by(@truth.size, at => tableau.value([at]).0)
+  empty = @hidden.first_where(other => other.count(counts) == 0) else return :found(counts)
+  @search(tableau, empty, :at_least(1), limits_left - 1, edit effort)
+}
+
+// The least sum that isn't whole, and the whole number below it. Hidden cells come before single
+// combinations, which have so much freedom that they can pass a fraction around for a long time.
+fn Puzzle.find_fraction(self, tableau: Tableau, edit effort: Effort) -> (Cell, Int)? {
+  singles = List.filled_by(@truth.size, at => Cell { parts: [at] })
+  single = try least_fraction(singles, tableau, edit effort)
+  least_fraction(@hidden, tableau, edit effort) else single
+}
+
+fn least_fraction(cells: [Cell], tableau: Tableau, edit effort: Effort) -> (Cell, Int)? {
+  var fractions = List<(Cell, Int)>()
+  for cell in cells {
+    effort.spend(10 * cell.parts.size)  // Adding a fraction takes about ten steps.
+    (below, is_whole) = tableau.value(cell.parts)
+    if not is_whole { fractions.push((cell, below)) }
+  }
+
+  fractions.min_by(((_, below)) => below)
+}
