@@ -1,4 +1,6 @@
-import ./helpers { people_under, Plan }
+import ./helpers { people_under, Plan, Step }
+import ./layout { Edit }
+import ./outsider { given_away }
 
 // Reviews and releases each layout in turn.
 fn release_all(layouts: [Layout]) -> List<Release> {
@@ -112,11 +114,7 @@ test "across any releases, what's shown is true and what's hidden can't be worke
   unreleased: Plan,
 ) {
   set_time_limit(120s)
-  var releases = release_all([plans[0].layout(dataset)])  // A first release is never refused.
-  for plan in plans[1..] {
-    review = Review(plan.layout(dataset), releases) catch _ { continue }
-    releases.push(review.release())
-  }
+  releases = release_what_passes(plans.map(plan => plan.layout(dataset)))
 
   var snooper = Snooper {}
   cells = releases.flat_map(release => cells_of(release))
@@ -134,4 +132,51 @@ test "across any releases, what's shown is true and what's hidden can't be worke
   for (_, people) in cells_of(Review(unreleased.layout(dataset), []).release()) {
     if 1 <= people.sum() <= 4 { expect snooper.news(people) is not none }
   }
+}
+
+// Releases each layout that isn't refused. A first release never is.
+fn release_what_passes(layouts: [Layout]) -> List<Release> {
+  var releases = release_all(layouts[..1])
+  for layout in layouts[1..] {
+    review = Review(layout, releases) catch _ { continue }
+    releases.push(review.release())
+  }
+
+  releases
+}
+
+fn care() -> Layout { Layout(:clinics, "region", "condition") }
+
+test "the detail can follow a merged table, and gives nothing away" {
+  (detail, merge) = each(
+    (care(), Edit.merge(["diabetes", "epilepsy"])),
+    (travel(), Edit.merge(["bus", "walk", "cycle"])),
+  )
+  expect given_away(release_all([detail.edited(merge), detail])).keys() == []
+}
+
+test "three tables that are merged in different ways give nothing away" {
+  releases = release_what_passes([
+    care().edited(:merge(["cancer", "asthma", "epilepsy"])),
+    care().edited(:merge(["asthma", "epilepsy", "heart"])),
+    care().edited(:merge(["asthma", "arthritis"])),
+  ])
+  expect given_away(releases).keys() == []
+}
+
+test "whatever is released, each hidden cell could be another count, and one that isn't small" (
+  dataset: Dataset,
+  merges: [Step; 3],
+  other: Plan,
+  place: u8,
+) {
+  set_time_limit(120s)
+
+  // Region by the second dimension has the most small counts, and its editions overlap the most.
+  var plans = [merges[..2], merges[2..], merges[..1], merges[..0]].map(steps => {
+    Plan { rows: 0, uses_next: true, steps }
+  })
+
+  plans.insert(Int(place) % 5, other)
+  expect given_away(release_what_passes(plans.map(plan => plan.layout(dataset)))).keys() == []
 }

@@ -1,0 +1,89 @@
+// A reader who has every release of a dataset, and goes only by their labels and numbers.
+//
+// The desk's search suggests other counts to them, but they believe none until they've added it up
+// for themselves. So a fault in the search can't make a release look safe.
+import ./datasets { Dataset }
+import ./exposure { positions }
+import ./puzzle { Cell, Puzzle }
+import ./release { Release }
+import ./simplex { Effort, Limit }
+
+// Every combination of categories, by their names, and how many people have it.
+fn combinations(dataset: Dataset) -> List<(List<Text>, Int)> {
+  var all = List<(List<Text>, Int)>()
+  dimensions = dataset.dimensions()
+  for a, first in dimensions[0].categories {
+    for b, second in dimensions[1].categories {
+      for c, third in dimensions[2].categories {
+        record = dataset.records().first_where(record => record.categories == [a, b, c])
+        all.push(([first, second, third], record?.count else 0))
+      }
+    }
+  }
+
+  all
+}
+
+data Entry { name: Text, parts: List<Size>, published: Int? }
+
+fn Entry.sum(self, counts: [Int]) -> Int { @parts.sum(part => counts[part]) }
+
+fn entries_of(release: Release, all: [(List<Text>, Int)]) -> List<Entry> {
+  [rows, columns] = [release.layout.rows, release.layout.columns].map(axis => {
+    axis.headings().map(heading => {
+      label = "{heading}"
+      all.map(((names, _)) => label == "Total" or label.split('+').any(name => names.has(name)))
+    })
+  }) else panic("there are two axes")
+
+  positions(release.cells).map(at => Entry {
+    name: release.layout.cell_name(at),
+    parts: List.filled_by(all.size, part => Size(part))
+      .filter(part => rows[at.row][part] and columns[at.column][part]),
+    published: release.cells[at.row][at.column],
+  })
+}
+
+type Outsider { entries: List<Entry>, puzzle: Puzzle, believed: List<List<Int>> = [] }
+
+fn Outsider.could_believe(edit self, entry: Entry, limit: Limit) -> Bool {
+  if @believed.any(counts => limit.allows(entry.sum(counts))) { return true }
+
+  var effort = Effort { steps_left: Int.max_value() }
+  :found(counts) = @puzzle.solve(Cell { parts: entry.parts }, limit, edit effort) else return false
+  expect limit.allows(entry.sum(counts)) and counts.all(count => count >= 0)
+  expect @entries.all(other => if other.published is some(count) {
+    other.sum(counts) == count
+  } else {
+    other.sum(counts) != 0
+  })
+
+  @believed.push(counts)
+  true
+}
+
+// What the releases give away of their hidden cells, such as "Holm/epilepsy is small".
+pub fn given_away(releases: [Release]) -> Set<Text> {
+  all = combinations(releases[0].layout.dataset)
+  entries = releases.flat_map(release => entries_of(release, all))
+  var puzzle = Puzzle(all.map(((_, count)) => count))
+  for entry in entries {
+    cell = Cell { parts: entry.parts }
+    if entry.published is none { puzzle.hide(cell) } else { puzzle.show(cell) }
+  }
+
+  var outsider = Outsider { entries, puzzle }, found = Set<Text>()
+  for entry in entries {
+    if entry.published is not none { continue }
+    count = entry.sum(puzzle.truth)
+    if count <= 4 and not outsider.could_believe(entry, :at_least(5)) {
+      found.add("{entry.name} is small")
+    }
+
+    could_differ = outsider.could_believe(entry, :at_least(count + 1))
+      or outsider.could_believe(entry, :at_most(count - 1))
+    if not could_differ { found.add("{entry.name} is {count}") }
+  }
+
+  found
+}
