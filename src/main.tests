@@ -254,13 +254,12 @@ test "when two tables from one dataset are approved at once, one needs another r
 
 test "a review is refused if earlier releases would give a small count away" {
   with_server(() => {
-    run_all(["NEW care clinics visits region", "MERGE care twice monthly"])
-    run_all(["REVIEW care", "APPROVE care 1", "SPLIT care twice", "MERGE care Caldmoor Skerry"])
-    run_all(["REVIEW care", "APPROVE care 2", "SPLIT care Skerry", "MERGE care Fernvale Holm"])
+    run_all(["NEW care clinics region condition", "MERGE care cancer epilepsy"])
+    run_all(["REVIEW care", "APPROVE care 1", "SPLIT care cancer"])
     expect send("ann", "REVIEW care")
-      == "ERR exposed earlier releases would give away twice/Skerry; merge it with more"
-    expect status("ann", "APPROVE care 3") == "unreviewed"
-    run_all(["MERGE care Holm Skerry", "REVIEW care"])
+      == "ERR exposed earlier releases would give away Holm/cancer; merge it with more"
+    expect status("ann", "APPROVE care 2") == "unreviewed"
+    run_all(["MERGE care Fernvale Holm Skerry", "REVIEW care"])
   })
 }
 

@@ -38,7 +38,8 @@ fn entries_of(release: Release, all: [(List<Text>, Int)]) -> List<Entry> {
 
   positions(release.cells).map(at => Entry {
     name: release.layout.cell_name(at),
-    parts: List.filled_by(all.size, part => Size(part))
+    parts: List
+      .filled_by(all.size, part => Size(part))
       .filter(part => rows[at.row][part] and columns[at.column][part]),
     published: release.cells[at.row][at.column],
   })

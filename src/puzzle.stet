@@ -61,7 +61,7 @@ pub fn Puzzle.solve(self, cell: Cell, limit: Limit, edit effort: Effort) -> Outc
   tableau = @tableau else return :undecided
   allowed = min(effort.steps_left, max_steps)
   var share = Effort { steps_left: allowed }
-  outcome = @search(tableau, cell, limit, max_limits, edit share) catch GaveUp(_) {
+  outcome = @search(copy tableau, cell, limit, max_limits, edit share) catch GaveUp(_) {
     Outcome.undecided
   }
 

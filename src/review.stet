@@ -3,8 +3,10 @@ import server/store
 import ./datasets { Dataset, DimensionId, Record }
 import ./exposure { is_small, positions, smallest_safe_count }
 import ./layout { Layout }
+import ./puzzle { Cell }
 import ./reader { History, Reader, Sum }
 import ./release { Release }
+import ./sleuth { Clues, Sleuth }
 import ./suppression { Mark }
 
 // A review holds the layout that it was made for, so it can't be applied to an edited one. It's
@@ -17,14 +19,19 @@ pub type Review {
 
 pub Review is store.Row
 
-// No choice of hidden cells can protect this small count, given what's been released.
+// No choice of hidden cells can protect this count, given what's been released.
 pub data Unprotectable { cell_name: Text }
 
 // `earlier` is all that has been released from the layout's dataset.
 pub fn Review.new(layout: Layout, earlier: [Release]) -> Review {
   snooper = Reader(sums_of(layout), history_of(earlier), small_counts(layout.dataset))
-  marks = suppression.choose(layout.counts(), snooper) catch e {
-    fail Unprotectable { cell_name: layout.cell_name(e.cell) }
+  marks = suppression.choose(layout.counts(), snooper, sleuth_for(layout, earlier)) catch e {
+    cell_name = match e.place {
+      :here(at) => layout.cell_name(at)
+      :earlier(name) => name
+    }
+
+    fail Unprotectable { cell_name }
   }
 
   Review { layout, marks, releases_seen: earlier.size }
@@ -110,4 +117,47 @@ fn sums_of(layout: Layout) -> List<List<Sum>> {
   in_columns = layout.columns.headings()
     .map(column => records.map(record => layout.columns.covers(column, record)))
   in_rows.map(in_row => in_columns.map(in_column => cell_sum(in_row, in_column)))
+}
+
+fn sleuth_for(layout: Layout, earlier: [Release]) -> Sleuth {
+  all = combinations(layout.dataset)
+  var clues = Clues {}
+  for release in earlier {
+    cells = cells_in(release.layout, all)
+    for at in positions(cells) {
+      cell = cells[at.row][at.column]
+      if release.cells[at.row][at.column] is none {
+        _ = clues.hidden.get_or_insert_by(cell, () => release.layout.cell_name(at))
+      } else {
+        clues.shown.add(cell)
+      }
+    }
+  }
+
+  Sleuth(cells_in(layout, all), clues, all.map(record => Int(record.count)))
+}
+
+// The dataset's records, and one with a count of 0 for each combination that they leave out.
+fn combinations(dataset: Dataset) -> List<Record> {
+  counts = Map.of(dataset.records(), record => (record.categories, record.count))
+  sizes = dataset.dimensions().map(dimension => dimension.categories.size)
+  var all = List<Record>()
+  for a in 0..sizes[0] {
+    for b in 0..sizes[1] {
+      for c in 0..sizes[2] {
+        all.push(Record { categories: [a, b, c], count: counts.get([a, b, c]) else 0 })
+      }
+    }
+  }
+
+  all
+}
+
+fn cells_in(layout: Layout, all: [Record]) -> List<List<Cell>> {
+  in_columns = layout.columns.headings()
+    .map(column => all.map(record => layout.columns.covers(column, record)))
+  layout.rows.headings().map(row => {
+    parts = List.filled_by(all.size, at => Size(at)).filter(at => layout.rows.covers(row, all[at]))
+    in_columns.map(in_column => Cell { parts: parts.filter(at => in_column[at]) })
+  })
 }

@@ -155,6 +155,12 @@ test "the detail can follow a merged table, and gives nothing away" {
   expect given_away(release_all([detail.edited(merge), detail])).keys() == []
 }
 
+test "an edition that hides enough leaves room for the next" {
+  visits = Layout(:clinics, "visits", "region")
+  merges: List<List<Text>> = [["twice", "monthly"], ["Caldmoor", "Skerry"], ["Fernvale", "Holm"]]
+  expect given_away(release_all(merges.map(names => visits.edited(:merge(names))))).keys() == []
+}
+
 test "three tables that are merged in different ways give nothing away" {
   releases = release_what_passes([
     care().edited(:merge(["cancer", "asthma", "epilepsy"])),

@@ -1,20 +1,25 @@
 import ./helpers { with_totals }
+import ./puzzle { Cell }
 import ./reader { History, Sum }
+import ./sleuth { Clues }
 
-// Chooses for a reader who has seen no other table. Each cell that isn't a total is one record.
+// Chooses for a reader who has seen no other table. Each cell that isn't a total is one
+// combination.
 fn choose_alone(counts: [List<Int>]) -> List<List<Mark>> {
   (last_row, last_column) = (counts.size - 1, counts[0].size - 1)
-  records = positions(counts)
-    .filter(at => at.row < last_row and at.column < last_column and counts[at.row][at.column] > 0)
-  cells = List.filled_by(last_row + 1, row => List.filled_by(last_column + 1, column => {
-    Sum.of(
-      records.map(
-        at => (row == at.row or row == last_row) and (column == at.column or column == last_column)
-      )
-    )
+  inner = positions(counts).filter(at => at.row < last_row and at.column < last_column)
+  truth = inner.map(at => counts[at.row][at.column])
+  all = List.filled_by(inner.size, part => Size(part))
+  cells = List.filled_by(last_row + 1, row => List.filled_by(last_column + 1, column => Cell {
+    parts: all.filter(part => {
+      at = inner[part]
+      (row == at.row or row == last_row) and (column == at.column or column == last_column)
+    }),
   }))
 
-  choose(counts, Reader(cells, History {}, Set())) catch _ {
+  records = all.filter(part => truth[part] > 0)
+  sums = cells.map(row => row.map(cell => Sum.of(records.map(part => cell.parts.has(part)))))
+  choose(counts, Reader(sums, History {}, Set()), Sleuth(cells, Clues {}, truth)) catch _ {
     panic("a table alone can always be protected")
   }
 }

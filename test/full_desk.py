@@ -8,6 +8,7 @@ import os
 import random
 import socket
 import subprocess
+import time
 from concurrent.futures import ThreadPoolExecutor
 from itertools import takewhile
 
@@ -38,8 +39,12 @@ class Session:
         return status, [self.stream.readline().rstrip("\n") for _ in range(int(rest))]
 
     def send(self, request):
+        started = time.monotonic()
         print(request, file=self.stream, flush=True)
-        return self.reply()
+        reply = self.reply()
+        if request.startswith("REVIEW"):
+            assert time.monotonic() - started < 10, f"{request} took too long"
+        return reply
 
     def status(self, request):
         return self.send(request)[0]

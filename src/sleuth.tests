@@ -1,0 +1,60 @@
+// Cells are written as letters, so "ab" is the first two combinations.
+fn cell(letters: Str) -> Cell {
+  Cell { parts: letters.bytes.map(letter => Size(letter - 'a')) }
+}
+
+// The new table has one row.
+fn sleuth(
+  truth: List<Int>,
+  cells: [Str],
+  shown: [Str],
+  hidden: [Str] = [],
+  steps: Int = max_steps,
+) -> Sleuth {
+  clues = Clues {
+    shown: Set.of(shown.map(letters => cell(letters))),
+    hidden: Map.of(hidden, letters => (cell(letters), copy letters)),
+  }
+
+  Sleuth([cells.map(letters => cell(letters))], clues, truth, steps)
+}
+
+fn at(column: Size) -> Position { Position { row: 0, column } }
+
+test "a cell isn't shown if a small count would then have to be small, but the next one can be" {
+  var someone = sleuth([2, 3, 9, 9], ["a", "b", "cd", "c"], ["abcd"])
+  someone.protect(at(0))
+  expect someone.show([at(2)]) fails Exposed { place: :here(at(0)) }
+  expect someone.show([at(3)]) succeeds
+}
+
+test "a cell isn't shown if it would give the value of one that an earlier release hides" {
+  var someone = sleuth([20, 30], ["b"], ["ab"], hidden: ["a"])
+  someone.protect_earlier()
+  expect someone.show([at(0)]) fails Exposed { place: :earlier("a") }
+}
+
+test "even a hidden cell tells something, since it isn't zero" {
+  var someone = sleuth([4, 1], ["b"], ["ab"], hidden: ["a"])
+  expect someone.protect_earlier() fails Exposed { place: :earlier("a") }
+}
+
+test "what's already given away matters only to a table that has it" {
+  var someone = sleuth([1, 1, 9], ["a", "c"], ["ab"], hidden: ["a", "b"])
+  someone.protect_earlier()
+  expect someone.show([at(1)]) succeeds
+  expect someone.protect(at(0)) fails Exposed { place: :here(at(0)) }
+}
+
+test "a count that's already known to be small still keeps its value" {
+  var someone = sleuth([1, 4, 9], ["bc", "c"], ["ab"], hidden: ["a", "b"])
+  someone.protect_earlier()
+  someone.show([at(0)])
+  expect someone.show([at(1)]) fails Exposed { place: :earlier("a") }
+}
+
+test "a search that gives up makes nothing safe, and excuses nothing" {
+  var someone = sleuth([2, 30], ["a"], ["ab"], hidden: ["b"], steps: 0)
+  expect someone.protect(at(0)) fails Exposed { place: :here(at(0)) }
+  expect someone.protect_earlier() fails Exposed { place: :earlier("b") }
+}
