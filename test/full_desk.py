@@ -1,20 +1,13 @@
 #!/usr/bin/env python3
-"""Fills the built desk to its limits from several sessions at once, kills it, and reads it all back.
-
-The test runner sets PROGRAM and PORT.
-"""
+"""Fills the built desk to its limits from several sessions at once, kills it, and reads it all back."""
 import csv
-import os
 import random
-import socket
-import subprocess
-import time
 from concurrent.futures import ThreadPoolExecutor
 from itertools import takewhile
 
+from desk import Session, start
+
 LIMIT = 1000  # of tables, and of releases
-TOKEN = "ann-0123456789abcdef"
-PORT = int(os.environ["PORT"])
 
 # The largest dataset's dimensions.
 CATEGORIES = {
@@ -22,48 +15,6 @@ CATEGORIES = {
     "condition": "asthma diabetes heart arthritis cancer epilepsy".split(),
     "visits": "once twice quarterly monthly".split(),
 }
-
-
-class Session:
-    def __init__(self, signs_in=False):
-        self.stream = socket.create_connection(("127.0.0.1", PORT), timeout=60).makefile("rw")
-        self.reply()
-        if signs_in:
-            self.run(f"LOGIN {TOKEN}")
-
-    def reply(self):
-        """Returns "OK" and the reply's lines, or the word that follows "ERR"."""
-        status, rest = self.stream.readline().split()[:2]
-        if status == "ERR":
-            return rest, []
-        return status, [self.stream.readline().rstrip("\n") for _ in range(int(rest))]
-
-    def send(self, request):
-        started = time.monotonic()
-        print(request, file=self.stream, flush=True)
-        reply = self.reply()
-        if request.startswith("REVIEW"):
-            assert time.monotonic() - started < 10, f"{request} took too long"
-        return reply
-
-    def status(self, request):
-        return self.send(request)[0]
-
-    def run(self, request):
-        status, lines = self.send(request)
-        assert status == "OK", f"{request} gave {status}"
-        return lines
-
-
-def start():
-    server = subprocess.Popen(
-        [os.environ["PROGRAM"], "--listen", f"127.0.0.1:{PORT}"],
-        env={"TOKENS": f"ann:{TOKEN}"},
-        stdout=subprocess.PIPE,
-        stderr=open("log", "a"),
-    )
-    assert server.stdout.readline().startswith(b"listening on"), open("log").read()
-    return server
 
 
 def name(number):

@@ -1,0 +1,42 @@
+#!/usr/bin/env python3
+"""Opens data that the desk saved before its reviews allowed for bounds across tables.
+
+old_desk/ was written by the build of commit a2fdecf, and has these tables:
+  care    clinics by region and condition. Edition 1 merges diabetes and epilepsy, and with edition 2
+          it gives away Holm/epilepsy and Skerry/diabetes.
+  again   the same as that edition 2. Review 3 is waiting.
+  travel  commuting by region and mode. Edition 1 merges bus, walk and cycle. Review 5 of the detail
+          is waiting, and hides too little.
+  homes   housing by region and age, released. Review 7 of a merge is waiting, and is safe.
+"""
+import shutil
+from pathlib import Path
+
+from desk import Session, start
+
+shutil.copytree(Path(__file__).parent / "old_desk", "data")
+server = start()
+try:
+    ann = Session(signs_in=True)
+    assert "Holm,x,12,6,x,x,x,x" in ann.run("DOWNLOAD care 2")
+
+    # A waiting review is approved only if it's safe.
+    assert ann.status("APPROVE again 3") == "exposed"
+    assert ann.status("APPROVE travel 5") == "stale"
+    assert len(ann.run("RELEASES")) == 4
+    assert ann.run("APPROVE homes 7") == ["released homes edition 2"]
+    assert ann.run("DRAFT travel")[0].endswith("(review 8 awaits approval)")
+    ann.run("APPROVE travel 8")
+    assert "Skerry,x,x,x,x,x,36" in ann.run("DOWNLOAD travel")
+
+    # What's been given away stops only the tables that have it.
+    assert ann.status("REVIEW again") == "exposed"
+    for number, dimensions in enumerate(["condition visits", "region visits"], start=9):
+        ann.run(f"PICK again {dimensions}")
+        ann.run("REVIEW again")
+        ann.run(f"APPROVE again {number}")
+
+    server.terminate()
+    assert server.wait(20) == 0
+finally:
+    server.kill()

@@ -1,0 +1,2 @@
+
+4183431395 8595 24 2 1793

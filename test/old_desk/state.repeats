@@ -1,0 +1,1 @@
+†ЁЌЯPGхрўтr…xОgќ3§еЮƒЮ€Жд_CуHЕ"
