@@ -33,7 +33,12 @@ pub fn Draft.edited(self, change: Edit) -> Draft {
 pub fn Draft.with_review(self, review: Review, next_number: ReviewNumber) -> Draft {
   if self is :released(_, _, _) { fail Rejection.released }
   if review.layout != @layout() { fail Rejection.changed }
-  if self is :reviewed(last, _) and last == review { return self }
+  if self is :reviewed(last, number)
+      and last.marks == review.marks
+      and last.releases_seen == review.releases_seen {
+    return :reviewed(review, number)
+  }
+
   :reviewed(review, next_number)
 }
 

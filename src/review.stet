@@ -15,6 +15,9 @@ pub type Review {
   pub readonly layout: Layout,
   pub readonly marks: List<List<Mark>>,
   pub readonly releases_seen: Size,
+
+  // This is false in a review that an older build saved, which may hide too little.
+  pub readonly allows_for_bounds: Bool = false,
 }
 
 pub Review is store.Row
@@ -34,7 +37,7 @@ pub fn Review.new(layout: Layout, earlier: [Release]) -> Review {
     fail Unprotectable { cell_name }
   }
 
-  Review { layout, marks, releases_seen: earlier.size }
+  Review { layout, marks, releases_seen: earlier.size, allows_for_bounds: true }
 }
 
 // The table that the public gets if this review is approved.

@@ -29,6 +29,9 @@ pub fn run(who: Statistician, request: StaffRequest) -> List<Text> {
     }
     :review(name) => worksheet.show(name, review_table(name))
     :approve(name, number) => {
+      // The review keeps its number only if a new one finds the same.
+      if database.state().needs_second_look(name, number) { _ = review_table(name) }
+
       edition = database.change(rules.no_caller(), (state, tx) => {
         tx.log_after_commit("{who.name} approved review {number} of {name}")
         state.approve(name, number, who.name)

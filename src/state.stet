@@ -34,6 +34,7 @@ pub State is saved_state.Stored {
     were_reviewed = after.releases.all_changes(before.releases, (key, _, release) => {
       before.drafts.get(key.0) is some(:reviewed(review, _))
         and before.is_up_to_date(review)
+        and review.allows_for_bounds
         and release == review.release()
     })
 
@@ -51,6 +52,14 @@ pub fn State.releases_from(self, dataset: Dataset) -> List<Release> {
 // Whether the review allowed for everything that's been released.
 fn State.is_up_to_date(self, review: Review) -> Bool {
   review.releases_seen == @releases_from(review.layout.dataset).size
+}
+
+// Whether this review could be approved, except that an older build made it.
+pub fn State.needs_second_look(self, name: Name, number: ReviewNumber) -> Bool {
+  @drafts.get(name) is some(:reviewed(review, latest))
+    and latest == number
+    and not review.allows_for_bounds
+    and @is_up_to_date(review)
 }
 
 pub fn State.create(edit self, name: Name, layout: Layout) -> Draft {
@@ -78,6 +87,7 @@ pub fn State.record_review(edit self, name: Name, review: Review) -> Draft {
 pub fn State.approve(edit self, name: Name, number: ReviewNumber, approver: Str) -> Edition {
   review = @draft(name).review_to_approve(number)
   if not @is_up_to_date(review) { fail Rejection.overtaken }
+  if not review.allows_for_bounds { fail Rejection.unreviewed }
   if @releases.size() >= max_releases { fail Rejection.full }
   edition = Edition(@releases.count_under(name) + 1)
   @releases.insert((name, edition), review.release())
