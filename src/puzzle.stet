@@ -10,7 +10,22 @@ import ./simplex { Effort, GaveUp, Limit, Tableau }
 // The positions of the combinations that a cell adds up.
 pub data Cell { parts: List<Size> }
 
-pub fn Cell.count(self, counts: [Int]) -> Int { @parts.sum(part => counts[part]) }
+pub spec fn Cell.exact_count(self, counts: [Int]) -> Int {
+  @parts.sum(part => counts.get(part) else 0)
+}
+
+pub fn Cell.count(self, counts: [Int]) -> Int {
+  claim result == @exact_count(counts)
+
+  @parts.sum(part => counts[part])
+}
+
+pub spec fn Cell.is_within(self, limit: Limit, counts: [Int]) -> Bool {
+  match limit {
+    :at_least(low) => @exact_count(counts) >= low
+    :at_most(high) => @exact_count(counts) <= high
+  }
+}
 
 pub type Puzzle {
   pub readonly truth: List<Int>,
@@ -23,6 +38,12 @@ pub fn Puzzle.new(truth: List<Int>) -> Puzzle { Puzzle { truth, tableau: Tableau
 
 // Tells the reader a cell's true count.
 pub fn Puzzle.show(edit self, cell: Cell) {
+  claim @truth == old @truth
+  claim every counts: List<Int> {
+    @fits(counts)
+      == ((old self).fits(counts) and cell.exact_count(counts) == cell.exact_count(@truth))
+  }
+
   count = cell.count(@truth)
   @shown.push((cell, count))
 
@@ -41,7 +62,16 @@ pub fn Puzzle.show(edit self, cell: Cell) {
 // Tells the reader that a cell isn't zero.
 pub fn Puzzle.hide(edit self, cell: Cell) { @hidden.push(cell) }
 
-pub fn Puzzle.fits(self, counts: [Int]) -> Bool {
+pub spec fn Puzzle.fits(self, counts: [Int]) -> Bool {
+  counts.size == @truth.size
+    and (every count in counts { count >= 0 })
+    and (every clue in @shown { clue.0.exact_count(counts) == clue.1 })
+    and (every cell in @hidden { cell.exact_count(counts) != 0 })
+}
+
+fn Puzzle.check(self, counts: [Int]) -> Bool {
+  claim if result { @fits(counts) }
+
   counts.size == @truth.size
     and counts.all(count => count >= 0)
     and @shown.all(((cell, count)) => cell.count(counts) == count)
@@ -50,23 +80,22 @@ pub fn Puzzle.fits(self, counts: [Int]) -> Bool {
 
 pub type Outcome = found(List<Int>) | impossible | undecided
 
-// One hard search mustn't use up the effort that others need, or much memory.
+// One hard search mustn't use up the effort that others need.
 const max_steps = 100_000_000
-const max_limits = 200
 
 // Looks for counts that fit, and keep a cell within a limit.
 pub fn Puzzle.solve(self, cell: Cell, limit: Limit, edit effort: Effort) -> Outcome {
-  claim if result is :found(counts) { @fits(counts) and limit.allows(cell.count(counts)) }
+  claim if result is :found(counts) { @fits(counts) and cell.is_within(limit, counts) }
 
   tableau = @tableau else return :undecided
   allowed = min(effort.steps_left, max_steps)
   var share = Effort { steps_left: allowed }
-  outcome = @search(copy tableau, cell, limit, max_limits, edit share) catch GaveUp(_) {
+  outcome = @search(copy tableau, cell, limit, edit share) catch GaveUp(_) | TooDeep(_) {
     Outcome.undecided
   }
 
   effort.steps_left -= allowed - share.steps_left
-  if outcome is :found(counts) and not (@fits(counts) and limit.allows(cell.count(counts))) {
+  if outcome is :found(counts) and not (@check(counts) and limit.allows(cell.count(counts))) {
     panic("a search finds only counts that fit")
   }
 
@@ -78,25 +107,25 @@ fn Puzzle.search(
   take tableau: Tableau,
   cell: Cell,
   limit: Limit,
-  limits_left: Int,
   edit effort: Effort,
 ) -> Outcome {
-  if limits_left == 0 { fail GaveUp {} }
+  max_depth 200  // Each level holds a tableau.
+
   if not tableau.restrict(cell.parts, limit, edit effort) { return :impossible }
 
   if @find_fraction(tableau, edit effort) is some((uneven, below)) {
     // The side that's nearer the truth is likelier to fit.
     var sides = [Limit.at_most(below), Limit.at_least(below + 1)]
     if below < uneven.count(@truth) { sides.reverse() }
-    outcome = @search(copy tableau, uneven, sides[0], limits_left - 1, edit effort)
+    outcome = @search(copy tableau, uneven, sides[0], edit effort)
     if outcome is not :impossible { return outcome }
-    return @search(tableau, uneven, sides[1], limits_left - 1, edit effort)
+    return @search(tableau, uneven, sides[1], edit effort)
   }
 
   // Few of the hidden cells ever come near zero, so each joins the tableau only when it does.
   counts = List.filled_by(@truth.size, at => tableau.value([at]).0)
   empty = @hidden.first_where(other => other.count(counts) == 0) else return :found(counts)
-  @search(tableau, empty, :at_least(1), limits_left - 1, edit effort)
+  @search(tableau, empty, :at_least(1), edit effort)
 }
 
 // The least sum that isn't whole, and the whole number below it. Hidden cells come before single

@@ -39,8 +39,8 @@ test "a search that can't finish is undecided, and not impossible" {
 
 test "counts don't fit if they break anything that the reader knows" {
   known = puzzle([1, 1, 1], ["abc"], hidden: ["a"])
-  expect known.fits([3, 0, 0])
-  expect not known.fits(each([2, 0, 0], [0, 3, 0], [4, -1, 0]))
+  expect known.check([3, 0, 0])
+  expect not known.check(each([2, 0, 0], [0, 3, 0], [4, -1, 0]))
 }
 
 type Few = Int where 0 <= it <= 2

@@ -26,8 +26,10 @@ fn doubts_about(place: Place, cell: Cell, truth: [Int]) -> List<Doubt> {
   [Doubt { place, cell, limits: [:at_least(smallest_safe_count)] }, of_value]
 }
 
-fn Doubt.has_example_in(self, examples: [List<Int>]) -> Bool {
-  examples.any(counts => @limits.any(limit => limit.allows(@cell.count(counts))))
+spec fn Doubt.has_example_in(self, examples: [List<Int>]) -> Bool {
+  any counts in examples {
+    any limit in @limits { @cell.is_within(limit, counts) }
+  }
 }
 
 fn Doubt.search(self, puzzle: Puzzle, edit effort: Effort) -> Outcome {
@@ -50,7 +52,14 @@ fn Doubt.find_example(
   edit examples: List<List<Int>>,
   edit effort: Effort,
 ) -> Bool {
-  if @has_example_in(examples) { return true }
+  claim if result { @has_example_in(examples) }
+  claim every other: Doubt {
+    if other.has_example_in(old examples) { other.has_example_in(examples) }
+  }
+
+  claim every counts in examples { (old examples).has(counts) or puzzle.fits(counts) }
+
+  if examples.any(counts => @limits.any(limit => limit.allows(@cell.count(counts)))) { return true }
   :found(counts) = @search(puzzle, edit effort) else return false
   examples.push(counts)
   true
@@ -69,6 +78,9 @@ pub type Sleuth {
   examples: List<List<Int>> = [],
   effort: Effort,
 }
+  // Every doubt has an example, and every example fits all that the reader has been told.
+  claim every doubt in @doubts { doubt.has_example_in(@examples) }
+  claim every counts in @examples { @puzzle.fits(counts) }
 
 // The cells of earlier releases, with a name for each that's hidden.
 pub data Clues { shown: Set<Cell> = Set(), hidden: Map<Cell, Text> = Map() }
