@@ -170,6 +170,34 @@ test "three tables that are merged in different ways give nothing away" {
   expect given_away(releases).keys() == []
 }
 
+fn care_with(merges: [Str]) -> Layout {
+  var layout = care()
+  for names in merges {
+    layout = layout.edited(:merge(names.words().map(name => copy name)))
+  }
+
+  layout
+}
+
+test "a refusal can name a cell that only an earlier release has" {
+  releases = release_all([
+    care_with([
+      "Ashford Skerry",
+      "Dunmere Fernvale",
+      "asthma diabetes heart arthritis",
+      "cancer epilepsy",
+    ]),
+    care_with(["Holm Skerry", "diabetes arthritis"]),
+  ])
+  next = care_with([
+    "Ashford Caldmoor Holm",
+    "Brightwater Fernvale",
+    "diabetes heart",
+    "cancer epilepsy",
+  ])
+  expect Review(next, releases) fails Unprotectable { cell_name: "Holm+Skerry/cancer" }
+}
+
 test "whatever is released, each hidden cell could be another count, and one that isn't small" (
   dataset: Dataset,
   merges: [Step; 3],

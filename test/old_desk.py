@@ -31,6 +31,10 @@ try:
 
     # What's been given away stops only the tables that have it.
     assert ann.status("REVIEW again") == "exposed"
+    ann.run("NEW merged clinics region condition")
+    ann.run("MERGE merged Ashford Holm")
+    ann.run("MERGE merged Brightwater Skerry")
+    assert ann.status("REVIEW merged") == "exposed"  # Brightwater+Skerry/diabetes is known too.
     for number, dimensions in enumerate(["condition visits", "region visits"], start=9):
         ann.run(f"PICK again {dimensions}")
         ann.run("REVIEW again")
