@@ -9,6 +9,7 @@ import tasks
 import server/config
 import server/listener
 import server/saved_state
+import ./privacy
 import ./state { database }
 import ./talk
 

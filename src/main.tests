@@ -229,6 +229,69 @@ test "nothing that the public sees changes until an approval, and old editions s
   })
 }
 
+type Table = one | two
+type Command = new | pick | merge | split | review | approve
+type Work = List<(Command, Table)> where it.size <= 12
+
+// Returns whether the command made a release.
+fn carry_out(command: Command, name: Str) -> Bool {
+  request: Text = match command {
+    :new => "NEW {name} commuting region mode"
+    :pick => "PICK {name} mode shift"
+    :merge => "MERGE {name} bus ferry"
+    :split => "SPLIT {name} bus"
+    :review => "REVIEW {name}"
+    :approve => "APPROVE {name} {review_number(send("ann", "DRAFT {name}")) else "0"}"
+  }
+
+  status("ann", request) == "OK" and command is :approve
+}
+
+// The replies to every command that leaves a public session open, for tables at every stage.
+fn all_public_replies(connection: Str) -> Text {
+  var requests: List<Text> = ["HELP", "RELEASES", "DATASETS", "TABLES", "LOGOUT"]
+  for name in ["one", "two", "none"] {
+    for verb in ["SHOW", "DOWNLOAD", "DRAFT", "REVIEW", "APPROVE", "SPLIT"] {
+      for rest in ["", "1", "2", "bus"] { requests.push("{verb} {name} {rest}") }
+    }
+
+    requests.push("NEW {name} housing region age\nPICK {name} mode shift\nMERGE {name} car bus")
+  }
+
+  send(connection, requests.join("\n"))
+}
+
+test "whatever statisticians do, only an approval changes any reply to the public" (work: Work) {
+  set_time_limit(120s)
+  with_server(() => {
+    expect status("bo", "TABLES") == "OK" and status("bo", "LOGOUT") == "OK"
+
+    var seen = all_public_replies("visitor")
+    opening: Work = [(:new, :one), (:review, :one)]
+    for (command, name) in opening + work {
+      has_released = carry_out(command, name.name)
+      replies = all_public_replies("visitor")
+      expect (replies != seen) == has_released
+      seen = replies
+    }
+
+    expect all_public_replies("bo") == seen
+  })
+}
+
+test "a release tells the public nothing of how it was drafted, or who approved it" {
+  with_server(() => {
+    run_all(["NEW one commuting region mode", "REVIEW one", "APPROVE one 1"])
+    run_all(["NEW two commuting mode shift", "REVIEW two", "MERGE two car bus", "REVIEW two"])
+    run_all(["SPLIT two car", "PICK two region mode", "REVIEW two"])
+    expect status("bo", "APPROVE two 4") == "OK"
+
+    for verb in ["SHOW", "DOWNLOAD"] {
+      expect send("visitor", "{verb} two").replace("two", "one") == send("visitor", "{verb} one")
+    }
+  })
+}
+
 test "when two tables from one dataset are approved at once, one needs another review" {
   with_server(() => {
     run_all([
@@ -263,10 +326,15 @@ test "a review is refused if earlier releases would give a small count away" {
   })
 }
 
+// Reads it from a heading that ends "(review 7 awaits approval)".
+fn review_number(worksheet: Str) -> Text? {
+  (_, heading_end) = worksheet.cut_text("(review ")
+  try heading_end?.words().first()
+}
+
 // Reviews a table and approves it. Returns its download.
 fn publish(name: Str) -> Text {
-  (_, heading_end) = send("ann", "REVIEW {name}").cut_text("(review ")
-  number = heading_end?.words().first() else panic("the review was refused")
+  number = review_number(send("ann", "REVIEW {name}")) else panic("the review was refused")
   run_all(["APPROVE {name} {number}"])
   send("visitor", "DOWNLOAD {name}")
 }

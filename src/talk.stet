@@ -4,14 +4,15 @@ import net
 import tasks
 import server/config
 import server/listener
-import ./protocol
+import server/saved_state
+import ./protocol { StaffRequest }
 import ./public
 import ./rejection { Rejection }
 import ./render
 import ./review { Unprotectable }
 import ./sign_in { Statistician }
 import ./staff
-import ./state { database }
+import ./state { database, State }
 
 const max_line_size = 1_024
 
@@ -26,59 +27,109 @@ pub const options: listener.Options = listener.Options {
 // A session is public until it signs in.
 type Session { statistician: Statistician? = none }
 
-data Reply { text: Text, is_last: Bool = false }
+pub data Reply { text: Text, is_last: Bool = false }
 
 pub fn handle_connection(edit connection: listener.Connection, tokens: config.Tokens) {
+  // A statistician's command runs only if this connection's latest LOGIN was theirs.
+  claim before staff.run(who, _) { last sign_in.verify returned verified and verified == who }
+
+  // After the greeting, all that's sent is each line's reply.
+  claim before listener.Connection.send(_, sent) {
+    sent == greeting() or (last Session.respond returned reply and sent == reply.text)
+  }
+
   var session = Session {}
-  connection.send(ok(["Public Table Release Desk. HELP lists the commands."]))
+  connection.send(greeting())
   loop {
+    invariant if session.statistician is some(who) {
+      last sign_in.verify returned verified and verified == who
+    }
+
     connection.mark_idle()  // A shutdown doesn't wait for a connection that is between requests.
     line = connection.read_line(max_line_size)
     if line.trim().is_empty() { continue }
 
-    reply = session.respond(line, connection.socket, tokens) catch e {
-      match e {
-        Rejection(reason) => session.reject(reason)
-        Unprotectable(small) => Reply {
-          text: "ERR exposed earlier releases would give away {small.cell_name}; merge it with more\n",
-        }
-        error.Error(failure) => not_saved(failure)
-      }
-    }
-
+    reply = session.respond(line, connection.socket, tokens)
     connection.send(reply.text)
     if reply.is_last { return }
   }
 }
 
-fn Session.respond(edit self, line: [u8], socket: net.Conn, tokens: config.Tokens) -> Reply {
-  lines: List<Text> = match protocol.parse(line) {
-    :help => render.listing(protocol.help())
-    :quit => return Reply { text: ok([]), is_last: true }
-    :login(token) => {
-      @statistician = none
-      statistician = sign_in.verify(socket, token, tokens)
-      @statistician = statistician
-      ["signed in as {statistician.name}"]
+fn greeting() -> Text { ok(["Public Table Release Desk. HELP lists the commands."]) }
+
+// What a line leads to.
+pub type Action = reply(Reply) | login(token: Text) | logout | work(Statistician, StaffRequest)
+
+// Every reply to the public comes from here, apart from those to LOGIN and LOGOUT. It uses no port,
+// so that privacy.stet can prove what it depends on.
+pub fn decide(state: State, who: Statistician?, line: [u8]) -> Action uses nothing {
+  {
+    match protocol.parse(line) {
+      :help => Action.reply(Reply { text: ok(render.listing(protocol.help())) })
+      :quit => :reply(Reply { text: ok([]), is_last: true })
+      :login(token) => :login(token)
+      :logout => :logout
+      :public(request) => :reply(Reply { text: ok(public.run(state.releases, request)) })
+      :staff(request) => :work(who else fail Rejection.denied, request)
     }
+  } catch reason {
+    :reply(reject(reason, who))
+  }
+}
+
+fn Session.respond(edit self, line: [u8], socket: net.Conn, tokens: config.Tokens) -> Reply {
+  // The public's reply is the one that `decide` gave, or else comes from LOGIN or LOGOUT.
+  claim if old @statistician is none {
+    last decide(_, who, asked) returned action and who is none and asked == line and match action {
+      :reply(reply) => result == reply and @statistician is none
+      :login(_) => last Session.log_in returned reply and result == reply
+      :logout => result == Reply { text: ok([]) }
+      :work(_, _) => false
+    }
+  }
+
+  claim if protocol.parse(line) returns :logout { @statistician is none }
+
+  match decide(database.state(), @statistician, line) {
+    :reply(reply) => reply
+    :login(token) => @log_in(token, socket, tokens)
     :logout => {
       @statistician = none
-      []
+      Reply { text: ok([]) }
     }
-    :public(request) => public.run(database.state().releases, request)
-    :staff(request) => {
-      statistician = @statistician else fail Rejection.denied
-      staff.run(statistician, request)
+    :work(who, request) => work(who, request)
+  }
+}
+
+fn Session.log_in(edit self, token: Str, socket: net.Conn, tokens: config.Tokens) -> Reply {
+  claim never uses saved_state.Store
+
+  @statistician = none
+  statistician = sign_in.verify(socket, token, tokens) catch reason { return reject(reason, none) }
+  @statistician = statistician
+  Reply { text: ok(["signed in as {statistician.name}"]) }
+}
+
+fn work(who: Statistician, request: StaffRequest) -> Reply {
+  claim before staff.run(sender, _) { sender == who }
+
+  lines = staff.run(who, request) catch e {
+    return match e {
+      Rejection(reason) => reject(reason, who)
+      Unprotectable(small) => Reply {
+        text: "ERR exposed earlier releases would give away {small.cell_name}; merge it with more\n",
+      }
+      error.Error(failure) => not_saved(failure)
     }
   }
 
   Reply { text: ok(lines) }
 }
 
-fn Session.reject(self, reason: Rejection) -> Reply {
+fn reject(reason: Rejection, who: Statistician?) -> Reply {
   // A stranger who sends something that isn't a command may be speaking another protocol, so their
   // later lines mustn't run. A statistician has only mistyped.
-  is_last = reason is :token or (reason is :unknown and @statistician is none)
+  is_last = reason is :token or (reason is :unknown and who is none)
   Reply { text: rejected(reason), is_last }
 }
 
