@@ -10,21 +10,19 @@ import ./simplex { Effort, GaveUp, Limit, Tableau }
 // The positions of the combinations that a cell adds up.
 pub data Cell { parts: List<Size> }
 
-pub spec fn Cell.exact_count(self, counts: [Int]) -> Int {
-  @parts.sum(part => counts.get(part) else 0)
-}
+pub spec fn Cell.exact_count(self, counts: [Int]) -> Int { simplex.total(@parts, counts) }
+
+// There's a count for each of its parts.
+pub spec fn Cell.is_in(self, counts: [Int]) -> Bool { @parts.all(part => part < counts.size) }
 
 pub fn Cell.count(self, counts: [Int]) -> Int {
-  claim result == @exact_count(counts)
+  claim result == @exact_count(counts) and @is_in(counts)
 
   @parts.sum(part => counts[part])
 }
 
 pub spec fn Cell.is_within(self, limit: Limit, counts: [Int]) -> Bool {
-  match limit {
-    :at_least(low) => @exact_count(counts) >= low
-    :at_most(high) => @exact_count(counts) <= high
-  }
+  limit.is_kept(@parts, counts)
 }
 
 pub type Puzzle {
@@ -33,8 +31,19 @@ pub type Puzzle {
   hidden: List<Cell> = [],
   tableau: Tableau?,  // This has the shown cells, and is none if its numbers grew too large.
 }
+  claim every count in @truth { count >= 0 }
+  // The tableau leaves out no counts that fit.
+  claim every counts: List<Int> {
+    if @tableau is some(tableau) and @fits(counts) {
+      tableau.admits(counts) and tableau.is_at(@truth)
+    }
+  }
 
-pub fn Puzzle.new(truth: List<Int>) -> Puzzle { Puzzle { truth, tableau: Tableau(truth) } }
+pub fn Puzzle.new(truth: List<Int>) -> Puzzle {
+  require truth.all(count => count >= 0)
+
+  Puzzle { truth, tableau: Tableau(truth) }
+}
 
 // Tells the reader a cell's true count.
 pub fn Puzzle.show(edit self, cell: Cell) {
@@ -48,15 +57,47 @@ pub fn Puzzle.show(edit self, cell: Cell) {
   @shown.push((cell, count))
 
   edit tableau = @tableau else return
-  {
-    if count == 0 {
-      for part in cell.parts { tableau.fix([part]) }  // Every search would have to find this out.
-    } else {
-      tableau.fix(cell.parts)
+  fix_count(edit tableau, cell, @truth) catch GaveUp(_) { @tableau = none }
+}
+
+fn fix_count(edit tableau: Tableau, cell: Cell, truth: List<Int>) {
+  proved require truth.all(count => count >= 0)
+  claim if succeeds { keeps_solutions(tableau, old tableau, cell, truth) }
+
+  if cell.count(truth) != 0 { return tableau.fix(cell.parts) }
+
+  // Every search would have to find out that each part is 0.
+  for part in cell.parts {
+    invariant keeps_solutions(tableau, old tableau, cell, truth)
+
+    prove every counts: List<Int> {
+      if counts.all(count => count >= 0) and cell.exact_count(counts) == 0 {
+        simplex.total([part], counts) == 0
+      }
+    } by {
+      part_is_at_most_total(cell.parts, part, counts)
     }
-  } catch GaveUp(_) {
-    @tableau = none
+
+    tableau.fix([part])
   }
+}
+
+// The tableau still has each solution that gives the cell its true count.
+spec fn keeps_solutions(tableau: Tableau, before: Tableau, cell: Cell, truth: [Int]) -> Bool {
+  every counts: List<Int> {
+    if before.is_at(truth)
+        and before.admits(counts)
+        and counts.size == truth.size
+        and counts.all(count => count >= 0)
+        and cell.exact_count(counts) == cell.exact_count(truth) {
+      tableau.is_at(truth) and tableau.admits(counts)
+    }
+  }
+}
+
+proof fn part_is_at_most_total(parts: [Size], part: Size, counts: [Int]) {
+  require parts.has(part), every count in counts { count >= 0 }
+  claim 0 <= (counts.get(part) else 0) <= simplex.total(parts, counts)
 }
 
 // Tells the reader that a cell isn't zero.
@@ -87,6 +128,11 @@ const max_steps = 100_000_000
 pub fn Puzzle.solve(self, cell: Cell, limit: Limit, edit effort: Effort) -> Outcome {
   claim if result is :found(counts) { @fits(counts) and cell.is_within(limit, counts) }
 
+  // When it says that no such counts fit, there are none.
+  claim if result is :impossible and cell.is_in(@truth) {
+    every counts: List<Int> { not (@fits(counts) and cell.is_within(limit, counts)) }
+  }
+
   tableau = @tableau else return :undecided
   allowed = min(effort.steps_left, max_steps)
   var share = Effort { steps_left: allowed }
@@ -110,6 +156,15 @@ fn Puzzle.search(
   edit effort: Effort,
 ) -> Outcome {
   max_depth 200  // Each level holds a tableau.
+  claim every counts: List<Int> {
+    if succeeds
+        and @fits(counts)
+        and (old tableau).admits(counts)
+        and cell.is_in(counts)
+        and cell.is_within(limit, counts) {
+      result is not :impossible
+    }
+  }
 
   if not tableau.restrict(cell.parts, limit, edit effort) { return :impossible }
 
