@@ -9,7 +9,13 @@ pub type Count = Int where 0 <= it <= 1_000_000_000
 pub type DimensionId = Int where 0 <= it < 3
 
 // No two categories of a dataset have the same name, and none has a space or a "+".
-pub data Dimension { name: Text, categories: List<Text> }
+pub data Dimension { name: Text, categories: List<Text> } where are_plain_names(categories)
+
+pub fn are_plain_names(names: [Text]) -> Bool {
+  every at, name in names {
+    not name.has('+') and every earlier in 0..at { names[earlier] != name }
+  }
+}
 
 // The number of people who have one combination of categories, given by position in each dimension.
 pub data Record { categories: [Size; 3], count: Count }

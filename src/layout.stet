@@ -1,6 +1,8 @@
 // What a table counts: its dataset, and what its rows and columns stand for.
+part proofs/layout
+
 import server/store
-import ./datasets { Dataset, DimensionId, Record }
+import ./datasets { are_plain_names, Dataset, DimensionId, Record }
 import ./exposure { Position }
 import ./rejection { Rejection }
 
@@ -20,12 +22,33 @@ pub Heading is Shown {
   }
 }
 
-// The total comes last.
+// Each label comes once, and the total comes last.
+pub spec fn Axis.all_headings(self) -> [Heading] { groups(@labels) + [Heading.total] }
+
 pub fn Axis.headings(self) -> List<Heading> {
+  claim result == @all_headings()
+
   var headings = List<Heading>()
-  for label in @labels { headings.push_unique(:group(label)) }
+  for at, label in @labels {
+    invariant headings == groups(@labels[..at])
+
+    headings.push_unique(:group(label))
+  }
+
   headings.push(:total)
   headings
+}
+
+// Each category has a label, and a label lists just the categories that are counted under it.
+spec fn Axis.is_grouping_of(self, categories: [Text]) -> Bool {
+  @labels.size == categories.size and every label in @labels {
+    (every name in label.split('+') { categories.has(name) })
+      and every at, category in categories { lists(label, category) == (@labels[at] == label) }
+  }
+}
+
+spec fn lists(label: Str, category: Str) -> Bool {
+  any name in label.split('+') { name == category }
 }
 
 pub fn Axis.covers(self, heading: Heading, record: Record) -> Bool {
@@ -43,7 +66,28 @@ pub type Layout {
 
 pub Layout is store.Row
 
+// This is true of a new layout, and stays true through every edit. As a claim on the type, it would
+// make the datasets part of the saved format.
+pub spec fn Layout.is_well_grouped(self) -> Bool {
+  @rows.is_grouping_of(@dataset.dimensions()[@rows.dimension].categories)
+    and @columns.is_grouping_of(@dataset.dimensions()[@columns.dimension].categories)
+}
+
+// Exactly one row or column lists each category, and that's where it's counted.
+pub proof fn each_category_is_listed_once(layout: Layout, axis: Axis) {
+  require layout.is_well_grouped(), axis == layout.rows or axis == layout.columns
+
+  claim every at, category in layout.dataset.dimensions()[axis.dimension].categories {
+    axis.all_headings().filter(heading => heading is :group(label) and lists(label, category))
+      == [Heading.group(axis.labels[at])]
+  } by {
+    is_listed_once(axis.labels, axis.labels[at], category)
+  }
+}
+
 pub fn Layout.new(dataset: Dataset, rows: Str, columns: Str) -> Layout {
+  claim if succeeds { result.is_well_grouped() }
+
   row_axis = axis_named(dataset, rows)
   column_axis = axis_named(dataset, columns)
   if row_axis.dimension == column_axis.dimension { fail Rejection.same }
@@ -51,6 +95,12 @@ pub fn Layout.new(dataset: Dataset, rows: Str, columns: Str) -> Layout {
 }
 
 fn axis_named(dataset: Dataset, name: Str) -> Axis {
+  claim if succeeds {
+    result.is_grouping_of(dataset.dimensions()[result.dimension].categories)
+  } by {
+    if succeeds { plain_names_list_themselves(result.labels) }
+  }
+
   dimension = dataset.find_dimension(name) else fail Rejection.dimension
   Axis { dimension, labels: dataset.dimensions()[dimension].categories }
 }
@@ -72,6 +122,8 @@ pub fn Layout.cell_name(self, at: Position) -> Text {
 pub type Edit = pick(rows: Text, columns: Text) | merge(names: List<Text>) | split(name: Text)
 
 pub fn Layout.edited(self, change: Edit) -> Layout {
+  claim if succeeds and @is_well_grouped() { result.is_well_grouped() }
+
   match change {
     :pick(rows, columns) => {
       picked = Layout(@dataset, rows, columns)
@@ -116,14 +168,51 @@ fn Layout.axis_with(self, name: Str) -> Axis {
 
 // A row or column can be named by its label, or by any category in it.
 fn find_label(axis: Axis, categories: [Text], name: Str) -> Text? {
+  claim every label: Text {
+    (result == label) == names_label(axis, categories, name, label)
+  }
+
   at = try (categories.find(name) else axis.labels.find(name))
   axis.labels[at]
 }
 
+spec fn is_named(axis: Axis, categories: [Text], names: [Text], label: Text) -> Bool {
+  any name in names { names_label(axis, categories, name, label) }
+}
+
+spec fn names_label(axis: Axis, categories: [Text], name: Str, label: Text) -> Bool {
+  if categories.find(name) is some(at) {
+    axis.labels.get(at) == label
+  } else {
+    name == label and axis.labels.has(label)
+  }
+}
+
 // The new label lists the categories, so that a reader can always tell what was counted.
 fn merged(axis: Axis, categories: [Text], names: [Text]) -> Axis {
+  proved require are_plain_names(categories)
+  claim if succeeds and axis.is_grouping_of(categories) {
+    result.dimension == axis.dimension and result.is_grouping_of(categories)
+  }
+
+  // Two categories are counted together if they were before, or if both of their groups were named.
+  claim if succeeds and axis.is_grouping_of(categories) {
+    every one, label in axis.labels {
+      every other, other_label in axis.labels {
+        (result.labels[one] == result.labels[other])
+          == (label == other_label
+            or (is_named(axis, categories, names, label)
+              and is_named(axis, categories, names, other_label)))
+      }
+    }
+  }
+
   var old_labels = Set<Text>()
-  for name in names {
+  for at, name in names {
+    invariant every label: Text {
+      old_labels.has(label) == is_named(axis, categories, names[..at], label)
+    }
+
     old_labels.add(find_label(axis, categories, name) else fail Rejection.merge)
   }
 
@@ -131,17 +220,41 @@ fn merged(axis: Axis, categories: [Text], names: [Text]) -> Axis {
 
   var members = List<Text>()
   for at, category in categories {
+    invariant every member in members { categories[..at].has(member) }
+    invariant every done in 0..at {
+      members.has(categories[done]) == old_labels.has(axis.labels[done])
+    }
+
     if old_labels.has(axis.labels[at]) { members.push(category) }
   }
 
   new_label = members.join("+")
-  Axis {
-    ..axis,
-    labels: axis.labels.map(label => if old_labels.has(label) { new_label } else { label }),
+  labels = axis.labels.map(label => if old_labels.has(label) { new_label } else { label })
+  regrouped = Axis { ..axis, labels }
+  prove if axis.is_grouping_of(categories) {
+    regrouped.is_grouping_of(categories)
+      and every label in axis.labels { old_labels.has(label) or label != new_label }
+  } by {
+    merging_regroups(axis, categories, old_labels, members, new_label, regrouped)
   }
+
+  regrouped
 }
 
 fn split(axis: Axis, categories: [Text], name: Str) -> Axis {
+  proved require are_plain_names(categories)
+  claim if succeeds and axis.is_grouping_of(categories) {
+    result.dimension == axis.dimension and result.is_grouping_of(categories)
+  }
+
+  // The named group's categories stand alone again, and the other groups stay.
+  claim if succeeds and axis.is_grouping_of(categories) {
+    every at, label in axis.labels {
+      result.labels[at]
+        == if names_label(axis, categories, name, label) { categories[at] } else { label }
+    }
+  }
+
   old_label = find_label(axis, categories, name) else fail Rejection.category
   if categories.has(old_label) { fail Rejection.unmerged }
 
@@ -150,7 +263,12 @@ fn split(axis: Axis, categories: [Text], name: Str) -> Axis {
     if labels[at] == old_label { labels[at] = category }
   }
 
-  Axis { ..axis, labels }
+  regrouped = Axis { ..axis, labels }
+  prove if axis.is_grouping_of(categories) { regrouped.is_grouping_of(categories) } by {
+    splitting_regroups(axis, categories, old_label, regrouped)
+  }
+
+  regrouped
 }
 
 // ## Counting

@@ -40,7 +40,16 @@ pub State is saved_state.Stored {
 
     kept_were_reviewed = tx.keeps_rule("what's released is what was reviewed", were_reviewed)
     proved require kept_were_reviewed
+
+    // No change spoils a table's groups of categories. This one is proved, and doesn't run.
+    proved require every name: Name {
+      if before.is_well_grouped(name) { after.is_well_grouped(name) }
+    }
   }
+}
+
+spec fn State.is_well_grouped(self, name: Name) -> Bool {
+  if @drafts.get(name) is some(draft) { draft.layout().is_well_grouped() }
 }
 
 pub fn State.draft(self, name: Name) -> Draft { @drafts.get(name) else fail Rejection.missing }

@@ -1,0 +1,92 @@
+// Why each category is counted under exactly one heading.
+part of layout
+
+spec fn groups(labels: [Text]) -> [Heading] {
+  claim every label in labels { result.has(:group(label)) }
+  claim every heading in result { heading is :group(label) and labels.has(label) }
+  claim every at, heading in result {
+    every earlier in 0..at { result[earlier] != heading }
+  }
+
+  claim result.size <= labels.size
+
+  last = labels.last() else return []
+  before = groups(labels[..labels.size - 1])
+  if before.has(:group(last)) { before } else { before + [Heading.group(last)] }
+}
+
+proof fn is_listed_once(labels: [Text], own: Text, category: Text) {
+  require every label in labels { lists(label, category) == (label == own) }
+  claim groups(labels).filter(heading => heading is :group(label) and lists(label, category))
+    == if labels.has(own) { [Heading.group(own)] } else { [] }
+
+  if labels.size > 0 { is_listed_once(labels[..labels.size - 1], own, category) }
+}
+
+proof fn plain_names_list_themselves(categories: [Text]) {
+  require every category in categories { not category.has('+') }
+  claim every category in categories { category.bytes.parts('+') == [category.bytes] } by {
+    parts_one(category.bytes, '+')
+  }
+}
+
+proof fn joined_names_split(names: [Text]) {
+  require names.size > 0, every name in names { not name.has('+') }
+
+  spec parts = names.join("+").parts('+')
+  claim parts.size == names.size and every at, name in names { parts[at] == name }
+
+  last = names.size - 1
+  parts_join(names[..last].join("+"), '+', names[last].bytes)
+  if last > 0 { joined_names_split(names[..last]) }
+}
+
+proof fn merging_regroups(
+  axis: Axis,
+  categories: [Text],
+  old_labels: Set<Text>,
+  members: [Text],
+  new_label: Text,
+  after: Axis,
+) {
+  require axis.is_grouping_of(categories), every category in categories { not category.has('+') }
+  require members.size > 0,
+    new_label == members.join("+"),
+    every member in members { categories.has(member) }
+  require every at, category in categories {
+    members.has(category) == old_labels.has(axis.labels[at])
+  }
+
+  require after.labels.size == axis.labels.size
+  require every at, label in axis.labels {
+    after.labels[at] == if old_labels.has(label) { new_label } else { label }
+  }
+
+  claim after.is_grouping_of(categories)
+  claim every label in axis.labels { old_labels.has(label) or label != new_label }
+
+  joined_names_split(members)
+  prove every name in new_label.split('+') { members.has(name) }
+  prove every category in categories { lists(new_label, category) == members.has(category) }
+  prove every at, label in axis.labels {
+    lists(label, categories[at]) and (old_labels.has(label) or label != new_label)
+  }
+}
+
+proof fn splitting_regroups(axis: Axis, categories: [Text], old_label: Text, after: Axis) {
+  require axis.is_grouping_of(categories),
+    are_plain_names(categories),
+    after.labels.size == axis.labels.size
+  require every at, label in axis.labels {
+    after.labels[at] == if label == old_label { categories[at] } else { label }
+  }
+
+  claim after.is_grouping_of(categories)
+
+  plain_names_list_themselves(categories)
+  prove every one, name in categories {
+    every other, category in categories { lists(name, category) == (one == other) }
+  }
+
+  prove every at, label in axis.labels { lists(label, categories[at]) }
+}
