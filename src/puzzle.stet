@@ -40,7 +40,11 @@ pub type Puzzle {
   }
 
 pub fn Puzzle.new(truth: List<Int>) -> Puzzle {
-  require truth.all(count => count >= 0)
+  proved require truth.all(count => count >= 0)
+  claim result.truth == truth
+  claim every counts: List<Int> {
+    result.fits(counts) == (counts.size == truth.size and counts.all(count => count >= 0))
+  }
 
   Puzzle { truth, tableau: Tableau(truth) }
 }
@@ -101,7 +105,14 @@ proof fn part_is_at_most_total(parts: [Size], part: Size, counts: [Int]) {
 }
 
 // Tells the reader that a cell isn't zero.
-pub fn Puzzle.hide(edit self, cell: Cell) { @hidden.push(cell) }
+pub fn Puzzle.hide(edit self, cell: Cell) {
+  claim @truth == old @truth
+  claim every counts: List<Int> {
+    @fits(counts) == ((old self).fits(counts) and cell.exact_count(counts) != 0)
+  }
+
+  @hidden.push(cell)
+}
 
 pub spec fn Puzzle.fits(self, counts: [Int]) -> Bool {
   counts.size == @truth.size

@@ -6,7 +6,7 @@ import ./layout { Layout }
 import ./puzzle { Cell }
 import ./reader { History, Reader, Sum }
 import ./release { Release }
-import ./sleuth { Clues, Sleuth }
+import ./sleuth { Case, Clues, Sleuth }
 import ./suppression { Mark }
 
 // A review holds the layout that it was made for, so it can't be applied to an edited one. It's
@@ -137,7 +137,8 @@ fn sleuth_for(layout: Layout, earlier: [Release]) -> Sleuth {
     }
   }
 
-  Sleuth(cells_in(layout, all), clues, all.map(record => Int(record.count)))
+  truth = all.map(record => Int(record.count))
+  Sleuth(Case { cells: cells_in(layout, all), earlier: clues, truth })
 }
 
 // The dataset's records, and one with a count of 0 for each combination that they leave out.

@@ -14,27 +14,79 @@ pub type Place = here(Position) | earlier(name: Text)
 // The reader might work out this cell's count, or tell that it's small.
 pub data Exposed { place: Place }
 
-// The reader has to think that the cell could be within one of the limits.
-data Doubt { place: Place, cell: Cell, limits: List<Limit> }
+// What a reader mustn't find out about a hidden cell.
+pub type Secret = value | smallness
 
-fn doubts_about(place: Place, cell: Cell, truth: [Int]) -> List<Doubt> {
-  count = cell.count(truth)
-  of_value = Doubt { place, cell, limits: [:at_least(count + 1), :at_most(count - 1)] }
-  if not is_small(count) { return [of_value] }
-
-  // The second still matters if an earlier release has already shown that the count is small.
-  [Doubt { place, cell, limits: [:at_least(smallest_safe_count)] }, of_value]
-}
-
-spec fn Doubt.has_example_in(self, examples: [List<Int>]) -> Bool {
-  any counts in examples {
-    any limit in @limits { @cell.is_within(limit, counts) }
+// The secret of a cell's true count is kept from a reader who thinks that it could be the other.
+pub spec fn Secret.is_kept(self, count: Int, other: Int) -> Bool {
+  match self {
+    :value => other != count
+    :smallness => 1 <= count <= 4 and other >= 5
   }
 }
 
+// The reader has to think that the cell could be within one of the limits.
+data Doubt { place: Place, cell: Cell, secret: Secret, limits: List<Limit> }
+
+// The limits allow just the counts that keep the secret.
+spec fn Doubt.is_right_for(self, truth: [Int]) -> Bool {
+  @cell.is_in(truth) and every counts: List<Int> {
+    @has_example(counts) == @secret.is_kept(@cell.exact_count(truth), @cell.exact_count(counts))
+  }
+}
+
+spec fn Doubt.has_example(self, counts: [Int]) -> Bool {
+  any limit in @limits { @cell.is_within(limit, counts) }
+}
+
+spec fn Doubt.has_example_in(self, examples: [List<Int>]) -> Bool {
+  any counts in examples { @has_example(counts) }
+}
+
+spec fn has_doubt(doubts: [Doubt], cell: Cell, secret: Secret) -> Bool {
+  any doubt in doubts { doubt.cell == cell and doubt.secret == secret }
+}
+
+spec fn has_all_doubts(doubts: [Doubt], cell: Cell, truth: [Int]) -> Bool {
+  has_doubt(doubts, cell, :value)
+    and (not (1 <= cell.exact_count(truth) <= 4) or has_doubt(doubts, cell, :smallness))
+}
+
+fn doubts_about(place: Place, cell: Cell, truth: [Int]) -> List<Doubt> {
+  claim has_all_doubts(result, cell, truth)
+  claim every doubt in result { doubt.cell == cell and doubt.is_right_for(truth) }
+
+  count = cell.count(truth)
+  of_value = Doubt {
+    place,
+    cell,
+    secret: :value,
+    limits: [:at_least(count + 1), :at_most(count - 1)],
+  }
+
+  if not is_small(count) { return [of_value] }
+
+  // The second still matters if an earlier release has already shown that the count is small.
+  [Doubt { place, cell, secret: :smallness, limits: [:at_least(smallest_safe_count)] }, of_value]
+}
+
 fn Doubt.search(self, puzzle: Puzzle, edit effort: Effort) -> Outcome {
+  claim if result is :found(counts) { puzzle.fits(counts) and @has_example(counts) }
+  claim if result is :impossible and @cell.is_in(puzzle.truth) {
+    every counts: List<Int> { not (puzzle.fits(counts) and @has_example(counts)) }
+  }
+
   var outcome = Outcome.impossible
-  for limit in @limits {
+  for at, limit in @limits {
+    invariant outcome is not :found(_)
+    invariant if outcome is :impossible and @cell.is_in(puzzle.truth) {
+      every counts: List<Int> {
+        every tried in @limits[..at] {
+          not (puzzle.fits(counts) and @cell.is_within(tried, counts))
+        }
+      }
+    }
+
     match puzzle.solve(@cell, limit, edit effort) {
       :found(counts) => return :found(counts)
       :undecided => outcome = :undecided
@@ -65,13 +117,53 @@ fn Doubt.find_example(
   true
 }
 
+// The cells of earlier releases, with a name for each that's hidden.
+pub data Clues { shown: Set<Cell> = Set(), hidden: Map<Cell, Text> = Map() }
+
+pub spec fn Clues.allow(self, counts: [Int], truth: [Int]) -> Bool {
+  (every cell in @shown { cell.exact_count(counts) == cell.exact_count(truth) })
+    and (every cell, _ in @hidden { cell.exact_count(counts) != 0 })
+}
+
+// The cells of a new table, the releases before it, and the dataset's count for each combination.
+pub data Case { cells: List<List<Cell>>, earlier: Clues, truth: List<Int> }
+
+// Going by the earlier releases, the dataset could have these counts.
+pub spec fn Case.fits_before(self, counts: [Int]) -> Bool {
+  counts.size == @truth.size and counts.all(count => count >= 0) and @earlier.allow(counts, @truth)
+}
+
+// The earlier releases alone have given this secret away.
+pub spec fn Case.is_given_away(self, cell: Cell, secret: Secret) -> Bool {
+  every counts: List<Int> {
+    not (@fits_before(counts)
+      and secret.is_kept(cell.exact_count(@truth), cell.exact_count(counts)))
+  }
+}
+
+// It still could, once the reader knows which cells of the new table aren't zero, and has seen
+// some.
+pub spec fn Case.fits_after(self, seen: Set<Position>, counts: [Int]) -> Bool {
+  @fits_before(counts)
+    and (every row in @cells {
+      every cell in row {
+        cell.exact_count(@truth) == 0 or cell.exact_count(counts) != 0
+      }
+    })
+    and (every at in seen { @agrees_at(at, counts) })
+}
+
+pub spec fn Case.agrees_at(self, at: Position, counts: [Int]) -> Bool {
+  if at.item_of(@cells) is some(cell) { cell.exact_count(counts) == cell.exact_count(@truth) }
+}
+
 // For all of a review's searches. This takes a second or two, and a review has to answer within 10.
 const max_steps = 1_000_000_000
 
 // Someone who has kept every earlier release, and is now being shown a new table.
 pub type Sleuth {
-  cells: List<List<Cell>>,
-  hidden_earlier: Map<Cell, Text>,
+  pub readonly case: Case,
+  pub readonly seen: Set<Position> = Set(),
   before: Puzzle,  // What the earlier releases tell.
   puzzle: Puzzle,  // That, and what the new table has told so far.
   doubts: List<Doubt> = [],
@@ -81,36 +173,124 @@ pub type Sleuth {
   // Every doubt has an example, and every example fits all that the reader has been told.
   claim every doubt in @doubts { doubt.has_example_in(@examples) }
   claim every counts in @examples { @puzzle.fits(counts) }
+  claim every doubt in @doubts { doubt.is_right_for(@case.truth) }
+  // The searches have been told of every cell that's been published or seen.
+  claim @before.truth == @puzzle.truth == @case.truth
+  claim every counts: List<Int> { @before.fits(counts) == @case.fits_before(counts) }
+  claim every counts: List<Int> {
+    if @puzzle.fits(counts) { @case.fits_after(@seen, counts) }
+  }
 
-// The cells of earlier releases, with a name for each that's hidden.
-pub data Clues { shown: Set<Cell> = Set(), hidden: Map<Cell, Text> = Map() }
+// The table starts with nothing shown.
+pub fn Sleuth.new(take case: Case, steps: Int = max_steps) -> Sleuth {
+  proved require case.truth.all(count => count >= 0)
+  claim identical(result.case, old case)
 
-// `truth` has the dataset's count for each combination. The table starts with nothing shown.
-pub fn Sleuth.new(
-  cells: List<List<Cell>>,
-  earlier: Clues,
-  truth: List<Int>,
-  steps: Int = max_steps,
-) -> Sleuth {
-  var before = Puzzle(truth)
-  for cell in earlier.shown { before.show(cell) }
-  for cell, _ in earlier.hidden { before.hide(cell) }
+  before = puzzle_of(case.earlier, case.truth)
 
   // Whether it's hidden or shown, the reader will know that these cells aren't zero.
   var puzzle = copy before
-  for row in cells {
-    for cell in row {
-      if cell.count(truth) > 0 { puzzle.hide(cell) }
+  for r, row in case.cells {
+    invariant puzzle.truth == case.truth
+    invariant every counts: List<Int> {
+      if puzzle.fits(counts) {
+        before.fits(counts) and every done in case.cells[..r] {
+          every cell in done {
+            cell.exact_count(case.truth) == 0 or cell.exact_count(counts) != 0
+          }
+        }
+      }
+    }
+
+    spec start = puzzle
+    for c, cell in row {
+      invariant puzzle.truth == case.truth
+      invariant every counts: List<Int> {
+        if puzzle.fits(counts) {
+          start.fits(counts) and every done in row[..c] {
+            done.exact_count(case.truth) == 0 or done.exact_count(counts) != 0
+          }
+        }
+      }
+
+      if cell.count(case.truth) != 0 { puzzle.hide(cell) }
     }
   }
 
-  effort = Effort { steps_left: steps }
-  Sleuth { cells, hidden_earlier: earlier.hidden, before, puzzle, effort }
+  Sleuth { case, before, puzzle, effort: Effort { steps_left: steps } }
+}
+
+fn puzzle_of(clues: Clues, truth: List<Int>) -> Puzzle {
+  proved require truth.all(count => count >= 0)
+  claim result.truth == truth
+  claim every counts: List<Int> {
+    result.fits(counts)
+      == (counts.size == truth.size
+        and counts.all(count => count >= 0)
+        and clues.allow(counts, truth))
+  }
+
+  var puzzle = Puzzle(truth)
+  spec blank = puzzle
+  for cell in clues.shown {
+    invariant puzzle.truth == truth
+    invariant every counts: List<Int> {
+      puzzle.fits(counts)
+        == (blank.fits(counts) and every other in clues.shown {
+          _rest.has(other) or other.exact_count(counts) == other.exact_count(truth)
+        })
+    }
+
+    puzzle.show(cell)
+  }
+
+  spec with_shown = puzzle
+  for cell, _ in clues.hidden {
+    invariant puzzle.truth == truth
+    invariant every counts: List<Int> {
+      puzzle.fits(counts)
+        == (with_shown.fits(counts)
+          and every other, _ in clues.hidden { _rest.has(other) or other.exact_count(counts) != 0 })
+    }
+
+    puzzle.hide(cell)
+  }
+
+  puzzle
+}
+
+// The reader is being kept in doubt about this secret.
+pub spec fn Sleuth.keeps(self, cell: Cell, secret: Secret) -> Bool {
+  has_doubt(@doubts, cell, secret)
+}
+
+// They're kept in doubt about the cell's value and, if it's small, about that too.
+pub spec fn Sleuth.protects(self, at: Position) -> Bool {
+  at.item_of(@case.cells) is some(cell) and has_all_doubts(@doubts, cell, @case.truth)
+}
+
+pub spec fn Sleuth.protects_earlier(self) -> Bool {
+  every cell, _ in @case.earlier.hidden { @protects_what_is_left(cell) }
+}
+
+spec fn Sleuth.protects_what_is_left(self, cell: Cell) -> Bool {
+  every secret: Secret { @keeps(cell, secret) or @case.is_given_away(cell, secret) }
+}
+
+// It's the same case, and no doubt has been dropped.
+pub spec fn Sleuth.continues(self, start: Sleuth) -> Bool {
+  identical(@case, start.case) and start.doubts.is_prefix_of(@doubts)
 }
 
 // From now on, keeps the reader in doubt about a cell of the new table.
 pub fn Sleuth.protect(edit self, at: Position) {
-  for doubt in doubts_about(:here(at), @cells[at.row][at.column], @puzzle.truth) {
+  claim @continues(old self) and identical(@seen, old @seen)
+  claim if succeeds { @protects(at) }
+
+  doubts = doubts_about(:here(at), @case.cells[at.row][at.column], @case.truth)
+  for index, doubt in doubts {
+    invariant @doubts == old @doubts + doubts[..index]
+
     if not doubt.find_example(@puzzle, edit @examples, edit @effort) {
       fail Exposed { place: doubt.place }
     }
@@ -119,25 +299,58 @@ pub fn Sleuth.protect(edit self, at: Position) {
   }
 }
 
-// Does the same for the cells that earlier releases hide. A doubt that those have certainly ended
-// is past saving, and isn't held against the new table.
+// Does the same for the cells that earlier releases hide.
 pub fn Sleuth.protect_earlier(edit self) {
-  for cell, name in @hidden_earlier {
-    for doubt in doubts_about(:earlier(name), cell, @puzzle.truth) {
-      if doubt.find_example(@puzzle, edit @examples, edit @effort) {
-        @doubts.push(doubt)
-      } else if doubt.search(@before, edit @effort) is not :impossible {
-        fail Exposed { place: doubt.place }
-      }
+  claim @continues(old self) and identical(@seen, old @seen)
+  claim if succeeds { @protects_earlier() }
+
+  hidden = @case.earlier.hidden.entry_list()
+  for index, entry in hidden {
+    invariant @continues(old self) and identical(@seen, old @seen)
+    invariant every done in hidden[..index] { @protects_what_is_left(done.key) }
+
+    @protect_what_is_left(:earlier(entry.value), entry.key)
+  }
+}
+
+// A doubt that earlier releases have certainly ended is past saving, and isn't held against the new
+// table.
+fn Sleuth.protect_what_is_left(edit self, place: Place, cell: Cell) {
+  claim @continues(old self) and identical(@seen, old @seen)
+  claim if succeeds { @protects_what_is_left(cell) }
+
+  doubts = doubts_about(place, cell, @case.truth)
+  for index, doubt in doubts {
+    invariant @continues(old self)
+    invariant every done in doubts[..index] {
+      @keeps(cell, done.secret) or @case.is_given_away(cell, done.secret)
+    }
+
+    if doubt.find_example(@puzzle, edit @examples, edit @effort) {
+      @doubts.push(doubt)
+    } else if doubt.search(@before, edit @effort) is not :impossible {
+      fail Exposed { place }
     }
   }
 }
 
 // Shows the reader these cells of the new table, or fails and shows none if that might end a doubt.
 pub fn Sleuth.show(edit self, shown: [Position]) {
+  claim identical(@case, old @case) and @doubts == old @doubts
+  claim every at: Position {
+    @seen.has(at) == ((old @seen).has(at) or (succeeds and shown.has(at)))
+  }
+
   var puzzle = copy @puzzle, examples = copy @examples
-  for at in shown {
-    cell = @cells[at.row][at.column]
+  for index, at in shown {
+    invariant puzzle.truth == @case.truth and every counts in examples { puzzle.fits(counts) }
+    invariant every counts: List<Int> {
+      if puzzle.fits(counts) {
+        @puzzle.fits(counts) and every done in shown[..index] { @case.agrees_at(done, counts) }
+      }
+    }
+
+    cell = @case.cells[at.row][at.column]
     puzzle.show(cell)
     examples.retain(counts => cell.count(counts) == cell.count(puzzle.truth))
   }
@@ -150,4 +363,5 @@ pub fn Sleuth.show(edit self, shown: [Position]) {
 
   @puzzle = puzzle
   @examples = examples
+  @seen.extend(shown)
 }

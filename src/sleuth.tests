@@ -16,7 +16,7 @@ fn sleuth(
     hidden: Map.of(hidden, letters => (cell(letters), copy letters)),
   }
 
-  Sleuth([cells.map(letters => cell(letters))], clues, truth, steps)
+  Sleuth(Case { cells: [cells.map(letters => cell(letters))], earlier: clues, truth }, steps)
 }
 
 fn at(column: Size) -> Position { Position { row: 0, column } }

@@ -1,7 +1,7 @@
 import ./helpers { with_totals }
 import ./puzzle { Cell }
 import ./reader { History, Sum }
-import ./sleuth { Clues }
+import ./sleuth { Case, Clues }
 
 // Chooses for a reader who has seen no other table. Each cell that isn't a total is one
 // combination.
@@ -19,7 +19,8 @@ fn choose_alone(counts: [List<Int>]) -> List<List<Mark>> {
 
   records = all.filter(part => truth[part] > 0)
   sums = cells.map(row => row.map(cell => Sum.of(records.map(part => cell.parts.has(part)))))
-  choose(counts, Reader(sums, History {}, Set()), Sleuth(cells, Clues {}, truth)) catch _ {
+  case = Case { cells, earlier: Clues {}, truth }
+  choose(counts, Reader(sums, History {}, Set()), Sleuth(case)) catch _ {
     panic("a table alone can always be protected")
   }
 }
