@@ -282,6 +282,16 @@ pub spec fn Sleuth.continues(self, start: Sleuth) -> Bool {
   identical(@case, start.case) and start.doubts.is_prefix_of(@doubts)
 }
 
+// Some counts fit all that the reader has seen, and keep the secret.
+pub proof fn has_evidence(sleuth: Sleuth, cell: Cell, secret: Secret) {
+  require sleuth.keeps(cell, secret)
+
+  claim any counts: List<Int> {
+    sleuth.case.fits_after(sleuth.seen, counts)
+      and secret.is_kept(cell.exact_count(sleuth.case.truth), cell.exact_count(counts))
+  }
+}
+
 // From now on, keeps the reader in doubt about a cell of the new table.
 pub fn Sleuth.protect(edit self, at: Position) {
   claim @continues(old self) and identical(@seen, old @seen)

@@ -3,9 +3,12 @@
 // It starts with everything hidden, and then shows each cell in turn unless that would give
 // something away. So every extra cell that stays hidden is needed, though another choice might need
 // fewer.
+part proofs/suppression
+
 import ./exposure { is_small, Position, positions }
+import ./puzzle { Cell }
 import ./reader { Reader }
-import ./sleuth { Exposed, Sleuth }
+import ./sleuth { Case, Exposed, has_evidence, Secret, Sleuth }
 
 // Whether a cell is hidden, and why. Only statisticians may see this.
 pub type Mark =
@@ -14,34 +17,101 @@ pub type Mark =
   | protects(Position)  // Showing it would expose that hidden count.
   | protects_elsewhere  // With earlier releases, it would tell of a count that they don't show.
 
+// The counts fit the earlier releases, and the new table as it's marked.
+pub spec fn fits_marked(case: Case, marks: [List<Mark>], counts: [Int]) -> Bool {
+  case.fits_before(counts) and every at: Position {
+    if at.item_of(case.cells) is some(cell) {
+      (cell.exact_count(case.truth) == 0 or cell.exact_count(counts) != 0)
+        and (at.item_of(marks) is not some(:shown)
+          or cell.exact_count(counts) == cell.exact_count(case.truth))
+    }
+  }
+}
+
+pub spec fn keeps_secret(case: Case, marks: [List<Mark>], cell: Cell, secret: Secret) -> Bool {
+  opaque
+
+  any counts: List<Int> {
+    fits_marked(case, marks, counts)
+      and secret.is_kept(cell.exact_count(case.truth), cell.exact_count(counts))
+  }
+}
+
+// Every hidden cell keeps its secrets, and so do those of earlier releases if they had until now.
+pub spec fn keeps_all_secrets(case: Case, marks: [List<Mark>]) -> Bool {
+  (every at: Position {
+    if at.item_of(marks) is some(mark) and mark is not :shown {
+      at.item_of(case.cells) is some(cell)
+        and keeps_secret(case, marks, cell, :value)
+        and (not (1 <= cell.exact_count(case.truth) <= 4)
+          or keeps_secret(case, marks, cell, :smallness))
+    }
+  })
+    and every cell, _ in case.earlier.hidden {
+      every secret: Secret {
+        keeps_secret(case, marks, cell, secret) or case.is_given_away(cell, secret)
+      }
+    }
+}
+
+// Each count has a mark. Every small one is hidden, and every zero is shown.
+pub spec fn are_marks_of(marks: [List<Mark>], counts: [List<Int>]) -> Bool {
+  marks.size == counts.size and every r, row in counts {
+    marks[r].size == row.size and every c, count in row {
+      if marks[r][c] is :shown { not (1 <= count <= 4) } else { count != 0 }
+    }
+  }
+}
+
 // The last row and the last column of `counts` are its totals. Fails if a hidden count would be
 // exposed whatever else were hidden.
 //
 // There are two people to keep it from. `reader` only subtracts, but knows which combinations are
 // empty, and `sleuth` doesn't know that, but reasons from bounds.
 pub fn choose(counts: [List<Int>], take reader: Reader, take sleuth: Sleuth) -> List<List<Mark>> {
+  claim if succeeds { are_marks_of(result, counts) }
+  claim if succeeds { keeps_all_secrets((old sleuth).case, result) }
+
   if exposure.find_exposed(counts, reader.unknown_cells()) is some(cell) {
     fail Exposed { place: :here(cell) }
   }
 
-  // A cell that can be found by subtraction is never hidden, so the sleuth is shown it too.
-  sleuth.show(positions(counts).filter(at => reader.knows(at)))
-  for cell in positions(counts) {
-    if is_small(counts[cell.row][cell.column]) { sleuth.protect(cell) }
-  }
-
+  // A zero, or a cell that can be found by subtraction, is never hidden, so the sleuth is shown it.
+  sleuth.show(positions(counts).filter(at => counts[at.row][at.column] < 1 or reader.knows(at)))
+  protect_small(counts, edit sleuth)
   sleuth.protect_earlier()
 
   var marks =
     counts.map(row => row.map(count => if is_small(count) { Mark.small } else { Mark.shown }))
-  for cell in candidates(counts) {
-    if reader.knows(cell) { continue }  // Hiding it would protect nothing.
+  waiting = candidates(counts)
+  for index, cell in waiting {
+    invariant identical(sleuth.case, (old sleuth).case) and sleuth.protects_earlier()
+    invariant are_marks_of(marks, counts)
+    invariant are_settled(sleuth, marks, waiting[index..])
+
+    if sleuth.seen.has(cell) { continue }  // Hiding it would protect nothing.
     mark = show_if_safe(counts, cell, edit reader, edit sleuth)
     if mark is not :shown { sleuth.protect(cell) }
     marks[cell.row][cell.column] = mark
   }
 
+  proof settled_marks_keep_secrets(sleuth, marks)
   marks
+}
+
+fn protect_small(counts: [List<Int>], edit sleuth: Sleuth) {
+  claim sleuth.continues(old sleuth) and identical(sleuth.seen, (old sleuth).seen)
+  claim every at: Position {
+    if succeeds and at.item_of(counts) is some(count) and 1 <= count <= 4 { sleuth.protects(at) }
+  }
+
+  small = positions(counts).filter(at => is_small(counts[at.row][at.column]))
+  for index, cell in small {
+    invariant sleuth.continues(old sleuth) and identical(sleuth.seen, (old sleuth).seen)
+    invariant every done in small[..index] { sleuth.protects(done) }
+
+    sleuth.protect(cell)
+  }
 }
 
 fn show_if_safe(
@@ -50,11 +120,16 @@ fn show_if_safe(
   edit reader: Reader,
   edit sleuth: Sleuth,
 ) -> Mark {
+  proved require cell.item_of(counts) is not none
+  claim sleuth.continues(old sleuth) and every at in (old sleuth).seen { sleuth.seen.has(at) }
+  claim if result is :shown { sleuth.seen.has(cell) }
+
   is_unknown = reader.unknown_cells_if_shown(cell)
   if exposure.find_exposed(counts, is_unknown) is some(exposed) { return :protects(exposed) }
   if reader.would_learn_secret(cell) { return :protects_elsewhere }
 
-  news = positions(counts).filter(at => not reader.knows(at) and not is_unknown[at.row][at.column])
+  news = positions(counts)
+    .filter(at => at == cell or not (reader.knows(at) or is_unknown[at.row][at.column]))
   sleuth.show(news) catch e {
     return if e.place is :here(exposed) { :protects(exposed) } else { :protects_elsewhere }
   }
@@ -67,6 +142,10 @@ fn show_if_safe(
 // come first, then the cells that are in line with the fewest small counts and would protect least,
 // and then the largest.
 fn candidates(counts: [List<Int>]) -> List<Position> {
+  claim every at: Position {
+    result.has(at) == (at.item_of(counts) is some(count) and count >= 5)
+  }
+
   positions(counts)
     .filter(at => counts[at.row][at.column] >= exposure.smallest_safe_count)
     .sorted_by(at => {
