@@ -20,7 +20,8 @@ pub fn are_plain_names(names: [Text]) -> Bool {
 // The number of people who have one combination of categories, given by position in each dimension.
 pub data Record { categories: [Size; 3], count: Count }
 
-data Contents { dimensions: [Dimension; 3], records: List<Record> }
+data Contents { dimensions: [Dimension; 3], combinations: List<Record>, records: List<Record> }
+  where records == combinations.filter(record => record.count > 0)
 
 pub table Dataset | about: Str {
   housing         | "Households, by the householder's age and tenure"
@@ -30,8 +31,20 @@ pub table Dataset | about: Str {
 
 pub fn Dataset.dimensions(self) -> [Dimension] { @contents().dimensions }
 
-// These are confidential. Combinations that nobody has are left out.
-pub fn Dataset.records(self) -> [Record] { @contents().records }
+// Every combination of categories, even one that nobody has. These are confidential.
+pub fn Dataset.combinations(self) -> [Record] { @contents().combinations }
+
+pub spec fn Dataset.has_counts(self, counts: [Int]) -> Bool {
+  counts.size == @combinations().size
+    and every at, record in @combinations() { counts[at] == record.count }
+}
+
+// The combinations that somebody has. These are confidential too.
+pub fn Dataset.records(self) -> [Record] {
+  claim result == @combinations().filter(record => record.count > 0)
+
+  @contents().records
+}
 
 fn Dataset.contents(self) -> read Contents {
   match self {
@@ -111,17 +124,17 @@ const clinics: Contents = by_region(
 
 // `counts` is indexed by region, then by `second`, and then by `third`.
 fn by_region(second: Dimension, third: Dimension, counts: [List<List<Count>>]) -> Contents {
-  var records = List<Record>()
+  var combinations = List<Record>()
   for a in 0..region.categories.size {
     for b in 0..second.categories.size {
       for c in 0..third.categories.size {
-        count = counts[a][b][c]
-        if count > 0 { records.push(Record { categories: [a, b, c], count }) }
+        combinations.push(Record { categories: [a, b, c], count: counts[a][b][c] })
       }
     }
   }
 
-  Contents { dimensions: [region, second, third], records }
+  records = combinations.filter(record => record.count > 0)
+  Contents { dimensions: [region, second, third], combinations, records }
 }
 
 test "a category's name is enough to find it, and can't be mistaken for a merged one" {

@@ -52,6 +52,8 @@ spec fn lists(label: Str, category: Str) -> Bool {
 }
 
 pub fn Axis.covers(self, heading: Heading, record: Record) -> Bool {
+  claim result == belongs(record, self, heading)
+
   match heading {
     :group(label) => @labels[record.categories[@dimension]] == label
     :total => true
@@ -280,9 +282,31 @@ pub spec fn Layout.true_count(self, row: Heading, column: Heading) -> Int {
   })
 }
 
-spec fn belongs(record: Record, axis: Axis, heading: Heading) -> Bool {
+pub spec fn belongs(record: Record, axis: Axis, heading: Heading) -> Bool {
   heading is :total
     or (heading is :group(label) and axis.labels.get(record.categories[axis.dimension]) == label)
+}
+
+// What that would be if the dataset's combinations had the counts in `guess`.
+pub spec fn Layout.guessed_count(self, guess: [Int], row: Heading, column: Heading) -> Int {
+  opaque
+
+  range_list(0, @dataset.combinations().size).sum(at => @guessed_share(guess, at, row, column))
+}
+
+pub spec fn Layout.guessed_share(
+  self,
+  guess: [Int],
+  at: Int,
+  row: Heading,
+  column: Heading,
+) -> Int {
+  record = @dataset.combinations().get(at) else return 0
+  if belongs(record, @rows, row) and belongs(record, @columns, column) {
+    guess.get(at) else 0
+  } else {
+    0
+  }
 }
 
 pub fn Layout.count(self, row: Heading, column: Heading) -> Int {
@@ -299,6 +323,11 @@ pub fn Layout.count(self, row: Heading, column: Heading) -> Int {
 
 // The whole table, row by row. Its last row and its last column are the totals.
 pub fn Layout.counts(self) -> List<List<Int>> {
+  claim result.size == @rows.all_headings().size and every r, row in @rows.all_headings() {
+    result[r].size == @columns.all_headings().size
+      and every c, column in @columns.all_headings() { result[r][c] == @true_count(row, column) }
+  }
+
   column_headings = @columns.headings()
   @rows.headings().map(row => column_headings.map(column => @count(row, column)))
 }

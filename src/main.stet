@@ -10,8 +10,16 @@ import server/config
 import server/listener
 import server/saved_state
 import ./privacy
-import ./state { database }
+import ./review { Review }
+import ./state { database, State }
 import ./talk
+
+// Every review is given all of its dataset's releases.
+claim before Review.new(layout, earlier) {
+  any State.releases_from(_, dataset) returned releases {
+    dataset == layout.dataset and releases == earlier
+  }
+}
 
 data Options is cli.Cli {
   listen: net.Address,  // where clients connect

@@ -14,6 +14,7 @@ const hidden_symbol = "x"
 pub fn run(releases: Releases, request: PublicRequest) -> List<Text> uses nothing {
   // A release names its dataset, but no reply goes back to the dataset's counts.
   claim datasets.Dataset.records never called
+  claim datasets.Dataset.combinations never called
 
   match request {
     :releases => render.listing(releases.all()

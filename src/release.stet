@@ -2,6 +2,7 @@
 import server/store
 import ./exposure
 import ./layout { Layout }
+import ./secrecy { Pattern }
 
 // A hidden cell is none. The last row and the last column are the totals.
 pub type Release { pub readonly layout: Layout, pub readonly cells: List<List<Int?>> }
@@ -17,6 +18,14 @@ pub type Release { pub readonly layout: Layout, pub readonly cells: List<List<In
   }
 
 pub Release is store.Row
+
+pub spec fn Release.pattern(self) -> Pattern {
+  Pattern { layout: @layout, is_hidden: @cells.map(row => row.map(cell => cell is none)) }
+}
+
+pub spec fn patterns_of(releases: [Release]) -> [Pattern] {
+  releases.map(release => release.pattern())
+}
 
 // Panics if hiding just those cells would break one of the rules above.
 pub fn Release.new(layout: Layout, is_hidden: [List<Bool>]) -> Release {

@@ -1,12 +1,13 @@
 // The outcome of reviewing a table: which cells to hide, and why.
 import server/store
+import ./clues
 import ./datasets { Dataset, DimensionId, Record }
 import ./exposure { is_small, positions, smallest_safe_count }
 import ./layout { Layout }
-import ./puzzle { Cell }
 import ./reader { History, Reader, Sum }
-import ./release { Release }
-import ./sleuth { Case, Clues, Sleuth }
+import ./release { patterns_of, Release }
+import ./secrecy { Pattern }
+import ./sleuth { Sleuth }
 import ./suppression { Mark }
 
 // A review holds the layout that it was made for, so it can't be applied to an edited one. It's
@@ -27,8 +28,20 @@ pub data Unprotectable { cell_name: Text }
 
 // `earlier` is all that has been released from the layout's dataset.
 pub fn Review.new(layout: Layout, earlier: [Release]) -> Review {
+  require every release in earlier { release.layout.dataset == layout.dataset }
+  claim if succeeds {
+    result.layout == layout and result.releases_seen == earlier.size
+  }
+
+  // Nobody can work out a count that it hides, or tell that one is small, and it gives away no such
+  // secret of an earlier release.
+  claim if succeeds { result.pattern().is_safe_after(patterns_of(earlier)) }
+  claim if succeeds and result.release() returns released { released.pattern() == result.pattern() }
+
+  sleuth = Sleuth(clues.case_for(layout, earlier))
+  spec case = sleuth.case
   snooper = Reader(sums_of(layout), history_of(earlier), small_counts(layout.dataset))
-  marks = suppression.choose(layout.counts(), snooper, sleuth_for(layout, earlier)) catch e {
+  marks = suppression.choose(layout.counts(), snooper, sleuth) catch e {
     cell_name = match e.place {
       :here(at) => layout.cell_name(at)
       :earlier(name) => name
@@ -37,7 +50,13 @@ pub fn Review.new(layout: Layout, earlier: [Release]) -> Review {
     fail Unprotectable { cell_name }
   }
 
-  Review { layout, marks, releases_seen: earlier.size, allows_for_bounds: true }
+  review = Review { layout, marks, releases_seen: earlier.size, allows_for_bounds: true }
+  proof clues.marks_are_safe(case, review.marks, review.pattern(), patterns_of(earlier))
+  review
+}
+
+pub spec fn Review.pattern(self) -> Pattern {
+  Pattern { layout: @layout, is_hidden: @marks.map(row => row.map(mark => mark is not :shown)) }
 }
 
 // The table that the public gets if this review is approved.
@@ -120,48 +139,4 @@ fn sums_of(layout: Layout) -> List<List<Sum>> {
   in_columns = layout.columns.headings()
     .map(column => records.map(record => layout.columns.covers(column, record)))
   in_rows.map(in_row => in_columns.map(in_column => cell_sum(in_row, in_column)))
-}
-
-fn sleuth_for(layout: Layout, earlier: [Release]) -> Sleuth {
-  all = combinations(layout.dataset)
-  var clues = Clues {}
-  for release in earlier {
-    cells = cells_in(release.layout, all)
-    for at in positions(cells) {
-      cell = cells[at.row][at.column]
-      if release.cells[at.row][at.column] is none {
-        _ = clues.hidden.get_or_insert_by(cell, () => release.layout.cell_name(at))
-      } else {
-        clues.shown.add(cell)
-      }
-    }
-  }
-
-  truth = all.map(record => Int(record.count))
-  Sleuth(Case { cells: cells_in(layout, all), earlier: clues, truth })
-}
-
-// The dataset's records, and one with a count of 0 for each combination that they leave out.
-fn combinations(dataset: Dataset) -> List<Record> {
-  counts = Map.of(dataset.records(), record => (record.categories, record.count))
-  sizes = dataset.dimensions().map(dimension => dimension.categories.size)
-  var all = List<Record>()
-  for a in 0..sizes[0] {
-    for b in 0..sizes[1] {
-      for c in 0..sizes[2] {
-        all.push(Record { categories: [a, b, c], count: counts.get([a, b, c]) else 0 })
-      }
-    }
-  }
-
-  all
-}
-
-fn cells_in(layout: Layout, all: [Record]) -> List<List<Cell>> {
-  in_columns = layout.columns.headings()
-    .map(column => all.map(record => layout.columns.covers(column, record)))
-  layout.rows.headings().map(row => {
-    parts = List.filled_by(all.size, at => Size(at)).filter(at => layout.rows.covers(row, all[at]))
-    in_columns.map(in_column => Cell { parts: parts.filter(at => in_column[at]) })
-  })
 }

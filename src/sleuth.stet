@@ -6,6 +6,7 @@
 // hidden or a review refused, but can never get a cell shown.
 import ./exposure { is_small, Position, positions, smallest_safe_count }
 import ./puzzle { Cell, Outcome, Puzzle }
+import ./secrecy { Secret }
 import ./simplex { Effort, Limit }
 
 // A hidden cell is in the table under review, or has this name in an earlier release.
@@ -13,17 +14,6 @@ pub type Place = here(Position) | earlier(name: Text)
 
 // The reader might work out this cell's count, or tell that it's small.
 pub data Exposed { place: Place }
-
-// What a reader mustn't find out about a hidden cell.
-pub type Secret = value | smallness
-
-// The secret of a cell's true count is kept from a reader who thinks that it could be the other.
-pub spec fn Secret.is_kept(self, count: Int, other: Int) -> Bool {
-  match self {
-    :value => other != count
-    :smallness => 1 <= count <= 4 and other >= 5
-  }
-}
 
 // The reader has to think that the cell could be within one of the limits.
 data Doubt { place: Place, cell: Cell, secret: Secret, limits: List<Limit> }

@@ -55,6 +55,12 @@ spec fn State.is_well_grouped(self, name: Name) -> Bool {
 pub fn State.draft(self, name: Name) -> Draft { @drafts.get(name) else fail Rejection.missing }
 
 pub fn State.releases_from(self, dataset: Dataset) -> List<Release> {
+  claim every key: (Name, Edition) {
+    if @releases.get(key) is some(release) and release.layout.dataset == dataset {
+      result.has(release)
+    }
+  }
+
   @releases.all().values().filter(release => release.layout.dataset == dataset)
 }
 

@@ -8,7 +8,8 @@ part proofs/suppression
 import ./exposure { is_small, Position, positions }
 import ./puzzle { Cell }
 import ./reader { Reader }
-import ./sleuth { Case, Exposed, has_evidence, Secret, Sleuth }
+import ./sleuth { Case, Exposed, has_evidence, Sleuth }
+import ./secrecy
 
 // Whether a cell is hidden, and why. Only statisticians may see this.
 pub type Mark =
@@ -28,7 +29,12 @@ pub spec fn fits_marked(case: Case, marks: [List<Mark>], counts: [Int]) -> Bool 
   }
 }
 
-pub spec fn keeps_secret(case: Case, marks: [List<Mark>], cell: Cell, secret: Secret) -> Bool {
+pub spec fn keeps_secret(
+  case: Case,
+  marks: [List<Mark>],
+  cell: Cell,
+  secret: secrecy.Secret,
+) -> Bool {
   opaque
 
   any counts: List<Int> {
@@ -48,7 +54,7 @@ pub spec fn keeps_all_secrets(case: Case, marks: [List<Mark>]) -> Bool {
     }
   })
     and every cell, _ in case.earlier.hidden {
-      every secret: Secret {
+      every secret: secrecy.Secret {
         keeps_secret(case, marks, cell, secret) or case.is_given_away(cell, secret)
       }
     }

@@ -90,3 +90,37 @@ proof fn splitting_regroups(axis: Axis, categories: [Text], old_label: Text, aft
 
   prove every at, label in axis.labels { lists(label, categories[at]) }
 }
+
+// ## Guesses
+
+pub proof fn truth_gives_true_counts(layout: Layout, truth: [Int]) {
+  require layout.dataset.has_counts(truth)
+  claim every row: Heading {
+    every column: Heading {
+      layout.guessed_count(truth, row, column) == layout.true_count(row, column)
+    }
+  } by {
+    first_shares_are_true(layout, truth, row, column, truth.size)
+  }
+}
+
+proof fn first_shares_are_true(
+  layout: Layout,
+  truth: [Int],
+  row: Heading,
+  column: Heading,
+  count: Int,
+) {
+  require layout.dataset.has_counts(truth), 0 <= count <= truth.size
+  decreases count
+  claim range_list(0, count).sum(at => layout.guessed_share(truth, at, row, column))
+    == layout.dataset.combinations()[..count].filter(record => record.count > 0).sum(record => {
+      if belongs(record, layout.rows, row) and belongs(record, layout.columns, column) {
+        record.count
+      } else {
+        0
+      }
+    })
+
+  if count > 0 { first_shares_are_true(layout, truth, row, column, count - 1) }
+}

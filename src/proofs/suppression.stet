@@ -1,6 +1,8 @@
 // Why the marks keep every secret once the sleuth has seen or protects each cell.
 part of suppression
 
+import ../secrecy
+
 // Each hidden cell is protected, and each shown one has been seen unless it's still waiting its
 // turn.
 spec fn are_settled(sleuth: Sleuth, marks: [List<Mark>], waiting: [Position]) -> Bool {
@@ -20,7 +22,7 @@ proof fn settled_marks_keep_secrets(sleuth: Sleuth, marks: [List<Mark>]) {
   }
 
   prove every cell: Cell {
-    every secret: Secret {
+    every secret: secrecy.Secret {
       if sleuth.keeps(cell, secret) { keeps_secret(sleuth.case, marks, cell, secret) }
     }
   } by {

@@ -1,0 +1,88 @@
+// Turns a table and the releases before it into a case for the sleuth, in which each cell is a sum
+// of the dataset's combinations.
+part proofs/clues
+
+import ./exposure { Position }
+import ./layout { belongs, Heading, Layout, truth_gives_true_counts }
+import ./puzzle { Cell }
+import ./release { patterns_of, Release }
+import ./secrecy { is_plausible, is_secret, Pattern, Secret }
+import ./sleuth { Case, Clues }
+import ./suppression { Mark }
+
+// The sleuth is told just what a reader of the earlier tables knows, and of each cell that they
+// hide.
+pub spec fn describes(case: Case, layout: Layout, earlier: [Pattern]) -> Bool {
+  layout.dataset.has_counts(case.truth)
+    and are_cells_of(case.cells, layout)
+    and are_clues_of(case.earlier, earlier, case.truth)
+}
+
+pub fn case_for(layout: Layout, earlier: [Release]) -> Case {
+  proved require every release in earlier { release.layout.dataset == layout.dataset }
+  claim describes(result, layout, patterns_of(earlier))
+
+  truth = layout.dataset.combinations().map(record => Int(record.count))
+  var clues = Clues {}
+  for at, release in earlier {
+    invariant are_clues_of(clues, patterns_of(earlier)[..at], truth)
+
+    spec before = clues
+    add_release(edit clues, release)
+    proof one_more_release(before, clues, patterns_of(earlier), at, truth)
+  }
+
+  Case { cells: cells_of(layout), earlier: clues, truth }
+}
+
+fn add_release(edit clues: Clues, release: Release) {
+  claim adds(clues, old clues, release.pattern())
+
+  cells = cells_of(release.layout)
+  places = exposure.positions(cells)
+  for index, at in places {
+    invariant adds_cells(clues, old clues, release.pattern(), cells, places[..index])
+
+    cell = cells[at.row][at.column]
+    if release.cells[at.row][at.column] is none {
+      _ = clues.hidden.get_or_insert_by(cell, () => release.layout.cell_name(at))
+    } else {
+      clues.shown.add(cell)
+    }
+  }
+
+  proof all_cells_are_added(clues, old clues, release.pattern(), cells, places)
+}
+
+fn cells_of(layout: Layout) -> List<List<Cell>> {
+  claim are_cells_of(result, layout)
+
+  all = layout.dataset.combinations()
+  in_columns = layout.columns.headings()
+    .map(column => all.map(record => layout.columns.covers(column, record)))
+  layout.rows.headings().map(row => cells_in_row(layout, row, in_columns))
+}
+
+fn cells_in_row(layout: Layout, row: Heading, in_columns: [List<Bool>]) -> List<Cell> {
+  spec columns = layout.columns.all_headings()
+  proved require in_columns.size == columns.size and every c, column in columns {
+    in_columns[c].size == layout.dataset.combinations().size
+      and every at, record in layout.dataset.combinations() {
+        in_columns[c][at] == belongs(record, layout.columns, column)
+      }
+  }
+
+  claim result.size == columns.size
+    and every c, column in columns { stands_for(result[c], layout, row, column) }
+
+  all = layout.dataset.combinations()
+  every_part = List.filled_by(all.size, at => Size(at))
+  in_row = all.map(record => layout.rows.covers(row, record))
+  parts = every_part.filter(at => in_row[at])
+  cells = in_columns.map(in_column => Cell { parts: parts.filter(at => in_column[at]) })
+  prove every c, column in columns { stands_for(cells[c], layout, row, column) } by {
+    parts_add_up(cells[c], layout, row, column, every_part, in_row, in_columns[c])
+  }
+
+  cells
+}

@@ -1,0 +1,314 @@
+// Why what's proved of the sleuth's case is true of the tables that it describes.
+part of clues
+
+spec fn stands_for(cell: Cell, layout: Layout, row: Heading, column: Heading) -> Bool {
+  every guess: List<Int> {
+    cell.exact_count(guess) == layout.guessed_count(guess, row, column)
+  }
+}
+
+spec fn are_cells_of(cells: [List<Cell>], layout: Layout) -> Bool {
+  cells.size == layout.rows.all_headings().size and every r, row in layout.rows.all_headings() {
+    cells[r].size == layout.columns.all_headings().size
+      and every c, column in layout.columns.all_headings() {
+        stands_for(cells[r][c], layout, row, column)
+      }
+  }
+}
+
+proof fn parts_add_up(
+  cell: Cell,
+  layout: Layout,
+  row: Heading,
+  column: Heading,
+  every_part: [Size],
+  in_row: [Bool],
+  in_column: [Bool],
+) {
+  spec all = layout.dataset.combinations()
+
+  require every_part.size == in_row.size == in_column.size == all.size
+  require every at, record in all {
+    every_part[at] == at
+      and in_row[at] == belongs(record, layout.rows, row)
+      and in_column[at] == belongs(record, layout.columns, column)
+  }
+
+  require cell.parts
+    == every_part.filter(at => in_row.get(at) == true).filter(at => in_column.get(at) == true)
+
+  claim stands_for(cell, layout, row, column)
+
+  prove every guess: List<Int> {
+    cell.exact_count(guess) == layout.guessed_count(guess, row, column)
+  } by {
+    filtered_sum(every_part, in_row, in_column, guess)
+    sum_same(
+      range_list(0, all.size),
+      at => if in_row.get(at) == true and in_column.get(at) == true {
+        guess.get(at) else 0
+      } else {
+        0
+      },
+      at => layout.guessed_share(guess, at, row, column),
+    )
+  }
+}
+
+proof fn filtered_sum(parts: [Size], in_row: [Bool], in_column: [Bool], guess: [Int]) {
+  require every at, part in parts { part == at }
+  claim parts
+      .filter(at => in_row.get(at) == true)
+      .filter(at => in_column.get(at) == true)
+      .sum(part => guess.get(part) else 0)
+    == range_list(0, parts.size).sum(at => if in_row.get(at) == true and in_column.get(at) == true {
+      guess.get(at) else 0
+    } else {
+      0
+    })
+
+  if parts.size > 0 {
+    filtered_sum(parts[..parts.size - 1], in_row, in_column, guess)
+  }
+}
+
+// ## Earlier releases
+
+spec fn has_hidden_cells(clues: Clues, pattern: Pattern) -> Bool {
+  every r, row in pattern.layout.rows.all_headings() {
+    every c, column in pattern.layout.columns.all_headings() {
+      if pattern.hides(r, c) {
+        any cell, _ in clues.hidden { stands_for(cell, pattern.layout, row, column) }
+      }
+    }
+  }
+}
+
+spec fn are_clues_of(clues: Clues, tables: [Pattern], truth: [Int]) -> Bool {
+  opaque
+
+  (every pattern in tables { has_hidden_cells(clues, pattern) }) and every guess: List<Int> {
+    clues.allow(guess, truth) == every pattern in tables { pattern.allows(guess) }
+  }
+}
+
+// The clues have gained the cells at these places, and nothing else.
+spec fn adds_cells(
+  clues: Clues,
+  before: Clues,
+  pattern: Pattern,
+  cells: [List<Cell>],
+  places: [Position],
+) -> Bool {
+  every cell: Cell {
+    clues.hidden.has(cell)
+        == (before.hidden.has(cell) or any at in places {
+          at.item_of(cells) == cell and pattern.hides(at.row, at.column)
+        })
+      and clues.shown.has(cell)
+        == (before.shown.has(cell) or any at in places {
+          at.item_of(cells) == cell and not pattern.hides(at.row, at.column)
+        })
+  }
+}
+
+// The clues have gained what this table tells, and nothing else.
+spec fn adds(clues: Clues, before: Clues, pattern: Pattern) -> Bool {
+  opaque
+
+  (every cell, _ in before.hidden { clues.hidden.has(cell) })
+    and has_hidden_cells(clues, pattern)
+    and every truth: List<Int> {
+      every guess: List<Int> {
+        if pattern.layout.dataset.has_counts(truth) {
+          clues.allow(guess, truth) == (before.allow(guess, truth) and pattern.allows(guess))
+        }
+      }
+    }
+}
+
+proof fn all_cells_are_added(
+  clues: Clues,
+  before: Clues,
+  pattern: Pattern,
+  cells: List<List<Cell>>,
+  places: [Position],
+) {
+  require are_cells_of(cells, pattern.layout), adds_cells(clues, before, pattern, cells, places)
+  require cells.size <= 1 << 56, every line in cells { line.size <= 1 << 56 }
+  require every at: Position { places.has(at) == (at.item_of(cells) is not none) }
+  claim adds(clues, before, pattern)
+
+  layout = pattern.layout
+  prove every r, line in cells {
+    every c, cell in line {
+      if pattern.hides(r, c) { clues.hidden.has(cell) } else { clues.shown.has(cell) }
+    }
+  } by {
+    prove places.has(Position { row: r, column: c })
+  }
+
+  prove has_hidden_cells(clues, pattern)
+  prove every truth: List<Int> {
+    every guess: List<Int> {
+      if layout.dataset.has_counts(truth) {
+        clues.allow(guess, truth) == (before.allow(guess, truth) and pattern.allows(guess))
+      }
+    }
+  } by {
+    truth_gives_true_counts(layout, truth)
+    prove pattern.allows(guess) == every r, line in cells {
+      every c, cell in line {
+        if pattern.hides(r, c) {
+          cell.exact_count(guess) != 0
+        } else {
+          cell.exact_count(guess) == cell.exact_count(truth)
+        }
+      }
+    }
+
+    prove if clues.allow(guess, truth) { before.allow(guess, truth) and pattern.allows(guess) }
+    prove if before.allow(guess, truth) and pattern.allows(guess) { clues.allow(guess, truth) }
+  }
+}
+
+proof fn one_more_release(
+  before: Clues,
+  clues: Clues,
+  tables: [Pattern],
+  at: Int,
+  truth: List<Int>,
+) {
+  require 0 <= at < tables.size, are_clues_of(before, tables[..at], truth)
+  require adds(clues, before, tables[at]), tables[at].layout.dataset.has_counts(truth)
+  claim are_clues_of(clues, tables[..at + 1], truth)
+
+  prove every pattern in tables[..at] { has_hidden_cells(clues, pattern) }
+}
+
+// ## The new table
+
+// Marks that keep the secrets of a case make a table that's safe to release.
+pub proof fn marks_are_safe(case: Case, marks: List<List<Mark>>, new: Pattern, earlier: [Pattern]) {
+  require describes(case, new.layout, earlier), suppression.keeps_all_secrets(case, marks)
+  require every pattern in earlier { pattern.layout.dataset == new.layout.dataset }
+  require case.cells.size <= 1 << 56, every line in case.cells { line.size <= 1 << 56 }
+  require every at: Position {
+    if at.item_of(case.cells) is not none {
+      at.item_of(marks) is some(mark) and new.hides(at.row, at.column) == (mark is not :shown)
+    }
+  }
+
+  require every r, row in new.layout.rows.all_headings() {
+    every c, column in new.layout.columns.all_headings() {
+      not new.hides(r, c) or new.layout.true_count(row, column) != 0
+    }
+  }
+
+  claim new.is_safe_after(earlier)
+
+  layout = new.layout
+  after = earlier + [new]
+  truth_gives_true_counts(layout, case.truth)
+  prove every guess: List<Int> {
+    case.fits_before(guess) == is_plausible(guess, layout.dataset, earlier)
+  }
+
+  prove every guess: List<Int> {
+    if suppression.fits_marked(case, marks, guess) { is_plausible(guess, layout.dataset, after) }
+  } by {
+    prove every r, line in case.cells {
+      every c, cell in line {
+        if new.hides(r, c) {
+          cell.exact_count(guess) != 0
+        } else {
+          cell.exact_count(guess) == cell.exact_count(case.truth)
+        }
+      }
+    } by {
+      prove Position { row: r, column: c }.item_of(case.cells) == cell
+    }
+
+    prove new.allows(guess)
+  }
+
+  prove every r, row in layout.rows.all_headings() {
+    every c, column in layout.columns.all_headings() {
+      every secret: Secret {
+        if new.hides(r, c) and (secret is :value or 1 <= layout.true_count(row, column) <= 4) {
+          is_secret(secret, layout, row, column, after)
+        }
+      }
+    }
+  } by {
+    cell = case.cells[r][c]
+    prove Position { row: r, column: c }.item_of(case.cells) == cell
+    prove cell.exact_count(case.truth) == layout.true_count(row, column)
+    kept_is_secret(case, marks, cell, secret, layout, row, column, after)
+  }
+
+  prove every pattern in earlier { pattern.loses_no_secret(earlier, after) } by {
+    prove has_hidden_cells(case.earlier, pattern)
+    earlier_secrets_are_kept(case, marks, pattern, earlier, after)
+  }
+}
+
+proof fn kept_is_secret(
+  case: Case,
+  marks: [List<Mark>],
+  cell: Cell,
+  secret: Secret,
+  layout: Layout,
+  row: Heading,
+  column: Heading,
+  tables: [Pattern],
+) {
+  require layout.dataset.has_counts(case.truth), stands_for(cell, layout, row, column)
+  require suppression.keeps_secret(case, marks, cell, secret)
+  require every guess: List<Int> {
+    if suppression.fits_marked(case, marks, guess) { is_plausible(guess, layout.dataset, tables) }
+  }
+
+  claim is_secret(secret, layout, row, column, tables)
+
+  truth_gives_true_counts(layout, case.truth)
+}
+
+proof fn earlier_secrets_are_kept(
+  case: Case,
+  marks: [List<Mark>],
+  pattern: Pattern,
+  before: [Pattern],
+  after: [Pattern],
+) {
+  spec layout = pattern.layout
+
+  require layout.dataset.has_counts(case.truth), has_hidden_cells(case.earlier, pattern)
+  require suppression.keeps_all_secrets(case, marks)
+  require every guess: List<Int> {
+    case.fits_before(guess) == is_plausible(guess, layout.dataset, before)
+  }
+
+  require every guess: List<Int> {
+    if suppression.fits_marked(case, marks, guess) { is_plausible(guess, layout.dataset, after) }
+  }
+
+  claim pattern.loses_no_secret(before, after)
+
+  truth_gives_true_counts(layout, case.truth)
+  prove every row: Heading {
+    every column: Heading {
+      every secret: Secret {
+        every cell, _ in case.earlier.hidden {
+          if stands_for(cell, layout, row, column)
+              and is_secret(secret, layout, row, column, before) {
+            is_secret(secret, layout, row, column, after)
+          }
+        }
+      }
+    }
+  } by {
+    prove not case.is_given_away(cell, secret)
+    kept_is_secret(case, marks, cell, secret, layout, row, column, after)
+  }
+}

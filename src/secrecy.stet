@@ -1,0 +1,106 @@
+// What it means that nobody can work out a hidden value, or tell that it's small. `Review.new`
+// claims this of every review. It's written in terms of headings, and not of how a review works.
+//
+// A reader's guess has a count for each combination of the dataset's categories.
+import ./datasets { Dataset }
+import ./layout { Heading, Layout }
+
+// What a reader mustn't find out about a hidden cell.
+pub type Secret = value | smallness
+
+// The secret of a cell's true count is kept from a reader who thinks that it could be the other.
+pub spec fn Secret.is_kept(self, count: Int, other: Int) -> Bool {
+  match self {
+    :value => other != count
+    :smallness => 1 <= count <= 4 and other >= 5
+  }
+}
+
+// A table, and which of its cells are hidden.
+pub spec data Pattern { layout: Layout, is_hidden: List<List<Bool>> }
+
+pub spec fn Pattern.hides(self, r: Int, c: Int) -> Bool {
+  0 <= r < @is_hidden.size and 0 <= c < @is_hidden[r].size and @is_hidden[r][c]
+}
+
+// The reader knows the true count of each cell that's shown, and that a hidden one isn't zero.
+pub spec fn Pattern.allows(self, guess: [Int]) -> Bool {
+  every r, row in @layout.rows.all_headings() {
+    every c, column in @layout.columns.all_headings() {
+      if @hides(r, c) {
+        @layout.guessed_count(guess, row, column) != 0
+      } else {
+        @layout.guessed_count(guess, row, column) == @layout.true_count(row, column)
+      }
+    }
+  }
+}
+
+// A reader who has these tables can't rule the guess out.
+pub spec fn is_plausible(guess: [Int], dataset: Dataset, tables: [Pattern]) -> Bool {
+  guess.size == dataset.combinations().size
+    and (every count in guess { count >= 0 })
+    and (every pattern in tables { pattern.allows(guess) })
+}
+
+pub spec fn is_secret(
+  secret: Secret,
+  layout: Layout,
+  row: Heading,
+  column: Heading,
+  tables: [Pattern],
+) -> Bool {
+  opaque
+
+  any guess: List<Int> {
+    is_plausible(guess, layout.dataset, tables)
+      and secret.is_kept(layout.true_count(row, column), layout.guessed_count(guess, row, column))
+  }
+}
+
+// With all these tables, nobody can tell the value of a cell that this one hides, or that it's
+// small.
+pub spec fn Pattern.is_protected_in(self, tables: [Pattern]) -> Bool {
+  every r, row in @layout.rows.all_headings() {
+    every c, column in @layout.columns.all_headings() {
+      if @hides(r, c) {
+        is_secret(:value, @layout, row, column, tables)
+          and (not (1 <= @layout.true_count(row, column) <= 4)
+            or is_secret(:smallness, @layout, row, column, tables))
+      }
+    }
+  }
+}
+
+// Whatever was secret of this table's hidden cells still is.
+pub spec fn Pattern.loses_no_secret(self, before: [Pattern], after: [Pattern]) -> Bool {
+  every r, row in @layout.rows.all_headings() {
+    every c, column in @layout.columns.all_headings() {
+      every secret: Secret {
+        if @hides(r, c) and is_secret(secret, @layout, row, column, before) {
+          is_secret(secret, @layout, row, column, after)
+        }
+      }
+    }
+  }
+}
+
+pub spec fn Pattern.is_safe_after(self, earlier: [Pattern]) -> Bool {
+  @is_protected_in(earlier + [self])
+    and every pattern in earlier { pattern.loses_no_secret(earlier, earlier + [self]) }
+}
+
+// So however many tables are released in that way, together they give no hidden cell away.
+pub proof fn safe_releases_give_nothing_away(tables: [Pattern]) {
+  require every at, pattern in tables { pattern.is_safe_after(tables[..at]) }
+  decreases tables.size
+
+  claim every pattern in tables { pattern.is_protected_in(tables) }
+
+  if tables.last() is some(last) {
+    earlier = tables[..tables.size - 1]
+    prove earlier + [last] == tables
+    prove every at in 0..earlier.size { earlier[..at] == tables[..at] }
+    safe_releases_give_nothing_away(earlier)
+  }
+}
