@@ -22,6 +22,9 @@ pub data Record { categories: [Size; 3], count: Count }
 
 data Contents { dimensions: [Dimension; 3], combinations: List<Record>, records: List<Record> }
   where records == combinations.filter(record => record.count > 0)
+    and every record in combinations {
+      every at in 0..3 { record.categories[at] < dimensions[at].categories.size }
+    }
 
 pub table Dataset | about: Str {
   housing         | "Households, by the householder's age and tenure"
@@ -32,7 +35,13 @@ pub table Dataset | about: Str {
 pub fn Dataset.dimensions(self) -> [Dimension] { @contents().dimensions }
 
 // Every combination of categories, even one that nobody has. These are confidential.
-pub fn Dataset.combinations(self) -> [Record] { @contents().combinations }
+pub fn Dataset.combinations(self) -> [Record] {
+  claim every record in result {
+    every at in 0..3 { record.categories[at] < @dimensions()[at].categories.size }
+  }
+
+  @contents().combinations
+}
 
 pub spec fn Dataset.has_counts(self, counts: [Int]) -> Bool {
   counts.size == @combinations().size

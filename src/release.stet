@@ -1,4 +1,6 @@
 // A table as the public sees it. It holds no hidden value, and no reason for hiding one.
+part proofs/release
+
 import server/store
 import ./exposure
 import ./layout { Layout }
@@ -45,17 +47,47 @@ pub fn Release.new(layout: Layout, is_hidden: [List<Bool>]) -> Release {
     }
   }
 
-  counts = layout.counts()
-  cells = List.filled_by(counts.size, r => {
-    List.filled_by(counts[r].size, c => if is_hidden[r][c] { none } else { some(counts[r][c]) })
-  })
-
-  if shows_small_count(cells) { panic("a review has to hide every small count") }
-  if has_lone_hidden_in_row(cells) or has_lone_hidden_in_column(cells) {
-    panic("a review mustn't leave a hidden cell alone in its line")
+  cells = visible_cells(layout, is_hidden)
+  if not passes_checks(cells) {
+    panic("a review has to hide every small count, and leave no hidden cell alone in its line")
   }
 
   Release { layout, cells }
+}
+
+pub fn visible_cells(layout: Layout, is_hidden: [List<Bool>]) -> List<List<Int?>> {
+  spec pattern = Pattern { layout, is_hidden }
+  claim are_cells_of(result, pattern)
+  claim if is_releasable(pattern) { keeps_rules(result) }
+
+  counts = layout.counts()
+  List.filled_by(counts.size, r => {
+    List.filled_by(counts[r].size, c => if is_hidden[r][c] { none } else { some(counts[r][c]) })
+  })
+}
+
+// A cell is none if it's hidden, and otherwise has its true count.
+pub spec fn are_cells_of(cells: [List<Int?>], pattern: Pattern) -> Bool {
+  columns = pattern.layout.columns.all_headings()
+  cells.size == pattern.layout.rows.all_headings().size
+    and every r, row in pattern.layout.rows.all_headings() {
+      cells[r].size == columns.size and every c, column in columns {
+        if cells[r][c] is some(count) {
+          not pattern.hides(r, c) and count == pattern.layout.true_count(row, column)
+        } else {
+          pattern.hides(r, c)
+        }
+      }
+    }
+}
+
+// Every review is proved to pass these. They still run, since a review is read back from the disk.
+pub fn passes_checks(cells: [List<Int?>]) -> Bool {
+  claim result == keeps_rules(cells)
+
+  not (shows_small_count(cells)
+    or has_lone_hidden_in_row(cells)
+    or has_lone_hidden_in_column(cells))
 }
 
 fn shows_small_count(cells: [List<Int?>]) -> Bool {

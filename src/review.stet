@@ -38,6 +38,14 @@ pub fn Review.new(layout: Layout, earlier: [Release]) -> Review {
   claim if succeeds { result.pattern().is_safe_after(patterns_of(earlier)) }
   claim if succeeds and result.release() returns released { released.pattern() == result.pattern() }
 
+  // It shows no small count and hides no cell alone in its line, so those checks never stop a
+  // release.
+  claim if succeeds
+      and layout.is_well_grouped()
+      and release.visible_cells(layout, result.is_hidden()) returns cells {
+    release.passes_checks(cells)
+  }
+
   sleuth = Sleuth(clues.case_for(layout, earlier))
   spec case = sleuth.case
   snooper = Reader(sums_of(layout), history_of(earlier), small_counts(layout.dataset))
@@ -52,6 +60,11 @@ pub fn Review.new(layout: Layout, earlier: [Release]) -> Review {
 
   review = Review { layout, marks, releases_seen: earlier.size, allows_for_bounds: true }
   proof clues.marks_are_safe(case, review.marks, review.pattern(), patterns_of(earlier))
+  prove if layout.is_well_grouped() { release.is_releasable(review.pattern()) } by {
+    secrecy.protected_cells_are_not_alone(review.pattern(), patterns_of(earlier))
+    release.pattern_keeps_rules(review.pattern())
+  }
+
   review
 }
 
@@ -60,8 +73,12 @@ pub spec fn Review.pattern(self) -> Pattern {
 }
 
 // The table that the public gets if this review is approved.
-pub fn Review.release(self) -> Release {
-  Release(@layout, @marks.map(row => row.map(mark => mark is not :shown)))
+pub fn Review.release(self) -> Release { Release(@layout, @is_hidden()) }
+
+fn Review.is_hidden(self) -> List<List<Bool>> {
+  claim result == @pattern().is_hidden
+
+  @marks.map(row => row.map(mark => mark is not :shown))
 }
 
 fn history_of(releases: [Release]) -> History {

@@ -2,8 +2,10 @@
 // claims this of every review. It's written in terms of headings, and not of how a review works.
 //
 // A reader's guess has a count for each combination of the dataset's categories.
+part proofs/secrecy
+
 import ./datasets { Dataset }
-import ./layout { Heading, Layout }
+import ./layout { Heading, Layout, totals_add_up, truth_gives_true_counts }
 
 // What a reader mustn't find out about a hidden cell.
 pub type Secret = value | smallness
@@ -102,5 +104,47 @@ pub proof fn safe_releases_give_nothing_away(tables: [Pattern]) {
     prove earlier + [last] == tables
     prove every at in 0..earlier.size { earlier[..at] == tables[..at] }
     safe_releases_give_nothing_away(earlier)
+  }
+}
+
+// Each hidden cell has another in its row, and another in its column.
+pub spec fn Pattern.hides_none_alone(self) -> Bool {
+  height = @layout.rows.all_headings().size
+  width = @layout.columns.all_headings().size
+  every r in 0..height {
+    every c in 0..width {
+      if @hides(r, c) {
+        (any other in 0..width { other != c and @hides(r, other) })
+          and (any other in 0..height { other != r and @hides(other, c) })
+      }
+    }
+  }
+}
+
+// A cell that was hidden alone could be worked out from its line's total.
+pub proof fn protected_cells_are_not_alone(pattern: Pattern, earlier: [Pattern]) {
+  require pattern.layout.is_well_grouped(), pattern.is_protected_in(earlier + [pattern])
+
+  claim pattern.hides_none_alone()
+
+  layout = pattern.layout
+  rows = layout.rows.all_headings()
+  columns = layout.columns.all_headings()
+  prove every r, row in rows {
+    every c, column in columns {
+      every guess: List<Int> {
+        if pattern.allows(guess)
+            and layout.guessed_count(guess, row, column) != layout.true_count(row, column) {
+          (any other in 0..columns.size { other != c and pattern.hides(r, other) })
+            and (any other in 0..rows.size { other != r and pattern.hides(other, c) })
+        }
+      }
+    }
+  } by {
+    has_hidden_neighbors(pattern, guess, r, c)
+  }
+
+  prove every guess: List<Int> {
+    if is_plausible(guess, layout.dataset, earlier + [pattern]) { pattern.allows(guess) }
   }
 }

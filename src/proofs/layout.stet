@@ -124,3 +124,71 @@ proof fn first_shares_are_true(
 
   if count > 0 { first_shares_are_true(layout, truth, row, column, count - 1) }
 }
+
+// Whatever the counts are, a row's cells add up to its total, and so do a column's.
+pub proof fn totals_add_up(layout: Layout, guess: [Int], row: Heading, column: Heading) {
+  require layout.is_well_grouped()
+  claim groups(layout.columns.labels).sum(each => layout.guessed_count(guess, row, each))
+    == layout.guessed_count(guess, row, :total)
+  claim groups(layout.rows.labels).sum(each => layout.guessed_count(guess, each, column))
+    == layout.guessed_count(guess, :total, column)
+
+  all = layout.dataset.combinations()
+  line_adds_up(
+    layout.columns,
+    all,
+    (each, at) => layout.guessed_share(guess, at, row, each),
+    each => layout.guessed_count(guess, row, each),
+  )
+  line_adds_up(
+    layout.rows,
+    all,
+    (each, at) => layout.guessed_share(guess, at, each, column),
+    each => layout.guessed_count(guess, each, column),
+  )
+}
+
+proof fn line_adds_up(
+  axis: Axis,
+  all: [Record],
+  share: fn(Heading, Int) -> Int,
+  count: fn(Heading) -> Int,
+) {
+  require every record in all { record.categories[axis.dimension] < axis.labels.size }
+  require every heading: Heading {
+    count(heading) == range_list(0, all.size).sum(at => share(heading, at))
+  }
+
+  require every heading: Heading {
+    every at, record in all {
+      share(heading, at) == if belongs(record, axis, heading) { share(:total, at) } else { 0 }
+    }
+  }
+
+  claim groups(axis.labels).sum(count) == count(:total)
+
+  prove every at, record in all {
+    groups(axis.labels).sum(heading => share(heading, at)) == share(:total, at)
+  } by {
+    is_counted_once(
+      axis.labels,
+      axis.labels[record.categories[axis.dimension]],
+      heading => share(heading, at),
+    )
+  }
+
+  sum_by_rows_or_columns(
+    groups(axis.labels),
+    range_list(0, all.size),
+    share,
+    count,
+    at => share(:total, at),
+  )
+}
+
+proof fn is_counted_once(labels: [Text], own: Text, share: fn(Heading) -> Int) {
+  require every label in labels { label == own or share(:group(label)) == 0 }
+  claim groups(labels).sum(share) == if labels.has(own) { share(:group(own)) } else { 0 }
+
+  if labels.size > 0 { is_counted_once(labels[..labels.size - 1], own, share) }
+}
