@@ -16,6 +16,25 @@ pub fn run(releases: Releases, request: PublicRequest) -> List<Text> uses nothin
   claim datasets.Dataset.records never called
   claim datasets.Dataset.combinations never called
 
+  // SHOW and DOWNLOAD print the release that was asked for, and are refused only if there's none.
+  claim if request is :show(name, wanted) {
+    if release_named(releases, name, wanted) is some(release) {
+      succeeds
+        and result.size >= 2
+        and render.is_grid_of(result[1..result.size - 1], table_of(release))
+    } else {
+      fails
+    }
+  }
+
+  claim if request is :download(name, wanted) {
+    if release_named(releases, name, wanted) is some(release) {
+      succeeds and render.is_csv_of(result, table_of(release))
+    } else {
+      fails
+    }
+  }
+
   match request {
     :releases => render.listing(releases.all()
       .to_list()
@@ -23,15 +42,19 @@ pub fn run(releases: Releases, request: PublicRequest) -> List<Text> uses nothin
     :show(name, wanted) => {
       (edition, release) = find(releases, name, wanted)
       var lines: List<Text> = ["{name}: {release.layout.title()} (edition {edition})"]
-      lines.append(render.grid(release.layout, cell_texts(release)))
+      lines.append(render.grid(table_of(release)))
       lines.push("{hidden_symbol} = hidden to protect confidentiality")
       lines
     }
     :download(name, wanted) => {
       (_, release) = find(releases, name, wanted)
-      render.as_csv(release.layout, cell_texts(release))
+      render.as_csv(table_of(release))
     }
   }
+}
+
+spec fn release_named(releases: Releases, name: Name, wanted: Edition?) -> Release? {
+  releases.get((name, wanted else Edition(releases.count_under(name))))
 }
 
 // Finds the latest edition, unless another is wanted.
@@ -41,10 +64,24 @@ fn find(releases: Releases, name: Name, wanted: Edition?) -> (Edition, Release) 
   (edition, release)
 }
 
-fn cell_texts(release: Release) -> List<List<Text>> {
-  release.cells.map(row => row.map(cell => if cell is some(count) {
-    "{count}"
-  } else {
-    hidden_symbol
-  }))
+fn table_of(release: Release) -> List<List<Text>> {
+  // Each stored number is under its column's heading and beside its row's. A hidden cell is an x.
+  claim render.has_headings(result, release.layout)
+  claim every r in 0..result.size - 1 {
+    release.cells.get(r) is some(row)
+      and result[r + 1].size == row.size + 1
+      and every c, cell in row {
+        if cell is some(count) {
+          result[r + 1][c + 1] == signed_decimal(count)
+        } else {
+          result[r + 1][c + 1] == "x"
+        }
+      }
+  }
+
+  render.with_headings(release.layout, release.cells.map(row => row.map(cell => cell_text(cell))))
+}
+
+fn cell_text(cell: Int?) -> Text {
+  if cell is some(count) { "{count}" } else { hidden_symbol }
 }

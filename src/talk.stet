@@ -63,6 +63,11 @@ pub type Action = reply(Reply) | login(token: Text) | logout | work(Statistician
 // Every reply to the public comes from here, apart from those to LOGIN and LOGOUT. It uses no port,
 // so that privacy.stet can prove what it depends on.
 pub fn decide(state: State, who: Statistician?, line: [u8]) -> Action uses nothing {
+  claim if protocol.parse(line) returns :public(request)
+      and public.run(state.releases, request) returns lines {
+    result is :reply(reply) and reply.text == ok(lines)
+  }
+
   {
     match protocol.parse(line) {
       :help => Action.reply(Reply { text: ok(render.listing(protocol.help())) })
@@ -136,6 +141,8 @@ fn reject(reason: Rejection, who: Statistician?) -> Reply {
 fn rejected(reason: Rejection) -> Text { "ERR {reason.name} {reason.message}\n" }
 
 fn ok(lines: [Text]) -> Text {
+  claim result == "OK {lines.size}\n" + lines.flat_map(line => line.bytes + "\n")
+
   var text = "OK {lines.size}\n"
   for line in lines { text.add("{line}\n") }
   text

@@ -18,11 +18,15 @@ pub fn stage(draft: Draft) -> Text {
 pub fn show(name: Name, draft: Draft) -> List<Text> {
   heading: List<Text> = ["{name}: {draft.layout().title()} ({stage(draft)})"]
   body = match draft {
-    :editing(layout) => render.grid(layout, layout.counts().map(row => row.map(count => "{count}")))
+    :editing(layout) => grid(layout, layout.counts().map(row => row.map(count => "{count}")))
     :reviewed(review, _) | :released(review, _, _) => show_review(review)
   }
 
   heading + body
+}
+
+fn grid(layout: Layout, cells: [List<Text>]) -> List<Text> {
+  render.grid(render.with_headings(layout, cells))
 }
 
 fn show_review(review: Review) -> List<Text> {
@@ -37,7 +41,7 @@ fn show_review(review: Review) -> List<Text> {
   }
 
   small_count = review.marks.sum(row => row.count(mark => mark is :small))
-  var lines = render.grid(review.layout, cells)
+  var lines = grid(review.layout, cells)
   lines.push("hidden: {small_count} [small] and {reasons.size} (extra)")
   lines + reasons
 }
