@@ -147,7 +147,8 @@ pub spec fn Case.agrees_at(self, at: Position, counts: [Int]) -> Bool {
   if at.item_of(@cells) is some(cell) { cell.exact_count(counts) == cell.exact_count(@truth) }
 }
 
-// For all of a review's searches. This takes a second or two, and a review has to answer within 10.
+// For all of a review's searches. A review has to answer within 10 seconds, and the one in
+// test/slowest_review.py uses all of these in one or two.
 const max_steps = 1_000_000_000
 
 // Someone who has kept every earlier release, and is now being shown a new table.

@@ -6,11 +6,13 @@ import time
 
 TOKEN = "ann-0123456789abcdef"
 PORT = int(os.environ["PORT"])
+MAX_SECONDS = 10  # for any reply. An APPROVE can hold a review too.
 
 
 class Session:
     def __init__(self, signs_in=False):
-        self.stream = socket.create_connection(("127.0.0.1", PORT), timeout=60).makefile("rw")
+        connection = socket.create_connection(("127.0.0.1", PORT), timeout=MAX_SECONDS)
+        self.stream = connection.makefile("rw")
         self.reply()
         if signs_in:
             self.run(f"LOGIN {TOKEN}")
@@ -26,8 +28,8 @@ class Session:
         started = time.monotonic()
         print(request, file=self.stream, flush=True)
         reply = self.reply()
-        if request.startswith("REVIEW"):
-            assert time.monotonic() - started < 10, f"{request} took too long"
+        seconds = time.monotonic() - started
+        assert seconds < MAX_SECONDS, f"{request} took {seconds:.1f} s"
         return reply
 
     def status(self, request):
