@@ -151,3 +151,28 @@ test "a category's name is enough to find it, and can't be mistaken for a merged
   expect Set.of(names).size == names.size
   expect names.all(name => not name.has(' ') and not name.has('+') and name != "Total")
 }
+
+test "a dataset has each combination of its categories once" {
+  dataset = each(Dataset.all)
+  sizes = dataset.dimensions().map(dimension => dimension.categories.size)
+  found = dataset.combinations().map(record => record.categories)
+  expect found.size == sizes[0] * sizes[1] * sizes[2] and Set.of(found).size == found.size
+}
+
+// A review takes an earlier release's numbers from its dataset, so the proofs rest on this.
+test "a dataset that's in use never changes" {
+  (dataset, expected) = each(
+    (Dataset.housing, 723_563_361),
+    (Dataset.commuting, 206_156_384),
+    (Dataset.clinics, 499_456_936),
+  )
+  names = dataset.dimensions().flat_map(dimension => dimension.categories)
+  counts = dataset.combinations().map(record => "{record.count}")
+
+  var checksum = 0
+  for byte in (names + counts).join(" ").bytes {
+    checksum = (checksum * 257 + byte) % 1_000_000_007
+  }
+
+  expect checksum == expected
+}
