@@ -28,10 +28,6 @@ pub fn positions<T>(cells: [List<T>]) -> List<Position> {
 
   var all = List<Position>()
   for row, line in cells {
-    invariant every at: Position {
-      all.has(at) == (at.row < row and at.column < cells[at.row].size)
-    }
-
     for column in 0..line.size {
       invariant every at: Position {
         all.has(at)

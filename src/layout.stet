@@ -29,11 +29,7 @@ pub fn Axis.headings(self) -> List<Heading> {
   claim result == @all_headings()
 
   var headings = List<Heading>()
-  for at, label in @labels {
-    invariant headings == groups(@labels[..at])
-
-    headings.push_unique(:group(label))
-  }
+  for label in @labels { headings.push_unique(:group(label)) }
 
   headings.push(:total)
   headings

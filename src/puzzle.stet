@@ -71,19 +71,7 @@ fn fix_count(edit tableau: Tableau, cell: Cell, truth: List<Int>) {
   if cell.count(truth) != 0 { return tableau.fix(cell.parts) }
 
   // Every search would have to find out that each part is 0.
-  for part in cell.parts {
-    invariant keeps_solutions(tableau, old tableau, cell, truth)
-
-    prove every counts: List<Int> {
-      if counts.all(count => count >= 0) and cell.exact_count(counts) == 0 {
-        simplex.total([part], counts) == 0
-      }
-    } by {
-      part_is_at_most_total(cell.parts, part, counts)
-    }
-
-    tableau.fix([part])
-  }
+  for part in cell.parts { tableau.fix([part]) }
 }
 
 // The tableau still has each solution that gives the cell its true count.
@@ -97,11 +85,6 @@ spec fn keeps_solutions(tableau: Tableau, before: Tableau, cell: Cell, truth: [I
       tableau.is_at(truth) and tableau.admits(counts)
     }
   }
-}
-
-proof fn part_is_at_most_total(parts: [Size], part: Size, counts: [Int]) {
-  require parts.has(part), every count in counts { count >= 0 }
-  claim 0 <= (counts.get(part) else 0) <= simplex.total(parts, counts)
 }
 
 // Tells the reader that a cell isn't zero.

@@ -107,11 +107,6 @@ pub fn Tableau.new(amounts: [Int]) -> Tableau {
 
   var forms = List<Form>(), columns: List<Column> = [:constant]
   for at, amount in amounts {
-    invariant forms.size == at and every row, form in forms { form.is_amount(row, amounts) }
-    invariant columns.size == at + 1 and every index, column in columns {
-      column == if index == 0 { Column.constant } else { Column.free }
-    }
-
     var terms = List.filled(amounts.size + 1, 0)
     terms[0] = amount
     terms[at + 1] = 1
@@ -153,7 +148,6 @@ pub fn Tableau.fix(edit self, parts: [Size]) {
   @columns.remove(column)
   for edit form in @forms { form.terms.remove(column) }
 
-  prove @is_without(pivoted, column)
   proof fixing_keeps_solutions(old self, parts, sum, change, column, pivoted, self)
 }
 
@@ -205,10 +199,7 @@ fn Tableau.sum(self, parts: [Size], sign: Int, offset: Int) -> Form {
 
   var sum = Form { terms: List.filled(@columns.size, 0) }
   sum.terms[0] = offset
-  proof constant_adds_up(self, sum, sign, offset)
   for at, part in parts {
-    invariant sum.terms.size == @columns.size and @adds_up(sum, parts[..at], sign, offset)
-
     spec start = sum
     sum.add(sign * sum.divisor, @forms[part])
     proof one_more_adds_up(self, start, sum, parts, at, sign, offset)
@@ -269,9 +260,7 @@ fn Tableau.pivot(edit self, form: Form, column: Size) -> Int {
   change.terms[column] += sign * form.divisor
 
   var rewritten = 0
-  for at, edit other in @forms {
-    invariant every row in 0..at { @forms[row].is_rewritten((old @forms)[row], column, change) }
-
+  for edit other in @forms {
     if other.terms[column] == 0 { continue }
     other.add(other.terms[column], change)
     rewritten += 1

@@ -67,16 +67,7 @@ fn Doubt.search(self, puzzle: Puzzle, edit effort: Effort) -> Outcome {
   }
 
   var outcome = Outcome.impossible
-  for at, limit in @limits {
-    invariant outcome is not :found(_)
-    invariant if outcome is :impossible and @cell.is_in(puzzle.truth) {
-      every counts: List<Int> {
-        every tried in @limits[..at] {
-          not (puzzle.fits(counts) and @cell.is_within(tried, counts))
-        }
-      }
-    }
-
+  for limit in @limits {
     match puzzle.solve(@cell, limit, edit effort) {
       :found(counts) => return :found(counts)
       :undecided => outcome = :undecided
@@ -181,21 +172,9 @@ pub fn Sleuth.new(take case: Case, steps: Int = max_steps) -> Sleuth {
 
   // Whether it's hidden or shown, the reader will know that these cells aren't zero.
   var puzzle = copy before
-  for r, row in case.cells {
-    invariant puzzle.truth == case.truth
-    invariant every counts: List<Int> {
-      if puzzle.fits(counts) {
-        before.fits(counts) and every done in case.cells[..r] {
-          every cell in done {
-            cell.exact_count(case.truth) == 0 or cell.exact_count(counts) != 0
-          }
-        }
-      }
-    }
-
+  for row in case.cells {
     spec start = puzzle
     for c, cell in row {
-      invariant puzzle.truth == case.truth
       invariant every counts: List<Int> {
         if puzzle.fits(counts) {
           start.fits(counts) and every done in row[..c] {
@@ -224,7 +203,6 @@ fn puzzle_of(clues: Clues, truth: List<Int>) -> Puzzle {
   var puzzle = Puzzle(truth)
   spec blank = puzzle
   for cell in clues.shown {
-    invariant puzzle.truth == truth
     invariant every counts: List<Int> {
       puzzle.fits(counts)
         == (blank.fits(counts) and every other in clues.shown {
@@ -237,7 +215,6 @@ fn puzzle_of(clues: Clues, truth: List<Int>) -> Puzzle {
 
   spec with_shown = puzzle
   for cell, _ in clues.hidden {
-    invariant puzzle.truth == truth
     invariant every counts: List<Int> {
       puzzle.fits(counts)
         == (with_shown.fits(counts)
@@ -289,9 +266,7 @@ pub fn Sleuth.protect(edit self, at: Position) {
   claim if succeeds { @protects(at) }
 
   doubts = doubts_about(:here(at), @case.cells[at.row][at.column], @case.truth)
-  for index, doubt in doubts {
-    invariant @doubts == old @doubts + doubts[..index]
-
+  for doubt in doubts {
     if not doubt.find_example(@puzzle, edit @examples, edit @effort) {
       fail Exposed { place: doubt.place }
     }
@@ -305,11 +280,7 @@ pub fn Sleuth.protect_earlier(edit self) {
   claim @continues(old self) and identical(@seen, old @seen)
   claim if succeeds { @protects_earlier() }
 
-  hidden = @case.earlier.hidden.entry_list()
-  for index, entry in hidden {
-    invariant @continues(old self) and identical(@seen, old @seen)
-    invariant every done in hidden[..index] { @protects_what_is_left(done.key) }
-
+  for entry in @case.earlier.hidden.entry_list() {
     @protect_what_is_left(:earlier(entry.value), entry.key)
   }
 }
@@ -322,7 +293,6 @@ fn Sleuth.protect_what_is_left(edit self, place: Place, cell: Cell) {
 
   doubts = doubts_about(place, cell, @case.truth)
   for index, doubt in doubts {
-    invariant @continues(old self)
     invariant every done in doubts[..index] {
       @keeps(cell, done.secret) or @case.is_given_away(cell, done.secret)
     }

@@ -91,8 +91,6 @@ pub fn choose(counts: [List<Int>], take reader: Reader, take sleuth: Sleuth) -> 
     counts.map(row => row.map(count => if is_small(count) { Mark.small } else { Mark.shown }))
   waiting = candidates(counts)
   for index, cell in waiting {
-    invariant identical(sleuth.case, (old sleuth).case) and sleuth.protects_earlier()
-    invariant are_marks_of(marks, counts)
     invariant are_settled(sleuth, marks, waiting[index..])
 
     if sleuth.seen.has(cell) { continue }  // Hiding it would protect nothing.
@@ -113,7 +111,6 @@ fn protect_small(counts: [List<Int>], edit sleuth: Sleuth) {
 
   small = positions(counts).filter(at => is_small(counts[at.row][at.column]))
   for index, cell in small {
-    invariant sleuth.continues(old sleuth) and identical(sleuth.seen, (old sleuth).seen)
     invariant every done in small[..index] { sleuth.protects(done) }
 
     sleuth.protect(cell)

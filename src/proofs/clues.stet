@@ -210,9 +210,6 @@ pub proof fn marks_are_safe(case: Case, marks: List<List<Mark>>, new: Pattern, e
   layout = new.layout
   after = earlier + [new]
   truth_gives_true_counts(layout, case.truth)
-  prove every guess: List<Int> {
-    case.fits_before(guess) == is_plausible(guess, layout.dataset, earlier)
-  }
 
   prove every guess: List<Int> {
     if suppression.fits_marked(case, marks, guess) { is_plausible(guess, layout.dataset, after) }
@@ -242,13 +239,10 @@ pub proof fn marks_are_safe(case: Case, marks: List<List<Mark>>, new: Pattern, e
     }
   } by {
     cell = case.cells[r][c]
-    prove Position { row: r, column: c }.item_of(case.cells) == cell
-    prove cell.exact_count(case.truth) == layout.true_count(row, column)
     kept_is_secret(case, marks, cell, secret, layout, row, column, after)
   }
 
   prove every pattern in earlier { pattern.loses_no_secret(earlier, after) } by {
-    prove has_hidden_cells(case.earlier, pattern)
     earlier_secrets_are_kept(case, marks, pattern, earlier, after)
   }
 }

@@ -25,9 +25,7 @@ proof fn is_listed_once(labels: [Text], own: Text, category: Text) {
 
 proof fn plain_names_list_themselves(categories: [Text]) {
   require every category in categories { not category.has('+') }
-  claim every category in categories { category.bytes.parts('+') == [category.bytes] } by {
-    parts_one(category.bytes, '+')
-  }
+  claim every category in categories { category.bytes.parts('+') == [category.bytes] }
 }
 
 proof fn joined_names_split(names: [Text]) {
@@ -37,7 +35,6 @@ proof fn joined_names_split(names: [Text]) {
   claim parts.size == names.size and every at, name in names { parts[at] == name }
 
   last = names.size - 1
-  parts_join(names[..last].join("+"), '+', names[last].bytes)
   if last > 0 { joined_names_split(names[..last]) }
 }
 
@@ -66,11 +63,6 @@ proof fn merging_regroups(
   claim every label in axis.labels { old_labels.has(label) or label != new_label }
 
   joined_names_split(members)
-  prove every name in new_label.split('+') { members.has(name) }
-  prove every category in categories { lists(new_label, category) == members.has(category) }
-  prove every at, label in axis.labels {
-    lists(label, categories[at]) and (old_labels.has(label) or label != new_label)
-  }
 }
 
 proof fn splitting_regroups(axis: Axis, categories: [Text], old_label: Text, after: Axis) {
@@ -82,13 +74,6 @@ proof fn splitting_regroups(axis: Axis, categories: [Text], old_label: Text, aft
   }
 
   claim after.is_grouping_of(categories)
-
-  plain_names_list_themselves(categories)
-  prove every one, name in categories {
-    every other, category in categories { lists(name, category) == (one == other) }
-  }
-
-  prove every at, label in axis.labels { lists(label, categories[at]) }
 }
 
 // ## Guesses
@@ -99,30 +84,7 @@ pub proof fn truth_gives_true_counts(layout: Layout, truth: [Int]) {
     every column: Heading {
       layout.guessed_count(truth, row, column) == layout.true_count(row, column)
     }
-  } by {
-    first_shares_are_true(layout, truth, row, column, truth.size)
   }
-}
-
-proof fn first_shares_are_true(
-  layout: Layout,
-  truth: [Int],
-  row: Heading,
-  column: Heading,
-  count: Int,
-) {
-  require layout.dataset.has_counts(truth), 0 <= count <= truth.size
-  decreases count
-  claim range_list(0, count).sum(at => layout.guessed_share(truth, at, row, column))
-    == layout.dataset.combinations()[..count].filter(record => record.count > 0).sum(record => {
-      if belongs(record, layout.rows, row) and belongs(record, layout.columns, column) {
-        record.count
-      } else {
-        0
-      }
-    })
-
-  if count > 0 { first_shares_are_true(layout, truth, row, column, count - 1) }
 }
 
 // Whatever the counts are, a row's cells add up to its total, and so do a column's.

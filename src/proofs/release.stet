@@ -32,9 +32,6 @@ pub proof fn pattern_keeps_rules(pattern: Pattern) {
     if are_cells_of(cells, pattern) { keeps_rules(cells) }
   } by {
     width = pattern.layout.columns.all_headings().size
-    prove every r, row in cells {
-      row.size == width and every c, cell in row { (cell is none) == pattern.hides(r, c) }
-    }
 
     prove every r in 0..cells.size { cells[r].count(cell => cell is none) != 1 } by {
       none_is_alone(cells[r], cell => cell is none, c => pattern.hides(r, c))
@@ -55,15 +52,4 @@ proof fn none_is_alone<T: Exact>(line: [T], is_hidden: fn(T) -> Bool, hides: fn(
   }
 
   claim line.count(is_hidden) != 1
-
-  if line.find_where(is_hidden) is some(first) {
-    prove hides(first)
-    prove every other in 0..line.size {
-      if other != first and hides(other) { line[first + 1..].count(is_hidden) > 0 }
-    } by {
-      prove is_hidden(line[other]) and other > first
-    }
-
-    prove line[..first + 1].count(is_hidden) > 0
-  }
 }

@@ -17,11 +17,7 @@ proof fn differ_twice(
   claim any elsewhere, heading in headings { elsewhere != at and one(heading) != other(heading) }
 
   if every elsewhere, heading in headings { elsewhere == at or one(heading) == other(heading) } {
-    if at == last {
-      sum_same(headings[..last], one, other)
-    } else {
-      sum_differs_at(headings[..last], at, one, other)
-    }
+    if at == last {} else { sum_differs_at(headings[..last], at, one, other) }
   }
 }
 

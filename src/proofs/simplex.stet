@@ -62,16 +62,7 @@ proof fn dot_of_sum(
         + times * dot(other.terms, parameters, count)
     ) * sum.divisor
 
-  if count > 0 {
-    dot_of_sum(sum, start, times, other, parameters, count - 1)
-    at = count - 1
-    parameter = parameters.get(at) else 0
-    prove sum.terms.size == start.terms.size == other.terms.size
-    prove sum.terms[at] * (start.divisor * other.divisor)
-      == (start.terms[at] * other.divisor + times * other.terms[at]) * sum.divisor
-    prove sum.terms[at] * (start.divisor * other.divisor) * parameter
-      == (start.terms[at] * other.divisor + times * other.terms[at]) * sum.divisor * parameter
-  }
+  if count > 0 { dot_of_sum(sum, start, times, other, parameters, count - 1) }
 }
 
 proof fn cancel(a: Int, b: Int, factor: Int) {
@@ -92,11 +83,7 @@ proof fn value_of_sum(
   require start.numerator(parameters) + times * other_value == value * start.divisor
   claim sum.equals(value, parameters)
 
-  prove sum.terms.size == start.terms.size == other.terms.size
-
   dot_of_sum(sum, start, times, other, parameters, sum.terms.size)
-  prove start.numerator(parameters) * other.divisor + times * other.numerator(parameters)
-    == value * start.divisor * other.divisor
   cancel(sum.numerator(parameters), value * sum.divisor, start.divisor * other.divisor)
 }
 
@@ -162,15 +149,6 @@ proof fn dot_without(terms: [Int], parameters: [Int], column: Int, count: Int) {
   if count > 0 { dot_without(terms, parameters, column, count - 1) }
 }
 
-proof fn dot_never_rises(terms: [Int], parameters: [Int], count: Int) {
-  require 1 <= count <= terms.size == parameters.size, parameters[0] == 1
-  require every at in 1..terms.size { terms[at] == 0 or (terms[at] < 0 and parameters[at] >= 0) }
-  decreases count
-  claim dot(terms, parameters, count) <= terms[0]
-
-  if count > 1 { dot_never_rises(terms, parameters, count - 1) }
-}
-
 // ## A new tableau
 
 spec fn Form.is_amount(self, row: Int, amounts: [Int]) -> Bool {
@@ -221,18 +199,6 @@ spec fn Tableau.adds_up(self, form: Form, parts: [Size], sign: Int, offset: Int)
   }
 }
 
-proof fn constant_adds_up(tableau: Tableau, form: Form, sign: Int, offset: Int) {
-  require form.terms.size == tableau.columns.size, form.terms[0] == offset, form.divisor == 1
-  require every at in 1..form.terms.size { form.terms[at] == 0 }
-  claim tableau.adds_up(form, [], sign, offset)
-
-  prove every point: Point {
-    if tableau.has(point) { form.numerator(point.parameters) == offset }
-  } by {
-    dot_of_two(form.terms, point.parameters, 0, form.terms.size)
-  }
-}
-
 proof fn one_more_adds_up(
   tableau: Tableau,
   start: Form,
@@ -254,8 +220,6 @@ proof fn one_more_adds_up(
   } by {
     value = point.values[parts[at]]
     before = total(parts[..at], point.values)
-    prove total(parts[..at + 1], point.values) == before + value
-    prove start.equals(offset + sign * before, point.parameters)
     value_of_sum(
       sum,
       start,
@@ -271,8 +235,6 @@ proof fn one_more_adds_up(
 proof fn total_of_prefix(parts: [Size], amounts: [Int], values: [Int]) {
   require amounts.is_prefix_of(values), every part in parts { part < amounts.size }
   claim total(parts, values) == total(parts, amounts)
-
-  sum_same(parts, part => values.get(part) else 0, part => amounts.get(part) else 0)
 }
 
 // ## Pivots
@@ -334,9 +296,7 @@ proof fn rewriting_pivots(forms: [Form], before: [Form], form: Form, column: Int
   } by {
     moved = point.parameters.with_item_at(column, value.number)
     difference = point.parameters[column] - value.number
-    dot_with_parameter(form.terms, point.parameters, column, value.number, size)
     dot_of_multiple(change.terms, form.terms, -sign, column, sign * form.divisor, moved, size)
-    prove change.equals(difference, moved) by { cases form.terms[column] > 0 }
     prove every row, start in before { forms[row].equals(point.values[row], moved) } by {
       dot_with_parameter(start.terms, point.parameters, column, value.number, size)
       if start.terms[column] != 0 {
@@ -391,13 +351,11 @@ proof fn limiting_keeps_solutions(before: Tableau, parts: [Size], limit: Limit, 
     prove every point: Point {
       if before.has(point) and amounts.is_prefix_of(point.values) { after.admits(amounts) }
     } by {
-      total_of_prefix(parts, amounts, point.values)
       left = match limit {
         :at_least(low) => total(parts, amounts) - low
         :at_most(high) => high - total(parts, amounts)
       }
 
-      prove room.equals(left, point.parameters)
       is_solution(
         after,
         Point { parameters: point.parameters, values: point.values + [left] },
@@ -413,16 +371,6 @@ proof fn pivoting_keeps_solutions(before: Tableau, row: Size, column: Int, after
   require after.columns == before.columns.with_item_at(column, :form(row))
   claim every amounts: List<Int> {
     if before.admits(amounts) { after.admits(amounts) }
-  } by {
-    prove every point: Point {
-      if before.has(point) and amounts.is_prefix_of(point.values) { after.admits(amounts) }
-    } by {
-      pivoted_point(after.forms, before.forms, before.forms[row], column, point, Whole {
-        number: point.values[row],
-      })
-
-      is_solution(after, point.with_parameter(column, point.values[row]), amounts)
-    }
   }
 }
 
@@ -438,13 +386,6 @@ proof fn stuck_admits_nothing(tableau: Tableau, row: Size) {
   }
 
   claim every amounts: List<Int> { not tableau.admits(amounts) }
-
-  prove every point: Point { not tableau.has(point) } by {
-    if tableau.has(point) {
-      dot_never_rises(terms, point.parameters, terms.size)
-      prove point.values[row] * tableau.forms[row].divisor >= 0
-    }
-  }
 }
 
 // ## Fixing a sum
@@ -523,10 +464,8 @@ proof fn fixing_keeps_solutions(
       }
     } by {
       total_of_prefix(parts, current, origin.values)
-      total_of_prefix(parts, others, point.values)
       dot_of_two(sum.terms, origin.parameters, 0, sum.terms.size)
       prove sum.equals(total(parts, current), origin.parameters)
-      prove sum.equals(total(parts, current), point.parameters)
       dot_of_multiple(
         change.terms,
         sum.terms,

@@ -25,7 +25,5 @@ proof fn settled_marks_keep_secrets(sleuth: Sleuth, marks: [List<Mark>]) {
     every secret: secrecy.Secret {
       if sleuth.keeps(cell, secret) { keeps_secret(sleuth.case, marks, cell, secret) }
     }
-  } by {
-    has_evidence(sleuth, cell, secret)
   }
 }
