@@ -115,9 +115,6 @@ fn Puzzle.check(self, counts: [Int]) -> Bool {
 
 pub type Outcome = found(List<Int>) | impossible | undecided
 
-// One hard search mustn't use up the effort that others need.
-const max_steps = 100_000_000
-
 // Looks for counts that fit, and keep a cell within a limit.
 pub fn Puzzle.solve(self, cell: Cell, limit: Limit, edit effort: Effort) -> Outcome {
   claim if result is :found(counts) { @fits(counts) and cell.is_within(limit, counts) }
@@ -128,7 +125,7 @@ pub fn Puzzle.solve(self, cell: Cell, limit: Limit, edit effort: Effort) -> Outc
   }
 
   tableau = @tableau else return :undecided
-  allowed = min(effort.steps_left, max_steps)
+  allowed = min(effort.steps_left, effort.steps_per_search)
   var share = Effort { steps_left: allowed }
   outcome = @search(copy tableau, cell, limit, edit share) catch GaveUp(_) | TooDeep(_) {
     Outcome.undecided

@@ -7,7 +7,10 @@ pub data GaveUp {}
 
 // How much more work may be done. It's counted in steps and not in time, so that the same question
 // always gets the same answer.
-pub data Effort { steps_left: Int }
+pub data Effort {
+  steps_left: Int,
+  steps_per_search: Int = 100_000_000,  // One hard search mustn't use up what others need.
+}
 
 pub fn Effort.spend(edit self, steps: Int) {
   @steps_left -= steps

@@ -300,7 +300,13 @@ fn Sleuth.protect_what_is_left(edit self, place: Place, cell: Cell) {
     if doubt.find_example(@puzzle, edit @examples, edit @effort) {
       @doubts.push(doubt)
     } else if doubt.search(@before, edit @effort) is not :impossible {
-      fail Exposed { place }
+      // Every later review has to make this search too, so giving up would close the dataset for
+      // good. It gets all the effort that's left.
+      share = replace(edit @effort.steps_per_search, max_steps)
+      is_found = doubt.find_example(@puzzle, edit @examples, edit @effort)
+      @effort.steps_per_search = share
+      if not is_found { fail Exposed { place } }
+      @doubts.push(doubt)
     }
   }
 }

@@ -58,3 +58,10 @@ test "a search that gives up makes nothing safe, and excuses nothing" {
   expect someone.protect(at(0)) fails Exposed { place: :here(at(0)) }
   expect someone.protect_earlier() fails Exposed { place: :earlier("b") }
 }
+
+test "one hard cell of an earlier release doesn't get a review refused while it has effort left" {
+  var someone = sleuth([2, 30], ["ab"], ["ab"], hidden: ["a", "b"])
+  someone.effort.steps_per_search = 1
+  expect someone.protect_earlier() succeeds
+  expect someone.effort.steps_per_search == 1 and someone.effort.steps_left < max_steps
+}
