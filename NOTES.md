@@ -21,6 +21,7 @@
 - A release voids the waiting reviews of its dataset's other tables (`ERR overtaken`).
 - Adding and subtracting across releases finds no small count of any table that could be made, and a release tells no new sum or difference of the cells that earlier ones hide. That holds even for a reader who knows which combinations are empty.
 - `ERR exposed` names a cell of the table, or else one that an earlier release hides, by that release's labels.
+- A cell that's hidden only because the search reached its limit gets the same kind of reason as any other. A review isn't refused over an earlier release's cell until that cell's search has been offered all the effort that's left.
 - Approving a review that an older build saved reviews the table again first. It's released if the new review finds the same, and otherwise the reply is `ERR stale` or `ERR exposed`.
 - A merged row or column is labeled with its categories, as in `Holm+Skerry`, and can be named by any of them. `PICK` keeps the merges of a dimension that stays.
 - `SHOW` and `DOWNLOAD` give the latest edition unless one is named. To the public, an unreleased table is the same as a missing one.
