@@ -15,10 +15,6 @@ proof fn differ_twice(
     headings[..last].sum(other) == other(headings[last])
 
   claim any elsewhere, heading in headings { elsewhere != at and one(heading) != other(heading) }
-
-  if every elsewhere, heading in headings { elsewhere == at or one(heading) == other(heading) } {
-    if at == last {} else { sum_differs_at(headings[..last], at, one, other) }
-  }
 }
 
 proof fn has_hidden_neighbors(pattern: Pattern, guess: [Int], r: Int, c: Int) {
