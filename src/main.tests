@@ -478,6 +478,15 @@ test "an approval that can't be saved releases nothing, and can be tried again" 
   })
 }
 
+test "a reply doesn't wait for the commands that were sent after it" {
+  with_server(() => {
+    run_all(["NEW shifts commuting mode shift", "REVIEW shifts"])
+    set_disk_fault(:slow(2s))
+    expect send("ann", "APPROVE shifts 1\nMERGE shifts car bus")
+      == "OK 1\nreleased shifts edition 1"
+  })
+}
+
 fn status_under_faults(request: Str) -> Text {
   reply = simulate(() => status("ann", request))
   wait(1m)  // If the connection was cut, the change may still be on its way to a slow disk.
