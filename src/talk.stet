@@ -51,6 +51,7 @@ pub fn handle_connection(edit connection: listener.Connection, tokens: config.To
 
     reply = session.respond(line, connection.socket, tokens)
     connection.send(reply.text)
+    connection.flush()  // Otherwise it would wait for any commands that have already arrived.
     if reply.is_last { return }
   }
 }
