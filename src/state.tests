@@ -43,3 +43,15 @@ test "a review of a layout that has since been edited isn't recorded" {
   _ = state.change("travel", :merge(["car", "bus"]))
   expect state.record_review("travel", reviewed(travel())) fails Rejection.changed
 }
+
+test "a slow review that a release has overtaken doesn't replace a newer one" {
+  var state = State {}
+  for name in ["first", "second"] { _ = state.create(name, travel()) }
+  slow = reviewed(travel())
+  _ = state.record_review("first", reviewed(travel()))
+  _ = state.approve("first", ReviewNumber(1), "bo")
+  _ = state.record_review("second", reviewed(travel(), state.releases_from(:commuting)))
+
+  expect state.record_review("second", slow) fails Rejection.overtaken
+  expect state.approve("second", ReviewNumber(2), "bo") == Edition(1)
+}
