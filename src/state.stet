@@ -41,6 +41,13 @@ pub State is saved_state.Stored {
     kept_were_reviewed = tx.keeps_rule("what's released is what was reviewed", were_reviewed)
     proved require kept_were_reviewed
 
+    are_fresh = after.drafts.all_changes(before.drafts, (_, _, draft) => {
+      if draft is some(:reviewed(review, _)) { before.is_up_to_date(review) } else { true }
+    })
+
+    kept_are_fresh = tx.keeps_rule("a review is up to date when it's saved", are_fresh)
+    proved require kept_are_fresh
+
     // No change spoils a table's groups of categories. This one is proved, and doesn't run.
     proved require every name: Name {
       if before.is_well_grouped(name) { after.is_well_grouped(name) }

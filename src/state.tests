@@ -37,6 +37,13 @@ test "nothing is released but what was reviewed" {
   })
 }
 
+test "a review that's already out of date can't be saved" {
+  expect not is_allowed(state => {
+    state.reviews_made += 1
+    state.drafts.put("raw", :reviewed(reviewed(travel()), ReviewNumber(state.reviews_made)))
+  })
+}
+
 test "a review of a layout that has since been edited isn't recorded" {
   var state = State {}
   _ = state.create("travel", travel())
