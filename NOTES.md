@@ -18,7 +18,7 @@
 - Any statistician may edit, review or approve any table, even their own. Tables aren't deleted.
 - Totals are hidden if they're small, and otherwise only as a last resort.
 - Review numbers count up across all tables. A second review that finds the same keeps its number, and a rejected edit voids nothing.
-- A release voids the waiting reviews of its dataset's other tables (`ERR overtaken`).
+- A release voids the waiting reviews of its dataset's other tables, and any that are still being worked out (`ERR overtaken`).
 - Adding and subtracting across releases finds no small count of any table that could be made, and a release tells no new sum or difference of the cells that earlier ones hide. That holds even for a reader who knows which combinations are empty.
 - `ERR exposed` names a cell of the table, or else one that an earlier release hides, by that release's labels.
 - A cell that's hidden only because the search reached its limit gets the same kind of reason as any other. A review isn't refused over an earlier release's cell until that cell's search has been offered all the effort that's left.

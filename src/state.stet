@@ -101,6 +101,7 @@ pub fn State.change(edit self, name: Name, change: Edit) -> Draft {
 pub fn State.record_review(edit self, name: Name, review: Review) -> Draft {
   next_number = ReviewNumber(@reviews_made + 1)
   draft = @draft(name).with_review(review, next_number)
+  if not @is_up_to_date(review) { fail Rejection.overtaken }
   if draft is :reviewed(_, number) and number == next_number { @reviews_made += 1 }
   @drafts.put(name, draft)
   draft
