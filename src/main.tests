@@ -432,6 +432,12 @@ test "only a session that's signed in may do a statistician's work" {
   })
 }
 
+test "the public can't find out which datasets there are" {
+  with_server(() => {
+    expect send("visitor", "NEW t prisons a b") == send("visitor", "NEW t clinics a b")
+  })
+}
+
 test "a wrong token closes the connection, even one that was signed in" {
   with_server(() => {
     reply = write_bytes(each("visitor", "ann"), "LOGIN guess\nNEW homes housing region age\n", 1s)
