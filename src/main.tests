@@ -438,6 +438,24 @@ test "the public can't find out which datasets there are" {
   })
 }
 
+test "a statistician's command is denied to the public, whether or not what it names is there" {
+  with_server(() => {
+    run_all(["NEW travel commuting region mode", "REVIEW travel"])
+    table = each("travel", "nothing")
+    for word in send("ann", "DATASETS").replace(":", "").words() {
+      for request in [
+        "NEW {table} {word} region mode",
+        "NEW {table} commuting {word} {word}",
+        "PICK {table} {word} {word}",
+        "MERGE {table} {word} {word}",
+        "SPLIT {table} {word}",
+      ] {
+        expect status("visitor", request) == "denied"
+      }
+    }
+  })
+}
+
 test "a wrong token closes the connection, even one that was signed in" {
   with_server(() => {
     reply = write_bytes(each("visitor", "ann"), "LOGIN guess\nNEW homes housing region age\n", 1s)

@@ -5,6 +5,7 @@ import tasks
 import server/config
 import server/listener
 import server/saved_state
+import ./datasets
 import ./protocol { StaffRequest }
 import ./public
 import ./rejection { Rejection }
@@ -68,6 +69,10 @@ pub fn decide(state: State, who: Statistician?, line: [u8]) -> Action uses nothi
       and public.run(state.releases, request) returns lines {
     result is :reply(reply) and reply.text == ok(lines)
   }
+
+  // No reply to the public, not even a refusal, reads a dataset's counts.
+  claim datasets.Dataset.records never called
+  claim datasets.Dataset.combinations never called
 
   {
     match protocol.parse(line) {
