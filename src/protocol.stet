@@ -1,5 +1,6 @@
 // Parses a line into a request. README.md lists the commands.
-import ./datasets { Dataset }
+//
+// This runs for the public too, so it looks nothing up.
 import ./drafts { Edition, ReviewNumber }
 import ./layout { Edit }
 import ./rejection { Rejection }
@@ -26,7 +27,7 @@ pub type PublicRequest =
 pub type StaffRequest =
   | datasets
   | tables
-  | new(name: Name, dataset: Dataset, rows: Text, columns: Text)
+  | new(name: Name, dataset: Text, rows: Text, columns: Text)
   | draft(name: Name)
   | change(name: Name, change: Edit)
   | review(name: Name)
@@ -69,8 +70,7 @@ pub fn parse(line: [u8]) -> Request {
     (:logout, []) => :logout
     (:datasets, []) => :staff(:datasets)
     (:tables, []) => :staff(:tables)
-    (:new, [name, dataset, rows, columns]) =>
-      :staff(:new(parse_name(name), parse_dataset(dataset), rows, columns))
+    (:new, [name, dataset, rows, columns]) => :staff(:new(parse_name(name), dataset, rows, columns))
     (:draft, [name]) => :staff(:draft(parse_name(name)))
     (:pick, [name, rows, columns]) => :staff(:change(parse_name(name), :pick(rows, columns)))
     (:merge, [name, _, _, ..]) =>
@@ -94,5 +94,3 @@ fn parse_edition(words: [Str]) -> Edition? {
     else => fail Rejection.usage
   }
 }
-
-fn parse_dataset(word: Str) -> Dataset { Dataset.from_name(word) else fail Rejection.dataset }

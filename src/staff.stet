@@ -17,7 +17,8 @@ pub fn run(who: Statistician, request: StaffRequest) -> List<Text> {
   match request {
     :datasets => Dataset.all.flat_map(dataset => describe(dataset))
     :tables => list_tables()
-    :new(name, dataset, rows, columns) => {
+    :new(name, dataset_name, rows, columns) => {
+      dataset = Dataset.from_name(dataset_name) else fail Rejection.dataset
       layout = Layout(dataset, rows, columns)
       draft = database.change(rules.no_caller(), (state, _) => state.create(name, layout))
       worksheet.show(name, draft)
