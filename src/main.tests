@@ -464,6 +464,16 @@ test "a wrong token closes the connection, even one that was signed in" {
   })
 }
 
+test "a token may have spaces, and a wrong one that does is like any other" {
+  settings = ["--listen", "127.0.0.1:8090", "TOKENS=cy:four words and spaces"]
+  scenarios.run(main, settings: settings.map(setting => setting[..]), () => {
+    expect send("cy", "LOGIN four words and spaces") == "OK 1\nsigned in as cy"
+    reply = write_bytes("cy", "LOGIN four words\nTABLES\n", 1s)
+    expect reply.bytes() == "ERR token that token isn't valid\n"
+    expect reply.is_closed()
+  })
+}
+
 test "a line that isn't a command closes a stranger's connection, but not a statistician's" {
   with_server(() => {
     reply = write_bytes("stranger", "HELLO\nHELP\n", 1s)
