@@ -27,4 +27,5 @@
 - `SHOW` and `DOWNLOAD` give the latest edition unless one is named. To the public, an unreleased table is the same as a missing one.
 - Commands may be in any case, but names and categories must match exactly. A table's name has 1 to 40 of `a-z`, `0-9` and `-`.
 - The desk holds up to 1,000 tables and 1,000 releases (`ERR full`).
+- A token is the rest of its `LOGIN` line, so it may have spaces inside. A `LOGIN` with no token changes nothing (`ERR usage`).
 - A connection is closed after a wrong token, a line over 1,024 bytes, 15 idle minutes, or an unknown command from the public.

@@ -66,7 +66,7 @@ pub fn parse(line: [u8]) -> Request {
     (:releases, []) => :public(:releases)
     (:show, [name, ..]) => :public(:show(parse_name(name), parse_edition(words[2..])))
     (:download, [name, ..]) => :public(:download(parse_name(name), parse_edition(words[2..])))
-    (:login, [token]) => :login(token)
+    (:login, [_, ..]) => :login(text.trim().trim_prefix(first).trim())
     (:logout, []) => :logout
     (:datasets, []) => :staff(:datasets)
     (:tables, []) => :staff(:tables)
