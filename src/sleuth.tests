@@ -65,3 +65,9 @@ test "one hard cell of an earlier release doesn't get a review refused while it 
   expect someone.protect_earlier() succeeds
   expect someone.effort.steps_per_search == 1 and someone.effort.steps_left < max_steps
 }
+
+test "nor does a hard cell that's already been given away" {
+  var someone = sleuth([1, 1, 9], ["c"], ["ab"], hidden: ["a", "b"])
+  someone.effort.steps_per_search = 1
+  expect someone.protect_earlier() succeeds
+}
