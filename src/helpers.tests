@@ -42,3 +42,14 @@ pub fn with_totals(inner: [List<Int>]) -> List<List<Int>> {
   counts.push(totals)
   counts
 }
+
+// Every way to share people among some combinations.
+pub fn every_sharing(people: Int, combinations: Int) -> List<List<Int>> {
+  if combinations == 1 { return [[people]] }
+  var all = List<List<Int>>()
+  for last in 0..=people {
+    for rest in every_sharing(people - last, combinations - 1) { all.push(rest + [last]) }
+  }
+
+  all
+}

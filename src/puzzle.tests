@@ -1,3 +1,5 @@
+import ./helpers { every_sharing }
+
 // Cells are written as letters, so "ab" is the first two combinations.
 fn cell(letters: Str) -> Cell {
   Cell { parts: letters.bytes.map(letter => Size(letter - 'a')) }
@@ -48,17 +50,6 @@ type Mask = Int where 1 <= it < 64
 
 fn masked(mask: Mask) -> Cell {
   Cell { parts: List.filled_by(6, at => Size(at)).filter(at => ((mask >> at) & 1) == 1) }
-}
-
-// Every way to share people among some combinations.
-fn every_sharing(people: Int, combinations: Int) -> List<List<Int>> {
-  if combinations == 1 { return [[people]] }
-  var all = List<List<Int>>()
-  for last in 0..=people {
-    for rest in every_sharing(people - last, combinations - 1) { all.push(rest + [last]) }
-  }
-
-  all
 }
 
 test "agrees with a reader who tries all counts" (

@@ -1,3 +1,5 @@
+import ./helpers { every_sharing }
+
 // Cells are written as letters, so "ab" is the first two combinations.
 fn cell(letters: Str) -> Cell {
   Cell { parts: letters.bytes.map(letter => Size(letter - 'a')) }
@@ -70,4 +72,48 @@ test "nor does a hard cell that's already been given away" {
   var someone = sleuth([1, 1, 9], ["c"], ["ab"], hidden: ["a", "b"])
   someone.effort.steps_per_search = 1
   expect someone.protect_earlier() succeeds
+}
+
+type Few = Int where 0 <= it <= 4
+type Mask = Int where 1 <= it < 16
+
+fn letters_of(masks: [Mask]) -> List<Text> {
+  masks.map(mask => "abcd".bytes.filter(letter => ((mask >> (letter - 'a')) & 1) == 1).utf8_lossy())
+}
+
+// For each cell, whether it could be another count, and whether a small one could be 5 or more.
+fn secrets(cells: [Cell], truth: [Int], possible: [List<Int>]) -> List<(Bool, Bool)> {
+  cells.map(
+    sum => (
+      possible.any(counts => sum.count(counts) != sum.count(truth)),
+      sum.count(truth) <= 4 and possible.any(counts => sum.count(counts) >= 5),
+    )
+  )
+}
+
+test "however hard each search is, an earlier cell stops only a table that would cost it a secret" (
+  few: [Few; 4],
+  masks: [Mask; 6],
+) {
+  truth = few.map(count => Int(count))
+  words = letters_of(masks)
+  shown: List<Str> = ["abcd", words[0], words[1]]
+  hidden = words[2..4].map(word => word[..]).filter(word => cell(word).count(truth) > 0)
+  table = words[4..].map(word => word[..]).filter(word => cell(word).count(truth) > 0)
+
+  before = every_sharing(truth.sum(), 4).filter(counts => {
+    shown.all(word => cell(word).count(counts) == cell(word).count(truth))
+      and hidden.all(word => cell(word).count(counts) > 0)
+  })
+
+  after = before.filter(counts => table.all(word => cell(word).count(counts) > 0))
+  cells = hidden.map(word => cell(word))
+
+  var someone = sleuth(truth, table, shown, hidden)
+  someone.effort.steps_per_search = each(1, 30, max_steps)
+  if secrets(cells, truth, before) == secrets(cells, truth, after) {
+    expect someone.protect_earlier() succeeds
+  } else {
+    expect someone.protect_earlier() fails Exposed { .. }
+  }
 }
