@@ -285,8 +285,6 @@ pub fn Sleuth.protect_earlier(edit self) {
   }
 }
 
-// A doubt that earlier releases have certainly ended is past saving, and isn't held against the new
-// table.
 fn Sleuth.protect_what_is_left(edit self, place: Place, cell: Cell) {
   claim @continues(old self) and identical(@seen, old @seen)
   claim if succeeds { @protects_what_is_left(cell) }
@@ -297,18 +295,32 @@ fn Sleuth.protect_what_is_left(edit self, place: Place, cell: Cell) {
       @keeps(cell, done.secret) or @case.is_given_away(cell, done.secret)
     }
 
-    if doubt.find_example(@puzzle, edit @examples, edit @effort) {
-      @doubts.push(doubt)
-    } else if doubt.search(@before, edit @effort) is not :impossible {
-      // Every later review has to make this search too, so giving up would close the dataset for
-      // good. It gets all the effort that's left.
-      share = replace(edit @effort.steps_per_search, max_steps)
-      is_found = doubt.find_example(@puzzle, edit @examples, edit @effort)
-      @effort.steps_per_search = share
-      if not is_found { fail Exposed { place } }
-      @doubts.push(doubt)
-    }
+    if @settle(doubt) { continue }
+
+    // Every later review has to make these searches too, so giving up would close the dataset for
+    // good. They get all the effort that's left.
+    share = replace(edit @effort.steps_per_search, max_steps)
+    is_settled = @settle(doubt)
+    @effort.steps_per_search = share
+    if not is_settled { fail Exposed { place } }
   }
+}
+
+// Keeps the reader in this doubt, or else finds that earlier releases have ended it. Then it's past
+// saving, and isn't held against the new table. Returns false if it can do neither.
+fn Sleuth.settle(edit self, doubt: Doubt) -> Bool {
+  proved require doubt.is_right_for(@case.truth)
+  claim @continues(old self) and identical(@seen, old @seen)
+  claim if result {
+    @keeps(doubt.cell, doubt.secret) or @case.is_given_away(doubt.cell, doubt.secret)
+  }
+
+  if doubt.find_example(@puzzle, edit @examples, edit @effort) {
+    @doubts.push(doubt)
+    return true
+  }
+
+  doubt.search(@before, edit @effort) is :impossible
 }
 
 // Shows the reader these cells of the new table, or fails and shows none if that might end a doubt.
