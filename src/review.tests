@@ -214,3 +214,91 @@ test "whatever is released, each hidden cell could be another count, and one tha
   plans.insert(Int(place) % 5, other)
   expect given_away(release_what_passes(plans.map(plan => plan.layout(dataset)))).keys() == []
 }
+
+// ## After an older build
+
+// What the build of commit a2fdecf would have released. It guarded only against subtraction.
+fn older_releases(layouts: [Layout]) -> List<Release> {
+  secrets = small_counts(:clinics)
+  var releases = List<Release>()
+  for layout in layouts {
+    counts = layout.counts()
+    var someone = Reader(sums_of(layout), history_of(releases), secrets)
+    if exposure.find_exposed(counts, someone.unknown_cells()) is not none { continue }
+
+    var is_hidden = counts.map(row => row.map(count => is_small(count)))
+    for at in older_candidates(counts) {
+      is_risky = someone.would_learn_secret(at)
+        or exposure.find_exposed(counts, someone.unknown_cells_if_shown(at)) is not none
+      if is_risky { is_hidden[at.row][at.column] = true } else { someone.show(at) }
+    }
+
+    releases.push(Release(layout, is_hidden))
+  }
+
+  releases
+}
+
+fn older_candidates(counts: [List<Int>]) -> List<exposure.Position> {
+  positions(counts).filter(at => counts[at.row][at.column] >= 5).sorted_by(at => {
+    is_inner = at.row < counts.size - 1 and at.column < counts[0].size - 1
+    lines = [counts[at.row], counts.map(row => row[at.column])]
+    (is_inner, lines.count(line => line.any(count => is_small(count))), -counts[at.row][at.column])
+  })
+}
+
+// The line has a table's rows, its columns and its merges.
+fn clinics(line: Str) -> Layout {
+  words = line.words().list()
+  var layout = Layout(:clinics, words[0], words[1])
+  for group in words[2..] {
+    layout = layout.edited(:merge(group.split('+').map(name => copy name)))
+  }
+
+  layout
+}
+
+// Its one count is the grand total, which every release shows.
+fn everyone() -> Layout {
+  clinics(
+    "condition visits asthma+diabetes+heart+arthritis+cancer+epilepsy once+twice+quarterly+monthly"
+  )
+}
+
+fn expect_open_after(lines: [Str]) {
+  earlier = older_releases(lines.map(line => clinics(line)))
+  expect Review(everyone(), earlier).release().cells == [[2018, 2018], [2018, 2018]]
+}
+
+test "a dataset stays open when an older build has given many of its counts away" {
+  set_time_limit(120s)
+  expect_open_after([
+    "condition region Ashford+Fernvale Caldmoor+Dunmere asthma+diabetes+heart+epilepsy arthritis+cancer",
+    "condition region Ashford+Brightwater+Dunmere+Fernvale Caldmoor+Holm+Skerry heart+cancer",
+    "condition region Ashford+Skerry Brightwater+Caldmoor asthma+diabetes+heart+arthritis+cancer",
+    "condition region Ashford+Fernvale Caldmoor+Dunmere+Holm+Skerry asthma+diabetes+arthritis+cancer heart+epilepsy",
+    "condition region Ashford+Caldmoor+Dunmere+Skerry Brightwater+Fernvale asthma+heart+cancer diabetes+arthritis",
+    "region condition Ashford+Brightwater+Holm Caldmoor+Fernvale asthma+diabetes+heart+epilepsy arthritis+cancer",
+    "region condition Ashford+Holm+Skerry asthma+heart+arthritis+epilepsy diabetes+cancer",
+    "condition region Ashford+Dunmere+Holm+Skerry Brightwater+Caldmoor+Fernvale asthma+diabetes+arthritis+cancer+epilepsy",
+    "condition region Ashford+Holm+Skerry Brightwater+Caldmoor+Dunmere asthma+epilepsy diabetes+heart+cancer",
+    "region condition Ashford+Brightwater+Dunmere+Holm asthma+diabetes+heart+arthritis+epilepsy",
+    "condition region Brightwater+Fernvale Caldmoor+Holm+Skerry asthma+heart+arthritis+cancer+epilepsy",
+    "region condition Ashford+Caldmoor+Dunmere+Fernvale+Holm Brightwater+Skerry diabetes+heart+arthritis cancer+epilepsy",
+    "condition region Brightwater+Holm+Skerry Dunmere+Fernvale asthma+cancer diabetes+epilepsy heart+arthritis",
+    "region condition Ashford+Brightwater+Caldmoor+Dunmere+Holm heart+arthritis+epilepsy",
+    "condition region Ashford+Caldmoor+Fernvale+Skerry Brightwater+Dunmere asthma+diabetes+heart+arthritis+cancer",
+    "visits region Brightwater+Dunmere+Fernvale Caldmoor+Holm once+twice+quarterly+monthly",
+  ])
+}
+
+test "a dataset stays open when other counts fit its releases easily, but only in fractions" {
+  set_time_limit(120s)
+  expect_open_after([
+    "region condition Ashford+Caldmoor+Dunmere+Fernvale asthma+diabetes+epilepsy heart+cancer",
+    "condition region Ashford+Brightwater+Fernvale asthma+diabetes+heart+arthritis cancer+epilepsy",
+    "region condition Brightwater+Caldmoor Dunmere+Fernvale Holm+Skerry asthma+arthritis+epilepsy diabetes+heart",
+    "region condition Brightwater+Caldmoor+Skerry asthma+heart+cancer+epilepsy diabetes+arthritis",
+    "region condition Ashford+Brightwater Dunmere+Fernvale asthma+diabetes+cancer+epilepsy heart+arthritis",
+  ])
+}
