@@ -1,3 +1,4 @@
+import random
 import ./helpers { people_under, Plan, Step }
 import ./layout { Edit }
 import ./outsider { given_away }
@@ -301,4 +302,32 @@ test "a dataset stays open when other counts fit its releases easily, but only i
     "region condition Brightwater+Caldmoor+Skerry asthma+heart+cancer+epilepsy diabetes+arthritis",
     "region condition Ashford+Brightwater Dunmere+Fernvale asthma+diabetes+cancer+epilepsy heart+arthritis",
   ])
+}
+
+// Deals each dimension's categories into three groups. Such coarse tables make the hardest
+// searches.
+fn coarse_table(edit rng: random.Rng) -> Layout {
+  var dimensions = copy Dataset.clinics.dimensions()
+  dimensions.remove(if rng.below(2) == 0 { 2 } else { rng.below(3) })
+
+  var line = "{dimensions[0].name} {dimensions[1].name}"
+  for dimension in dimensions {
+    var groups = List.filled(3, List<Text>())
+    for category in dimension.categories { groups[rng.below(3)].push(category) }
+    for group in groups {
+      if group.size > 1 { line.add(" {group.join("+")}") }
+    }
+  }
+
+  clinics(line)
+}
+
+// Few histories use up a review's effort, so this allows a tenth of it, to notice a wasteful
+// search.
+test "what an older build has released leaves most of a review's effort for the new table" {
+  set_time_limit(120s)
+  var rng = random.new(u64(each(0..40)))
+  earlier = older_releases(List.filled_by(25, _ => coarse_table(edit rng)))
+  var someone = Sleuth(clues.case_for(everyone(), earlier), steps: 100_000_000)
+  expect someone.protect_earlier() succeeds
 }
