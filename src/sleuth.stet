@@ -320,7 +320,15 @@ fn Sleuth.settle(edit self, doubt: Doubt) -> Bool {
     return true
   }
 
-  doubt.search(@before, edit @effort) is :impossible
+  if doubt.search(@before, edit @effort) is not :impossible { return false }
+
+  // This is no news to the reader, but each later search would have to work it out again.
+  if doubt.secret is :value {
+    @before.show(doubt.cell)
+    @puzzle.show(doubt.cell)
+  }
+
+  true
 }
 
 // Shows the reader these cells of the new table, or fails and shows none if that might end a doubt.
