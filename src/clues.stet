@@ -2,6 +2,7 @@
 // of the dataset's combinations.
 part proofs/clues
 
+import ./datasets { Dataset }
 import ./exposure { Position }
 import ./layout { belongs, Heading, Layout, truth_gives_true_counts }
 import ./puzzle { Cell }
@@ -32,7 +33,7 @@ pub fn case_for(layout: Layout, earlier: [Release]) -> Case {
     proof one_more_release(before, clues, patterns_of(earlier), at, truth)
   }
 
-  Case { cells: cells_of(layout), earlier: clues, truth }
+  Case { cells: cells_of(layout), earlier: clues, truth, unmerged: unmerged_cells(layout.dataset) }
 }
 
 fn add_release(edit clues: Clues, release: Release) {
@@ -52,6 +53,17 @@ fn add_release(edit clues: Clues, release: Release) {
   }
 
   proof all_cells_are_added(clues, old clues, release.pattern(), cells, places)
+}
+
+// The cells of the dataset's three tables that have no merges, apart from their totals.
+fn unmerged_cells(dataset: Dataset) -> List<Cell> {
+  all = dataset.combinations()
+  every_part = List.filled_by(all.size, at => Size(at))
+  [(0, 1), (0, 2), (1, 2)].flat_map(((down, across)) => {
+    every_part
+      .group_by(at => (all[at].categories[down], all[at].categories[across]))
+      .map((_, parts) => Cell { parts })
+  })
 }
 
 fn cells_of(layout: Layout) -> List<List<Cell>> {

@@ -29,7 +29,8 @@ pub type Puzzle {
   pub readonly truth: List<Int>,
   shown: List<(Cell, Int)> = [],
   hidden: List<Cell> = [],
-  tableau: Tableau?,  // This has the shown cells, and is none if its numbers grew too large.
+  unmerged: List<Cell>,  // The other cells are sums of these. They only guide the search.
+  tableau: Tableau?,     // This has the shown cells, and is none if its numbers grew too large.
 }
   claim every count in @truth { count >= 0 }
   // The tableau leaves out no counts that fit.
@@ -39,14 +40,14 @@ pub type Puzzle {
     }
   }
 
-pub fn Puzzle.new(truth: List<Int>) -> Puzzle {
+pub fn Puzzle.new(truth: List<Int>, unmerged: List<Cell> = []) -> Puzzle {
   proved require truth.all(count => count >= 0)
   claim result.truth == truth
   claim every counts: List<Int> {
     result.fits(counts) == (counts.size == truth.size and counts.all(count => count >= 0))
   }
 
-  Puzzle { truth, tableau: Tableau(truth) }
+  Puzzle { truth, unmerged, tableau: Tableau(truth) }
 }
 
 // Tells the reader a cell's true count.
@@ -174,12 +175,14 @@ fn Puzzle.search(
   @search(tableau, empty, :at_least(1), edit effort)
 }
 
-// The least sum that isn't whole, and the whole number below it. Hidden cells come before single
-// combinations, which have so much freedom that they can pass a fraction around for a long time.
+// The least sum that isn't whole, and the whole number below it. Single combinations come last,
+// since those of one unmerged cell can pass a fraction around for a long time.
 fn Puzzle.find_fraction(self, tableau: Tableau, edit effort: Effort) -> (Cell, Int)? {
   singles = List.filled_by(@truth.size, at => Cell { parts: [at] })
   single = try least_fraction(singles, tableau, edit effort)
-  least_fraction(@hidden, tableau, edit effort) else single
+  least_fraction(@hidden, tableau, edit effort)
+    else least_fraction(@unmerged, tableau, edit effort)
+    else single
 }
 
 fn least_fraction(cells: [Cell], tableau: Tableau, edit effort: Effort) -> (Cell, Int)? {

@@ -107,7 +107,12 @@ pub spec fn Clues.allow(self, counts: [Int], truth: [Int]) -> Bool {
 }
 
 // The cells of a new table, the releases before it, and the dataset's count for each combination.
-pub data Case { cells: List<List<Cell>>, earlier: Clues, truth: List<Int> }
+pub data Case {
+  cells: List<List<Cell>>,
+  earlier: Clues,
+  truth: List<Int>,
+  unmerged: List<Cell> = [],  // The cells of any table are sums of these.
+}
 
 // Going by the earlier releases, the dataset could have these counts.
 pub spec fn Case.fits_before(self, counts: [Int]) -> Bool {
@@ -168,7 +173,7 @@ pub fn Sleuth.new(take case: Case, steps: Int = max_steps) -> Sleuth {
   proved require case.truth.all(count => count >= 0)
   claim identical(result.case, old case)
 
-  before = puzzle_of(case.earlier, case.truth)
+  before = puzzle_of(case.earlier, case.truth, case.unmerged)
 
   // Whether it's hidden or shown, the reader will know that these cells aren't zero.
   var puzzle = copy before
@@ -190,7 +195,7 @@ pub fn Sleuth.new(take case: Case, steps: Int = max_steps) -> Sleuth {
   Sleuth { case, before, puzzle, effort: Effort { steps_left: steps } }
 }
 
-fn puzzle_of(clues: Clues, truth: List<Int>) -> Puzzle {
+fn puzzle_of(clues: Clues, truth: List<Int>, unmerged: List<Cell>) -> Puzzle {
   proved require truth.all(count => count >= 0)
   claim result.truth == truth
   claim every counts: List<Int> {
@@ -200,7 +205,7 @@ fn puzzle_of(clues: Clues, truth: List<Int>) -> Puzzle {
         and clues.allow(counts, truth))
   }
 
-  var puzzle = Puzzle(truth)
+  var puzzle = Puzzle(truth, unmerged)
   spec blank = puzzle
   for cell in clues.shown {
     invariant every counts: List<Int> {
