@@ -52,6 +52,9 @@ pub State is saved_state.Stored {
     proved require every name: Name {
       if before.is_well_grouped(name) { after.is_well_grouped(name) }
     }
+
+    // Nor does this. It's why a review only has to count the releases that it allowed for.
+    proved require every dataset: Dataset { after.follows(before, dataset) }
   }
 }
 
@@ -59,9 +62,20 @@ spec fn State.is_well_grouped(self, name: Name) -> Bool {
   if @drafts.get(name) is some(draft) { draft.layout().is_well_grouped() }
 }
 
+// The dataset has more releases than it had, or else just the same ones.
+spec fn State.follows(self, earlier: State, dataset: Dataset) -> Bool {
+  @released(dataset).size > earlier.released(dataset).size
+    or @released(dataset) == earlier.released(dataset)
+}
+
+spec fn State.released(self, dataset: Dataset) -> [Release] {
+  @releases.entries().map(entry => entry.1).filter(release => release.layout.dataset == dataset)
+}
+
 pub fn State.draft(self, name: Name) -> Draft { @drafts.get(name) else fail Rejection.missing }
 
 pub fn State.releases_from(self, dataset: Dataset) -> List<Release> {
+  claim result == @released(dataset)
   claim every key: (Name, Edition) {
     if @releases.get(key) is some(release) and release.layout.dataset == dataset {
       result.has(release)
