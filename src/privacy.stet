@@ -2,6 +2,7 @@
 // reasons for hiding cells. Nothing calls this code. It says nothing of how long a reply takes.
 import ./layout { Edit, Layout }
 import ./protocol { Name }
+import ./release { Release }
 import ./review { Review }
 import ./state { State }
 import ./talk
@@ -14,7 +15,7 @@ pub proof fn only_releases_matter(one: State, other: State, line: [u8]) {
 }
 
 // Every change that a statistician can make, other than an approval.
-pub type Drafting = create(Layout) | change(Edit) | review(Review)
+pub type Drafting = create(Layout) | change(Edit) | review(Review, earlier: List<Release>)
 
 // None of those changes the public's reply to any line, whether it succeeds or is refused.
 pub fn drafting_is_unseen(edit state: State, name: Name, drafting: Drafting, line: [u8]) -> Bool
@@ -26,7 +27,7 @@ pub fn drafting_is_unseen(edit state: State, name: Name, drafting: Drafting, lin
     _ = match drafting {
       :create(layout) => state.create(name, layout)
       :change(change) => state.change(name, change)
-      :review(review) => state.record_review(name, review)
+      :review(review, earlier) => state.record_review(name, review, earlier)
     }
   } catch _ {}
 

@@ -35,7 +35,7 @@ pub fn Review.new(layout: Layout, earlier: [Release]) -> Review {
 
   // Nobody can work out a count that it hides, or tell that one is small, and it gives away no such
   // secret of an earlier release.
-  claim if succeeds { result.pattern().is_safe_after(patterns_of(earlier)) }
+  claim if succeeds { result.is_safe_after(earlier) }
   claim if succeeds and result.release() returns released { released.pattern() == result.pattern() }
 
   // It shows no small count and hides no cell alone in its line, so those checks never stop a
@@ -72,8 +72,23 @@ pub spec fn Review.pattern(self) -> Pattern {
   Pattern { layout: @layout, is_hidden: @marks.map(row => row.map(mark => mark is not :shown)) }
 }
 
+pub spec fn Review.is_safe_after(self, earlier: [Release]) -> Bool {
+  @releases_seen == earlier.size
+    and @marks_every_cell()
+    and @pattern().is_safe_after(patterns_of(earlier))
+}
+
+spec fn Review.marks_every_cell(self) -> Bool {
+  @marks.size == @layout.rows.all_headings().size
+    and every row in @marks { row.size == @layout.columns.all_headings().size }
+}
+
 // The table that the public gets if this review is approved.
-pub fn Review.release(self) -> Release { Release(@layout, @is_hidden()) }
+pub fn Review.release(self) -> Release {
+  claim if @marks_every_cell() { result.pattern() == @pattern() }
+
+  Release(@layout, @is_hidden())
+}
 
 fn Review.is_hidden(self) -> List<List<Bool>> {
   claim result == @pattern().is_hidden

@@ -6,6 +6,7 @@ import ./drafts { Draft }
 import ./layout { Layout }
 import ./protocol { Name, StaffRequest }
 import ./rejection { Rejection }
+import ./release { Release }
 import ./render
 import ./review { Review }
 import ./sign_in { Statistician }
@@ -49,7 +50,13 @@ fn review_table(name: Name) -> Draft {
   layout = saved.draft(name).layout()
   earlier = saved.releases_from(layout.dataset)
   review = cores.compute(() => Review(layout, earlier)) else fail Rejection.busy
-  database.change(rules.no_caller(), (state, _) => state.record_review(name, review))
+  save_review(name, review, earlier)
+}
+
+fn save_review(name: Name, review: Review, earlier: List<Release>) -> Draft {
+  proved require review.is_safe_after(earlier)
+
+  database.change(rules.no_caller(), (state, _) => state.record_review(name, review, earlier))
 }
 
 fn describe(dataset: Dataset) -> List<Text> {

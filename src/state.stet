@@ -6,7 +6,7 @@ import ./drafts { Draft, Edition, ReviewNumber }
 import ./layout { Edit, Layout }
 import ./protocol { Name }
 import ./rejection { Rejection }
-import ./release { Release }
+import ./release { patterns_of, Release }
 import ./review { Review }
 
 const max_tables = 1_000
@@ -48,13 +48,26 @@ pub State is saved_state.Stored {
     kept_are_fresh = tx.keeps_rule("a review is up to date when it's saved", are_fresh)
     proved require kept_are_fresh
 
-    // No change spoils a table's groups of categories. This one is proved, and doesn't run.
+    // The rest are proved, and don't run. No change spoils a table's groups of categories.
     proved require every name: Name {
       if before.is_well_grouped(name) { after.is_well_grouped(name) }
     }
 
-    // Nor does this. It's why a review only has to count the releases that it allowed for.
+    // This is why a review only has to count the releases that it allowed for.
     proved require every dataset: Dataset { after.follows(before, dataset) }
+
+    // A review stays safe until it's overtaken, so each release is safe after all those before it.
+    proved require every name: Name {
+      if before.is_safe_to_approve(name) { after.is_safe_to_approve(name) }
+    }
+
+    proved require every key: (Name, Edition) {
+      if before.is_safe_to_approve(key.0)
+          and before.releases.get(key) is none
+          and after.releases.get(key) is some(release) {
+        release.pattern().is_safe_after(patterns_of(before.released(release.layout.dataset)))
+      }
+    }
   }
 }
 
@@ -67,6 +80,16 @@ spec fn State.follows(self, earlier: State, dataset: Dataset) -> Bool {
   @released(dataset).size > earlier.released(dataset).size
     or @released(dataset) == earlier.released(dataset)
 }
+
+// A waiting review is safe after the releases that there are now, or else it's been overtaken.
+spec fn State.is_safe_to_approve(self, name: Name) -> Bool {
+  if @drafts.get(name) is some(:reviewed(review, _)) and review.allows_for_bounds {
+    earlier = @released(review.layout.dataset)
+    review.is_safe_after(earlier) or review.releases_seen < earlier.size
+  }
+}
+
+pub proof fn an_empty_desk_is_safe(name: Name) { claim State {}.is_safe_to_approve(name) }
 
 spec fn State.released(self, dataset: Dataset) -> [Release] {
   @releases.entries().map(entry => entry.1).filter(release => release.layout.dataset == dataset)
@@ -112,10 +135,11 @@ pub fn State.change(edit self, name: Name, change: Edit) -> Draft {
   draft
 }
 
-pub fn State.record_review(edit self, name: Name, review: Review) -> Draft {
+// `earlier` is the releases that the review was given.
+pub fn State.record_review(edit self, name: Name, review: Review, earlier: [Release]) -> Draft {
   next_number = ReviewNumber(@reviews_made + 1)
   draft = @draft(name).with_review(review, next_number)
-  if not @is_up_to_date(review) { fail Rejection.overtaken }
+  if @releases_from(review.layout.dataset) != earlier { fail Rejection.overtaken }
   if draft is :reviewed(_, number) and number == next_number { @reviews_made += 1 }
   @drafts.put(name, draft)
   draft

@@ -11,10 +11,11 @@ fn reviewed(layout: Layout, earlier: [Release] = []) -> Review {
 fn is_allowed(make_edit: fn(edit State) fails Rejection) -> Bool {
   var before = State {}
   for name in ["out", "ready", "late", "raw"] { _ = before.create(name, travel()) }
-  _ = before.record_review("out", reviewed(travel()))
-  _ = before.record_review("late", reviewed(travel()))
+  _ = before.record_review("out", reviewed(travel()), [])
+  _ = before.record_review("late", reviewed(travel()), [])
   _ = before.approve("out", ReviewNumber(1), "ann")
-  _ = before.record_review("ready", reviewed(travel(), before.releases_from(:commuting)))
+  earlier = before.releases_from(:commuting)
+  _ = before.record_review("ready", reviewed(travel(), earlier), earlier)
 
   var after = copy before, tx = saved_state.fake_tx("", Moment.epoch())
   make_edit(edit after)
@@ -48,17 +49,18 @@ test "a review of a layout that has since been edited isn't recorded" {
   var state = State {}
   _ = state.create("travel", travel())
   _ = state.change("travel", :merge(["car", "bus"]))
-  expect state.record_review("travel", reviewed(travel())) fails Rejection.changed
+  expect state.record_review("travel", reviewed(travel()), []) fails Rejection.changed
 }
 
 test "a slow review that a release has overtaken doesn't replace a newer one" {
   var state = State {}
   for name in ["first", "second"] { _ = state.create(name, travel()) }
   slow = reviewed(travel())
-  _ = state.record_review("first", reviewed(travel()))
+  _ = state.record_review("first", reviewed(travel()), [])
   _ = state.approve("first", ReviewNumber(1), "bo")
-  _ = state.record_review("second", reviewed(travel(), state.releases_from(:commuting)))
+  earlier = state.releases_from(:commuting)
+  _ = state.record_review("second", reviewed(travel(), earlier), earlier)
 
-  expect state.record_review("second", slow) fails Rejection.overtaken
+  expect state.record_review("second", slow, []) fails Rejection.overtaken
   expect state.approve("second", ReviewNumber(2), "bo") == Edition(1)
 }
