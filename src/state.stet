@@ -48,6 +48,18 @@ pub State is saved_state.Stored {
     kept_are_fresh = tx.keeps_rule("a review is up to date when it's saved", are_fresh)
     proved require kept_are_fresh
 
+    // So whoever approves a number releases the table that they read under it.
+    are_numbered = after.reviews_made >= before.reviews_made
+      and after.drafts.all_changes(before.drafts, (_, was, draft) => {
+        some(:reviewed(review, number)) = draft else return true
+        before.reviews_made < Int(number) <= after.reviews_made
+          or (was is some(:reviewed(last, last_number))
+            and (last_number, last.layout, last.marks) == (number, review.layout, review.marks))
+      })
+
+    kept_are_numbered = tx.keeps_rule("a review that differs gets a new number", are_numbered)
+    proved require kept_are_numbered
+
     // The rest are proved, and don't run. No change spoils a table's groups of categories.
     proved require every name: Name {
       if before.is_well_grouped(name) { after.is_well_grouped(name) }
@@ -130,6 +142,8 @@ pub fn State.create(edit self, name: Name, layout: Layout) -> Draft {
 }
 
 pub fn State.change(edit self, name: Name, change: Edit) -> Draft {
+  claim if succeeds { @drafts.get(name) is some(:editing(_)) }
+
   draft = @draft(name).edited(change)
   @drafts.put(name, draft)
   draft
@@ -146,6 +160,14 @@ pub fn State.record_review(edit self, name: Name, review: Review, earlier: [Rele
 }
 
 pub fn State.approve(edit self, name: Name, number: ReviewNumber, approver: Str) -> Edition {
+  claim if succeeds {
+    (old @drafts).get(name) is some(:reviewed(_, latest))
+      and latest == number
+      and @releases.has((name, result))
+  }
+
+  claim every dataset: Dataset { @follows(old self, dataset) }
+
   review = @draft(name).review_to_approve(number)
   if not @is_up_to_date(review) { fail Rejection.overtaken }
   if not review.allows_for_bounds { fail Rejection.unreviewed }

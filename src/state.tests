@@ -45,6 +45,14 @@ test "a review that's already out of date can't be saved" {
   })
 }
 
+test "a review's number can't be given to another" {
+  other = reviewed(Layout(:housing, "age", "tenure"))
+  expect not is_allowed(
+    state => state.drafts.put("ready", :reviewed(other, ReviewNumber(each(2, 3, 4))))
+  )
+  expect not is_allowed(state => { state.reviews_made -= 1 })
+}
+
 test "a review of a layout that has since been edited isn't recorded" {
   var state = State {}
   _ = state.create("travel", travel())
