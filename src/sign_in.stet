@@ -8,6 +8,13 @@ import ./rejection { Rejection }
 pub type Statistician { pub readonly name: Text }
 
 pub fn verify(socket: net.Conn, token: Str, tokens: config.Tokens) -> Statistician {
+  // Only a valid token signs in, and as its owner.
+  claim if succeeds {
+    last auth_throttle.verify_token_text(_, checked, _) returned :valid(name)
+      and checked == token
+      and result.name == name
+  }
+
   match auth_throttle.verify_token_text(socket, token, tokens) {
     :valid(name) => Statistician { name }
     :invalid => fail Rejection.token
