@@ -4,6 +4,7 @@
 // for themselves. So a fault in the search can't make a release look safe.
 import ./datasets { Dataset }
 import ./exposure { positions }
+import ./layout { Layout }
 import ./puzzle { Cell, Puzzle }
 import ./release { Release }
 import ./simplex { Effort, Limit }
@@ -28,20 +29,20 @@ data Entry { name: Text, parts: List<Size>, published: Int? }
 
 fn Entry.sum(self, counts: [Int]) -> Int { @parts.sum(part => counts[part]) }
 
-fn entries_of(release: Release, all: [(List<Text>, Int)]) -> List<Entry> {
-  [rows, columns] = [release.layout.rows, release.layout.columns].map(axis => {
+fn entries_of(layout: Layout, cells: [List<Int?>], all: [(List<Text>, Int)]) -> List<Entry> {
+  [rows, columns] = [layout.rows, layout.columns].map(axis => {
     axis.headings().map(heading => {
       label = "{heading}"
       all.map(((names, _)) => label == "Total" or label.split('+').any(name => names.has(name)))
     })
   }) else panic("there are two axes")
 
-  positions(release.cells).map(at => Entry {
-    name: release.layout.cell_name(at),
+  positions(cells).map(at => Entry {
+    name: layout.cell_name(at),
     parts: List
       .filled_by(all.size, part => Size(part))
       .filter(part => rows[at.row][part] and columns[at.column][part]),
-    published: release.cells[at.row][at.column],
+    published: cells[at.row][at.column],
   })
 }
 
@@ -63,20 +64,23 @@ fn Outsider.could_believe(edit self, entry: Entry, limit: Limit) -> Bool {
   true
 }
 
-// What the releases give away of their hidden cells, such as "Holm/epilepsy is small".
-pub fn given_away(releases: [Release]) -> Set<Text> {
+fn Outsider.new(releases: [Release]) -> Outsider {
   all = combinations(releases[0].layout.dataset)
-  entries = releases.flat_map(release => entries_of(release, all))
+  entries = releases.flat_map(release => entries_of(release.layout, release.cells, all))
   var puzzle = Puzzle(all.map(((_, count)) => count))
   for entry in entries {
     cell = Cell { parts: entry.parts }
     if entry.published is none { puzzle.hide(cell) } else { puzzle.show(cell) }
   }
 
-  var outsider = Outsider { entries, puzzle }, found = Set<Text>()
-  for entry in entries {
-    if entry.published is not none { continue }
-    count = entry.sum(puzzle.truth)
+  Outsider { entries, puzzle }
+}
+
+// What the releases give away of their hidden cells, such as "Holm/epilepsy is small".
+pub fn given_away(releases: [Release]) -> Set<Text> {
+  var outsider = Outsider(releases), found = Set<Text>()
+  for entry in outsider.entries.filter(entry => entry.published is none) {
+    count = entry.sum(outsider.puzzle.truth)
     if count <= 4 and not outsider.could_believe(entry, :at_least(5)) {
       found.add("{entry.name} is small")
     }
@@ -84,6 +88,24 @@ pub fn given_away(releases: [Release]) -> Set<Text> {
     could_differ = outsider.could_believe(entry, :at_least(count + 1))
       or outsider.could_believe(entry, :at_most(count - 1))
     if not could_differ { found.add("{entry.name} is {count}") }
+  }
+
+  found
+}
+
+// The cells of the dataset's unmerged tables that the releases show to be from 1 to 4.
+pub fn known_as_small(releases: [Release]) -> List<Text> {
+  dataset = releases[0].layout.dataset
+  var outsider = Outsider(releases), found = List<Text>()
+  for (rows, columns) in [(0, 1), (0, 2), (1, 2)] {
+    layout = Layout(dataset, dataset.dimensions()[rows].name, dataset.dimensions()[columns].name)
+    cells = layout.counts().map(row => row.map(count => some(count)))
+    for entry in entries_of(layout, cells, combinations(dataset)) {
+      is_known = 1 <= entry.sum(outsider.puzzle.truth) <= 4
+        and not outsider.could_believe(entry, :at_least(5))
+        and not outsider.could_believe(entry, :at_most(0))
+      if is_known { found.push(entry.name) }
+    }
   }
 
   found

@@ -1,7 +1,7 @@
 import random
 import ./helpers { people_under, Plan, Step }
 import ./layout { Edit }
-import ./outsider { given_away }
+import ./outsider { given_away, known_as_small }
 
 // Reviews and releases each layout in turn.
 fn release_all(layouts: [Layout]) -> List<Release> {
@@ -214,6 +214,21 @@ test "whatever is released, each hidden cell could be another count, and one tha
 
   plans.insert(Int(place) % 5, other)
   expect given_away(release_what_passes(plans.map(plan => plan.layout(dataset)))).keys() == []
+}
+
+// ## Counts that are merged away
+
+// None of these has Fernvale/epilepsy as a cell, which is 3.
+fn three_merges() -> List<Layout> {
+  [
+    care_with(["Dunmere Skerry", "asthma epilepsy"]),
+    care_with(["Dunmere Holm", "asthma diabetes heart cancer epilepsy"]),
+    care_with(["Dunmere Holm", "Fernvale Skerry", "arthritis epilepsy"]),
+  ]
+}
+
+test "three tables that each merge a count away don't show that it's small" {
+  expect known_as_small(release_all(three_merges())) == []
 }
 
 // ## After an older build
