@@ -7,14 +7,15 @@ part proofs/secrecy
 import ./datasets { Dataset }
 import ./layout { Heading, Layout, totals_add_up, truth_gives_true_counts }
 
-// What a reader mustn't find out about a hidden cell.
+// What a reader mustn't find out about a cell.
 pub type Secret = value | smallness
 
 // The secret of a cell's true count is kept from a reader who thinks that it could be the other.
+// They know that a hidden cell isn't 0, so it takes 5 or more to keep them from telling it's small.
 pub spec fn Secret.is_kept(self, count: Int, other: Int) -> Bool {
   match self {
     :value => other != count
-    :smallness => 1 <= count <= 4 and other >= 5
+    :smallness => 1 <= count <= 4 and not (1 <= other <= 4)
   }
 }
 
@@ -104,6 +105,24 @@ pub proof fn safe_releases_give_nothing_away(tables: [Pattern]) {
     prove earlier + [last] == tables
     prove every at in 0..earlier.size { earlier[..at] == tables[..at] }
     safe_releases_give_nothing_away(earlier)
+  }
+}
+
+// A small count that's hidden has the stronger protection: it could be 5 or more.
+pub proof fn hidden_counts_could_be_large(pattern: Pattern, tables: [Pattern]) {
+  spec layout = pattern.layout
+
+  require tables.has(pattern)
+
+  claim every r, row in layout.rows.all_headings() {
+    every c, column in layout.columns.all_headings() {
+      if pattern.hides(r, c) and is_secret(:smallness, layout, row, column, tables) {
+        any guess: List<Int> {
+          is_plausible(guess, layout.dataset, tables)
+            and layout.guessed_count(guess, row, column) >= 5
+        }
+      }
+    }
   }
 }
 

@@ -18,10 +18,22 @@ pub data Exposed { place: Place }
 // The reader has to think that the cell could be within one of the limits.
 data Doubt { place: Place, cell: Cell, secret: Secret, limits: List<Limit> }
 
-// The limits allow just the counts that keep the secret.
+// The limits allow only counts that keep the secret.
 spec fn Doubt.is_right_for(self, truth: [Int]) -> Bool {
   @cell.is_in(truth) and every counts: List<Int> {
-    @has_example(counts) == @secret.is_kept(@cell.exact_count(truth), @cell.exact_count(counts))
+    if @has_example(counts) {
+      @secret.is_kept(@cell.exact_count(truth), @cell.exact_count(counts))
+    }
+  }
+}
+
+// They allow all such counts that fit the earlier releases.
+spec fn Doubt.misses_none_in(self, case: Case) -> Bool {
+  every counts: List<Int> {
+    if case.fits_before(counts)
+        and @secret.is_kept(@cell.exact_count(case.truth), @cell.exact_count(counts)) {
+      @has_example(counts)
+    }
   }
 }
 
@@ -42,9 +54,18 @@ spec fn has_all_doubts(doubts: [Doubt], cell: Cell, truth: [Int]) -> Bool {
     and (not (1 <= cell.exact_count(truth) <= 4) or has_doubt(doubts, cell, :smallness))
 }
 
+// The cell is hidden, so the reader knows that it isn't 0.
 fn doubts_about(place: Place, cell: Cell, truth: [Int]) -> List<Doubt> {
   claim has_all_doubts(result, cell, truth)
   claim every doubt in result { doubt.cell == cell and doubt.is_right_for(truth) }
+  claim every doubt in result {
+    every counts: List<Int> {
+      if cell.exact_count(counts) > 0
+          and doubt.secret.is_kept(cell.exact_count(truth), cell.exact_count(counts)) {
+        doubt.has_example(counts)
+      }
+    }
+  }
 
   count = cell.count(truth)
   of_value = Doubt {
@@ -291,6 +312,7 @@ pub fn Sleuth.protect_earlier(edit self) {
 }
 
 fn Sleuth.protect_what_is_left(edit self, place: Place, cell: Cell) {
+  proved require @case.earlier.hidden.has(cell)
   claim @continues(old self) and identical(@seen, old @seen)
   claim if succeeds { @protects_what_is_left(cell) }
 
@@ -300,21 +322,31 @@ fn Sleuth.protect_what_is_left(edit self, place: Place, cell: Cell) {
       @keeps(cell, done.secret) or @case.is_given_away(cell, done.secret)
     }
 
-    if @settle(doubt) { continue }
-
-    // Every later review has to make these searches too, so giving up would close the dataset for
-    // good. They get all the effort that's left.
-    share = replace(edit @effort.steps_per_search, max_steps)
-    is_settled = @settle(doubt)
-    @effort.steps_per_search = share
-    if not is_settled { fail Exposed { place } }
+    @settle(doubt)
   }
 }
 
 // Keeps the reader in this doubt, or else finds that earlier releases have ended it. Then it's past
-// saving, and isn't held against the new table. Returns false if it can do neither.
-fn Sleuth.settle(edit self, doubt: Doubt) -> Bool {
-  proved require doubt.is_right_for(@case.truth)
+// saving, and isn't held against the new table.
+fn Sleuth.settle(edit self, doubt: Doubt) {
+  proved require doubt.is_right_for(@case.truth) and doubt.misses_none_in(@case)
+  claim @continues(old self) and identical(@seen, old @seen)
+  claim if succeeds {
+    @keeps(doubt.cell, doubt.secret) or @case.is_given_away(doubt.cell, doubt.secret)
+  }
+
+  if @try_to_settle(doubt) { return }
+
+  // Every later review has to make these searches too, so giving up would close the dataset for
+  // good. They get all the effort that's left.
+  share = replace(edit @effort.steps_per_search, max_steps)
+  is_settled = @try_to_settle(doubt)
+  @effort.steps_per_search = share
+  if not is_settled { fail Exposed { place: doubt.place } }
+}
+
+fn Sleuth.try_to_settle(edit self, doubt: Doubt) -> Bool {
+  proved require doubt.is_right_for(@case.truth) and doubt.misses_none_in(@case)
   claim @continues(old self) and identical(@seen, old @seen)
   claim if result {
     @keeps(doubt.cell, doubt.secret) or @case.is_given_away(doubt.cell, doubt.secret)
