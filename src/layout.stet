@@ -71,6 +71,14 @@ pub spec fn Layout.is_well_grouped(self) -> Bool {
     and @columns.is_grouping_of(@dataset.dimensions()[@columns.dimension].categories)
 }
 
+// It's one of its dataset's three tables that have no merges. Swapping the rows and the columns of
+// one would give the same counts.
+pub spec fn Layout.is_unmerged(self) -> Bool {
+  @rows.dimension < @columns.dimension
+    and @rows.labels == @dataset.dimensions()[@rows.dimension].categories
+    and @columns.labels == @dataset.dimensions()[@columns.dimension].categories
+}
+
 // Exactly one row or column lists each category, and that's where it's counted.
 pub proof fn each_category_is_listed_once(layout: Layout, axis: Axis) {
   require layout.is_well_grouped(), axis == layout.rows or axis == layout.columns

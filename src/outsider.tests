@@ -46,13 +46,29 @@ fn entries_of(layout: Layout, cells: [List<Int?>], all: [(List<Text>, Int)]) -> 
   })
 }
 
+// Every cell of the dataset's three tables that have no merges.
+fn unmerged_entries(dataset: Dataset) -> List<Entry> {
+  all = combinations(dataset)
+  var entries = List<Entry>()
+  for (rows, columns) in [(0, 1), (0, 2), (1, 2)] {
+    layout = Layout(dataset, dataset.dimensions()[rows].name, dataset.dimensions()[columns].name)
+    entries.append(
+      entries_of(layout, layout.counts().map(row => row.map(count => some(count))), all)
+    )
+  }
+
+  entries
+}
+
 type Outsider { entries: List<Entry>, puzzle: Puzzle, believed: List<List<Int>> = [] }
 
 fn Outsider.could_believe(edit self, entry: Entry, limit: Limit) -> Bool {
   if @believed.any(counts => limit.allows(entry.sum(counts))) { return true }
 
   var effort = Effort { steps_left: Int.max_value() }
-  :found(counts) = @puzzle.solve(Cell { parts: entry.parts }, limit, edit effort) else return false
+  outcome = @puzzle.solve(Cell { parts: entry.parts }, limit, edit effort)
+  expect outcome is not :undecided
+  :found(counts) = outcome else return false
   expect limit.allows(entry.sum(counts)) and counts.all(count => count >= 0)
   expect @entries.all(other => if other.published is some(count) {
     other.sum(counts) == count
@@ -65,9 +81,11 @@ fn Outsider.could_believe(edit self, entry: Entry, limit: Limit) -> Bool {
 }
 
 fn Outsider.new(releases: [Release]) -> Outsider {
-  all = combinations(releases[0].layout.dataset)
+  dataset = releases[0].layout.dataset
+  all = combinations(dataset)
   entries = releases.flat_map(release => entries_of(release.layout, release.cells, all))
-  var puzzle = Puzzle(all.map(((_, count)) => count))
+  unmerged = unmerged_entries(dataset).map(entry => Cell { parts: entry.parts })
+  var puzzle = Puzzle(all.map(((_, count)) => count), unmerged)
   for entry in entries {
     cell = Cell { parts: entry.parts }
     if entry.published is none { puzzle.hide(cell) } else { puzzle.show(cell) }
@@ -95,17 +113,12 @@ pub fn given_away(releases: [Release]) -> Set<Text> {
 
 // The cells of the dataset's unmerged tables that the releases show to be from 1 to 4.
 pub fn known_as_small(releases: [Release]) -> List<Text> {
-  dataset = releases[0].layout.dataset
   var outsider = Outsider(releases), found = List<Text>()
-  for (rows, columns) in [(0, 1), (0, 2), (1, 2)] {
-    layout = Layout(dataset, dataset.dimensions()[rows].name, dataset.dimensions()[columns].name)
-    cells = layout.counts().map(row => row.map(count => some(count)))
-    for entry in entries_of(layout, cells, combinations(dataset)) {
-      is_known = 1 <= entry.sum(outsider.puzzle.truth) <= 4
-        and not outsider.could_believe(entry, :at_least(5))
-        and not outsider.could_believe(entry, :at_most(0))
-      if is_known { found.push(entry.name) }
-    }
+  for entry in unmerged_entries(releases[0].layout.dataset) {
+    is_known = 1 <= entry.sum(outsider.puzzle.truth) <= 4
+      and not outsider.could_believe(entry, :at_least(5))
+      and not outsider.could_believe(entry, :at_most(0))
+    if is_known { found.push(entry.name) }
   }
 
   found

@@ -346,3 +346,12 @@ test "what an older build has released leaves most of a review's effort for the 
   var someone = Sleuth(clues.case_for(everyone(), earlier), steps: 100_000_000)
   expect someone.protect_earlier() succeeds
 }
+
+test "whatever is released, each small count of an unmerged table could be 0, or 5 or more" {
+  set_time_limit(120s)
+  var rng = random.new(u64(each(0..10)))
+  releases = release_what_passes(List.filled_by(20, _ => coarse_table(edit rng)))
+  expect known_as_small(releases) == []
+  expect given_away(releases).keys() == []
+  expect Review(everyone(), releases) succeeds
+}

@@ -1,5 +1,6 @@
-// What it means that nobody can work out a hidden value, or tell that it's small. `Review.new`
-// claims this of every review. It's written in terms of headings, and not of how a review works.
+// What it means that nobody can work out a hidden value, or tell that a count is small.
+// `Review.new` claims this of every review. It's written in terms of headings, and not of how a
+// review works.
 //
 // A reader's guess has a count for each combination of the dataset's categories.
 part proofs/secrecy
@@ -88,9 +89,28 @@ pub spec fn Pattern.loses_no_secret(self, before: [Pattern], after: [Pattern]) -
   }
 }
 
+// If nobody could tell that a count of the dataset's unmerged tables is small, they still can't.
+// That includes the totals, and the cells that no release has.
+pub spec fn exposes_no_small_count(dataset: Dataset, before: [Pattern], after: [Pattern]) -> Bool {
+  opaque
+
+  every layout: Layout {
+    every row in layout.rows.all_headings() {
+      every column in layout.columns.all_headings() {
+        if layout.dataset == dataset
+            and layout.is_unmerged()
+            and is_secret(:smallness, layout, row, column, before) {
+          is_secret(:smallness, layout, row, column, after)
+        }
+      }
+    }
+  }
+}
+
 pub spec fn Pattern.is_safe_after(self, earlier: [Pattern]) -> Bool {
   @is_protected_in(earlier + [self])
-    and every pattern in earlier { pattern.loses_no_secret(earlier, earlier + [self]) }
+    and (every pattern in earlier { pattern.loses_no_secret(earlier, earlier + [self]) })
+    and exposes_no_small_count(@layout.dataset, earlier, earlier + [self])
 }
 
 // So however many tables are released in that way, together they give no hidden cell away.
@@ -105,6 +125,28 @@ pub proof fn safe_releases_give_nothing_away(tables: [Pattern]) {
     prove earlier + [last] == tables
     prove every at in 0..earlier.size { earlier[..at] == tables[..at] }
     safe_releases_give_nothing_away(earlier)
+  }
+}
+
+// Nor do they tell that a count of an unmerged table is small, unless that was already told by the
+// first `older` of them, which needn't be safe.
+pub proof fn safe_releases_expose_no_small_count(dataset: Dataset, tables: [Pattern], older: Int) {
+  require 0 <= older <= tables.size
+  require every at in older..tables.size {
+    tables[at].layout.dataset == dataset and tables[at].is_safe_after(tables[..at])
+  }
+
+  decreases tables.size
+
+  claim exposes_no_small_count(dataset, tables[..older], tables)
+
+  if older < tables.size {
+    earlier = tables[..tables.size - 1]
+    prove earlier + [tables[tables.size - 1]] == tables
+    prove every at in 0..=earlier.size { earlier[..at] == tables[..at] }
+    safe_releases_expose_no_small_count(dataset, earlier, older)
+  } else {
+    prove tables[..older] == tables
   }
 }
 
