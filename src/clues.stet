@@ -4,19 +4,20 @@ part proofs/clues
 
 import ./datasets { Dataset }
 import ./exposure { Position }
-import ./layout { belongs, Heading, Layout, truth_gives_true_counts }
+import ./layout { belongs, Heading, Layout, truth_gives_true_counts, unmerged_layouts }
 import ./puzzle { Cell }
 import ./release { patterns_of, Release }
 import ./secrecy { is_plausible, is_secret, Pattern, Secret }
 import ./sleuth { Case, Clues }
 import ./suppression { Mark }
 
-// The sleuth is told just what a reader of the earlier tables knows, and of each cell that they
-// hide.
+// The sleuth is told just what a reader of the earlier tables knows, of each cell that they hide,
+// and of each small count of the unmerged tables.
 pub spec fn describes(case: Case, layout: Layout, earlier: [Pattern]) -> Bool {
   layout.dataset.has_counts(case.truth)
     and are_cells_of(case.cells, layout)
     and are_clues_of(case.earlier, earlier, case.truth)
+    and has_all_small_cells(case.small, layout.dataset)
 }
 
 pub fn case_for(layout: Layout, earlier: [Release]) -> Case {
@@ -33,7 +34,13 @@ pub fn case_for(layout: Layout, earlier: [Release]) -> Case {
     proof one_more_release(before, clues, patterns_of(earlier), at, truth)
   }
 
-  Case { cells: cells_of(layout), earlier: clues, truth, unmerged: unmerged_cells(layout.dataset) }
+  Case {
+    cells: cells_of(layout),
+    earlier: clues,
+    truth,
+    unmerged: unmerged_cells(layout.dataset),
+    small: small_cells(layout.dataset),
+  }
 }
 
 fn add_release(edit clues: Clues, release: Release) {
@@ -64,6 +71,43 @@ fn unmerged_cells(dataset: Dataset) -> List<Cell> {
       .group_by(at => (all[at].categories[down], all[at].categories[across]))
       .map((_, parts) => Cell { parts })
   })
+}
+
+// The small counts of those three tables, totals included, with a name for each.
+fn small_cells(dataset: Dataset) -> Map<Cell, Text> {
+  claim has_all_small_cells(result, dataset)
+
+  var small = Map<Cell, Text>()
+  layouts = unmerged_layouts(dataset)
+  for index, layout in layouts {
+    invariant every done in layouts[..index] { has_small_cells(small, done) }
+
+    add_small_cells(edit small, layout)
+  }
+
+  small
+}
+
+fn add_small_cells(edit small: Map<Cell, Text>, layout: Layout) {
+  claim has_small_cells(small, layout) and every cell, _ in old small { small.has(cell) }
+
+  (cells, counts) = (cells_of(layout), layout.counts())
+  places = exposure.positions(counts).filter(at => exposure.is_small(counts[at.row][at.column]))
+  for index, at in places {
+    invariant every done in places[..index] {
+      done.item_of(cells) is some(cell) and small.has(cell)
+    }
+
+    _ = small.get_or_insert_by(cells[at.row][at.column], () => layout.cell_name(at))
+  }
+
+  prove every r, line in cells {
+    every c, cell in line {
+      if 1 <= counts[r][c] <= 4 { small.has(cell) }
+    }
+  } by {
+    prove places.has(Position { row: r, column: c })
+  }
 }
 
 fn cells_of(layout: Layout) -> List<List<Cell>> {

@@ -111,6 +111,20 @@ fn axis_named(dataset: Dataset, name: Str) -> Axis {
   Axis { dimension, labels: dataset.dimensions()[dimension].categories }
 }
 
+pub fn unmerged_layouts(dataset: Dataset) -> List<Layout> {
+  claim every layout: Layout {
+    result.has(layout) == (layout.dataset == dataset and layout.is_unmerged())
+  }
+
+  axes =
+    List.filled_by(3, at => Axis { dimension: at, labels: dataset.dimensions()[at].categories })
+  [
+    Layout { dataset, rows: axes[0], columns: axes[1] },
+    Layout { dataset, rows: axes[0], columns: axes[2] },
+    Layout { dataset, rows: axes[1], columns: axes[2] },
+  ]
+}
+
 pub fn Layout.dimension_name(self, axis: Axis) -> Text {
   @dataset.dimensions()[axis.dimension].name
 }

@@ -373,6 +373,40 @@ test "a review is refused if hiding more can't keep a count from being known as 
   })
 }
 
+test "a review hides more if a count that was merged away would have to be small" {
+  with_server(() => {
+    for name in ["one", "two", "three"] { run_all(["NEW {name} clinics region condition"]) }
+    run_all(["MERGE one Dunmere Skerry", "MERGE one asthma epilepsy"])
+    expect publish("one").count("x") == 4
+    run_all(["MERGE two Dunmere Holm", "MERGE two asthma diabetes heart cancer epilepsy"])
+    expect publish("two").count("x") == 7
+
+    run_all(["MERGE three Dunmere Holm", "MERGE three Fernvale Skerry"])
+    run_all(["MERGE three arthritis epilepsy"])
+    expect send("ann", "REVIEW three").count("protects a count that earlier releases don't show")
+      == 8
+    expect publish("three")
+      .contains("\nDunmere+Holm,79,x,35,x,x,x\nFernvale+Skerry,23,x,17,x,x,x\n")
+  })
+}
+
+test "README.md's example, a first release, hides just six cells" {
+  with_server(() => {
+    run_all(["NEW travel commuting region mode", "MERGE travel Holm Skerry"])
+    expect publish("travel") == """
+      OK 8
+      region,car,bus,walk,cycle,ferry,Total
+      Ashford,745,444,250,99,0,1538
+      Brightwater,354,143,144,65,20,726
+      Caldmoor,172,145,85,x,x,432
+      Dunmere,134,46,46,11,10,247
+      Fernvale,46,31,19,x,x,111
+      Holm+Skerry,35,25,12,x,x,113
+      Total,1486,834,556,219,72,3167
+      """
+  })
+}
+
 test "a merged edition can follow the detailed one" {
   with_server(() => {
     run_all(["NEW t commuting region mode"])

@@ -34,7 +34,7 @@ pub fn Review.new(layout: Layout, earlier: [Release]) -> Review {
   }
 
   // Nobody can work out a count that it hides, or tell that one is small, and it gives away no such
-  // secret of an earlier release.
+  // secret of an earlier release. Nor does it tell that a count of an unmerged table is small.
   claim if succeeds { result.is_safe_after(earlier) }
   claim if succeeds and result.release() returns released { released.pattern() == result.pattern() }
 
@@ -52,7 +52,7 @@ pub fn Review.new(layout: Layout, earlier: [Release]) -> Review {
   marks = suppression.choose(layout.counts(), snooper, sleuth) catch e {
     cell_name = match e.place {
       :here(at) => layout.cell_name(at)
-      :earlier(name) => name
+      :earlier(name) | :unmerged(name) => name
     }
 
     fail Unprotectable { cell_name }

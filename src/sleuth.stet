@@ -1,5 +1,5 @@
 // Keeps a reader who reasons from bounds, across all of a dataset's releases, in doubt about every
-// hidden cell.
+// hidden cell, and every small count of the dataset's unmerged tables.
 //
 // A doubt counts only while there's an example for it: counts for the whole dataset that fit all
 // that the reader knows, and give the cell another value. So a search that gives up can get a cell
@@ -9,8 +9,8 @@ import ./puzzle { Cell, Outcome, Puzzle }
 import ./secrecy { Secret }
 import ./simplex { Effort, Limit }
 
-// A hidden cell is in the table under review, or has this name in an earlier release.
-pub type Place = here(Position) | earlier(name: Text)
+// A cell is in the table under review, or has this name in an earlier release or an unmerged table.
+pub type Place = here(Position) | earlier(name: Text) | unmerged(name: Text)
 
 // The reader might work out this cell's count, or tell that it's small.
 pub data Exposed { place: Place }
@@ -132,7 +132,8 @@ pub data Case {
   cells: List<List<Cell>>,
   earlier: Clues,
   truth: List<Int>,
-  unmerged: List<Cell> = [],  // The cells of any table are sums of these.
+  unmerged: List<Cell> = [],       // The cells of any table are sums of these.
+  small: Map<Cell, Text> = Map(),  // The unmerged tables' small counts, and their names.
 }
 
 // Going by the earlier releases, the dataset could have these counts.
@@ -164,8 +165,9 @@ pub spec fn Case.agrees_at(self, at: Position, counts: [Int]) -> Bool {
   if at.item_of(@cells) is some(cell) { cell.exact_count(counts) == cell.exact_count(@truth) }
 }
 
-// For all of a review's searches. A review has to answer within 10 seconds, and the one in
-// test/slowest_review.py uses all of these in one or two.
+// For all of a review's searches, and anew for each of its one or two calls of `protect_unmerged`.
+// A review has to answer within 10 seconds, and the one in test/slowest_review.py uses up this many
+// in one or two.
 const max_steps = 1_000_000_000
 
 // Someone who has kept every earlier release, and is now being shown a new table.
@@ -195,25 +197,38 @@ pub fn Sleuth.new(take case: Case, steps: Int = max_steps) -> Sleuth {
   claim identical(result.case, old case)
 
   before = puzzle_of(case.earlier, case.truth, case.unmerged)
+  puzzle = with_nothing_shown(before, case)
+  Sleuth { case, before, puzzle, effort: Effort { steps_left: steps } }
+}
 
-  // Whether it's hidden or shown, the reader will know that these cells aren't zero.
+// Whether they're hidden or shown, the reader will know which of the new table's cells aren't zero.
+fn with_nothing_shown(before: Puzzle, case: Case) -> Puzzle {
+  claim result.truth == before.truth
+  claim every counts: List<Int> {
+    result.fits(counts)
+      == (before.fits(counts) and every row in case.cells {
+        every cell in row {
+          cell.exact_count(case.truth) == 0 or cell.exact_count(counts) != 0
+        }
+      })
+  }
+
   var puzzle = copy before
   for row in case.cells {
     spec start = puzzle
     for c, cell in row {
       invariant every counts: List<Int> {
-        if puzzle.fits(counts) {
-          start.fits(counts) and every done in row[..c] {
+        puzzle.fits(counts)
+          == (start.fits(counts) and every done in row[..c] {
             done.exact_count(case.truth) == 0 or done.exact_count(counts) != 0
-          }
-        }
+          })
       }
 
       if cell.count(case.truth) != 0 { puzzle.hide(cell) }
     }
   }
 
-  Sleuth { case, before, puzzle, effort: Effort { steps_left: steps } }
+  puzzle
 }
 
 fn puzzle_of(clues: Clues, truth: List<Int>, unmerged: List<Cell>) -> Puzzle {
@@ -271,6 +286,12 @@ spec fn Sleuth.protects_what_is_left(self, cell: Cell) -> Bool {
   every secret: Secret { @keeps(cell, secret) or @case.is_given_away(cell, secret) }
 }
 
+pub spec fn Sleuth.protects_unmerged(self) -> Bool {
+  every cell, _ in @case.small {
+    @keeps(cell, :smallness) or @case.is_given_away(cell, :smallness)
+  }
+}
+
 // It's the same case, and no doubt has been dropped.
 pub spec fn Sleuth.continues(self, start: Sleuth) -> Bool {
   identical(@case, start.case) and start.doubts.is_prefix_of(@doubts)
@@ -324,6 +345,27 @@ fn Sleuth.protect_what_is_left(edit self, place: Place, cell: Cell) {
 
     @settle(doubt)
   }
+}
+
+// Keeps the reader from telling that any count of the unmerged tables is small. These searches get
+// a new allowance of steps, since the review may have spent its first on showing cells.
+pub fn Sleuth.protect_unmerged(edit self, steps: Int = max_steps) {
+  claim @continues(old self) and identical(@seen, old @seen)
+  claim if succeeds { @protects_unmerged() }
+
+  @effort.steps_left = steps
+  for entry in @case.small.entry_list() { @protect_small_count(:unmerged(entry.value), entry.key) }
+}
+
+fn Sleuth.protect_small_count(edit self, place: Place, cell: Cell) {
+  claim @continues(old self) and identical(@seen, old @seen)
+  claim if succeeds {
+    @keeps(cell, :smallness) or @case.is_given_away(cell, :smallness)
+  }
+
+  if not is_small(cell.count(@case.truth)) { panic("a case lists only small counts as small") }
+  limits: List<Limit> = [:at_least(smallest_safe_count), :at_most(0)]
+  @settle(Doubt { place, cell, secret: :smallness, limits })
 }
 
 // Keeps the reader in this doubt, or else finds that earlier releases have ended it. Then it's past
@@ -398,4 +440,12 @@ pub fn Sleuth.show(edit self, shown: [Position]) {
   @puzzle = puzzle
   @examples = examples
   @seen.extend(shown)
+}
+
+// Takes back every cell of the new table that has been shown. The doubts and their examples stay.
+pub fn Sleuth.start_over(edit self) {
+  claim @continues(old self)
+
+  @puzzle = with_nothing_shown(@before, @case)
+  @seen = Set()
 }

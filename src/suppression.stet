@@ -2,7 +2,8 @@
 //
 // It starts with everything hidden, and then shows each cell in turn unless that would give
 // something away. So every extra cell that stays hidden is needed, though another choice might need
-// fewer.
+// fewer. If the result would tell that a count of an unmerged table is small, it goes through the
+// shown cells again, and hides more.
 part proofs/suppression
 
 import ./exposure { is_small, Position, positions }
@@ -43,7 +44,8 @@ pub spec fn keeps_secret(
   }
 }
 
-// Every hidden cell keeps its secrets, and so do those of earlier releases if they had until now.
+// Every hidden cell keeps its secrets. So do those of earlier releases, and the unmerged tables'
+// small counts, if they had until now.
 pub spec fn keeps_all_secrets(case: Case, marks: [List<Mark>]) -> Bool {
   (every at: Position {
     if at.item_of(marks) is some(mark) and mark is not :shown {
@@ -53,6 +55,9 @@ pub spec fn keeps_all_secrets(case: Case, marks: [List<Mark>]) -> Bool {
           or keeps_secret(case, marks, cell, :smallness))
     }
   })
+    and (every cell, _ in case.small {
+      keeps_secret(case, marks, cell, :smallness) or case.is_given_away(cell, :smallness)
+    })
     and every cell, _ in case.earlier.hidden {
       every secret: secrecy.Secret {
         keeps_secret(case, marks, cell, secret) or case.is_given_away(cell, secret)
@@ -69,12 +74,12 @@ pub spec fn are_marks_of(marks: [List<Mark>], counts: [List<Int>]) -> Bool {
   }
 }
 
-// The last row and the last column of `counts` are its totals. Fails if a hidden count would be
+// The last row and the last column of `counts` are its totals. Fails if a count would be
 // exposed whatever else were hidden.
 //
 // There are two people to keep it from. `reader` only subtracts, but knows which combinations are
 // empty, and `sleuth` doesn't know that, but reasons from bounds.
-pub fn choose(counts: [List<Int>], take reader: Reader, take sleuth: Sleuth) -> List<List<Mark>> {
+pub fn choose(counts: [List<Int>], reader: Reader, take sleuth: Sleuth) -> List<List<Mark>> {
   claim if succeeds { are_marks_of(result, counts) }
   claim if succeeds { keeps_all_secrets((old sleuth).case, result) }
 
@@ -83,9 +88,36 @@ pub fn choose(counts: [List<Int>], take reader: Reader, take sleuth: Sleuth) -> 
   }
 
   // A zero, or a cell that can be found by subtraction, is never hidden, so the sleuth is shown it.
-  sleuth.show(positions(counts).filter(at => counts[at.row][at.column] < 1 or reader.knows(at)))
+  known = positions(counts).filter(at => counts[at.row][at.column] < 1 or reader.knows(at))
+  sleuth.show(known)
   protect_small(counts, edit sleuth)
   sleuth.protect_earlier()
+  var marks = mark_cells(counts, reader, edit sleuth)
+
+  // This comes last, so that it changes nothing in a table that's safe already.
+  sleuth.protect_unmerged() catch exposed {
+    sleuth.start_over()
+    sleuth.show(known)
+    sleuth.protect_unmerged()
+
+    // If a cell can be neither shown nor hidden, the refusal names the count that's at risk.
+    hide_more(counts, edit marks, reader, edit sleuth) catch _ { fail exposed }
+  }
+
+  proof settled_marks_keep_secrets(sleuth, marks)
+  marks
+}
+
+fn mark_cells(counts: [List<Int>], take reader: Reader, edit sleuth: Sleuth) -> List<List<Mark>> {
+  proved require has_seen_zeros(sleuth, counts)
+  proved require every at: Position {
+    if at.item_of(counts) is some(count) and 1 <= count <= 4 { sleuth.protects(at) }
+  }
+
+  claim sleuth.continues(old sleuth)
+  claim if succeeds {
+    are_marks_of(result, counts) and are_settled(sleuth, result, [])
+  }
 
   var marks =
     counts.map(row => row.map(count => if is_small(count) { Mark.small } else { Mark.shown }))
@@ -99,8 +131,35 @@ pub fn choose(counts: [List<Int>], take reader: Reader, take sleuth: Sleuth) -> 
     marks[cell.row][cell.column] = mark
   }
 
-  proof settled_marks_keep_secrets(sleuth, marks)
   marks
+}
+
+// Goes through the shown cells again, for a sleuth who has more to protect. What's hidden stays so.
+fn hide_more(
+  counts: [List<Int>],
+  edit marks: List<List<Mark>>,
+  take reader: Reader,
+  edit sleuth: Sleuth,
+) {
+  proved require are_marks_of(marks, counts) and has_seen_zeros(sleuth, counts)
+  proved require every at: Position {
+    if at.item_of(marks) is some(mark) and mark is not :shown { sleuth.protects(at) }
+  }
+
+  claim sleuth.continues(old sleuth)
+  claim if succeeds {
+    are_marks_of(marks, counts) and are_settled(sleuth, marks, [])
+  }
+
+  waiting = candidates(counts)
+  for index, cell in waiting {
+    invariant are_settled(sleuth, marks, waiting[index..])
+
+    if sleuth.seen.has(cell) or marks[cell.row][cell.column] is not :shown { continue }
+    if show_if_safe(counts, cell, edit reader, edit sleuth) is :shown { continue }
+    sleuth.protect(cell)
+    marks[cell.row][cell.column] = :protects_elsewhere
+  }
 }
 
 fn protect_small(counts: [List<Int>], edit sleuth: Sleuth) {

@@ -186,6 +186,26 @@ proof fn one_more_release(
   prove every pattern in tables[..at] { has_hidden_cells(clues, pattern) }
 }
 
+// ## The unmerged tables
+
+spec fn has_small_cells(small: Map<Cell, Text>, layout: Layout) -> Bool {
+  every row in layout.rows.all_headings() {
+    every column in layout.columns.all_headings() {
+      if 1 <= layout.true_count(row, column) <= 4 {
+        any cell, _ in small { stands_for(cell, layout, row, column) }
+      }
+    }
+  }
+}
+
+spec fn has_all_small_cells(small: Map<Cell, Text>, dataset: Dataset) -> Bool {
+  opaque
+
+  every layout: Layout {
+    if layout.dataset == dataset and layout.is_unmerged() { has_small_cells(small, layout) }
+  }
+}
+
 // ## The new table
 
 // Marks that keep the secrets of a case make a table that's safe to release.
@@ -245,6 +265,8 @@ pub proof fn marks_are_safe(case: Case, marks: List<List<Mark>>, new: Pattern, e
   prove every pattern in earlier { pattern.loses_no_secret(earlier, after) } by {
     earlier_secrets_are_kept(case, marks, pattern, earlier, after)
   }
+
+  small_counts_are_kept(case, marks, layout.dataset, earlier, after)
 }
 
 proof fn kept_is_secret(
@@ -304,5 +326,57 @@ proof fn earlier_secrets_are_kept(
   } by {
     prove not case.is_given_away(cell, secret)
     kept_is_secret(case, marks, cell, secret, layout, row, column, after)
+  }
+}
+
+proof fn small_counts_are_kept(
+  case: Case,
+  marks: [List<Mark>],
+  dataset: Dataset,
+  before: [Pattern],
+  after: [Pattern],
+) {
+  require dataset.has_counts(case.truth), has_all_small_cells(case.small, dataset)
+  require suppression.keeps_all_secrets(case, marks)
+  require every guess: List<Int> {
+    case.fits_before(guess) == is_plausible(guess, dataset, before)
+  }
+
+  require every guess: List<Int> {
+    if suppression.fits_marked(case, marks, guess) { is_plausible(guess, dataset, after) }
+  }
+
+  claim secrecy.exposes_no_small_count(dataset, before, after)
+
+  prove every layout: Layout {
+    every row: Heading {
+      every column: Heading {
+        every cell, _ in case.small {
+          if layout.dataset == dataset
+              and stands_for(cell, layout, row, column)
+              and is_secret(:smallness, layout, row, column, before) {
+            is_secret(:smallness, layout, row, column, after)
+          }
+        }
+      }
+    }
+  } by {
+    truth_gives_true_counts(layout, case.truth)
+    prove not case.is_given_away(cell, :smallness)
+    kept_is_secret(case, marks, cell, :smallness, layout, row, column, after)
+  }
+
+  prove every layout: Layout {
+    every row: Heading {
+      every column: Heading {
+        if is_secret(:smallness, layout, row, column, before) {
+          1 <= layout.true_count(row, column) <= 4
+        }
+      }
+    }
+  }
+
+  prove every layout: Layout {
+    if layout.dataset == dataset and layout.is_unmerged() { has_small_cells(case.small, layout) }
   }
 }

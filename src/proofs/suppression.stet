@@ -13,8 +13,14 @@ spec fn are_settled(sleuth: Sleuth, marks: [List<Mark>], waiting: [Position]) ->
   }
 }
 
+spec fn has_seen_zeros(sleuth: Sleuth, counts: [List<Int>]) -> Bool {
+  every at: Position {
+    if at.item_of(counts) is some(count) and count < 1 { sleuth.seen.has(at) }
+  }
+}
+
 proof fn settled_marks_keep_secrets(sleuth: Sleuth, marks: [List<Mark>]) {
-  require are_settled(sleuth, marks, []), sleuth.protects_earlier()
+  require are_settled(sleuth, marks, []), sleuth.protects_earlier(), sleuth.protects_unmerged()
   claim keeps_all_secrets(sleuth.case, marks)
 
   prove every counts: List<Int> {
