@@ -231,6 +231,80 @@ test "three tables that each merge a count away don't show that it's small" {
   expect known_as_small(release_all(three_merges())) == []
 }
 
+test "whatever is released, each small count of an unmerged table could be 0, or 5 or more" {
+  set_time_limit(120s)
+  var rng = random.new(u64(each(0..10)))
+  releases = release_what_passes(List.filled_by(20, _ => coarse_table(edit rng)))
+  expect known_as_small(releases) == []
+  expect given_away(releases).keys() == []
+  expect Review(everyone(), releases) succeeds
+}
+
+test "a review is refused if hiding more can't protect a count that was merged away" {
+  releases = release_all(
+    [
+      "Ashford+Brightwater+Holm+Skerry Caldmoor+Fernvale asthma+arthritis+cancer+epilepsy",
+      "Ashford+Brightwater+Holm Dunmere+Fernvale+Skerry diabetes+cancer heart+arthritis+epilepsy",
+      "Brightwater+Fernvale+Skerry Caldmoor+Dunmere+Holm asthma+arthritis heart+cancer+epilepsy",
+      "Ashford+Caldmoor+Dunmere+Skerry Fernvale+Holm diabetes+arthritis heart+cancer+epilepsy",
+      "Ashford+Holm+Skerry Caldmoor+Dunmere+Fernvale asthma+heart+arthritis+cancer diabetes+epilepsy",
+    ].map(merges => clinics("region condition {merges}"))
+  )
+  merges =
+    "Ashford+Caldmoor Brightwater+Dunmere+Fernvale+Holm asthma+heart+arthritis diabetes+epilepsy"
+  next = clinics("region condition {merges}")
+
+  expect Review(next, releases) fails Unprotectable { cell_name: "Skerry/diabetes" }
+  expect known_as_small(releases + [narrow_review(next, releases).release()]) == ["Skerry/diabetes"]
+  expect Review(everyone(), releases) succeeds
+}
+
+// A review that protects only the cells that some release hides.
+fn narrow_review(layout: Layout, earlier: [Release]) -> Review {
+  var case = clues.case_for(layout, earlier)
+  case.small = Map()
+  snooper = Reader(sums_of(layout), history_of(earlier), small_counts(layout.dataset))
+  marks = suppression.choose(layout.counts(), snooper, Sleuth(case))
+  Review { layout, marks, releases_seen: earlier.size }
+}
+
+test "a first release hides nothing for the sake of a count that it merges away" (
+  dataset: Dataset,
+  plan: Plan,
+) {
+  layout = plan.layout(dataset)
+  expect Review(layout, []).marks == narrow_review(layout, []).marks
+}
+
+test "a review changes for a merged-away count only if it has to, and then only by hiding more" {
+  set_time_limit(120s)
+
+  // These seeds soon draw a table that has to.
+  var rng = random.new(each(40, 42, 45)), releases = List<Release>(), had_to = false
+  for _ in 0..10 {
+    layout = coarse_table(edit rng)
+    narrow = narrow_review(layout, releases) catch _ { continue }
+    at_risk = known_as_small(releases + [narrow.release()])
+    had_to = had_to or not at_risk.is_empty()
+    review = Review(layout, releases) catch refusal {
+      expect at_risk.has(refusal.cell_name)
+      continue
+    }
+
+    changed = positions(review.marks)
+      .filter(at => review.marks[at.row][at.column] != narrow.marks[at.row][at.column])
+    expect changed.is_empty() == at_risk.is_empty()
+    for at in changed {
+      expect narrow.marks[at.row][at.column] is :shown
+      expect review.marks[at.row][at.column] is :protects_elsewhere
+    }
+
+    releases.push(review.release())
+  }
+
+  expect had_to
+}
+
 // ## After an older build
 
 // What the build of commit a2fdecf would have released. It guarded only against subtraction.
@@ -345,13 +419,5 @@ test "what an older build has released leaves most of a review's effort for the 
   earlier = older_releases(List.filled_by(25, _ => coarse_table(edit rng)))
   var someone = Sleuth(clues.case_for(everyone(), earlier), steps: 100_000_000)
   expect someone.protect_earlier() succeeds
-}
-
-test "whatever is released, each small count of an unmerged table could be 0, or 5 or more" {
-  set_time_limit(120s)
-  var rng = random.new(u64(each(0..10)))
-  releases = release_what_passes(List.filled_by(20, _ => coarse_table(edit rng)))
-  expect known_as_small(releases) == []
-  expect given_away(releases).keys() == []
-  expect Review(everyone(), releases) succeeds
+  expect someone.protect_unmerged(steps: 100_000_000) succeeds
 }

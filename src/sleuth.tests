@@ -11,6 +11,7 @@ fn sleuth(
   cells: [Str],
   shown: [Str],
   hidden: [Str] = [],
+  small: [Str] = [],
   steps: Int = max_steps,
 ) -> Sleuth {
   clues = Clues {
@@ -18,7 +19,14 @@ fn sleuth(
     hidden: Map.of(hidden, letters => (cell(letters), copy letters)),
   }
 
-  Sleuth(Case { cells: [cells.map(letters => cell(letters))], earlier: clues, truth }, steps)
+  case = Case {
+    cells: [cells.map(letters => cell(letters))],
+    earlier: clues,
+    truth,
+    small: Map.of(small, letters => (cell(letters), copy letters)),
+  }
+
+  Sleuth(case, steps)
 }
 
 fn at(column: Size) -> Position { Position { row: 0, column } }
@@ -74,6 +82,20 @@ test "nor does a hard cell that's already been given away" {
   expect someone.protect_earlier() succeeds
 }
 
+test "a small count that nothing hides is safe while it could be 0, or 5 or more" {
+  for truth in [[1, 2], [1, 20]] {
+    var someone = sleuth(copy truth[..], ["b"], ["ab"], small: ["a"])
+    someone.protect_unmerged()
+    expect someone.show([at(0)]) fails Exposed { place: :unmerged("a") }
+  }
+}
+
+test "small counts have their own effort, and aren't taken for safe when it runs out" {
+  var someone = sleuth([2, 30], ["b"], ["ab"], small: ["a"], steps: 0)
+  expect someone.protect_unmerged(steps: 0) fails Exposed { place: :unmerged("a") }
+  expect someone.protect_unmerged() succeeds
+}
+
 type Few = Int where 0 <= it <= 4
 type Mask = Int where 1 <= it < 16
 
@@ -115,5 +137,35 @@ test "however hard each search is, an earlier cell stops only a table that would
     expect someone.protect_earlier() succeeds
   } else {
     expect someone.protect_earlier() fails Exposed { .. }
+  }
+}
+
+test "a small count stops a table only if nobody could tell it was small before, and now they can" (
+  few: [Few; 4],
+  masks: [Mask; 5],
+) {
+  truth = few.map(count => Int(count))
+  words = letters_of(masks)
+  shown: List<Str> = ["abcd", words[0]]
+  hidden = words[1..2].map(word => word[..]).filter(word => cell(word).count(truth) > 0)
+  small = words[2..4].map(word => word[..]).filter(word => 1 <= cell(word).count(truth) <= 4)
+
+  before = every_sharing(truth.sum(), 4).filter(counts => {
+    shown.all(word => cell(word).count(counts) == cell(word).count(truth))
+      and hidden.all(word => cell(word).count(counts) > 0)
+  })
+
+  after = before.filter(counts => cell(words[4]).count(counts) == cell(words[4]).count(truth))
+  known = [before, after].map(possible => {
+    small.count(word => possible.all(counts => 1 <= cell(word).count(counts) <= 4))
+  })
+
+  var someone = sleuth(truth, [words[4]], shown, hidden, small)
+  someone.effort.steps_per_search = each(1, 30, max_steps)
+  someone.show([at(0)])
+  if known[0] == known[1] {
+    expect someone.protect_unmerged() succeeds
+  } else {
+    expect someone.protect_unmerged() fails Exposed { place: :unmerged(_) }
   }
 }
