@@ -1,0 +1,2 @@
+
+2185831674 8731 26 2 1868

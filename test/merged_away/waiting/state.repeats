@@ -1,0 +1,1 @@
+^ŽE02XÐùQ½	ˆÂ$Mw¨<q{äÍOþÍã‚Æ€C±ð
