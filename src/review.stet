@@ -17,8 +17,9 @@ pub type Review {
   pub readonly marks: List<List<Mark>>,
   pub readonly releases_seen: Size,
 
-  // This is false in a review that an older build saved, which may hide too little.
-  pub readonly allows_for_bounds: Bool = false,
+  // Each of these is false in a review that was saved before the desk did that.
+  allows_for_bounds: Bool = false,
+  protects_unmerged: Bool = false,
 }
 
 pub Review is store.Row
@@ -58,7 +59,14 @@ pub fn Review.new(layout: Layout, earlier: [Release]) -> Review {
     fail Unprotectable { cell_name }
   }
 
-  review = Review { layout, marks, releases_seen: earlier.size, allows_for_bounds: true }
+  review = Review {
+    layout,
+    marks,
+    releases_seen: earlier.size,
+    allows_for_bounds: true,
+    protects_unmerged: true,
+  }
+
   proof clues.marks_are_safe(case, review.marks, review.pattern(), patterns_of(earlier))
   prove if layout.is_well_grouped() { release.is_releasable(review.pattern()) } by {
     secrecy.protected_cells_are_not_alone(review.pattern(), patterns_of(earlier))
@@ -67,6 +75,9 @@ pub fn Review.new(layout: Layout, earlier: [Release]) -> Review {
 
   review
 }
+
+// Such a review may hide too little.
+pub fn Review.is_from_older_build(self) -> Bool { not (@allows_for_bounds and @protects_unmerged) }
 
 pub spec fn Review.pattern(self) -> Pattern {
   Pattern { layout: @layout, is_hidden: @marks.map(row => row.map(mark => mark is not :shown)) }

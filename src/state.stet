@@ -34,7 +34,7 @@ pub State is saved_state.Stored {
     were_reviewed = after.releases.all_changes(before.releases, (key, _, release) => {
       before.drafts.get(key.0) is some(:reviewed(review, _))
         and before.is_up_to_date(review)
-        and review.allows_for_bounds
+        and not review.is_from_older_build()
         and release == review.release()
     })
 
@@ -95,7 +95,7 @@ spec fn State.follows(self, earlier: State, dataset: Dataset) -> Bool {
 
 // A waiting review is safe after the releases that there are now, or else it's been overtaken.
 spec fn State.is_safe_to_approve(self, name: Name) -> Bool {
-  if @drafts.get(name) is some(:reviewed(review, _)) and review.allows_for_bounds {
+  if @drafts.get(name) is some(:reviewed(review, _)) and not review.is_from_older_build() {
     earlier = @released(review.layout.dataset)
     review.is_safe_after(earlier) or review.releases_seen < earlier.size
   }
@@ -129,7 +129,7 @@ fn State.is_up_to_date(self, review: Review) -> Bool {
 pub fn State.needs_second_look(self, name: Name, number: ReviewNumber) -> Bool {
   @drafts.get(name) is some(:reviewed(review, latest))
     and latest == number
-    and not review.allows_for_bounds
+    and review.is_from_older_build()
     and @is_up_to_date(review)
 }
 
@@ -170,7 +170,7 @@ pub fn State.approve(edit self, name: Name, number: ReviewNumber, approver: Str)
 
   review = @draft(name).review_to_approve(number)
   if not @is_up_to_date(review) { fail Rejection.overtaken }
-  if not review.allows_for_bounds { fail Rejection.unreviewed }
+  if review.is_from_older_build() { fail Rejection.unreviewed }
   if @releases.size() >= max_releases { fail Rejection.full }
   edition = Edition(@releases.count_under(name) + 1)
   @releases.insert((name, edition), review.release())
