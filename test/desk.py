@@ -1,5 +1,6 @@
 """Starts the built desk and talks to it. The test runner sets PROGRAM and PORT."""
 import os
+import resource
 import socket
 import subprocess
 import time
@@ -9,11 +10,16 @@ PORT = int(os.environ["PORT"])
 MAX_SECONDS = 10  # for any reply. An APPROVE can hold a review too.
 
 
+class Busy(Exception):
+    """The desk sent ERR busy in place of its greeting."""
+
+
 class Session:
     def __init__(self, signs_in=False):
-        connection = socket.create_connection(("127.0.0.1", PORT), timeout=MAX_SECONDS)
-        self.stream = connection.makefile("rw")
-        self.reply()
+        self.connection = socket.create_connection(("127.0.0.1", PORT), timeout=MAX_SECONDS)
+        self.stream = self.connection.makefile("rw")
+        if self.reply()[0] == "busy":
+            raise Busy()
         if signs_in:
             self.run(f"LOGIN {TOKEN}")
 
@@ -41,12 +47,16 @@ class Session:
         return lines
 
 
-def start():
+def start(max_files=None):
+    def limit_files():
+        resource.setrlimit(resource.RLIMIT_NOFILE, (max_files, max_files))
+
     server = subprocess.Popen(
         [os.environ["PROGRAM"], "--listen", f"127.0.0.1:{PORT}"],
         env={"TOKENS": f"ann:{TOKEN}"},
         stdout=subprocess.PIPE,
         stderr=open("log", "a"),
+        preexec_fn=limit_files if max_files else None,
     )
     assert server.stdout.readline().startswith(b"listening on"), open("log").read()
     return server
