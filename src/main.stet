@@ -26,11 +26,11 @@ data Options is cli.Cli {
   data: cli.File?,      // the folder that holds the tables (data by default)
 }
 
-fn serve(address: net.Address, tokens: config.Tokens) {
+fn serve(address: net.Address, tokens: config.Tokens, limits: listener.Options) {
   has_listened = listener.serve(
     address.host,
     address.port,
-    talk.options,
+    limits,
     port => Console.line("listening on {address.line_with_port(port)}"),
     connection => talk.handle_connection(edit connection, tokens),
     talk.send_goodbye,
@@ -40,12 +40,14 @@ fn serve(address: net.Address, tokens: config.Tokens) {
 
 // The exit code is 2 for a bad setting, 3 if the data is in use, 4 if it's damaged, and 1 for any
 // other failure.
-fn main() {
+fn main() { run_desk(talk.options) }
+
+fn run_desk(limits: listener.Options) {
   system.private_file_modes()  // so that this machine's other users can't read the drafts
   options = cli.read<Options>("desk")
   tokens = config.tokens_from_env("TOKENS")
   data: Path = options.data?.path() else "data"
   with saved_state.Store = database.open_in(data, saved_state.Options {}) {
-    database.upkeep().run(() => serve(options.listen, tokens))
+    database.upkeep().run(() => serve(options.listen, tokens, limits))
   }
 }

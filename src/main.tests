@@ -594,3 +594,79 @@ test "a shutdown doesn't wait for an idle client" {
     expect elapsed_ms < 1000
   })
 }
+
+// ## A crowded desk
+
+const places = 3
+
+fn with_few_places(scenario: fn()) {
+  settings = ["--listen", "127.0.0.1:8090", "TOKENS=ann:{token_of("ann")}"]
+  scenarios.run(small_desk, settings: settings.map(setting => setting[..]), scenario)
+}
+
+fn small_desk() -> u8 {
+  run_desk(listener.Options { ..talk.options, max_connections: places }) catch _ { return 1 }
+  0
+}
+
+fn is_closed(connection: Str) -> Bool { write_bytes(connection, "", 10ms).is_closed() }
+
+data Caller { connection: Text, is_signed_in: Bool = false, is_quiet: Bool = false }
+
+fn Caller.may_give_way(self) -> Bool { @is_quiet and not @is_signed_in }
+
+fn arrive(edit callers: List<Caller>, connection: Str) {
+  is_full = callers.size == places
+  gets_in = not is_full or callers.any(caller => caller.may_give_way())
+  expect status(connection, "RELEASES") == if gets_in { "OK" } else { "busy" }
+
+  gone = callers.filter(caller => is_closed(caller.connection))
+  expect gone.size == if is_full and gets_in { 1 } else { 0 }
+  expect gone.all(caller => caller.may_give_way())
+  callers.retain(caller => not gone.has(caller))
+  if gets_in { callers.push(Caller { connection }) }
+}
+
+type Line = login | logout | releases
+type Move = arrive | pause | say(caller: u8, Line)
+
+// This many take well under 5 seconds, so only a pause makes a caller quiet.
+type Moves = List<Move> where it.size <= 12
+
+test "a newcomer to a full desk displaces one quiet public session, and nobody else" (
+  moves: Moves,
+) {
+  with_few_places(() => {
+    var callers = List<Caller>()
+    for at in 0..places { arrive(edit callers, "early-{at}") }
+
+    ending: List<Move> = [:pause, :arrive]
+    for at, move in moves + ending {
+      match move {
+        :arrive => arrive(edit callers, "late-{at}")
+        :pause => {
+          wait(5s)
+          for edit caller in callers { caller.is_quiet = true }
+        }
+        :say(who, line) => {
+          edit caller = callers[Int(who) % places]
+          request: Text = if line is :login { "LOGIN {token_of("ann")}" } else { line.name }
+          expect status(caller.connection, request) == "OK"
+          caller.is_quiet = false
+          if line is not :releases { caller.is_signed_in = line is :login }
+        }
+      }
+    }
+  })
+}
+
+test "while there's room, a quiet visitor keeps their place for 15 minutes" {
+  with_few_places(() => {
+    expect status("visitor", "RELEASES") == "OK"
+    wait(14m)
+    expect status("newcomer", "RELEASES") == "OK"
+    expect not is_closed("visitor")
+    wait(61s)
+    expect is_closed("visitor")
+  })
+}

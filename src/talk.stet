@@ -46,8 +46,7 @@ pub fn handle_connection(edit connection: listener.Connection, tokens: config.To
       last sign_in.verify returned verified and verified == who
     }
 
-    connection.mark_idle()  // A shutdown doesn't wait for a connection that is between requests.
-    line = connection.read_line(max_line_size)
+    line = session.next_line(edit connection)
     if line.trim().is_empty() { continue }
 
     reply = session.respond(line, connection.socket, tokens)
@@ -55,6 +54,20 @@ pub fn handle_connection(edit connection: listener.Connection, tokens: config.To
     connection.flush()  // Otherwise it would wait for any commands that have already arrived.
     if reply.is_last { return }
   }
+}
+
+fn Session.next_line(self, edit connection: listener.Connection) -> List<u8> {
+  // While it waits, an idle public session gives way to a newcomer, and a signed-in one never does.
+  claim before listener.Connection.read_line(waiting, _) {
+    if @statistician is none {
+      waiting.evict_when_full is :any_idle
+    } else {
+      waiting.evict_when_full is :never
+    }
+  }
+
+  connection.mark_idle()  // A shutdown doesn't wait for a connection that is between requests.
+  connection.read_line(max_line_size)
 }
 
 fn greeting() -> Text { ok(["Public Table Release Desk. HELP lists the commands."]) }
