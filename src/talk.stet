@@ -21,6 +21,7 @@ pub const options: listener.Options = listener.Options {
   idle_timeout: 15m,  // A person may be reading a table.
   request_read_timeout: 1m,
   shutdown_timeout: 4s,
+  evict_when_full: :any_idle,  // The listener takes 5 quiet seconds as idle.
   files_per_connection: 0,
   memory_per_connection: 256 << 10,  // A full desk's RELEASES is about 90 KB.
 }
@@ -66,6 +67,7 @@ fn Session.next_line(self, edit connection: listener.Connection) -> List<u8> {
     }
   }
 
+  connection.evict_when_full = if @statistician is none { options.evict_when_full } else { :never }
   connection.mark_idle()  // A shutdown doesn't wait for a connection that is between requests.
   connection.read_line(max_line_size)
 }
