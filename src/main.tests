@@ -315,6 +315,34 @@ test "when two tables from one dataset are approved at once, one needs another r
   })
 }
 
+fn expect_only_b_needs_review(connection: Str, plain_b: Str) {
+  expect send(connection, "TABLES") == """
+    OK 3
+    a  housing, region by age     edition 1, approved by ann
+    b  housing, region by tenure  needs review
+    c  commuting, region by mode  review 3 awaits approval
+    """
+  expect send(connection, "DRAFT b") == plain_b
+  expect status(connection, "APPROVE b 2") == "overtaken"
+}
+
+test "a table whose review has been overtaken is shown as needing review" {
+  with_server(() => {
+    plain_b = send("ann", "NEW b housing region tenure")
+    expect plain_b.contains("\nb: housing, region by tenure (needs review)\n")
+    expect not plain_b.contains("hidden:")
+    run_all(["NEW a housing region age", "NEW c commuting region mode"])
+    run_all(["REVIEW a", "REVIEW b", "REVIEW c", "APPROVE a 1"])
+    expect_only_b_needs_review("ann", plain_b)
+
+    power_loss()
+    start([])
+    log_in("later", "bo")
+    expect_only_b_needs_review("later", plain_b)
+    expect review_number(send("later", "REVIEW b")) == "4"
+  })
+}
+
 test "a review is refused if earlier releases would give a small count away" {
   with_server(() => {
     run_all(["NEW care clinics region condition", "MERGE care cancer epilepsy"])

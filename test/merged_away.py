@@ -76,3 +76,8 @@ with desk("waiting") as ann:
     ann.run("APPROVE three 7")
     assert "Fernvale+Skerry,23,x,17,x,x,x" in ann.run("DOWNLOAD three")
     assert ann.run("APPROVE c 6") == ["released c edition 1"]
+
+    # A void review isn't said to await approval.
+    assert ann.run("TABLES")[1].endswith("region by tenure     needs review")
+    assert ann.run("DRAFT b")[0].endswith("(needs review)")
+    assert ann.status("APPROVE b 5") == "overtaken"
