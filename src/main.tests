@@ -279,6 +279,32 @@ test "whatever statisticians do, only an approval changes any reply to the publi
   })
 }
 
+test "whatever statisticians do, a review is said to await approval just if it can be approved" (
+  work: Work,
+) {
+  set_time_limit(120s)
+  asked = each(Table.all)
+  with_server(() => {
+    opening: Work = [
+      (:new, :one),
+      (:new, :two),
+      (:review, :one),
+      (:review, :two),
+      (each(Command.approve, Command.merge), :one),
+    ]
+    for (command, name) in opening + work { _ = carry_out(command, name.name) }
+
+    draft = send("ann", "DRAFT {asked.name}")
+    listed = send("ann", "TABLES").lines().filter(line => line.starts_with(asked.name)).join("")
+    for number in 1..=opening.size + work.size {
+      is_approved = status("ann", "APPROVE {asked.name} {number}") == "OK"
+      for text in [draft, listed] {
+        expect text.contains("review {number} awaits approval") == is_approved
+      }
+    }
+  })
+}
+
 test "a release tells the public nothing of how it was drafted, or who approved it" {
   with_server(() => {
     run_all(["NEW one commuting region mode", "REVIEW one", "APPROVE one 1"])
