@@ -42,6 +42,15 @@ pub fn Draft.with_review(self, review: Review, next_number: ReviewNumber) -> Dra
   :reviewed(review, next_number)
 }
 
+// A release voids the reviews that came before it, and their tables then need review again.
+pub fn Draft.after_releases(self, dataset_releases: Int) -> Draft {
+  if self is :reviewed(review, _) and review.releases_seen != dataset_releases {
+    return :editing(review.layout)
+  }
+
+  self
+}
+
 // An approval names the review that was read, since someone may have edited the table and reviewed
 // it again.
 pub fn Draft.review_to_approve(self, number: ReviewNumber) -> Review {

@@ -24,7 +24,7 @@ pub fn run(who: Statistician, request: StaffRequest) -> List<Text> {
       draft = database.change(rules.no_caller(), (state, _) => state.create(name, layout))
       worksheet.show(name, draft)
     }
-    :draft(name) => worksheet.show(name, database.state().draft(name))
+    :draft(name) => worksheet.show(name, database.state().draft_to_show(name))
     :change(name, change) => {
       draft = database.change(rules.no_caller(), (state, _) => state.change(name, change))
       worksheet.show(name, draft)
@@ -69,7 +69,7 @@ fn describe(dataset: Dataset) -> List<Text> {
 }
 
 fn list_tables() -> List<Text> {
-  drafts = database.state().drafts.all().to_list()
+  drafts = database.state().drafts_to_show()
   render.listing(drafts.map(((name, draft)) => [
     name,
     draft.layout().title(),

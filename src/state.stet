@@ -109,6 +109,36 @@ spec fn State.released(self, dataset: Dataset) -> [Release] {
 
 pub fn State.draft(self, name: Name) -> Draft { @drafts.get(name) else fail Rejection.missing }
 
+// A void review stays saved, so that APPROVE can say why it's refused, but it's never shown.
+spec fn State.is_shown_as(self, saved: Draft, shown: Draft) -> Bool {
+  if saved is :reviewed(review, _)
+      and review.releases_seen != @released(review.layout.dataset).size {
+    shown is :editing(layout) and layout == review.layout
+  } else {
+    shown == saved
+  }
+}
+
+pub fn State.draft_to_show(self, name: Name) -> Draft {
+  claim if succeeds {
+    @drafts.get(name) is some(saved) and @is_shown_as(saved, result)
+  }
+
+  draft = @draft(name)
+  draft.after_releases(@releases_from(draft.layout().dataset).size)
+}
+
+pub fn State.drafts_to_show(self) -> List<(Name, Draft)> {
+  claim every entry in result {
+    @drafts.get(entry.0) is some(saved) and @is_shown_as(saved, entry.1)
+  }
+
+  sizes = Dataset.all.map(dataset => @releases_from(dataset).size)
+  @drafts.all()
+    .to_list()
+    .map(((name, draft)) => (name, draft.after_releases(sizes[Int(draft.layout().dataset)])))
+}
+
 pub fn State.releases_from(self, dataset: Dataset) -> List<Release> {
   claim result == @released(dataset)
   claim every key: (Name, Edition) {
