@@ -40,6 +40,11 @@ pub fn handle_connection(edit connection: listener.Connection, tokens: config.To
     sent == greeting() or (last Session.respond returned reply and sent == reply.text)
   }
 
+  // Every line is waited for by `next_line`, which decides who may give way meanwhile.
+  claim before Session.respond(asker, asked, _, _) {
+    last Session.next_line(waiter, _) returned received and waiter == asker and received == asked
+  }
+
   var session = Session {}
   connection.send(greeting())
   loop {
