@@ -14,6 +14,9 @@ None.
 8. Nobody can tell that a small count of an unmerged table is from 1 to 4, whichever releases they combine, unless releases saved by an older build already told them.
 9. Idle public sessions never keep a statistician out, or cost a signed-in one their place.
 10. No review is said to await approval once its dataset has had a later release.
+11. A release shows every cell that was kept, and hides every cell that was withheld. No instruction is lost unasked, or weakens any protection.
+12. Whichever releases a reader combines, each count withheld in them could be 5 or more away from its true value, whatever has since been cleared, edited or released.
+13. No reply to the public tells whether a cell was kept or withheld.
 
 ## Other rules
 - Any statistician may edit, review or approve any table, even their own. Tables aren't deleted.
@@ -28,6 +31,12 @@ None.
 - `ERR exposed` names a cell of the table, or else one that an earlier release hides, by that release's labels, or a small count of an unmerged table, with its dimensions in the order of `DATASETS`.
 - A cell that's hidden only because the search reached its limit gets the same kind of reason as any other. A review isn't refused over an earlier release's cell, or an unmerged table's, until that cell's search has been offered all the effort that's left.
 - Every review checks all those cells again, and is refused if its search can't tell. That can close a dataset for good. It did on 6 of about 5,800 desks that older builds had filled with random coarse tables, and hasn't been seen without such releases.
+- `KEEP`, `WITHHOLD` and `CLEAR` are edits, even if the cell already has that instruction. `CLEAR` of a zero or a small count gets `ERR uninstructed`.
+- `ERR instructed` names the first instruction in the worksheet's order, by the labels that its cell has before the edit.
+- A review takes the withheld cells and then the kept ones, each in the worksheet's order, and `ERR conflict` names the first that can't be followed along with those before it. So where a kept cell would give a withheld one away, it names the kept one.
+- It's also a conflict to withhold a count that subtraction gives to someone who knows which combinations are empty, or to give an instruction that the search can't tell is safe.
+- A table that's refused both with and without its instructions gets the `ERR exposed` that it would get without them.
+- A cell that's hidden for an earlier release's withheld count "protects a count that earlier releases don't show".
 - The 10 seconds are for one review at a time. Several at once wait their turns, and may take longer.
 - Approving a review that an older build saved reviews the table again first. It's released if the new review finds the same, and otherwise the reply is `ERR stale` or `ERR exposed`.
 - A merged row or column is labeled with its categories, as in `Holm+Skerry`, and can be named by any of them. `PICK` keeps the merges of a dimension that stays.
