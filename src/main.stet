@@ -15,7 +15,7 @@ import ./state { database, State }
 import ./talk
 
 // Every review is given all of its dataset's releases.
-claim before Review.new(layout, earlier) {
+claim before Review.new(layout, earlier, _) {
   any State.releases_from(_, dataset) returned releases {
     dataset == layout.dataset and releases == earlier
   }

@@ -3,15 +3,16 @@ import server/store
 import ./clues
 import ./datasets { Dataset, DimensionId, Record }
 import ./exposure { is_small, positions, smallest_safe_count }
+import ./instructions { Instruction }
 import ./layout { Layout }
 import ./reader { History, Reader, Sum }
 import ./release { patterns_of, Release }
 import ./secrecy { Pattern }
-import ./sleuth { Sleuth }
-import ./suppression { Mark }
+import ./sleuth { Exposed, Sleuth }
+import ./suppression { Conflict, Mark }
 
-// A review holds the layout that it was made for, so it can't be applied to an edited one. It's
-// good only until the next release from its dataset.
+// A review holds the layout and the instructions that it was made for, so it can't be applied to an
+// edited table. It's good only until the next release from its dataset.
 pub type Review {
   pub readonly layout: Layout,
   pub readonly marks: List<List<Mark>>,
@@ -20,6 +21,8 @@ pub type Review {
   // Each of these is false in a review that was saved before the desk did that.
   allows_for_bounds: Bool = false,
   protects_unmerged: Bool = false,
+
+  pub readonly instructions: List<Instruction> = [],
 }
 
 pub Review is store.Row
@@ -27,8 +30,11 @@ pub Review is store.Row
 // No choice of hidden cells can protect this count, given what's been released.
 pub data Unprotectable { cell_name: Text }
 
+// The table's instructions can't all be followed safely, and this cell's is part of the cause.
+pub data Unfollowable { cell_name: Text }
+
 // `earlier` is all that has been released from the layout's dataset.
-pub fn Review.new(layout: Layout, earlier: [Release]) -> Review {
+pub fn Review.new(layout: Layout, earlier: [Release], instructions: [Instruction] = []) -> Review {
   require every release in earlier { release.layout.dataset == layout.dataset }
   claim if succeeds {
     result.layout == layout and result.releases_seen == earlier.size
@@ -50,13 +56,16 @@ pub fn Review.new(layout: Layout, earlier: [Release]) -> Review {
   sleuth = Sleuth(clues.case_for(layout, earlier))
   spec case = sleuth.case
   snooper = Reader(sums_of(layout), history_of(earlier), small_counts(layout.dataset))
-  marks = suppression.choose(layout.counts(), snooper, sleuth) catch e {
-    cell_name = match e.place {
-      :here(at) => layout.cell_name(at)
-      :earlier(name) | :unmerged(name) => name
+  marks = suppression.choose(layout.counts(), snooper, sleuth, instructions) catch e {
+    match e {
+      Conflict(conflict) => fail Unfollowable { cell_name: layout.cell_name(conflict.at) }
+      Exposed(exposed) => fail Unprotectable {
+        cell_name: match exposed.place {
+          :here(at) => layout.cell_name(at)
+          :earlier(name) | :unmerged(name) => name
+        },
+      }
     }
-
-    fail Unprotectable { cell_name }
   }
 
   review = Review {
@@ -65,6 +74,7 @@ pub fn Review.new(layout: Layout, earlier: [Release]) -> Review {
     releases_seen: earlier.size,
     allows_for_bounds: true,
     protects_unmerged: true,
+    instructions,
   }
 
   proof clues.marks_are_safe(case, review.marks, review.pattern(), patterns_of(earlier))

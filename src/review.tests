@@ -286,7 +286,7 @@ test "a review changes for a merged-away count only if it has to, and then only 
     narrow = narrow_review(layout, releases) catch _ { continue }
     at_risk = known_as_small(releases + [narrow.release()])
     had_to = had_to or not at_risk.is_empty()
-    review = Review(layout, releases) catch refusal {
+    review = Review(layout, releases) catch Unprotectable(refusal) {
       expect at_risk.has(refusal.cell_name)
       continue
     }

@@ -8,8 +8,8 @@ part proofs/secrecy
 import ./datasets { Dataset }
 import ./layout { Heading, Layout, totals_add_up, truth_gives_true_counts }
 
-// What a reader mustn't find out about a cell.
-pub type Secret = value | smallness
+// What a reader mustn't find out about a cell. Only a withheld cell's rough value is secret.
+pub type Secret = value | smallness | rough_value
 
 // The secret of a cell's true count is kept from a reader who thinks that it could be the other.
 // They know that a hidden cell isn't 0, so it takes 5 or more to keep them from telling it's small.
@@ -17,6 +17,7 @@ pub spec fn Secret.is_kept(self, count: Int, other: Int) -> Bool {
   match self {
     :value => other != count
     :smallness => 1 <= count <= 4 and not (1 <= other <= 4)
+    :rough_value => other <= count - 5 or other >= count + 5
   }
 }
 
@@ -76,12 +77,14 @@ pub spec fn Pattern.is_protected_in(self, tables: [Pattern]) -> Bool {
   }
 }
 
-// Whatever was secret of this table's hidden cells still is.
+// If nobody could tell the value of a cell that it hides, or that it's small, they still can't.
 pub spec fn Pattern.loses_no_secret(self, before: [Pattern], after: [Pattern]) -> Bool {
   every r, row in @layout.rows.all_headings() {
     every c, column in @layout.columns.all_headings() {
       every secret: Secret {
-        if @hides(r, c) and is_secret(secret, @layout, row, column, before) {
+        if @hides(r, c)
+            and secret is not :rough_value
+            and is_secret(secret, @layout, row, column, before) {
           is_secret(secret, @layout, row, column, after)
         }
       }

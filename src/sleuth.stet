@@ -81,6 +81,15 @@ fn doubts_about(place: Place, cell: Cell, truth: [Int]) -> List<Doubt> {
   [Doubt { place, cell, secret: :smallness, limits: [:at_least(smallest_safe_count)] }, of_value]
 }
 
+// A reader has to think that a withheld count could be this far from the truth.
+const withheld_margin = 5
+
+fn rough_doubt(place: Place, cell: Cell, truth: [Int]) -> Doubt {
+  count = cell.count(truth)
+  limits: List<Limit> = [:at_least(count + withheld_margin), :at_most(count - withheld_margin)]
+  Doubt { place, cell, secret: :rough_value, limits }
+}
+
 fn Doubt.search(self, puzzle: Puzzle, edit effort: Effort) -> Outcome {
   claim if result is :found(counts) { puzzle.fits(counts) and @has_example(counts) }
   claim if result is :impossible and @cell.is_in(puzzle.truth) {
@@ -283,7 +292,9 @@ pub spec fn Sleuth.protects_earlier(self) -> Bool {
 }
 
 spec fn Sleuth.protects_what_is_left(self, cell: Cell) -> Bool {
-  every secret: Secret { @keeps(cell, secret) or @case.is_given_away(cell, secret) }
+  every secret: Secret {
+    secret is :rough_value or @keeps(cell, secret) or @case.is_given_away(cell, secret)
+  }
 }
 
 pub spec fn Sleuth.protects_unmerged(self) -> Bool {
@@ -313,16 +324,28 @@ pub fn Sleuth.protect(edit self, at: Position) {
   claim if succeeds { @protects(at) }
 
   doubts = doubts_about(:here(at), @case.cells[at.row][at.column], @case.truth)
-  for doubt in doubts {
-    if not doubt.find_example(@puzzle, edit @examples, edit @effort) {
-      fail Exposed { place: doubt.place }
-    }
-
-    @doubts.push(doubt)
-  }
+  for doubt in doubts { @add_doubt(doubt) }
 }
 
-// Does the same for the cells that earlier releases hide.
+// Does that, and also keeps them from telling roughly what the cell is.
+pub fn Sleuth.withhold(edit self, at: Position) {
+  @add_doubt(rough_doubt(:here(at), @case.cells[at.row][at.column], @case.truth))
+  @protect(at)
+}
+
+fn Sleuth.add_doubt(edit self, doubt: Doubt) {
+  proved require doubt.is_right_for(@case.truth)
+  claim @continues(old self) and identical(@seen, old @seen)
+  claim if succeeds { @keeps(doubt.cell, doubt.secret) }
+
+  if not doubt.find_example(@puzzle, edit @examples, edit @effort) {
+    fail Exposed { place: doubt.place }
+  }
+
+  @doubts.push(doubt)
+}
+
+// Keeps the reader in doubt about the cells that earlier releases hide.
 pub fn Sleuth.protect_earlier(edit self) {
   claim @continues(old self) and identical(@seen, old @seen)
   claim if succeeds { @protects_earlier() }

@@ -4,9 +4,13 @@
 // something away. So every extra cell that stays hidden is needed, though another choice might need
 // fewer. If the result would tell that a count of an unmerged table is small, it goes through the
 // shown cells again, and hides more.
+//
+// Kept cells have their turns first, and withheld ones have none. So if a kept cell can't be shown,
+// hiding others wouldn't help.
 part proofs/suppression
 
 import ./exposure { is_small, Position, positions }
+import ./instructions { Instruction }
 import ./puzzle { Cell }
 import ./reader { Reader }
 import ./sleuth { Case, Exposed, has_evidence, Sleuth }
@@ -18,6 +22,10 @@ pub type Mark =
   | small
   | protects(Position)  // Showing it would expose that hidden count.
   | protects_elsewhere  // With earlier releases, it would tell of a count that they don't show.
+  | withheld
+
+// This cell's instruction can't be followed safely, by itself or along with others.
+pub data Conflict { at: Position }
 
 // The counts fit the earlier releases, and the new table as it's marked.
 pub spec fn fits_marked(case: Case, marks: [List<Mark>], counts: [Int]) -> Bool {
@@ -60,7 +68,9 @@ pub spec fn keeps_all_secrets(case: Case, marks: [List<Mark>]) -> Bool {
     })
     and every cell, _ in case.earlier.hidden {
       every secret: secrecy.Secret {
-        keeps_secret(case, marks, cell, secret) or case.is_given_away(cell, secret)
+        secret is :rough_value
+          or keeps_secret(case, marks, cell, secret)
+          or case.is_given_away(cell, secret)
       }
     }
 }
@@ -74,12 +84,38 @@ pub spec fn are_marks_of(marks: [List<Mark>], counts: [List<Int>]) -> Bool {
   }
 }
 
-// The last row and the last column of `counts` are its totals. Fails if a count would be
-// exposed whatever else were hidden.
+// The last row and the last column of `counts` are its totals. Fails with `Exposed` if a count
+// would be exposed whatever else were hidden, and with `Conflict` if the instructions are to blame.
 //
 // There are two people to keep it from. `reader` only subtracts, but knows which combinations are
 // empty, and `sleuth` doesn't know that, but reasons from bounds.
-pub fn choose(counts: [List<Int>], reader: Reader, take sleuth: Sleuth) -> List<List<Mark>> {
+pub fn choose(
+  counts: [List<Int>],
+  reader: Reader,
+  sleuth: Sleuth,
+  instructions: [Instruction] = [],
+) -> List<List<Mark>> {
+  claim if succeeds { are_marks_of(result, counts) }
+  claim if succeeds { keeps_all_secrets(sleuth.case, result) }
+
+  attempt(counts, instructions, reader, sleuth) catch failure {
+    last = instructions.last() else fail failure
+
+    // A table that's refused even without its instructions gets that refusal.
+    _ = attempt(counts, [], reader, sleuth)
+    fail match failure {
+      Conflict(conflict) => conflict
+      Exposed(_) => Conflict { at: last.at }
+    }
+  }
+}
+
+fn attempt(
+  counts: [List<Int>],
+  instructions: [Instruction],
+  reader: Reader,
+  take sleuth: Sleuth,
+) -> List<List<Mark>> {
   claim if succeeds { are_marks_of(result, counts) }
   claim if succeeds { keeps_all_secrets((old sleuth).case, result) }
 
@@ -91,24 +127,32 @@ pub fn choose(counts: [List<Int>], reader: Reader, take sleuth: Sleuth) -> List<
   known = positions(counts).filter(at => counts[at.row][at.column] < 1 or reader.knows(at))
   sleuth.show(known)
   protect_small(counts, edit sleuth)
+  protect_withheld(instructions, edit sleuth)
   sleuth.protect_earlier()
-  var marks = mark_cells(counts, reader, edit sleuth)
+  informed = show_kept(counts, instructions, reader, edit sleuth)
+  var marks = mark_cells(counts, instructions, informed, edit sleuth)
 
   // This comes last, so that it changes nothing in a table that's safe already.
   sleuth.protect_unmerged() catch exposed {
     sleuth.start_over()
     sleuth.show(known)
     sleuth.protect_unmerged()
+    _ = show_kept(counts, instructions, reader, edit sleuth)
 
     // If a cell can be neither shown nor hidden, the refusal names the count that's at risk.
-    hide_more(counts, edit marks, reader, edit sleuth) catch _ { fail exposed }
+    hide_more(counts, instructions, edit marks, informed, edit sleuth) catch _ { fail exposed }
   }
 
   proof settled_marks_keep_secrets(sleuth, marks)
   marks
 }
 
-fn mark_cells(counts: [List<Int>], take reader: Reader, edit sleuth: Sleuth) -> List<List<Mark>> {
+fn mark_cells(
+  counts: [List<Int>],
+  instructions: [Instruction],
+  take reader: Reader,
+  edit sleuth: Sleuth,
+) -> List<List<Mark>> {
   proved require has_seen_zeros(sleuth, counts)
   proved require every at: Position {
     if at.item_of(counts) is some(count) and 1 <= count <= 4 { sleuth.protects(at) }
@@ -121,10 +165,17 @@ fn mark_cells(counts: [List<Int>], take reader: Reader, edit sleuth: Sleuth) -> 
 
   var marks =
     counts.map(row => row.map(count => if is_small(count) { Mark.small } else { Mark.shown }))
-  waiting = candidates(counts)
+  for instruction in instructions {
+    if instruction.kind is :withhold {
+      marks[instruction.at.row][instruction.at.column] = :withheld
+    }
+  }
+
+  waiting = candidates(counts, instructions)
   for index, cell in waiting {
     invariant are_settled(sleuth, marks, waiting[index..])
 
+    if marks[cell.row][cell.column] is :withheld { continue }
     if sleuth.seen.has(cell) { continue }  // Hiding it would protect nothing.
     mark = show_if_safe(counts, cell, edit reader, edit sleuth)
     if mark is not :shown { sleuth.protect(cell) }
@@ -137,6 +188,7 @@ fn mark_cells(counts: [List<Int>], take reader: Reader, edit sleuth: Sleuth) -> 
 // Goes through the shown cells again, for a sleuth who has more to protect. What's hidden stays so.
 fn hide_more(
   counts: [List<Int>],
+  instructions: [Instruction],
   edit marks: List<List<Mark>>,
   take reader: Reader,
   edit sleuth: Sleuth,
@@ -151,7 +203,7 @@ fn hide_more(
     are_marks_of(marks, counts) and are_settled(sleuth, marks, [])
   }
 
-  waiting = candidates(counts)
+  waiting = candidates(counts, instructions)
   for index, cell in waiting {
     invariant are_settled(sleuth, marks, waiting[index..])
 
@@ -174,6 +226,29 @@ fn protect_small(counts: [List<Int>], edit sleuth: Sleuth) {
 
     sleuth.protect(cell)
   }
+}
+
+fn protect_withheld(instructions: [Instruction], edit sleuth: Sleuth) {
+  for instruction in instructions {
+    if instruction.kind is not :withhold { continue }
+    sleuth.withhold(instruction.at) catch _ { fail Conflict { at: instruction.at } }
+  }
+}
+
+// Returns the reader as they are once they've seen the kept cells.
+fn show_kept(
+  counts: [List<Int>],
+  instructions: [Instruction],
+  take reader: Reader,
+  edit sleuth: Sleuth,
+) -> Reader {
+  for instruction in instructions {
+    at = instruction.at
+    if instruction.kind is not :keep or sleuth.seen.has(at) { continue }
+    if show_if_safe(counts, at, edit reader, edit sleuth) is not :shown { fail Conflict { at } }
+  }
+
+  reader
 }
 
 fn show_if_safe(
@@ -201,21 +276,23 @@ fn show_if_safe(
 }
 
 // The cells that could be shown. The later one comes, the likelier it is to stay hidden. So totals
-// come first, then the cells that are in line with the fewest small counts and would protect least,
-// and then the largest.
-fn candidates(counts: [List<Int>]) -> List<Position> {
+// come first, then the cells that are in line with the fewest small or withheld counts and would
+// protect least, and then the largest.
+fn candidates(counts: [List<Int>], instructions: [Instruction]) -> List<Position> {
   claim every at: Position {
     result.has(at) == (at.item_of(counts) is some(count) and count >= 5)
   }
 
+  withheld = instructions.filter(instruction => instruction.kind is :withhold)
   positions(counts)
     .filter(at => counts[at.row][at.column] >= exposure.smallest_safe_count)
     .sorted_by(at => {
       is_inner = at.row < counts.size - 1 and at.column < counts[0].size - 1
       lines = [
-        counts[at.row].any(count => is_small(count)),
-        counts.any(row => is_small(row[at.column])),
+        counts[at.row].any(count => is_small(count)) or withheld.any(cell => cell.at.row == at.row),
+        counts.any(row => is_small(row[at.column]))
+          or withheld.any(cell => cell.at.column == at.column),
       ]
-      (is_inner, lines.count(has_small => has_small), -counts[at.row][at.column])
+      (is_inner, lines.count(has_secret => has_secret), -counts[at.row][at.column])
     })
 }

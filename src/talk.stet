@@ -10,7 +10,7 @@ import ./protocol { StaffRequest }
 import ./public
 import ./rejection { Rejection }
 import ./render
-import ./review { Unprotectable }
+import ./review { Unfollowable, Unprotectable }
 import ./sign_in { Statistician }
 import ./staff
 import ./state { database, State }
@@ -149,6 +149,9 @@ fn work(who: Statistician, request: StaffRequest) -> Reply {
       Rejection(reason) => reject(reason, who)
       Unprotectable(small) => Reply {
         text: "ERR exposed earlier releases would give away {small.cell_name}; merge it with more\n",
+      }
+      Unfollowable(cause) => Reply {
+        text: "ERR conflict the instruction for {cause.cell_name} can't be followed safely\n",
       }
       error.Error(failure) => not_saved(failure)
     }

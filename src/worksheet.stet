@@ -41,8 +41,10 @@ fn show_review(review: Review) -> List<Text> {
   }
 
   small_count = review.marks.sum(row => row.count(mark => mark is :small))
+  withheld_count = review.marks.sum(row => row.count(mark => mark is :withheld))
+  withheld: Text = if withheld_count == 0 { "" } else { ", {withheld_count} \{withheld}" }
   var lines = grid(review.layout, cells)
-  lines.push("hidden: {small_count} [small] and {reasons.size} (extra)")
+  lines.push("hidden: {small_count} [small]{withheld} and {reasons.size} (extra)")
   lines + reasons
 }
 
@@ -50,6 +52,7 @@ fn marked(count: Int, mark: Mark) -> Text {
   match mark {
     :shown => "{count}"
     :small => "[{count}]"
+    :withheld => "\{{count}}"
     :protects(_) | :protects_elsewhere => "({count})"
   }
 }
@@ -57,8 +60,8 @@ fn marked(count: Int, mark: Mark) -> Text {
 // Why an extra cell is hidden.
 fn reason(layout: Layout, mark: Mark) -> Text? {
   match mark {
-    :shown | :small => none
-    :protects(small) => "protects {layout.cell_name(small)}"
+    :shown | :small | :withheld => none
+    :protects(secret) => "protects {layout.cell_name(secret)}"
     :protects_elsewhere => "protects a count that earlier releases don't show"
   }
 }
