@@ -4,6 +4,7 @@ part proofs/clues
 
 import ./datasets { Dataset }
 import ./exposure { Position }
+import ./instructions { Withheld }
 import ./layout { belongs, Heading, Layout, truth_gives_true_counts, unmerged_layouts }
 import ./puzzle { Cell }
 import ./release { patterns_of, Release }
@@ -20,7 +21,7 @@ pub spec fn describes(case: Case, layout: Layout, earlier: [Pattern]) -> Bool {
     and has_all_small_cells(case.small, layout.dataset)
 }
 
-pub fn case_for(layout: Layout, earlier: [Release]) -> Case {
+pub fn case_for(layout: Layout, earlier: [Release], withheld: [Withheld] = []) -> Case {
   proved require every release in earlier { release.layout.dataset == layout.dataset }
   claim describes(result, layout, patterns_of(earlier))
 
@@ -40,6 +41,7 @@ pub fn case_for(layout: Layout, earlier: [Release]) -> Case {
     truth,
     unmerged: unmerged_cells(layout.dataset),
     small: small_cells(layout.dataset),
+    withheld: withheld_cells(withheld),
   }
 }
 
@@ -91,22 +93,22 @@ fn small_cells(dataset: Dataset) -> Map<Cell, Text> {
 fn add_small_cells(edit small: Map<Cell, Text>, layout: Layout) {
   claim has_small_cells(small, layout) and every cell, _ in old small { small.has(cell) }
 
-  (cells, counts) = (cells_of(layout), layout.counts())
+  counts = layout.counts()
   places = exposure.positions(counts).filter(at => exposure.is_small(counts[at.row][at.column]))
-  for index, at in places {
-    invariant every done in places[..index] {
-      done.item_of(cells) is some(cell) and small.has(cell)
-    }
+  add_cells(edit small, layout, places)
+}
 
-    _ = small.get_or_insert_by(cells[at.row][at.column], () => layout.cell_name(at))
-  }
+fn withheld_cells(all: [Withheld]) -> Map<Cell, Text> {
+  var named = Map<Cell, Text>()
+  for withheld in all { add_cells(edit named, withheld.layout, withheld.cells) }
 
-  prove every r, line in cells {
-    every c, cell in line {
-      if 1 <= counts[r][c] <= 4 { small.has(cell) }
-    }
-  } by {
-    prove places.has(Position { row: r, column: c })
+  named
+}
+
+fn add_cells(edit named: Map<Cell, Text>, layout: Layout, places: [Position]) {
+  cells = cells_of(layout)
+  for at in places {
+    _ = named.get_or_insert_by(cells[at.row][at.column], () => layout.cell_name(at))
   }
 }
 

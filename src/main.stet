@@ -14,10 +14,16 @@ import ./review { Review }
 import ./state { database, State }
 import ./talk
 
-// Every review is given all of its dataset's releases.
-claim before Review.new(layout, earlier, _) {
+// Every review is given all of its dataset's releases, and all that they withheld.
+claim before Review.new(layout, earlier, _, _) {
   any State.releases_from(_, dataset) returned releases {
     dataset == layout.dataset and releases == earlier
+  }
+}
+
+claim before Review.new(layout, _, _, withheld) {
+  any State.withheld_from(_, dataset) returned saved {
+    dataset == layout.dataset and saved == withheld
   }
 }
 

@@ -111,6 +111,21 @@ pub fn given_away(releases: [Release]) -> Set<Text> {
   found
 }
 
+// Which of the cells with these names the releases show to be within 4 of the truth.
+pub fn roughly_known(releases: [Release], names: [Text]) -> List<Text> {
+  var outsider = Outsider(releases), found = List<Text>()
+  for name in names {
+    entry = outsider.entries.first_where(entry => entry.name == name)
+      else panic("no release has that cell")
+    count = entry.sum(outsider.puzzle.truth)
+    could_be_far = outsider.could_believe(entry, :at_least(count + 5))
+      or outsider.could_believe(entry, :at_most(count - 5))
+    if not could_be_far { found.push(name) }
+  }
+
+  found
+}
+
 // The cells of the dataset's unmerged tables that the releases show to be from 1 to 4.
 pub fn known_as_small(releases: [Release]) -> List<Text> {
   var outsider = Outsider(releases), found = List<Text>()

@@ -3,7 +3,7 @@ import server/store
 import ./clues
 import ./datasets { Dataset, DimensionId, Record }
 import ./exposure { is_small, positions, smallest_safe_count }
-import ./instructions { Instruction }
+import ./instructions { Instruction, Withheld }
 import ./layout { Layout }
 import ./reader { History, Reader, Sum }
 import ./release { patterns_of, Release }
@@ -33,9 +33,16 @@ pub data Unprotectable { cell_name: Text }
 // The table's instructions can't all be followed safely, and this cell's is part of the cause.
 pub data Unfollowable { cell_name: Text }
 
-// `earlier` is all that has been released from the layout's dataset.
-pub fn Review.new(layout: Layout, earlier: [Release], instructions: [Instruction] = []) -> Review {
+// `earlier` is all that has been released from the layout's dataset, and `withheld` is what those
+// releases withheld.
+pub fn Review.new(
+  layout: Layout,
+  earlier: [Release],
+  instructions: [Instruction] = [],
+  withheld: [Withheld] = [],
+) -> Review {
   require every release in earlier { release.layout.dataset == layout.dataset }
+  require every cells in withheld { cells.layout.dataset == layout.dataset }
   claim if succeeds {
     result.layout == layout and result.releases_seen == earlier.size
   }
@@ -53,7 +60,7 @@ pub fn Review.new(layout: Layout, earlier: [Release], instructions: [Instruction
     release.passes_checks(cells)
   }
 
-  sleuth = Sleuth(clues.case_for(layout, earlier))
+  sleuth = Sleuth(clues.case_for(layout, earlier, withheld))
   spec case = sleuth.case
   snooper = Reader(sums_of(layout), history_of(earlier), small_counts(layout.dataset))
   marks = suppression.choose(layout.counts(), snooper, sleuth, instructions) catch e {
@@ -109,6 +116,12 @@ pub fn Review.release(self) -> Release {
   claim if @marks_every_cell() { result.pattern() == @pattern() }
 
   Release(@layout, @is_hidden())
+}
+
+// What later reviews have to go on withholding if this one is approved.
+pub fn Review.withheld(self) -> Withheld? {
+  cells = @instructions.filter(given => given.kind is :withhold).map(given => given.at)
+  if cells.is_empty() { none } else { Withheld { layout: @layout, cells } }
 }
 
 fn Review.is_hidden(self) -> List<List<Bool>> {

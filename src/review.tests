@@ -1,7 +1,8 @@
 import random
 import ./helpers { people_under, Plan, Step }
+import ./instructions { Kind }
 import ./layout { Edit }
-import ./outsider { given_away, known_as_small }
+import ./outsider { given_away, known_as_small, roughly_known }
 
 // Reviews and releases each layout in turn.
 fn release_all(layouts: [Layout]) -> List<Release> {
@@ -303,6 +304,81 @@ test "a review changes for a merged-away count only if it has to, and then only 
   }
 
   expect had_to
+}
+
+// ## Instructions
+
+fn instruction(layout: Layout, kind: Kind, name: Str) -> Instruction {
+  at = positions(layout.counts()).first_where(at => layout.cell_name(at) == name)
+    else panic("there's no such cell")
+  Instruction { at, kind }
+}
+
+test "withholding a cell that's hidden anyway keeps a reader from telling roughly what it is" {
+  names: List<Text> = ["Dunmere/cancer"]
+  health = care_with(["Holm Skerry"])
+  expect roughly_known(release_all([health]), names) == names
+
+  review = Review(health, [], [instruction(health, :withhold, names[0])])
+  expect roughly_known([review.release()], names) == []
+}
+
+test "a later edition hides more for a withheld count that it doesn't have" {
+  names: List<Text> = ["Holm/asthma+cancer"]
+  lungs = care_with(["asthma cancer"])
+  expect roughly_known(release_all([lungs, care()]), names) == names
+
+  first = Review(lungs, [], [instruction(lungs, :withhold, names[0])])
+  withheld = first.withheld() else panic("a cell was withheld")
+  second = Review(care(), [first.release()], [], [withheld])
+  expect roughly_known([first.release(), second.release()], names) == []
+}
+
+fn some_instructions(layout: Layout, edit rng: random.Rng) -> List<Instruction> {
+  counts = layout.counts()
+  positions(counts)
+    .filter(at => counts[at.row][at.column] >= 5 and rng.below(8) == 0)
+    .map(at => Instruction { at, kind: Kind.all[rng.below(2)] })
+}
+
+test "whatever is instructed and released, instructions are followed and nothing is given away" {
+  set_time_limit(120s)
+  var rng = random.new(u64(each(0..10)))
+  var releases = List<Release>(), withheld = List<Withheld>(), names = List<Text>()
+  for _ in 0..14 {
+    layout = coarse_table(edit rng)
+    instructions = some_instructions(layout, edit rng)
+    review = Review(layout, releases, instructions, withheld) catch e {
+      match e {
+        Unprotectable(refusal) => expect Review(
+          layout,
+          releases,
+          [],
+          withheld,
+        ) fails Unprotectable { cell_name: refusal.cell_name }
+        Unfollowable(cause) => {
+          expect instructions.any(given => layout.cell_name(given.at) == cause.cell_name)
+          expect Review(layout, releases, [], withheld) succeeds
+        }
+      }
+
+      continue
+    }
+
+    release = review.release()
+    for given in instructions {
+      expect (release.cells[given.at.row][given.at.column] is none) == (given.kind is :withhold)
+      if given.kind is :withhold { names.push(layout.cell_name(given.at)) }
+    }
+
+    releases.push(release)
+    if review.withheld() is some(cells) { withheld.push(cells) }
+  }
+
+  expect roughly_known(releases, names) == []
+  expect known_as_small(releases) == []
+  expect given_away(releases).keys() == []
+  expect Review(everyone(), releases, [], withheld) succeeds
 }
 
 // ## After an older build

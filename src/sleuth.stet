@@ -141,8 +141,9 @@ pub data Case {
   cells: List<List<Cell>>,
   earlier: Clues,
   truth: List<Int>,
-  unmerged: List<Cell> = [],       // The cells of any table are sums of these.
-  small: Map<Cell, Text> = Map(),  // The unmerged tables' small counts, and their names.
+  unmerged: List<Cell> = [],          // The cells of any table are sums of these.
+  small: Map<Cell, Text> = Map(),     // The unmerged tables' small counts, and their names.
+  withheld: Map<Cell, Text> = Map(),  // The cells that earlier releases withheld, and their names.
 }
 
 // Going by the earlier releases, the dataset could have these counts.
@@ -352,6 +353,13 @@ pub fn Sleuth.protect_earlier(edit self) {
 
   for entry in @case.earlier.hidden.entry_list() {
     @protect_what_is_left(:earlier(entry.value), entry.key)
+  }
+}
+
+// Keeps them from telling roughly what any count is that an earlier release withheld.
+pub fn Sleuth.withhold_earlier(edit self) {
+  for entry in @case.withheld.entry_list() {
+    @settle(rough_doubt(:earlier(entry.value), entry.key, @case.truth))
   }
 }
 

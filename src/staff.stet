@@ -49,7 +49,8 @@ fn review_table(name: Name) -> Draft {
   saved = database.state()
   layout = saved.draft(name).layout()
   earlier = saved.releases_from(layout.dataset)
-  review = cores.compute(() => Review(layout, earlier)) else fail Rejection.busy
+  withheld = saved.withheld_from(layout.dataset)
+  review = cores.compute(() => Review(layout, earlier, [], withheld)) else fail Rejection.busy
   save_review(name, review, earlier)
 }
 

@@ -3,6 +3,7 @@ import server/saved_state
 import server/store
 import ./datasets { Dataset }
 import ./drafts { Draft, Edition, ReviewNumber }
+import ./instructions { Withheld }
 import ./layout { Edit, Layout }
 import ./protocol { Name }
 import ./rejection { Rejection }
@@ -18,6 +19,9 @@ pub type State {
   pub readonly drafts: store.Table<Name, Draft> = store.Table(max_rows: max_tables),
   pub readonly releases: Releases = store.Table(max_rows: max_releases),
   reviews_made: Int = 0,
+
+  // This has a row for each release that withheld anything.
+  withheld: store.Table<(Name, Edition), Withheld> = store.Table(max_rows: max_releases),
 }
 
 pub State is store.Tables
@@ -40,6 +44,16 @@ pub State is saved_state.Stored {
 
     kept_were_reviewed = tx.keeps_rule("what's released is what was reviewed", were_reviewed)
     proved require kept_were_reviewed
+
+    are_remembered = after.withheld.all_old_rows(before.withheld, _ => false)
+      and after.releases.all_changes(before.releases, (key, _, _) => {
+        before.drafts.get(key.0) is some(:reviewed(review, _))
+          and (review.withheld() is none or after.withheld.get(key) == review.withheld())
+      })
+
+    kept_are_remembered =
+      tx.keeps_rule("what a release withheld is never forgotten", are_remembered)
+    proved require kept_are_remembered
 
     are_fresh = after.drafts.all_changes(before.drafts, (_, _, draft) => {
       if draft is some(:reviewed(review, _)) { before.is_up_to_date(review) } else { true }
@@ -150,6 +164,10 @@ pub fn State.releases_from(self, dataset: Dataset) -> List<Release> {
   @releases.all().values().filter(release => release.layout.dataset == dataset)
 }
 
+pub fn State.withheld_from(self, dataset: Dataset) -> List<Withheld> {
+  @withheld.all().values().filter(withheld => withheld.layout.dataset == dataset)
+}
+
 // Whether the review allowed for everything that's been released.
 fn State.is_up_to_date(self, review: Review) -> Bool {
   review.releases_seen == @releases_from(review.layout.dataset).size
@@ -204,6 +222,7 @@ pub fn State.approve(edit self, name: Name, number: ReviewNumber, approver: Str)
   if @releases.size() >= max_releases { fail Rejection.full }
   edition = Edition(@releases.count_under(name) + 1)
   @releases.insert((name, edition), review.release())
+  if review.withheld() is some(withheld) { @withheld.insert((name, edition), withheld) }
   @drafts.put(name, :released(review, edition, approver))
   edition
 }

@@ -1,4 +1,6 @@
 // These tests break each rule in `State.rules` on purpose, which the commands never do.
+import ./exposure { Position }
+import ./instructions { Instruction }
 
 fn travel() -> Layout { Layout(:commuting, "region", "mode") }
 
@@ -17,6 +19,10 @@ fn is_allowed(make_edit: fn(edit State) fails Rejection) -> Bool {
   earlier = before.releases_from(:commuting)
   _ = before.record_review("ready", reviewed(travel(), earlier), earlier)
 
+  allows(before, make_edit)
+}
+
+fn allows(before: State, make_edit: fn(edit State) fails Rejection) -> Bool {
   var after = copy before, tx = saved_state.fake_tx("", Moment.epoch())
   make_edit(edit after)
   saved_state.run_rules(before, after, edit tx)
@@ -36,6 +42,25 @@ test "nothing is released but what was reviewed" {
   expect not is_allowed(state => {
     state.releases.put((each("raw", "late"), Edition(1)), reviewed(travel()).release())
   })
+}
+
+test "what a release withheld has to be saved with it, and can't be changed or removed" {
+  instruction = Instruction { at: Position { row: 0, column: 0 }, kind: :withhold }
+  review = Review(travel(), [], [instruction])
+  key: (Name, Edition) = ("t", Edition(1))
+  var saved = State {}
+  saved.drafts.put("t", :reviewed(review, ReviewNumber(1)))
+  expect not allows(saved, state => state.releases.put(key, review.release()))
+  expect allows(saved, state => { _ = state.approve("t", ReviewNumber(1), "ann") })
+
+  _ = saved.approve("t", ReviewNumber(1), "ann")
+  expect saved.withheld_from(:commuting) == [Withheld { layout: travel(), cells: [instruction.at] }]
+  expect saved.withheld_from(:housing) == []
+  expect not allows(saved, state => state.withheld.remove(key))
+  expect not allows(saved, state => state.withheld.put(key, Withheld {
+    layout: travel(),
+    cells: [],
+  }))
 }
 
 test "a review that's already out of date can't be saved" {

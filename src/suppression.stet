@@ -129,6 +129,7 @@ fn attempt(
   protect_small(counts, edit sleuth)
   protect_withheld(instructions, edit sleuth)
   sleuth.protect_earlier()
+  sleuth.withhold_earlier()
   informed = show_kept(counts, instructions, reader, edit sleuth)
   var marks = mark_cells(counts, instructions, informed, edit sleuth)
 
