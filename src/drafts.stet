@@ -1,5 +1,6 @@
 // The stages that a table goes through, as statisticians see it.
-import ./layout { Edit, Layout }
+import ./instructions { Change, Design }
+import ./layout { Layout }
 import ./rejection { Rejection }
 import ./review { Review }
 
@@ -10,29 +11,31 @@ pub type ReviewNumber = distinct Int
 pub type Edition = distinct Int
 
 pub type Draft =
-  | editing(Layout)
+  | editing(Design)
   | reviewed(review: Review, number: ReviewNumber)
   | released(review: Review, edition: Edition, approver: Text)
 
-pub fn Draft.layout(self) -> Layout {
+pub fn Draft.design(self) -> Design {
   match self {
-    :editing(layout) => layout
-    :reviewed(review, _) | :released(review, _, _) => review.layout
+    :editing(design) => design
+    :reviewed(review, _) | :released(review, _, _) => review.design()
   }
 }
 
-pub fn Draft.edited(self, change: Edit) -> Draft {
+pub fn Draft.layout(self) -> Layout { @design().layout }
+
+pub fn Draft.edited(self, change: Change) -> Draft {
   // Any edit requires another review.
   claim if succeeds { result is :editing(_) }
 
-  :editing(@layout().edited(change))
+  :editing(@design().edited(change))
 }
 
 // A review that finds the same as the last one keeps its number, so that a second look doesn't get
 // in the way of someone else's approval.
 pub fn Draft.with_review(self, review: Review, next_number: ReviewNumber) -> Draft {
   if self is :released(_, _, _) { fail Rejection.released }
-  if review.layout != @layout() { fail Rejection.changed }
+  if review.design() != @design() { fail Rejection.changed }
   if self is :reviewed(last, number)
       and last.marks == review.marks
       and last.releases_seen == review.releases_seen {
@@ -45,7 +48,7 @@ pub fn Draft.with_review(self, review: Review, next_number: ReviewNumber) -> Dra
 // A release voids the reviews that came before it, and their tables then need review again.
 pub fn Draft.after_releases(self, dataset_releases: Int) -> Draft {
   if self is :reviewed(review, _) and review.releases_seen != dataset_releases {
-    return :editing(review.layout)
+    return :editing(review.design())
   }
 
   self

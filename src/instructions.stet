@@ -1,11 +1,66 @@
-// What statisticians have asked a review to do with particular cells.
+// What statisticians have asked a review to do with particular cells, and how edits affect that.
 import server/store
-import ./exposure { Position }
-import ./layout { Layout }
+import ./exposure { Position, smallest_safe_count }
+import ./layout { Edit, Layout }
+import ./rejection { Rejection }
 
 pub type Kind = keep | withhold
 
 pub data Instruction { at: Position, kind: Kind }
+
+// All that statisticians decide about a table. A cell has one instruction at most, and they're
+// listed row by row.
+pub data Design { layout: Layout, instructions: List<Instruction> = [] }
+
+pub Design is store.Row {
+  version = 2
+  fn upgrade(take old: Layout) -> Design { Design { layout: old } }
+}
+
+pub type Change =
+  | reshape(Edit)
+  | instruct(row: Text, column: Text, kind: Kind)
+  | clear(row: Text, column: Text)
+
+pub fn Design.edited(self, change: Change) -> Design {
+  match change {
+    :reshape(how) => @with_layout(@layout.edited(how))
+    :instruct(row, column, kind) =>
+      @with_instruction(Instruction { at: @layout.cell_named(row, column), kind })
+    :clear(row, column) => @without_instruction(@layout.cell_named(row, column))
+  }
+}
+
+fn Design.with_instruction(self, new: Instruction) -> Design {
+  if @layout.counts()[new.at.row][new.at.column] < smallest_safe_count { fail Rejection.fixed }
+  others = @instructions.filter(given => given.at != new.at)
+  Design { ..self, instructions: in_order(others + [new]) }
+}
+
+fn Design.without_instruction(self, at: Position) -> Design {
+  if not @instructions.any(given => given.at == at) { fail Rejection.uninstructed }
+  Design { ..self, instructions: @instructions.filter(given => given.at != at) }
+}
+
+// An edit would leave no cell with the labels of this one, which has an instruction.
+pub data Instructed { cell_name: Text }
+
+// Moves each instruction to the cell of the new layout that has the same two labels.
+fn Design.with_layout(self, new: Layout) -> Design {
+  (rows, columns) = (@layout.rows.headings(), @layout.columns.headings())
+  var moved = List<Instruction>()
+  for given in @instructions {
+    at = new.cell_under(rows[given.at.row], columns[given.at.column])
+      else fail Instructed { cell_name: @layout.cell_name(given.at) }
+    moved.push(Instruction { ..given, at })
+  }
+
+  Design { layout: new, instructions: in_order(moved) }
+}
+
+fn in_order(instructions: [Instruction]) -> List<Instruction> {
+  instructions.sorted_by(given => (given.at.row, given.at.column))
+}
 
 // The cells that were withheld in one release. It's kept apart from the release, which is public.
 pub data Withheld { layout: Layout, cells: List<Position> }

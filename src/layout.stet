@@ -137,6 +137,43 @@ pub fn Layout.cell_name(self, at: Position) -> Text {
   "{@rows.headings()[at.row]}/{@columns.headings()[at.column]}"
 }
 
+// Each is named as for a merge, or is "Total".
+pub fn Layout.cell_named(self, row: Str, column: Str) -> Position {
+  Position { row: @line_named(@rows, row), column: @line_named(@columns, column) }
+}
+
+fn Layout.line_named(self, axis: Axis, name: Str) -> Size {
+  heading: Heading = if name == "Total" {
+    :total
+  } else {
+    :group(find_label(axis, @categories(axis), name) else fail Rejection.category)
+  }
+
+  axis.headings().find(heading) else panic("every label has a heading")
+}
+
+// The cell has these two headings, either way round.
+pub spec fn Layout.is_under(self, at: Position, one: Heading, other: Heading) -> Bool {
+  @rows.all_headings().get(at.row) is some(row)
+    and @columns.all_headings().get(at.column) is some(column)
+    and ((row == one and column == other) or (row == other and column == one))
+}
+
+pub fn Layout.cell_under(self, one: Heading, other: Heading) -> Position? {
+  claim if result is some(at) {
+    @is_under(at, one, other)
+  } else {
+    every at: Position { not @is_under(at, one, other) }
+  }
+
+  (rows, columns) = (@rows.headings(), @columns.headings())
+  if rows.find(one) is some(row) and columns.find(other) is some(column) {
+    return Position { row, column }
+  }
+
+  Position { row: try rows.find(other), column: try columns.find(one) }
+}
+
 // ## Editing
 
 pub type Edit = pick(rows: Text, columns: Text) | merge(names: List<Text>) | split(name: Text)

@@ -508,6 +508,9 @@ test "only a session that's signed in may do a statistician's work" {
       "PICK travel mode shift",
       "MERGE travel car bus",
       "SPLIT travel car",
+      "KEEP travel Holm car",
+      "WITHHOLD travel Holm car",
+      "CLEAR travel Holm car",
       "REVIEW travel",
       "APPROVE travel 1",
     ] {
@@ -537,6 +540,9 @@ test "a statistician's command is denied to the public, whether or not what it n
         "PICK {table} {word} {word}",
         "MERGE {table} {word} {word}",
         "SPLIT {table} {word}",
+        "KEEP {table} {word} Total",
+        "WITHHOLD {table} {word} ferry",
+        "CLEAR {table} Holm {word}",
       ] {
         expect status("visitor", request) == "denied"
       }
@@ -646,6 +652,118 @@ test "a shutdown doesn't wait for an idle client" {
     expect since.exit_codes() == [0]
     elapsed_ms = checkpoint().at - since.at
     expect elapsed_ms < 1000
+  })
+}
+
+// ## Instructions
+
+fn make_travel() {
+  run_all(["NEW travel commuting region mode", "MERGE travel Holm Skerry"])
+}
+
+// Afterward, "later" is signed in.
+fn restart() {
+  power_loss()
+  start([])
+  log_in("later", "ann")
+}
+
+fn instructed(cell: Str) -> Text {
+  "ERR instructed the instruction for {cell} would be lost; CLEAR it first"
+}
+
+fn conflict(cell: Str) -> Text {
+  "ERR conflict the instruction for {cell} can't be followed safely"
+}
+
+test "a kept cell is published, and another is hidden in its place" {
+  with_server(() => {
+    make_travel()
+    sheet = send("ann", "KEEP travel Holm ferry")
+    expect sheet.contains("(needs review)\n") and sheet.ends_with("3167\nkeep: Holm+Skerry/ferry")
+    expect publish("travel") == """
+      OK 8
+      region,car,bus,walk,cycle,ferry,Total
+      Ashford,745,444,250,99,0,1538
+      Brightwater,354,143,144,65,20,726
+      Caldmoor,172,145,85,x,x,432
+      Dunmere,134,46,46,x,x,247
+      Fernvale,46,31,x,11,x,111
+      Holm+Skerry,35,25,x,x,37,113
+      Total,1486,834,556,219,72,3167
+      """
+    expect send("bo", "DRAFT travel").ends_with("\nkeep: Holm+Skerry/ferry")
+  })
+}
+
+test "an instruction is an edit, and one that's rejected voids nothing" {
+  with_server(() => {
+    make_travel()
+    reviewed = send("ann", "REVIEW travel")
+    for (request, word) in [
+      ("KEEP travel Caldmoor ferry", "fixed"),
+      ("KEEP travel Ashford ferry", "fixed"),
+      ("WITHHOLD travel Ashford ferry", "fixed"),
+      ("WITHHOLD travel Fernvale ferry", "fixed"),
+      ("KEEP travel ferry Holm", "category"),
+      ("KEEP travel total car", "category"),
+      ("WITHHOLD travel Total Holm", "category"),
+      ("CLEAR travel Holm early", "category"),
+      ("CLEAR travel Ashford car", "uninstructed"),
+      ("CLEAR travel Caldmoor ferry", "uninstructed"),
+      ("KEEP nothing Holm ferry", "missing"),
+    ] {
+      expect status("ann", request) == word
+      expect status("visitor", request) == "denied"
+    }
+
+    for verb in ["KEEP", "WITHHOLD", "CLEAR"] {
+      expect status("ann", "{verb} travel Holm") == "usage"
+      expect send("ann", "HELP").contains("\n{verb} table row column ")
+    }
+
+    expect send("ann", "DRAFT travel") == reviewed
+    run_all(["KEEP travel Ashford car"])
+    expect status("ann", "APPROVE travel 1") == "unreviewed"
+    run_all(["REVIEW travel", "{each("KEEP", "WITHHOLD", "CLEAR")} travel Ashford car"])
+    expect status("ann", "APPROVE travel 2") == "unreviewed"
+  })
+}
+
+test "an instruction stays with its cell, and an edit that would lose it is refused" {
+  with_server(() => {
+    make_travel()
+    run_all(["WITHHOLD travel Holm ferry", "KEEP travel Skerry ferry"])
+    sheet = send("ann", "KEEP travel Fernvale Total")
+    expect sheet.ends_with("3167\nkeep: Fernvale/Total\nkeep: Holm+Skerry/ferry")
+    for request in ["MERGE travel cycle ferry", "PICK travel region shift", "SPLIT travel Holm"] {
+      expect send("ann", request) == instructed("Holm+Skerry/ferry")
+    }
+
+    expect send("ann", "PICK travel shift mode") == instructed("Fernvale/Total")
+    expect send("ann", "DRAFT travel") == sheet
+
+    run_all(["MERGE travel walk cycle"])
+    turned = send("ann", "PICK travel mode region")
+    expect turned.ends_with("3167\nkeep: ferry/Holm+Skerry\nkeep: Total/Fernvale")
+    restart()
+    expect send("later", "DRAFT travel") == turned
+
+    expect status("later", "CLEAR travel ferry Holm+Skerry") == "OK"
+    expect send("later", "PICK travel region shift").ends_with("3167\nkeep: Fernvale/Total")
+  })
+}
+
+test "an instruction can't undo what an earlier release hid or showed" {
+  with_server(() => {
+    make_travel()
+    first = publish("travel")
+    expect first.count("x") == 6
+    run_all(["KEEP travel Holm ferry"])
+    expect send("ann", "REVIEW travel") == conflict("Holm+Skerry/ferry")
+    run_all(["NEW shifts commuting region shift", "WITHHOLD shifts Fernvale Total"])
+    expect send("ann", "REVIEW shifts") == conflict("Fernvale/Total")
+    expect send("visitor", "DOWNLOAD travel 1") == first
   })
 }
 

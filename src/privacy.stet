@@ -1,6 +1,7 @@
 // Proves that the public's replies, refusals included, don't depend on drafts, on reviews or on the
 // reasons for hiding cells. Nothing calls this code. It says nothing of how long a reply takes.
-import ./layout { Edit, Layout }
+import ./instructions { Change }
+import ./layout { Layout }
 import ./protocol { Name }
 import ./release { Release }
 import ./review { Review }
@@ -15,7 +16,7 @@ pub proof fn only_releases_matter(one: State, other: State, line: [u8]) {
 }
 
 // Every change that a statistician can make, other than an approval.
-pub type Drafting = create(Layout) | change(Edit) | review(Review, earlier: List<Release>)
+pub type Drafting = create(Layout) | change(Change) | review(Review, earlier: List<Release>)
 
 // None of those changes the public's reply to any line, whether it succeeds or is refused.
 pub fn drafting_is_unseen(edit state: State, name: Name, drafting: Drafting, line: [u8]) -> Bool

@@ -2,7 +2,7 @@
 //
 // This runs for the public too, so it looks nothing up.
 import ./drafts { Edition, ReviewNumber }
-import ./layout { Edit }
+import ./instructions { Change }
 import ./rejection { Rejection }
 
 pub type Name = Text where is_name(it)
@@ -29,7 +29,7 @@ pub type StaffRequest =
   | tables
   | new(name: Name, dataset: Text, rows: Text, columns: Text)
   | draft(name: Name)
-  | change(name: Name, change: Edit)
+  | change(name: Name, change: Change)
   | review(name: Name)
   | approve(name: Name, review: ReviewNumber)
 
@@ -48,6 +48,9 @@ table Verb | usage: Str                         | about: Str {
   pick     | "PICK table rows columns"          | "pick the dimensions again"
   merge    | "MERGE table category category..." | "count several rows or columns as one"
   split    | "SPLIT table category"             | "undo a merge"
+  keep     | "KEEP table row column"            | "have reviews show a cell"
+  withhold | "WITHHOLD table row column"        | "have reviews hide a cell"
+  clear    | "CLEAR table row column"           | "remove a cell's instruction"
   review   | "REVIEW table"                     | "work out which cells to hide, and show why"
   approve  | "APPROVE table review"             | "release the table as the review with that number left it"
 }
@@ -72,10 +75,15 @@ pub fn parse(line: [u8]) -> Request {
     (:tables, []) => :staff(:tables)
     (:new, [name, dataset, rows, columns]) => :staff(:new(parse_name(name), dataset, rows, columns))
     (:draft, [name]) => :staff(:draft(parse_name(name)))
-    (:pick, [name, rows, columns]) => :staff(:change(parse_name(name), :pick(rows, columns)))
+    (:pick, [name, rows, columns]) =>
+      :staff(:change(parse_name(name), :reshape(:pick(rows, columns))))
     (:merge, [name, _, _, ..]) =>
-      :staff(:change(parse_name(name), :merge(words[2..].map(word => copy word))))
-    (:split, [name, category]) => :staff(:change(parse_name(name), :split(category)))
+      :staff(:change(parse_name(name), :reshape(:merge(words[2..].map(word => copy word)))))
+    (:split, [name, category]) => :staff(:change(parse_name(name), :reshape(:split(category))))
+    (:keep, [name, row, column]) => :staff(:change(parse_name(name), :instruct(row, column, :keep)))
+    (:withhold, [name, row, column]) =>
+      :staff(:change(parse_name(name), :instruct(row, column, :withhold)))
+    (:clear, [name, row, column]) => :staff(:change(parse_name(name), :clear(row, column)))
     (:review, [name]) => :staff(:review(parse_name(name)))
     (:approve, [name, review]) =>
       :staff(:approve(parse_name(name), ReviewNumber(parse_number(review))))

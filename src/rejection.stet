@@ -13,6 +13,8 @@ pub table Rejection | message: Str {
   category          | "the table has no such category"
   merge             | "name two or more of the table's rows, or two or more of its columns"
   unmerged          | "that category isn't merged with another"
+  fixed             | "a zero is always shown, and a small count is always hidden"
+  uninstructed      | "that cell has no instruction"
   missing           | "there's no such table"
   unreleased        | "there's no such release"
   exists            | "a table already has that name"

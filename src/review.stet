@@ -3,7 +3,7 @@ import server/store
 import ./clues
 import ./datasets { Dataset, DimensionId, Record }
 import ./exposure { is_small, positions, smallest_safe_count }
-import ./instructions { Instruction, Withheld }
+import ./instructions { Design, Instruction, Withheld }
 import ./layout { Layout }
 import ./reader { History, Reader, Sum }
 import ./release { patterns_of, Release }
@@ -92,6 +92,8 @@ pub fn Review.new(
 
   review
 }
+
+pub fn Review.design(self) -> Design { Design { layout: @layout, instructions: @instructions } }
 
 // Such a review may hide too little.
 pub fn Review.is_from_older_build(self) -> Bool { not (@allows_for_bounds and @protects_unmerged) }

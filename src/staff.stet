@@ -3,6 +3,7 @@ import cores
 import server/rules
 import ./datasets { Dataset }
 import ./drafts { Draft }
+import ./instructions { Design }
 import ./layout { Layout }
 import ./protocol { Name, StaffRequest }
 import ./rejection { Rejection }
@@ -47,10 +48,11 @@ pub fn run(who: Statistician, request: StaffRequest) -> List<Text> {
 // The work is done outside the change, so that other sessions don't wait for it.
 fn review_table(name: Name) -> Draft {
   saved = database.state()
-  layout = saved.draft(name).layout()
+  Design { layout, instructions } = saved.draft(name).design()
   earlier = saved.releases_from(layout.dataset)
   withheld = saved.withheld_from(layout.dataset)
-  review = cores.compute(() => Review(layout, earlier, [], withheld)) else fail Rejection.busy
+  review =
+    cores.compute(() => Review(layout, earlier, instructions, withheld)) else fail Rejection.busy
   save_review(name, review, earlier)
 }
 

@@ -3,8 +3,8 @@ import server/saved_state
 import server/store
 import ./datasets { Dataset }
 import ./drafts { Draft, Edition, ReviewNumber }
-import ./instructions { Withheld }
-import ./layout { Edit, Layout }
+import ./instructions { Change, Design, Withheld }
+import ./layout { Layout }
 import ./protocol { Name }
 import ./rejection { Rejection }
 import ./release { patterns_of, Release }
@@ -68,7 +68,7 @@ pub State is saved_state.Stored {
         some(:reviewed(review, number)) = draft else return true
         before.reviews_made < Int(number) <= after.reviews_made
           or (was is some(:reviewed(last, last_number))
-            and (last_number, last.layout, last.marks) == (number, review.layout, review.marks))
+            and (last_number, last.design(), last.marks) == (number, review.design(), review.marks))
       })
 
     kept_are_numbered = tx.keeps_rule("a review that differs gets a new number", are_numbered)
@@ -127,7 +127,7 @@ pub fn State.draft(self, name: Name) -> Draft { @drafts.get(name) else fail Reje
 spec fn State.is_shown_as(self, saved: Draft, shown: Draft) -> Bool {
   if saved is :reviewed(review, _)
       and review.releases_seen != @released(review.layout.dataset).size {
-    shown is :editing(layout) and layout == review.layout
+    shown is :editing(design) and design == review.design()
   } else {
     shown == saved
   }
@@ -184,12 +184,12 @@ pub fn State.needs_second_look(self, name: Name, number: ReviewNumber) -> Bool {
 pub fn State.create(edit self, name: Name, layout: Layout) -> Draft {
   if @drafts.has(name) { fail Rejection.exists }
   if @drafts.size() >= max_tables { fail Rejection.full }
-  draft = Draft.editing(layout)
+  draft = Draft.editing(Design { layout })
   @drafts.insert(name, draft)
   draft
 }
 
-pub fn State.change(edit self, name: Name, change: Edit) -> Draft {
+pub fn State.change(edit self, name: Name, change: Change) -> Draft {
   claim if succeeds { @drafts.get(name) is some(:editing(_)) }
 
   draft = @draft(name).edited(change)

@@ -78,10 +78,13 @@ test "a review's number can't be given to another" {
   expect not is_allowed(state => { state.reviews_made -= 1 })
 }
 
-test "a review of a layout that has since been edited isn't recorded" {
+test "a review of a table that has since been edited isn't recorded" {
   var state = State {}
   _ = state.create("travel", travel())
-  _ = state.change("travel", :merge(["car", "bus"]))
+  _ = state.change(
+    "travel",
+    each(Change.reshape(:merge(["car", "bus"])), Change.instruct("Holm", "car", :withhold)),
+  )
   expect state.record_review("travel", reviewed(travel()), []) fails Rejection.changed
 }
 

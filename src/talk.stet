@@ -6,6 +6,7 @@ import server/config
 import server/listener
 import server/saved_state
 import ./datasets
+import ./instructions { Instructed }
 import ./protocol { StaffRequest }
 import ./public
 import ./rejection { Rejection }
@@ -152,6 +153,9 @@ fn work(who: Statistician, request: StaffRequest) -> Reply {
       }
       Unfollowable(cause) => Reply {
         text: "ERR conflict the instruction for {cause.cell_name} can't be followed safely\n",
+      }
+      Instructed(lost) => Reply {
+        text: "ERR instructed the instruction for {lost.cell_name} would be lost; CLEAR it first\n",
       }
       error.Error(failure) => not_saved(failure)
     }

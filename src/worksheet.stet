@@ -1,6 +1,8 @@
-// Shows a draft to a statistician, with its true counts and the reason for each hidden cell.
+// Shows a draft to a statistician, with its true counts, the reason for each hidden cell and its
+// instructions.
 import ./drafts { Draft }
 import ./exposure { Position, positions }
+import ./instructions { Design }
 import ./layout { Layout }
 import ./protocol { Name }
 import ./render
@@ -16,13 +18,14 @@ pub fn stage(draft: Draft) -> Text {
 }
 
 pub fn show(name: Name, draft: Draft) -> List<Text> {
-  heading: List<Text> = ["{name}: {draft.layout().title()} ({stage(draft)})"]
+  Design { layout, instructions } = draft.design()
+  heading: List<Text> = ["{name}: {layout.title()} ({stage(draft)})"]
   body = match draft {
-    :editing(layout) => grid(layout, layout.counts().map(row => row.map(count => "{count}")))
+    :editing(_) => grid(layout, layout.counts().map(row => row.map(count => "{count}")))
     :reviewed(review, _) | :released(review, _, _) => show_review(review)
   }
 
-  heading + body
+  heading + body + instructions.map(given => "{given.kind.name}: {layout.cell_name(given.at)}")
 }
 
 fn grid(layout: Layout, cells: [List<Text>]) -> List<Text> {
