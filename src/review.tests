@@ -256,6 +256,9 @@ test "a review is refused if hiding more can't protect a count that was merged a
   next = clinics("region condition {merges}")
 
   expect Review(next, releases) fails Unprotectable { cell_name: "Skerry/diabetes" }
+  expect Review(next, releases, [
+    instruction(next, each(Kind.all), "Total/Total"),
+  ]) fails Unprotectable { cell_name: "Skerry/diabetes" }
   expect known_as_small(releases + [narrow_review(next, releases).release()]) == ["Skerry/diabetes"]
   expect Review(everyone(), releases) succeeds
 }
@@ -334,6 +337,25 @@ test "a later edition hides more for a withheld count that it doesn't have" {
   expect roughly_known([first.release(), second.release()], names) == []
 }
 
+test "a cell can't be kept if a count that was merged away would then be known as small" {
+  releases = release_all(three_merges()[..2])
+  third = three_merges()[2]
+  counts = third.counts()
+  shown = narrow_review(third, releases).release().cells
+  instructions = positions(counts)
+    .filter(at => shown[at.row][at.column] is some(count) and count > 0)
+    .map(at => Instruction { at, kind: :keep })
+  expect Review(third, releases, instructions) fails Unfollowable {
+    cell_name: "Fernvale+Skerry/asthma",
+  }
+
+  // The cell that a review would hide for that count can be kept, and others are hidden in its
+  // place.
+  kept = Review(third, releases, [instruction(third, :keep, "Dunmere+Holm/arthritis+epilepsy")])
+  expect kept.release().cells[3][3] == 32
+  expect known_as_small(releases + [kept.release()]) == []
+}
+
 fn some_instructions(layout: Layout, edit rng: random.Rng) -> List<Instruction> {
   counts = layout.counts()
   positions(counts)
@@ -349,17 +371,10 @@ test "whatever is instructed and released, instructions are followed and nothing
     layout = coarse_table(edit rng)
     instructions = some_instructions(layout, edit rng)
     review = Review(layout, releases, instructions, withheld) catch e {
-      match e {
-        Unprotectable(refusal) => expect Review(
-          layout,
-          releases,
-          [],
-          withheld,
-        ) fails Unprotectable { cell_name: refusal.cell_name }
-        Unfollowable(cause) => {
-          expect instructions.any(given => layout.cell_name(given.at) == cause.cell_name)
-          expect Review(layout, releases, [], withheld) succeeds
-        }
+      plain = some(Review(layout, releases, [], withheld)) catch _ { none }
+      expect (plain is none) == (e is Unprotectable(_))
+      if e is Unfollowable(cause) {
+        expect instructions.any(given => layout.cell_name(given.at) == cause.cell_name)
       }
 
       continue

@@ -92,20 +92,33 @@ pub spec fn are_marks_of(marks: [List<Mark>], counts: [List<Int>]) -> Bool {
 pub fn choose(
   counts: [List<Int>],
   reader: Reader,
-  sleuth: Sleuth,
+  take sleuth: Sleuth,
   instructions: [Instruction] = [],
 ) -> List<List<Mark>> {
   claim if succeeds { are_marks_of(result, counts) }
-  claim if succeeds { keeps_all_secrets(sleuth.case, result) }
+  claim if succeeds { keeps_all_secrets((old sleuth).case, result) }
+
+  if exposure.find_exposed(counts, reader.unknown_cells()) is some(cell) {
+    fail Exposed { place: :here(cell) }
+  }
+
+  show_known(counts, reader, edit sleuth)
+  protect_small(counts, edit sleuth)
+  sleuth.protect_earlier()
+  sleuth.withhold_earlier()
 
   attempt(counts, instructions, reader, sleuth) catch failure {
-    last = instructions.last() else fail failure
+    if instructions.is_empty() { fail failure }
 
     // A table that's refused even without its instructions gets that refusal.
-    _ = attempt(counts, [], reader, sleuth)
+    plain = attempt(counts, [], reader, sleuth)
+    unmet = instructions.first_where(
+      given => given.kind is :withhold or plain[given.at.row][given.at.column] is not :shown
+    ) else return plain
+
     fail match failure {
       Conflict(conflict) => conflict
-      Exposed(_) => Conflict { at: last.at }
+      Exposed(_) => Conflict { at: unmet.at }  // Another cell could be neither shown nor hidden.
     }
   }
 }
@@ -119,24 +132,14 @@ fn attempt(
   claim if succeeds { are_marks_of(result, counts) }
   claim if succeeds { keeps_all_secrets((old sleuth).case, result) }
 
-  if exposure.find_exposed(counts, reader.unknown_cells()) is some(cell) {
-    fail Exposed { place: :here(cell) }
-  }
-
-  // A zero, or a cell that can be found by subtraction, is never hidden, so the sleuth is shown it.
-  known = positions(counts).filter(at => counts[at.row][at.column] < 1 or reader.knows(at))
-  sleuth.show(known)
-  protect_small(counts, edit sleuth)
   protect_withheld(instructions, edit sleuth)
-  sleuth.protect_earlier()
-  sleuth.withhold_earlier()
   informed = show_kept(counts, instructions, reader, edit sleuth)
   var marks = mark_cells(counts, instructions, informed, edit sleuth)
 
   // This comes last, so that it changes nothing in a table that's safe already.
   sleuth.protect_unmerged() catch exposed {
     sleuth.start_over()
-    sleuth.show(known)
+    show_known(counts, reader, edit sleuth)
     sleuth.protect_unmerged()
     _ = show_kept(counts, instructions, reader, edit sleuth)
 
@@ -213,6 +216,11 @@ fn hide_more(
     sleuth.protect(cell)
     marks[cell.row][cell.column] = :protects_elsewhere
   }
+}
+
+// A zero, or a cell that can be found by subtraction, is never hidden, so the sleuth is shown it.
+fn show_known(counts: [List<Int>], reader: Reader, edit sleuth: Sleuth) {
+  sleuth.show(positions(counts).filter(at => counts[at.row][at.column] < 1 or reader.knows(at)))
 }
 
 fn protect_small(counts: [List<Int>], edit sleuth: Sleuth) {

@@ -6,9 +6,9 @@ import ./puzzle { Cell }
 import ./reader { History, Sum }
 import ./sleuth { Case, Clues }
 
-// Chooses for a reader who has seen no other table. Each cell that isn't a total is one
-// combination.
-fn choose_alone(counts: [List<Int>], instructions: [Instruction] = []) -> List<List<Mark>> {
+// A table that follows no other, and its cells as sums of records. Each cell that isn't a total is
+// one combination.
+fn lone_case(counts: [List<Int>]) -> (Case, List<List<Sum>>) {
   (last_row, last_column) = (counts.size - 1, counts[0].size - 1)
   inner = positions(counts).filter(at => at.row < last_row and at.column < last_column)
   truth = inner.map(at => counts[at.row][at.column])
@@ -22,7 +22,11 @@ fn choose_alone(counts: [List<Int>], instructions: [Instruction] = []) -> List<L
 
   records = all.filter(part => truth[part] > 0)
   sums = cells.map(row => row.map(cell => Sum.of(records.map(part => cell.parts.has(part)))))
-  case = Case { cells, earlier: Clues {}, truth }
+  (Case { cells, earlier: Clues {}, truth }, sums)
+}
+
+fn choose_alone(counts: [List<Int>], instructions: [Instruction] = []) -> List<List<Mark>> {
+  (case, sums) = lone_case(counts)
   choose(counts, Reader(sums, History {}, Set()), Sleuth(case), instructions) catch Exposed(_) {
     panic("a table alone can always be protected")
   }
@@ -115,6 +119,24 @@ test "a conflict names an instruction that's part of it" {
   inner: List<List<Int>> = [[50, 50, 50], [50, 20, 50], [50, 50, 50]]
   instructions = [keep(0, 0), keep(1, 0), withhold(1, 1), keep(1, 2), keep(1, 3), keep(2, 2)]
   expect pattern(inner, instructions) fails Conflict { at: Position { row: 1, column: 3 } }
+}
+
+test "when the effort runs out, a kept cell that would be shown anyway isn't blamed" {
+  counts = with_totals([[50, 50, 50, 50], [50, 50, 50, 50], [50, 50, 50, 50]])
+  (case, sums) = lone_case(counts)
+  reader = Reader(sums, History {}, Set.of([sums[2][3]]))
+  var conflicts = 0
+  for steps in 0..3_000 by 25 {
+    sleuth = Sleuth(case, steps)
+    _ = choose(counts, reader, sleuth) catch _ { continue }
+    expect choose(counts, reader, sleuth, [keep(0, 0)]) succeeds
+    _ = choose(counts, reader, sleuth, [keep(0, 0), withhold(1, 1)]) catch Conflict(conflict) {
+      expect conflict.at == Position { row: 1, column: 1 }
+      conflicts += 1
+    }
+  }
+
+  expect conflicts > 0
 }
 
 // Whether a cell of a lone table could change by this much. It goes by flows, as exposure.stet
