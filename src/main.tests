@@ -230,7 +230,7 @@ test "nothing that the public sees changes until an approval, and old editions s
 }
 
 type Table = one | two
-type Command = new | pick | merge | split | review | approve
+type Command = new | pick | merge | split | keep | withhold | clear | review | approve
 type Work = List<(Command, Table)> where it.size <= 12
 
 // Returns whether the command made a release.
@@ -240,6 +240,9 @@ fn carry_out(command: Command, name: Str) -> Bool {
     :pick => "PICK {name} mode shift"
     :merge => "MERGE {name} bus ferry"
     :split => "SPLIT {name} bus"
+    :keep => "KEEP {name} Holm walk"
+    :withhold => "WITHHOLD {name} Total Total"
+    :clear => "CLEAR {name} Holm walk"
     :review => "REVIEW {name}"
     :approve => "APPROVE {name} {review_number(send("ann", "DRAFT {name}")) else "0"}"
   }
@@ -255,6 +258,7 @@ fn all_public_replies(connection: Str) -> Text {
       for rest in ["", "1", "2", "bus"] { requests.push("{verb} {name} {rest}") }
     }
 
+    for verb in ["KEEP", "WITHHOLD", "CLEAR"] { requests.push("{verb} {name} Holm walk") }
     requests.push("NEW {name} housing region age\nPICK {name} mode shift\nMERGE {name} car bus")
   }
 
@@ -764,6 +768,116 @@ test "an instruction can't undo what an earlier release hid or showed" {
     run_all(["NEW shifts commuting region shift", "WITHHOLD shifts Fernvale Total"])
     expect send("ann", "REVIEW shifts") == conflict("Fernvale/Total")
     expect send("visitor", "DOWNLOAD travel 1") == first
+  })
+}
+
+test "kept cells that would give small counts away are a conflict, which changes nothing" {
+  with_server(() => {
+    make_travel()
+    for row in ["Brightwater", "Dunmere", "Holm+Skerry", "Total"] {
+      run_all(["KEEP travel {row} ferry"])
+    }
+
+    before = send("ann", "DRAFT travel")
+    expect send("ann", "REVIEW travel") == conflict("Total/ferry")
+    expect send("ann", "DRAFT travel") == before
+
+    run_all(["CLEAR travel Total ferry"])
+    sheet = send("ann", "REVIEW travel")
+    expect review_number(sheet) == "1"
+    expect sheet.lines()[2..10].map(line => line.words().list()[5]).join(" ")
+      == "ferry 0 20 [1] 10 [4] 37 (72)"
+  })
+}
+
+test "a withheld cell is marked for statisticians, and is an x like any other to the public" {
+  with_server(() => {
+    run_all(["NEW homes housing region tenure", "WITHHOLD homes Skerry social"])
+    expect send("ann", "REVIEW homes") == """
+      OK 15
+      homes: housing, region by tenure (review 1 awaits approval)
+      region       owned  rented  social  other  Total
+      Ashford        506     329     215     76   1126
+      Brightwater    412     198     135     42    787
+      Caldmoor       124      79      58     21    282
+      Dunmere         98      61      35     12    206
+      Fernvale        45      26      18      6     95
+      Holm            15    (15)     (9)      0     39
+      Skerry          10     (7)     \{5}      0     22
+      Total         1210     715     475    157   2557
+      hidden: 0 [small], 1 \{withheld} and 3 (extra)
+        Holm/rented protects Skerry/social
+        Holm/social protects Skerry/social
+        Skerry/rented protects Skerry/social
+      withhold: Skerry/social
+      """
+    expect publish("homes")
+      .ends_with("\nHolm,15,x,x,0,39\nSkerry,10,x,x,0,22\nTotal,1210,715,475,157,2557")
+
+    // This one hides the same cells, with no instruction or another.
+    run_all([
+      "NEW again housing region tenure",
+      each("DRAFT again", "KEEP again Holm owned", "WITHHOLD again Holm rented"),
+    ])
+    _ = publish("again")
+    for verb in ["SHOW", "DOWNLOAD"] {
+      expect send("visitor", "{verb} again").replace("again", "homes")
+        == send("visitor", "{verb} homes")
+    }
+  })
+}
+
+test "a withheld count stays protected after it's cleared, a restart and another edition" {
+  with_server(() => {
+    run_all(["NEW lungs clinics region condition", "MERGE lungs asthma cancer"])
+    run_all(["WITHHOLD lungs Holm cancer"])
+    _ = publish("lungs")
+    expect send("ann", "SPLIT lungs cancer") == instructed("Holm/asthma+cancer")
+    run_all(["CLEAR lungs Holm asthma+cancer"])
+
+    restart()
+    expect status("later", "SPLIT lungs cancer") == "OK"
+    expect send("later", "REVIEW lungs")
+      .contains("\n  Holm/asthma protects a count that earlier releases don't show")
+    expect send("later", "APPROVE lungs 2") == "OK 1\nreleased lungs edition 2"
+    expect send("later", "DOWNLOAD lungs").contains("\nHolm,x,")
+  })
+}
+
+test "an instruction affects no other table until it's released, and outlasts a void review" {
+  with_server(() => {
+    run_all(["NEW one housing region tenure", "NEW two housing region tenure"])
+    sheet = send("ann", "WITHHOLD one Skerry social")
+    run_all(["REVIEW one"])
+    expect not publish("two").has('x')
+    expect send("ann", "DRAFT one") == sheet
+    expect status("ann", "APPROVE one 1") == "overtaken"
+    expect send("ann", "REVIEW one") == conflict("Skerry/social")
+  })
+}
+
+test "a table that's refused without its instructions gets the same refusal with them" {
+  with_server(() => {
+    run_all(["NEW care clinics region condition", "MERGE care cancer epilepsy"])
+    run_all(["REVIEW care", "APPROVE care 1", "SPLIT care cancer"])
+    refusal = send("ann", "REVIEW care")
+    run_all(["{each("KEEP", "WITHHOLD")} care Ashford asthma"])
+    expect refusal.starts_with("ERR exposed ") and send("ann", "REVIEW care") == refusal
+  })
+}
+
+test "a review that overlaps an instruction neither loses it nor ignores it" {
+  with_server(() => {
+    make_travel()
+    simulate(only: [], () => {
+      _ = tasks.all(
+        () => send("ann", "REVIEW travel"),
+        () => send("bo", "WITHHOLD travel Holm car"),
+      )
+      draft = send("bo", "DRAFT travel")
+      expect draft.ends_with("\nwithhold: Holm+Skerry/car")
+      expect draft.contains("awaits approval") == draft.contains("\{35}")
+    })
   })
 }
 

@@ -326,6 +326,23 @@ test "withholding a cell that's hidden anyway keeps a reader from telling roughl
   expect roughly_known([review.release()], names) == []
 }
 
+test "a withheld 5 could be 10 or more, since a hidden cell isn't 0" {
+  homes = Layout(:housing, "region", "tenure")
+  review = Review(homes, [], [instruction(homes, :withhold, "Skerry/social")])
+  expect roughly_known([review.release()], ["Skerry/social"]) == []
+}
+
+test "a count that's hidden can't be withheld once a release has told roughly what it is" {
+  health = care_with(["Holm Skerry"])
+  instructions = [
+    instruction(health, :keep, "Ashford/heart"),
+    instruction(health, :withhold, "Dunmere/cancer"),
+  ]
+  expect Review(health, release_all([health]), instructions) fails Unfollowable {
+    cell_name: "Dunmere/cancer",
+  }
+}
+
 test "a later edition hides more for a withheld count that it doesn't have" {
   names: List<Text> = ["Holm/asthma+cancer"]
   lungs = care_with(["asthma cancer"])
