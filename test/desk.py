@@ -46,6 +46,16 @@ class Session:
         assert status == "OK", f"{request} gave {status}"
         return lines
 
+    def instruct_all(self, verb, table):
+        """Sends KEEP, WITHHOLD or CLEAR for each of a table's cells that's 5 or more."""
+        (_, *columns), *rows = [line.split() for line in self.run(f"DRAFT {table}")[1:]]
+        for row, *cells in rows:
+            for column, cell in zip(columns, cells):
+                if int(cell.strip("[]{}()")) >= 5:
+                    self.run(f"{verb} {table} {row} {column}")
+            if row == "Total":
+                return
+
 
 def start(max_files=None):
     def limit_files():

@@ -73,5 +73,11 @@ try:
     # With a higher limit it would hide nothing. If this line changes, the search may no
     # longer reach its limit here, so find tables that make it.
     assert "hidden: 0 [small] and 8 (extra)" in review.result(), review.result()
+
+    # A conflict can reach the limit twice, since the table is also tried without its instructions.
+    ann.instruct_all("KEEP", 0)
+    started = time.monotonic()
+    assert ann.status("REVIEW 0") == "conflict"
+    print(f"the conflict took {time.monotonic() - started:.1f} s")
 finally:
     server.kill()

@@ -1,0 +1,2 @@
+
+2647542228 4286 13 2 1936

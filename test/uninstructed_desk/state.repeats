@@ -1,0 +1,1 @@
+áöEq|^!Ÿzù‹ÏïÎýËÄõo®RÑTM‘r9¬lÐ‚_kÀ
