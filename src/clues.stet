@@ -4,7 +4,7 @@ part proofs/clues
 
 import ./datasets { Dataset }
 import ./exposure { Position }
-import ./instructions { Withheld }
+import ./instructions { Instruction, Withheld }
 import ./layout { belongs, Heading, Layout, truth_gives_true_counts, unmerged_layouts }
 import ./puzzle { Cell }
 import ./release { patterns_of, Release }
@@ -24,6 +24,7 @@ pub spec fn describes(case: Case, layout: Layout, earlier: [Pattern]) -> Bool {
 pub fn case_for(layout: Layout, earlier: [Release], withheld: [Withheld] = []) -> Case {
   proved require every release in earlier { release.layout.dataset == layout.dataset }
   claim describes(result, layout, patterns_of(earlier))
+  claim has_withheld_cells(result.withheld, withheld)
 
   truth = layout.dataset.combinations().map(record => Int(record.count))
   var clues = Clues {}
@@ -96,18 +97,40 @@ fn add_small_cells(edit small: Map<Cell, Text>, layout: Layout) {
   counts = layout.counts()
   places = exposure.positions(counts).filter(at => exposure.is_small(counts[at.row][at.column]))
   add_cells(edit small, layout, places)
+
+  prove every r, row in layout.rows.all_headings() {
+    every c, column in layout.columns.all_headings() {
+      if 1 <= counts[r][c] <= 4 {
+        any cell, _ in small { stands_for(cell, layout, row, column) }
+      }
+    }
+  } by {
+    prove places.has(Position { row: r, column: c })
+  }
 }
 
 fn withheld_cells(all: [Withheld]) -> Map<Cell, Text> {
+  claim has_withheld_cells(result, all)
+
   var named = Map<Cell, Text>()
-  for withheld in all { add_cells(edit named, withheld.layout, withheld.cells) }
+  for index, withheld in all {
+    invariant every done in all[..index] { has_cells(named, done.layout, done.cells) }
+
+    add_cells(edit named, withheld.layout, withheld.cells)
+  }
 
   named
 }
 
 fn add_cells(edit named: Map<Cell, Text>, layout: Layout, places: [Position]) {
+  claim has_cells(named, layout, places) and every cell, _ in old named { named.has(cell) }
+
   cells = cells_of(layout)
-  for at in places {
+  for index, at in places {
+    invariant every done in places[..index] {
+      done.item_of(cells) is some(cell) and named.has(cell)
+    }
+
     _ = named.get_or_insert_by(cells[at.row][at.column], () => layout.cell_name(at))
   }
 }

@@ -3,6 +3,7 @@ import server/store
 import ./exposure { Position, smallest_safe_count }
 import ./layout { Edit, Layout }
 import ./rejection { Rejection }
+import ./secrecy { Pattern }
 
 pub type Kind = keep | withhold
 
@@ -15,6 +16,13 @@ pub data Design { layout: Layout, instructions: List<Instruction> = [] }
 pub Design is store.Row {
   version = 2
   fn upgrade(take old: Layout) -> Design { Design { layout: old } }
+}
+
+// The table shows every cell that's kept, and hides every cell that's withheld.
+pub spec fn Design.is_followed_by(self, table: Pattern) -> Bool {
+  table.layout == @layout and every given in @instructions {
+    table.hides(given.at.row, given.at.column) == (given.kind is :withhold)
+  }
 }
 
 pub type Change =
@@ -66,3 +74,7 @@ fn in_order(instructions: [Instruction]) -> List<Instruction> {
 pub data Withheld { layout: Layout, cells: List<Position> }
 
 pub Withheld is store.Row
+
+pub spec fn Withheld.is_protected_in(self, tables: [Pattern]) -> Bool {
+  every at in @cells { secrecy.is_withheld_in(@layout, at, tables) }
+}

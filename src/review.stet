@@ -52,6 +52,8 @@ pub fn Review.new(
   claim if succeeds { result.is_safe_after(earlier) }
   claim if succeeds and result.release() returns released { released.pattern() == result.pattern() }
 
+  claim if succeeds { result.obeys_after(earlier, withheld) }
+
   // It shows no small count and hides no cell alone in its line, so those checks never stop a
   // release.
   claim if succeeds
@@ -85,6 +87,23 @@ pub fn Review.new(
   }
 
   proof clues.marks_are_safe(case, review.marks, review.pattern(), patterns_of(earlier))
+  spec after = patterns_of(earlier) + [review.pattern()]
+  proof clues.new_cells_are_withheld(
+    case,
+    review.marks,
+    layout,
+    instructions,
+    patterns_of(earlier),
+    after,
+  )
+  proof clues.old_cells_stay_withheld(
+    case,
+    review.marks,
+    layout.dataset,
+    withheld,
+    patterns_of(earlier),
+    after,
+  )
   prove if layout.is_well_grouped() { release.is_releasable(review.pattern()) } by {
     secrecy.protected_cells_are_not_alone(review.pattern(), patterns_of(earlier))
     release.pattern_keeps_rules(review.pattern())
@@ -106,6 +125,19 @@ pub spec fn Review.is_safe_after(self, earlier: [Release]) -> Bool {
   @releases_seen == earlier.size
     and @marks_every_cell()
     and @pattern().is_safe_after(patterns_of(earlier))
+}
+
+// It shows each kept cell, and hides each withheld one. Nobody can tell roughly what one of those
+// is, or one that the earlier releases withheld.
+pub spec fn Review.obeys_after(self, earlier: [Release], withheld: [Withheld]) -> Bool {
+  after = patterns_of(earlier) + [@pattern()]
+  @design().is_followed_by(@pattern())
+    and (every given in @instructions {
+      given.kind is :keep or secrecy.is_withheld_in(@layout, given.at, after)
+    })
+    and every cells in withheld {
+      if cells.is_protected_in(patterns_of(earlier)) { cells.is_protected_in(after) }
+    }
 }
 
 spec fn Review.marks_every_cell(self) -> Bool {

@@ -6,6 +6,7 @@
 part proofs/secrecy
 
 import ./datasets { Dataset }
+import ./exposure { Position }
 import ./layout { Heading, Layout, totals_add_up, truth_gives_true_counts }
 
 // What a reader mustn't find out about a cell. Only a withheld cell's rough value is secret.
@@ -169,6 +170,13 @@ pub proof fn hidden_counts_could_be_large(pattern: Pattern, tables: [Pattern]) {
       }
     }
   }
+}
+
+// With all these tables, the count at this place could be 5 or more away from the truth.
+pub spec fn is_withheld_in(layout: Layout, at: Position, tables: [Pattern]) -> Bool {
+  layout.rows.all_headings().get(at.row) is some(row)
+    and layout.columns.all_headings().get(at.column) is some(column)
+    and is_secret(:rough_value, layout, row, column, tables)
 }
 
 // Each hidden cell has another in its row, and another in its column.

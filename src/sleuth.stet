@@ -85,6 +85,12 @@ fn doubts_about(place: Place, cell: Cell, truth: [Int]) -> List<Doubt> {
 const withheld_margin = 5
 
 fn rough_doubt(place: Place, cell: Cell, truth: [Int]) -> Doubt {
+  claim result.cell == cell and result.secret is :rough_value and cell.is_in(truth)
+  claim every counts: List<Int> {
+    result.has_example(counts)
+      == Secret.rough_value.is_kept(cell.exact_count(truth), cell.exact_count(counts))
+  }
+
   count = cell.count(truth)
   limits: List<Limit> = [:at_least(count + withheld_margin), :at_most(count - withheld_margin)]
   Doubt { place, cell, secret: :rough_value, limits }
@@ -288,6 +294,16 @@ pub spec fn Sleuth.protects(self, at: Position) -> Bool {
   at.item_of(@case.cells) is some(cell) and has_all_doubts(@doubts, cell, @case.truth)
 }
 
+pub spec fn Sleuth.withholds(self, at: Position) -> Bool {
+  @protects(at) and at.item_of(@case.cells) is some(cell) and @keeps(cell, :rough_value)
+}
+
+pub spec fn Sleuth.withholds_earlier(self) -> Bool {
+  every cell, _ in @case.withheld {
+    @keeps(cell, :rough_value) or @case.is_given_away(cell, :rough_value)
+  }
+}
+
 pub spec fn Sleuth.protects_earlier(self) -> Bool {
   every cell, _ in @case.earlier.hidden { @protects_what_is_left(cell) }
 }
@@ -325,11 +341,18 @@ pub fn Sleuth.protect(edit self, at: Position) {
   claim if succeeds { @protects(at) }
 
   doubts = doubts_about(:here(at), @case.cells[at.row][at.column], @case.truth)
-  for doubt in doubts { @add_doubt(doubt) }
+  for index, doubt in doubts {
+    invariant every done in doubts[..index] { @keeps(done.cell, done.secret) }
+
+    @add_doubt(doubt)
+  }
 }
 
 // Does that, and also keeps them from telling roughly what the cell is.
 pub fn Sleuth.withhold(edit self, at: Position) {
+  claim @continues(old self) and identical(@seen, old @seen)
+  claim if succeeds { @withholds(at) }
+
   @add_doubt(rough_doubt(:here(at), @case.cells[at.row][at.column], @case.truth))
   @protect(at)
 }
@@ -358,6 +381,9 @@ pub fn Sleuth.protect_earlier(edit self) {
 
 // Keeps them from telling roughly what any count is that an earlier release withheld.
 pub fn Sleuth.withhold_earlier(edit self) {
+  claim @continues(old self) and identical(@seen, old @seen)
+  claim if succeeds { @withholds_earlier() }
+
   for entry in @case.withheld.entry_list() {
     @settle(rough_doubt(:earlier(entry.value), entry.key, @case.truth))
   }

@@ -75,6 +75,24 @@ pub spec fn keeps_all_secrets(case: Case, marks: [List<Mark>]) -> Bool {
     }
 }
 
+// Each kept cell is shown. Each withheld one is hidden, and keeps the secret of its rough value. So
+// do those that earlier releases withheld, if they had until now.
+pub spec fn follows(case: Case, marks: [List<Mark>], instructions: [Instruction]) -> Bool {
+  (every given in instructions {
+    if given.kind is :keep {
+      given.at.item_of(marks) is none | some(:shown)
+    } else {
+      given.at.item_of(marks) is some(mark)
+        and mark is not :shown
+        and given.at.item_of(case.cells) is some(cell)
+        and keeps_secret(case, marks, cell, :rough_value)
+    }
+  })
+    and every cell, _ in case.withheld {
+      keeps_secret(case, marks, cell, :rough_value) or case.is_given_away(cell, :rough_value)
+    }
+}
+
 // Each count has a mark. Every small one is hidden, and every zero is shown.
 pub spec fn are_marks_of(marks: [List<Mark>], counts: [List<Int>]) -> Bool {
   marks.size == counts.size and every r, row in counts {
@@ -97,6 +115,7 @@ pub fn choose(
 ) -> List<List<Mark>> {
   claim if succeeds { are_marks_of(result, counts) }
   claim if succeeds { keeps_all_secrets((old sleuth).case, result) }
+  claim if succeeds { follows((old sleuth).case, result, instructions) }
 
   if exposure.find_exposed(counts, reader.unknown_cells()) is some(cell) {
     fail Exposed { place: :here(cell) }
@@ -129,8 +148,11 @@ fn attempt(
   reader: Reader,
   take sleuth: Sleuth,
 ) -> List<List<Mark>> {
+  proved require has_seen_zeros(sleuth, counts) and protects_small(sleuth, counts)
+  proved require sleuth.protects_earlier() and sleuth.withholds_earlier()
   claim if succeeds { are_marks_of(result, counts) }
   claim if succeeds { keeps_all_secrets((old sleuth).case, result) }
+  claim if succeeds { follows((old sleuth).case, result, instructions) }
 
   protect_withheld(instructions, edit sleuth)
   informed = show_kept(counts, instructions, reader, edit sleuth)
@@ -148,6 +170,7 @@ fn attempt(
   }
 
   proof settled_marks_keep_secrets(sleuth, marks)
+  proof settled_marks_follow(sleuth, marks, instructions)
   marks
 }
 
@@ -157,12 +180,10 @@ fn mark_cells(
   take reader: Reader,
   edit sleuth: Sleuth,
 ) -> List<List<Mark>> {
-  proved require has_seen_zeros(sleuth, counts)
-  proved require every at: Position {
-    if at.item_of(counts) is some(count) and 1 <= count <= 4 { sleuth.protects(at) }
-  }
-
-  claim sleuth.continues(old sleuth)
+  proved require has_seen_zeros(sleuth, counts) and protects_small(sleuth, counts)
+  proved require withholds_all(sleuth, instructions)
+  claim every given in instructions { given.kind is :keep or given.at.item_of(counts) is not none }
+  claim sleuth.continues(old sleuth) and every at in (old sleuth).seen { sleuth.seen.has(at) }
   claim if succeeds {
     are_marks_of(result, counts) and are_settled(sleuth, result, [])
   }
@@ -202,7 +223,7 @@ fn hide_more(
     if at.item_of(marks) is some(mark) and mark is not :shown { sleuth.protects(at) }
   }
 
-  claim sleuth.continues(old sleuth)
+  claim sleuth.continues(old sleuth) and every at in (old sleuth).seen { sleuth.seen.has(at) }
   claim if succeeds {
     are_marks_of(marks, counts) and are_settled(sleuth, marks, [])
   }
@@ -220,14 +241,15 @@ fn hide_more(
 
 // A zero, or a cell that can be found by subtraction, is never hidden, so the sleuth is shown it.
 fn show_known(counts: [List<Int>], reader: Reader, edit sleuth: Sleuth) {
+  claim sleuth.continues(old sleuth)
+  claim if succeeds { has_seen_zeros(sleuth, counts) }
+
   sleuth.show(positions(counts).filter(at => counts[at.row][at.column] < 1 or reader.knows(at)))
 }
 
 fn protect_small(counts: [List<Int>], edit sleuth: Sleuth) {
   claim sleuth.continues(old sleuth) and identical(sleuth.seen, (old sleuth).seen)
-  claim every at: Position {
-    if succeeds and at.item_of(counts) is some(count) and 1 <= count <= 4 { sleuth.protects(at) }
-  }
+  claim if succeeds { protects_small(sleuth, counts) }
 
   small = positions(counts).filter(at => is_small(counts[at.row][at.column]))
   for index, cell in small {
@@ -238,7 +260,12 @@ fn protect_small(counts: [List<Int>], edit sleuth: Sleuth) {
 }
 
 fn protect_withheld(instructions: [Instruction], edit sleuth: Sleuth) {
-  for instruction in instructions {
+  claim sleuth.continues(old sleuth) and identical(sleuth.seen, (old sleuth).seen)
+  claim if succeeds { withholds_all(sleuth, instructions) }
+
+  for index, instruction in instructions {
+    invariant withholds_all(sleuth, instructions[..index])
+
     if instruction.kind is not :withhold { continue }
     sleuth.withhold(instruction.at) catch _ { fail Conflict { at: instruction.at } }
   }
@@ -251,7 +278,16 @@ fn show_kept(
   take reader: Reader,
   edit sleuth: Sleuth,
 ) -> Reader {
-  for instruction in instructions {
+  require every given in instructions {
+    given.at.row < counts.size and given.at.column < counts[given.at.row].size
+  }
+
+  claim sleuth.continues(old sleuth) and every at in (old sleuth).seen { sleuth.seen.has(at) }
+  claim if succeeds { has_seen_kept(sleuth, instructions) }
+
+  for index, instruction in instructions {
+    invariant has_seen_kept(sleuth, instructions[..index])
+
     at = instruction.at
     if instruction.kind is not :keep or sleuth.seen.has(at) { continue }
     if show_if_safe(counts, at, edit reader, edit sleuth) is not :shown { fail Conflict { at } }

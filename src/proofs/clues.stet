@@ -226,6 +226,7 @@ pub proof fn marks_are_safe(case: Case, marks: List<List<Mark>>, new: Pattern, e
   }
 
   claim new.is_safe_after(earlier)
+  claim are_guesses_of(case, marks, new.layout.dataset, earlier, earlier + [new])
 
   layout = new.layout
   after = earlier + [new]
@@ -252,7 +253,9 @@ pub proof fn marks_are_safe(case: Case, marks: List<List<Mark>>, new: Pattern, e
   prove every r, row in layout.rows.all_headings() {
     every c, column in layout.columns.all_headings() {
       every secret: Secret {
-        if new.hides(r, c) and (secret is :value or 1 <= layout.true_count(row, column) <= 4) {
+        if new.hides(r, c)
+            and (secret is :value
+              or (secret is :smallness and 1 <= layout.true_count(row, column) <= 4)) {
           is_secret(secret, layout, row, column, after)
         }
       }
@@ -317,6 +320,7 @@ proof fn earlier_secrets_are_kept(
       every secret: Secret {
         every cell, _ in case.earlier.hidden {
           if stands_for(cell, layout, row, column)
+              and secret is not :rough_value
               and is_secret(secret, layout, row, column, before) {
             is_secret(secret, layout, row, column, after)
           }
@@ -378,5 +382,100 @@ proof fn small_counts_are_kept(
 
   prove every layout: Layout {
     if layout.dataset == dataset and layout.is_unmerged() { has_small_cells(case.small, layout) }
+  }
+}
+
+// ## Withheld cells
+
+spec fn has_cells(named: Map<Cell, Text>, layout: Layout, places: [Position]) -> Bool {
+  every at in places {
+    layout.rows.all_headings().get(at.row) is some(row)
+      and layout.columns.all_headings().get(at.column) is some(column)
+      and any cell, _ in named { stands_for(cell, layout, row, column) }
+  }
+}
+
+pub spec fn has_withheld_cells(named: Map<Cell, Text>, all: [Withheld]) -> Bool {
+  opaque
+
+  every withheld in all { has_cells(named, withheld.layout, withheld.cells) }
+}
+
+// The case has just the guesses that are plausible before, and the marks leave only ones that still
+// are after.
+pub spec fn are_guesses_of(
+  case: Case,
+  marks: [List<Mark>],
+  dataset: Dataset,
+  before: [Pattern],
+  after: [Pattern],
+) -> Bool {
+  opaque
+
+  dataset.has_counts(case.truth) and every guess: List<Int> {
+    case.fits_before(guess) == is_plausible(guess, dataset, before)
+      and if suppression.fits_marked(case, marks, guess) { is_plausible(guess, dataset, after) }
+  }
+}
+
+pub proof fn new_cells_are_withheld(
+  case: Case,
+  marks: [List<Mark>],
+  layout: Layout,
+  instructions: [Instruction],
+  before: [Pattern],
+  after: [Pattern],
+) {
+  require are_cells_of(case.cells, layout), suppression.follows(case, marks, instructions)
+  require are_guesses_of(case, marks, layout.dataset, before, after)
+
+  claim every given in instructions {
+    if given.kind is :withhold { secrecy.is_withheld_in(layout, given.at, after) }
+  } by {
+    kept_is_secret(
+      case,
+      marks,
+      case.cells[given.at.row][given.at.column],
+      :rough_value,
+      layout,
+      layout.rows.all_headings()[given.at.row],
+      layout.columns.all_headings()[given.at.column],
+      after,
+    )
+  }
+}
+
+pub proof fn old_cells_stay_withheld(
+  case: Case,
+  marks: [List<Mark>],
+  dataset: Dataset,
+  all: [Withheld],
+  before: [Pattern],
+  after: [Pattern],
+) {
+  require has_withheld_cells(case.withheld, all), suppression.follows(case, marks, [])
+  require every withheld in all { withheld.layout.dataset == dataset }
+  require are_guesses_of(case, marks, dataset, before, after)
+
+  claim every withheld in all {
+    if withheld.is_protected_in(before) { withheld.is_protected_in(after) }
+  }
+
+  prove every layout: Layout {
+    every row: Heading {
+      every column: Heading {
+        every cell, _ in case.withheld {
+          if layout.dataset == dataset
+              and stands_for(cell, layout, row, column)
+              and is_secret(:rough_value, layout, row, column, before) {
+            is_secret(:rough_value, layout, row, column, after)
+          }
+        }
+      }
+    }
+  } by {
+    truth_gives_true_counts(layout, case.truth)
+    prove not case.is_given_away(cell, :rough_value)
+    kept_is_secret(case, marks, cell, :rough_value, layout, row, column, after)
   }
 }

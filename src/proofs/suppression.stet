@@ -19,9 +19,54 @@ spec fn has_seen_zeros(sleuth: Sleuth, counts: [List<Int>]) -> Bool {
   }
 }
 
+spec fn protects_small(sleuth: Sleuth, counts: [List<Int>]) -> Bool {
+  every at: Position {
+    if at.item_of(counts) is some(count) and 1 <= count <= 4 { sleuth.protects(at) }
+  }
+}
+
+spec fn withholds_all(sleuth: Sleuth, instructions: [Instruction]) -> Bool {
+  every given in instructions { given.kind is :keep or sleuth.withholds(given.at) }
+}
+
+spec fn has_seen_kept(sleuth: Sleuth, instructions: [Instruction]) -> Bool {
+  every given in instructions { given.kind is :withhold or sleuth.seen.has(given.at) }
+}
+
 proof fn settled_marks_keep_secrets(sleuth: Sleuth, marks: [List<Mark>]) {
   require are_settled(sleuth, marks, []), sleuth.protects_earlier(), sleuth.protects_unmerged()
   claim keeps_all_secrets(sleuth.case, marks)
+
+  doubts_are_secrets(sleuth, marks)
+}
+
+proof fn settled_marks_follow(sleuth: Sleuth, marks: [List<Mark>], instructions: [Instruction]) {
+  require are_settled(sleuth, marks, []), sleuth.withholds_earlier()
+  require withholds_all(sleuth, instructions), has_seen_kept(sleuth, instructions)
+  require every given in instructions { given.kind is :keep or given.at.item_of(marks) is not none }
+  claim follows(sleuth.case, marks, instructions)
+
+  doubts_are_secrets(sleuth, marks)
+  prove every at: Position { not (sleuth.protects(at) and sleuth.seen.has(at)) } by {
+    seen_is_not_in_doubt(sleuth, at)
+  }
+}
+
+proof fn seen_is_not_in_doubt(sleuth: Sleuth, at: Position) {
+  claim not (sleuth.protects(at) and sleuth.seen.has(at))
+
+  if sleuth.protects(at) and at.item_of(sleuth.case.cells) is some(cell) {
+    has_evidence(sleuth, cell, :value)
+  }
+}
+
+proof fn doubts_are_secrets(sleuth: Sleuth, marks: [List<Mark>]) {
+  require are_settled(sleuth, marks, [])
+  claim every cell: Cell {
+    every secret: secrecy.Secret {
+      if sleuth.keeps(cell, secret) { keeps_secret(sleuth.case, marks, cell, secret) }
+    }
+  }
 
   prove every counts: List<Int> {
     if sleuth.case.fits_after(sleuth.seen, counts) { fits_marked(sleuth.case, marks, counts) }
