@@ -34,6 +34,8 @@ pub fn Draft.edited(self, change: Change) -> Draft {
 // A review that finds the same as the last one keeps its number, so that a second look doesn't get
 // in the way of someone else's approval.
 pub fn Draft.with_review(self, review: Review, next_number: ReviewNumber) -> Draft {
+  claim if succeeds { result.design() == @design() }
+
   if self is :released(_, _, _) { fail Rejection.released }
   if review.design() != @design() { fail Rejection.changed }
   if self is :reviewed(last, number)

@@ -31,11 +31,44 @@ pub type Change =
   | clear(row: Text, column: Text)
 
 pub fn Design.edited(self, change: Change) -> Design {
+  // No instruction is lost, changed or added unasked.
+  claim if succeeds {
+    match change {
+      :reshape(how) => @layout.edited(how) returns reshaped
+        and result.layout == reshaped
+        and result.has_all_of(self)
+        and result.instructions.size == @instructions.size
+      :instruct(row, column, kind) =>
+        @layout.cell_named(row, column) returns at and result.differs_at(self, at, kind)
+      :clear(row, column) =>
+        @layout.cell_named(row, column) returns at and result.differs_at(self, at, none)
+    }
+  }
+
   match change {
     :reshape(how) => @with_layout(@layout.edited(how))
     :instruct(row, column, kind) =>
       @with_instruction(Instruction { at: @layout.cell_named(row, column), kind })
     :clear(row, column) => @without_instruction(@layout.cell_named(row, column))
+  }
+}
+
+// It has each of the other's instructions, on a cell that has the same two labels.
+spec fn Design.has_all_of(self, other: Design) -> Bool {
+  every given in other.instructions {
+    other.layout.rows.all_headings().get(given.at.row) is some(row)
+      and other.layout.columns.all_headings().get(given.at.column) is some(column)
+      and any moved in @instructions {
+        moved.kind == given.kind and @layout.is_under(moved.at, row, column)
+      }
+  }
+}
+
+// It's the same as the other, except that one cell has just this instruction, or none.
+spec fn Design.differs_at(self, other: Design, at: Position, kind: Kind?) -> Bool {
+  @layout == other.layout and every given: Instruction {
+    @instructions.has(given)
+      == if given.at == at { kind == given.kind } else { other.instructions.has(given) }
   }
 }
 
@@ -55,9 +88,22 @@ pub data Instructed { cell_name: Text }
 
 // Moves each instruction to the cell of the new layout that has the same two labels.
 fn Design.with_layout(self, new: Layout) -> Design {
+  claim if succeeds {
+    result.layout == new
+      and result.has_all_of(self)
+      and result.instructions.size == @instructions.size
+  }
+
   (rows, columns) = (@layout.rows.headings(), @layout.columns.headings())
   var moved = List<Instruction>()
-  for given in @instructions {
+  for index, given in @instructions {
+    invariant moved.size == index and every done, was in @instructions[..index] {
+      was.at.row < rows.size
+        and was.at.column < columns.size
+        and moved[done].kind == was.kind
+        and new.is_under(moved[done].at, rows[was.at.row], columns[was.at.column])
+    }
+
     at = new.cell_under(rows[given.at.row], columns[given.at.column])
       else fail Instructed { cell_name: @layout.cell_name(given.at) }
     moved.push(Instruction { ..given, at })

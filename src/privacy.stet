@@ -1,6 +1,7 @@
-// Proves that the public's replies, refusals included, don't depend on drafts, on reviews or on the
-// reasons for hiding cells. Nothing calls this code. It says nothing of how long a reply takes.
-import ./instructions { Change }
+// Proves that the public's replies, refusals included, don't depend on drafts, instructions,
+// reviews or the reasons for hiding cells. Nothing calls this code. It says nothing of how long a
+// reply takes.
+import ./instructions { Change, Withheld }
 import ./layout { Layout }
 import ./protocol { Name }
 import ./release { Release }
@@ -16,7 +17,10 @@ pub proof fn only_releases_matter(one: State, other: State, line: [u8]) {
 }
 
 // Every change that a statistician can make, other than an approval.
-pub type Drafting = create(Layout) | change(Change) | review(Review, earlier: List<Release>)
+pub type Drafting =
+  | create(Layout)
+  | change(Change)
+  | review(Review, earlier: List<Release>, withheld: List<Withheld>)
 
 // None of those changes the public's reply to any line, whether it succeeds or is refused.
 pub fn drafting_is_unseen(edit state: State, name: Name, drafting: Drafting, line: [u8]) -> Bool
@@ -28,7 +32,7 @@ pub fn drafting_is_unseen(edit state: State, name: Name, drafting: Drafting, lin
     _ = match drafting {
       :create(layout) => state.create(name, layout)
       :change(change) => state.change(name, change)
-      :review(review, earlier) => state.record_review(name, review, earlier)
+      :review(review, earlier, withheld) => state.record_review(name, review, earlier, withheld)
     }
   } catch _ {}
 

@@ -2,7 +2,7 @@
 import server/store
 import ./clues
 import ./datasets { Dataset, DimensionId, Record }
-import ./exposure { is_small, positions, smallest_safe_count }
+import ./exposure { Position, is_small, positions, smallest_safe_count }
 import ./instructions { Design, Instruction, Withheld }
 import ./layout { Layout }
 import ./reader { History, Reader, Sum }
@@ -44,7 +44,9 @@ pub fn Review.new(
   require every release in earlier { release.layout.dataset == layout.dataset }
   require every cells in withheld { cells.layout.dataset == layout.dataset }
   claim if succeeds {
-    result.layout == layout and result.releases_seen == earlier.size
+    result.layout == layout
+      and result.instructions == instructions
+      and result.releases_seen == earlier.size
   }
 
   // Nobody can work out a count that it hides, or tell that one is small, and it gives away no such
@@ -152,8 +154,18 @@ pub fn Review.release(self) -> Release {
   Release(@layout, @is_hidden())
 }
 
+// These are all the cells that it withholds, and no others.
+pub spec fn Review.withholds_just(self, saved: Withheld?) -> Bool {
+  (if saved is some(withheld) { withheld.layout == @layout }) and every at: Position {
+    (saved is some(withheld) and withheld.cells.has(at))
+      == @instructions.has(Instruction { at, kind: :withhold })
+  }
+}
+
 // What later reviews have to go on withholding if this one is approved.
 pub fn Review.withheld(self) -> Withheld? {
+  claim @withholds_just(result)
+
   cells = @instructions.filter(given => given.kind is :withhold).map(given => given.at)
   if cells.is_empty() { none } else { Withheld { layout: @layout, cells } }
 }

@@ -3,7 +3,7 @@ import cores
 import server/rules
 import ./datasets { Dataset }
 import ./drafts { Draft }
-import ./instructions { Design }
+import ./instructions { Design, Withheld }
 import ./layout { Layout }
 import ./protocol { Name, StaffRequest }
 import ./rejection { Rejection }
@@ -53,13 +53,21 @@ fn review_table(name: Name) -> Draft {
   withheld = saved.withheld_from(layout.dataset)
   review =
     cores.compute(() => Review(layout, earlier, instructions, withheld)) else fail Rejection.busy
-  save_review(name, review, earlier)
+  save_review(name, review, earlier, withheld)
 }
 
-fn save_review(name: Name, review: Review, earlier: List<Release>) -> Draft {
-  proved require review.is_safe_after(earlier)
+fn save_review(
+  name: Name,
+  review: Review,
+  earlier: List<Release>,
+  withheld: List<Withheld>,
+) -> Draft {
+  proved require review.is_safe_after(earlier) and review.obeys_after(earlier, withheld)
 
-  database.change(rules.no_caller(), (state, _) => state.record_review(name, review, earlier))
+  database.change(
+    rules.no_caller(),
+    (state, _) => state.record_review(name, review, earlier, withheld),
+  )
 }
 
 fn describe(dataset: Dataset) -> List<Text> {

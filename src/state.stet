@@ -1,4 +1,6 @@
 // The stored data, and the rules that every change to it has to follow.
+part proofs/state
+
 import server/saved_state
 import server/store
 import ./datasets { Dataset }
@@ -9,6 +11,7 @@ import ./protocol { Name }
 import ./rejection { Rejection }
 import ./release { patterns_of, Release }
 import ./review { Review }
+import ./secrecy { Pattern }
 
 const max_tables = 1_000
 const max_releases = 1_000
@@ -92,6 +95,15 @@ pub State is saved_state.Stored {
           and before.releases.get(key) is none
           and after.releases.get(key) is some(release) {
         release.pattern().is_safe_after(patterns_of(before.released(release.layout.dataset)))
+          and before.drafts.get(key.0) is some(draft)
+          and draft.design().is_followed_by(release.pattern())
+      }
+    }
+
+    // A withheld count stays protected for good.
+    proved require every key: (Name, Edition) {
+      if (every name: Name { before.is_safe_to_approve(name) }) and before.protects_withheld(key) {
+        after.protects_withheld(key)
       }
     }
   }
@@ -101,24 +113,40 @@ spec fn State.is_well_grouped(self, name: Name) -> Bool {
   if @drafts.get(name) is some(draft) { draft.layout().is_well_grouped() }
 }
 
-// The dataset has more releases than it had, or else just the same ones.
+// The dataset has more releases than it had, or else just the same ones, which withheld the same.
 spec fn State.follows(self, earlier: State, dataset: Dataset) -> Bool {
   @released(dataset).size > earlier.released(dataset).size
-    or @released(dataset) == earlier.released(dataset)
+    or (@released(dataset) == earlier.released(dataset)
+      and @withheld_in(dataset) == earlier.withheld_in(dataset))
 }
 
 // A waiting review is safe after the releases that there are now, or else it's been overtaken.
 spec fn State.is_safe_to_approve(self, name: Name) -> Bool {
   if @drafts.get(name) is some(:reviewed(review, _)) and not review.is_from_older_build() {
     earlier = @released(review.layout.dataset)
-    review.is_safe_after(earlier) or review.releases_seen < earlier.size
+    (review.is_safe_after(earlier)
+        and review.obeys_after(earlier, @withheld_in(review.layout.dataset)))
+      or review.releases_seen < earlier.size
   }
 }
 
-pub proof fn an_empty_desk_is_safe(name: Name) { claim State {}.is_safe_to_approve(name) }
+// With all of its dataset's releases, each count that this one withheld could be 5 or more away.
+spec fn State.protects_withheld(self, key: (Name, Edition)) -> Bool {
+  if @withheld.get(key) is some(withheld) {
+    withheld.is_protected_in(patterns_of(@released(withheld.layout.dataset)))
+  }
+}
+
+pub proof fn an_empty_desk_is_safe(name: Name, edition: Edition) {
+  claim State {}.is_safe_to_approve(name) and State {}.protects_withheld((name, edition))
+}
 
 spec fn State.released(self, dataset: Dataset) -> [Release] {
   @releases.entries().map(entry => entry.1).filter(release => release.layout.dataset == dataset)
+}
+
+spec fn State.withheld_in(self, dataset: Dataset) -> [Withheld] {
+  @withheld.entries().map(entry => entry.1).filter(withheld => withheld.layout.dataset == dataset)
 }
 
 pub fn State.draft(self, name: Name) -> Draft { @drafts.get(name) else fail Rejection.missing }
@@ -165,6 +193,8 @@ pub fn State.releases_from(self, dataset: Dataset) -> List<Release> {
 }
 
 pub fn State.withheld_from(self, dataset: Dataset) -> List<Withheld> {
+  claim result == @withheld_in(dataset)
+
   @withheld.all().values().filter(withheld => withheld.layout.dataset == dataset)
 }
 
@@ -197,11 +227,21 @@ pub fn State.change(edit self, name: Name, change: Change) -> Draft {
   draft
 }
 
-// `earlier` is the releases that the review was given.
-pub fn State.record_review(edit self, name: Name, review: Review, earlier: [Release]) -> Draft {
+// `earlier` and `withheld` are what the review was given.
+pub fn State.record_review(
+  edit self,
+  name: Name,
+  review: Review,
+  earlier: [Release],
+  withheld: [Withheld] = [],
+) -> Draft {
   next_number = ReviewNumber(@reviews_made + 1)
   draft = @draft(name).with_review(review, next_number)
-  if @releases_from(review.layout.dataset) != earlier { fail Rejection.overtaken }
+  dataset = review.layout.dataset
+  if @releases_from(dataset) != earlier or @withheld_from(dataset) != withheld {
+    fail Rejection.overtaken
+  }
+
   if draft is :reviewed(_, number) and number == next_number { @reviews_made += 1 }
   @drafts.put(name, draft)
   draft
@@ -215,14 +255,56 @@ pub fn State.approve(edit self, name: Name, number: ReviewNumber, approver: Str)
   }
 
   claim every dataset: Dataset { @follows(old self, dataset) }
+  claim every key: (Name, Edition) {
+    if (old self).is_safe_to_approve(name) and (old self).protects_withheld(key) {
+      @protects_withheld(key)
+    }
+  }
 
   review = @draft(name).review_to_approve(number)
   if not @is_up_to_date(review) { fail Rejection.overtaken }
   if review.is_from_older_build() { fail Rejection.unreviewed }
   if @releases.size() >= max_releases { fail Rejection.full }
   edition = Edition(@releases.count_under(name) + 1)
-  @releases.insert((name, edition), review.release())
-  if review.withheld() is some(withheld) { @withheld.insert((name, edition), withheld) }
+  withheld = review.withheld()
+  @add_release((name, edition), review.release(), withheld)
+  prove every key: (Name, Edition) {
+    if (old self).is_safe_to_approve(name) and (old self).protects_withheld(key) {
+      @protects_withheld(key)
+    }
+  } by {
+    withheld_stays_protected(old self, self, review, withheld, key)
+  }
+
   @drafts.put(name, :released(review, edition, approver))
   edition
+}
+
+fn State.add_release(edit self, key: (Name, Edition), release: Release, withheld: Withheld?) {
+  proved require if withheld is some(cells) { cells.layout == release.layout }
+  claim @adds(old self, release.pattern(), withheld)
+  claim every dataset: Dataset { @follows(old self, dataset) }
+
+  @releases.insert(key, release)
+  prove every dataset: Dataset {
+    if dataset == release.layout.dataset {
+      @released(dataset).size > (old self).released(dataset).size
+    } else {
+      @released(dataset) == (old self).released(dataset)
+    }
+  }
+
+  prove every entry in @releases.entries() {
+    entry.1 == release or (old @releases).entries().has(entry)
+  }
+
+  prove every other in @released(release.layout.dataset) {
+    other == release or (old self).released(release.layout.dataset).has(other)
+  }
+
+  cells = withheld else return
+  @withheld.insert(key, cells)
+  prove every dataset: Dataset {
+    dataset == release.layout.dataset or @withheld_in(dataset) == (old self).withheld_in(dataset)
+  }
 }
