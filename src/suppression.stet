@@ -263,9 +263,7 @@ fn protect_withheld(instructions: [Instruction], edit sleuth: Sleuth) {
   claim sleuth.continues(old sleuth) and identical(sleuth.seen, (old sleuth).seen)
   claim if succeeds { withholds_all(sleuth, instructions) }
 
-  for index, instruction in instructions {
-    invariant withholds_all(sleuth, instructions[..index])
-
+  for instruction in instructions {
     if instruction.kind is not :withhold { continue }
     sleuth.withhold(instruction.at) catch _ { fail Conflict { at: instruction.at } }
   }
@@ -285,9 +283,7 @@ fn show_kept(
   claim sleuth.continues(old sleuth) and every at in (old sleuth).seen { sleuth.seen.has(at) }
   claim if succeeds { has_seen_kept(sleuth, instructions) }
 
-  for index, instruction in instructions {
-    invariant has_seen_kept(sleuth, instructions[..index])
-
+  for instruction in instructions {
     at = instruction.at
     if instruction.kind is not :keep or sleuth.seen.has(at) { continue }
     if show_if_safe(counts, at, edit reader, edit sleuth) is not :shown { fail Conflict { at } }

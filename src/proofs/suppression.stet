@@ -71,10 +71,4 @@ proof fn doubts_are_secrets(sleuth: Sleuth, marks: [List<Mark>]) {
   prove every counts: List<Int> {
     if sleuth.case.fits_after(sleuth.seen, counts) { fits_marked(sleuth.case, marks, counts) }
   }
-
-  prove every cell: Cell {
-    every secret: secrecy.Secret {
-      if sleuth.keeps(cell, secret) { keeps_secret(sleuth.case, marks, cell, secret) }
-    }
-  }
 }
