@@ -30,10 +30,11 @@ None.
   - Showing the cell would expose another count, but subtraction gives the cell to someone who knows which combinations are empty. For example, release commuting by region and mode with Ashford+Skerry, then with cycle+ferry, and then review it with Ashford+Fernvale.
 - `ERR exposed` names a cell of the table, or else one that an earlier release hides, by that release's labels, or a small count of an unmerged table, with its dimensions in the order of `DATASETS`.
 - A cell that's hidden only because the search reached its limit gets the same kind of reason as any other. A review isn't refused over an earlier release's cell, or an unmerged table's, until that cell's search has been offered all the effort that's left.
-- Every review checks all those cells again, and is refused if its search can't tell. That can close a dataset for good. It did on 6 of about 5,800 desks that older builds had filled with random coarse tables, and hasn't been seen without such releases.
+- Every review checks all those cells again, withheld ones included, and is refused if its search can't tell. That can close a dataset for good. It did on 6 of about 5,800 desks that older builds had filled with random coarse tables, and hasn't been seen without such releases.
 - `KEEP`, `WITHHOLD` and `CLEAR` are edits, even if the cell already has that instruction. `CLEAR` of a zero or a small count gets `ERR uninstructed`.
 - `ERR instructed` names the first instruction in the worksheet's order, by the labels that its cell has before the edit.
 - A review takes the withheld cells and then the kept ones, each in the worksheet's order, and `ERR conflict` names the first that can't be followed along with those before it. So where a kept cell would give a withheld one away, it names the kept one.
+- If instructions leave some other cell that can be neither shown nor hidden, `ERR conflict` names the first one that a review without them wouldn't follow, which may not be the one to blame. That's been seen only in a test that cuts the search short. Keeping only cells that would be shown anyway is never a conflict.
 - It's also a conflict to withhold a count that subtraction gives to someone who knows which combinations are empty, or to give an instruction that the search can't tell is safe.
 - A table that's refused both with and without its instructions gets the `ERR exposed` that it would get without them.
 - A cell that's hidden for an earlier release's withheld count "protects a count that earlier releases don't show".
