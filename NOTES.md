@@ -1,7 +1,7 @@
 # Notes
 
 ## Open questions
-None.
+- **Is `x` right for a visible count's share when its row's total is hidden?** `SHARES` was asked to hide only hidden cells, but a count and its share give the total away. In clinics by region and condition, Holm/heart is 6, so 15.0% would tell that Holm's total is 40, and so that Skerry's is 4. Rules 3, 4, 8 and 12 come first, so that share is `x`. A statistician who wants a row's shares can `KEEP` its total before it's released, where that's safe.
 
 ## Rules that must always hold
 1. No row or column with a published total contains exactly one hidden cell.
@@ -17,6 +17,9 @@ None.
 11. A release shows every cell that was kept, and hides every cell that was withheld. No instruction is lost unasked, or weakens any protection.
 12. Whichever releases a reader combines, each count withheld in them could be 5 or more away from its true value, whatever has since been cleared, edited or released.
 13. No reply to the public tells whether a cell was kept or withheld.
+14. Every share that's given is the true one, to the nearest tenth, with an exact half going up.
+15. An edition's shares are the same for everyone, and never change.
+16. `SHARES` tells nothing that can't be worked out from `SHOW` of the same edition.
 
 ## Other rules
 - Any statistician may edit, review or approve any table, even their own. Tables aren't deleted.
@@ -42,6 +45,8 @@ None.
 - Approving a review that an older build saved reviews the table again first. It's released if the new review finds the same, and otherwise the reply is `ERR stale` or `ERR exposed`.
 - A merged row or column is labeled with its categories, as in `Holm+Skerry`, and can be named by any of them. `PICK` keeps the merges of a dimension that stays.
 - `SHOW` and `DOWNLOAD` give the latest edition unless one is named. To the public, an unreleased table is the same as a missing one.
+- A zero's share is `0.0` even if its row's total is hidden, since that's so whatever the total is.
+- Rule 1 is about counts. A column of `SHARES` may have just one `x`, for a count that `SHOW` gives.
 - Commands may be in any case, but names and categories must match exactly. A table's name has 1 to 40 of `a-z`, `0-9` and `-`.
 - The desk holds up to 1,000 tables and 1,000 releases (`ERR full`).
 - A token is the rest of its `LOGIN` line, so it may have spaces inside. A `LOGIN` with no token changes nothing (`ERR usage`).
