@@ -23,6 +23,7 @@ pub type PublicRequest =
   | releases
   | show(name: Name, edition: Edition?)
   | download(name: Name, edition: Edition?)
+  | shares(name: Name, edition: Edition?)
 
 pub type StaffRequest =
   | datasets
@@ -39,6 +40,7 @@ table Verb | usage: Str                         | about: Str {
   releases | "RELEASES"                         | "list the released tables"
   show     | "SHOW table [edition]"             | "show a released table"
   download | "DOWNLOAD table [edition]"         | "get a released table as CSV"
+  shares   | "SHARES table [edition]"           | "show a released table as percentages of each row's total"
   login    | "LOGIN token"                      | "sign in as a statistician, for the commands below"
   logout   | "LOGOUT"                           | "go back to being a member of the public"
   datasets | "DATASETS"                         | "list the datasets, with their dimensions and categories"
@@ -69,6 +71,7 @@ pub fn parse(line: [u8]) -> Request {
     (:releases, []) => :public(:releases)
     (:show, [name, ..]) => :public(:show(parse_name(name), parse_edition(words[2..])))
     (:download, [name, ..]) => :public(:download(parse_name(name), parse_edition(words[2..])))
+    (:shares, [name, ..]) => :public(:shares(parse_name(name), parse_edition(words[2..])))
     (:login, [_, ..]) => :login(text.trim().trim_prefix(first).trim())
     (:logout, []) => :logout
     (:datasets, []) => :staff(:datasets)

@@ -6,6 +6,7 @@ import ./protocol { Name, PublicRequest }
 import ./rejection { Rejection }
 import ./release { Release }
 import ./render
+import ./shares { Share }
 import ./state { Releases }
 
 const hidden_symbol = "x"
@@ -41,14 +42,15 @@ pub fn run(releases: Releases, request: PublicRequest) -> List<Text> uses nothin
       .map((((name, edition), release)) => { [name, "edition {edition}", release.layout.title()] }))
     :show(name, wanted) => {
       (edition, release) = find(releases, name, wanted)
-      var lines: List<Text> = ["{name}: {release.layout.title()} (edition {edition})"]
-      lines.append(render.grid(table_of(release)))
-      lines.push("{hidden_symbol} = hidden to protect confidentiality")
-      lines
+      page(title(name, edition, release), table_of(release))
     }
     :download(name, wanted) => {
       (_, release) = find(releases, name, wanted)
       render.as_csv(table_of(release))
+    }
+    :shares(name, wanted) => {
+      (edition, release) = find(releases, name, wanted)
+      page("{title(name, edition, release)}, % of each row's total", share_table_of(release))
     }
   }
 }
@@ -62,6 +64,17 @@ fn find(releases: Releases, name: Name, wanted: Edition?) -> (Edition, Release) 
   edition = wanted else Edition(releases.count_under(name))
   release = releases.get((name, edition)) else fail Rejection.unreleased
   (edition, release)
+}
+
+fn title(name: Name, edition: Edition, release: Release) -> Text {
+  "{name}: {release.layout.title()} (edition {edition})"
+}
+
+fn page(first_line: Str, rows: [List<Text>]) -> List<Text> {
+  var lines: List<Text> = [first_line]
+  lines.append(render.grid(rows))
+  lines.push("{hidden_symbol} = hidden to protect confidentiality")
+  lines
 }
 
 fn table_of(release: Release) -> List<List<Text>> {
@@ -84,4 +97,14 @@ fn table_of(release: Release) -> List<List<Text>> {
 
 fn cell_text(cell: Int?) -> Text {
   if cell is some(count) { "{count}" } else { hidden_symbol }
+}
+
+fn share_table_of(release: Release) -> List<List<Text>> {
+  render.with_headings(release.layout, release.cells.map(row => {
+    row.map(cell => share_text(shares.share_of(cell, row[row.size - 1])))
+  }))
+}
+
+fn share_text(share: Share?) -> Text {
+  if share is some(percentage) { percentage.text() } else { hidden_symbol }
 }
