@@ -3,6 +3,7 @@
 import csv
 import random
 from concurrent.futures import ThreadPoolExecutor
+from decimal import ROUND_HALF_UP, Decimal
 from itertools import takewhile
 
 from desk import Session, start
@@ -69,6 +70,19 @@ def check_download(session, number, worksheet):
     assert published[-1][-1] == "2018", published
 
 
+def share(cell, total):
+    if "x" in (cell, total):
+        return "0.0" if cell == "0" else "x"
+    return str((100 * Decimal(cell) / Decimal(total)).quantize(Decimal("0.1"), ROUND_HALF_UP))
+
+
+def check_shares(session, number):
+    header, *rows = csv.reader(session.run(f"DOWNLOAD {name(number)}"))
+    expected = [[label] + [share(cell, cells[-1]) for cell in cells] for label, *cells in rows]
+    printed = [line.split() for line in session.run(f"SHARES {name(number)}")[1:-1]]
+    assert printed == [header] + expected, printed
+
+
 def check_limits(ann):
     assert len(ann.run("TABLES")) == LIMIT
     assert ann.status("NEW another housing region age") == "full"
@@ -94,6 +108,7 @@ try:
     assert len(Session().run("RELEASES")) == LIMIT
     assert Session().run(f"SHOW {name(LIMIT - 1)} 1")[0].endswith("(edition 1)")
     in_sessions(lambda visitor, n: check_download(visitor, n, worksheets[n]), signs_in=False)
+    in_sessions(check_shares, signs_in=False)
 
     server.terminate()
     assert server.wait(20) == 0

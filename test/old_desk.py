@@ -20,6 +20,11 @@ try:
     ann = Session(signs_in=True)
     assert "Holm,x,12,6,x,x,x,x" in ann.run("DOWNLOAD care 2")
 
+    # Its releases have shares with no new review, and those keep a hidden total hidden.
+    shares = [" ".join(line.split()) for line in Session().run("SHARES care 2")]
+    assert "Ashford 41.3 23.4 10.7 15.7 6.2 2.8 100.0" in shares
+    assert "Holm x x x x x x x" in shares
+
     # A waiting review is approved only if it's safe.
     assert ann.status("APPROVE again 3") == "exposed"
     assert ann.status("APPROVE travel 5") == "stale"
