@@ -17,7 +17,7 @@ pub fn run(releases: Releases, request: PublicRequest) -> List<Text> uses nothin
   claim datasets.Dataset.records never called
   claim datasets.Dataset.combinations never called
 
-  // SHOW and DOWNLOAD print the release that was asked for, and are refused only if there's none.
+  // These commands print the release that was asked for, and are refused only if there's none.
   claim if request is :show(name, wanted) {
     if release_named(releases, name, wanted) is some(release) {
       succeeds
@@ -31,6 +31,16 @@ pub fn run(releases: Releases, request: PublicRequest) -> List<Text> uses nothin
   claim if request is :download(name, wanted) {
     if release_named(releases, name, wanted) is some(release) {
       succeeds and render.is_csv_of(result, table_of(release))
+    } else {
+      fails
+    }
+  }
+
+  claim if request is :shares(name, wanted) {
+    if release_named(releases, name, wanted) is some(release) {
+      succeeds
+        and result.size >= 2
+        and render.is_grid_of(result[1..result.size - 1], share_table_of(release))
     } else {
       fails
     }
@@ -100,6 +110,20 @@ fn cell_text(cell: Int?) -> Text {
 }
 
 fn share_table_of(release: Release) -> List<List<Text>> {
+  // Each share is where its count would be, and is of the number in its row's Total column.
+  claim render.has_headings(result, release.layout) and result[0].last() == "Total"
+  claim every r in 0..result.size - 1 {
+    release.cells.get(r) is some(row)
+      and result[r + 1].size == row.size + 1
+      and every c, cell in row {
+        if shares.share_of(cell, row[row.size - 1]) is some(share) {
+          result[r + 1][c + 1] == share.text()
+        } else {
+          result[r + 1][c + 1] == "x"
+        }
+      }
+  }
+
   render.with_headings(release.layout, release.cells.map(row => {
     row.map(cell => share_text(shares.share_of(cell, row[row.size - 1])))
   }))
