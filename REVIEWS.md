@@ -63,3 +63,33 @@ These could hurt someone, though they're outside what README.md promises.
 5. **Should the desk do more to notice that its data has gone back in time?** A forgotten release stops protecting its cells. Release README.md's `travel`, `kill -9` the desk, and cut state.1 to 2,908 bytes, just before the approval. The desk starts with no release and no warning. After `KEEP travel Holm ferry`, it releases another "edition 1", and the two together give Fernvale/ferry as 4. A cut inside a record is logged, and one after a clean stop is refused. Likewise, if the data folder is moved and a copy is put in its place while the desk runs, approvals are still confirmed, and are missing after a restart.
 6. **Should a review warn that its release will rule out the plain table?** Release clinics by visits and region with once+twice+quarterly. Region by condition is then refused over Skerry/asthma.
 7. **Should places be kept for statisticians?** Strangers who fill the desk and send a blank line every 3 seconds never count as quiet, so every newcomer gets `ERR busy`. Those who were signed in already keep their places.
+
+## 2027-01-08, at db01dee
+One minor bug. No lost data, panic or slow reply was found. The code hasn't changed since the review above, so this one looked elsewhere, and didn't repeat that one's two bugs. "Release" means the same here, and each case starts on an empty desk.
+
+### What was tried
+All of it was on the built program, apart from the older builds and the two altered copies that are named.
+- All 304,019 ways to merge a dataset's first table, each one way round, with no instructions. None was refused. A separate program found no exposed small count, needless extra cell, needlessly hidden total or wrong reason.
+- About 298,000 reviews on 10,900 desks, compared with each other. Each conflict named the instruction that NOTES.md says it should. Keeping cells that were shown anyway changed nothing, swapping rows and columns never changed whether a table passed, and a copy of a release hid the same cells.
+- Why 525 random tables got `ERR exposed`, using a copy of the program. For 518, hiding every cell but the zeros wouldn't do. The other 7 were refused only because of the reader who knows the empty combinations.
+- Long histories: 24 desks that each reviewed 990 random tables of one dataset and released all that passed, and one with 999 releases that withheld every cell they could. No review took much over 0.1 seconds, and no dataset closed.
+- A search of 19 minutes for the slowest review, with instructions. The slowest took 2.4 seconds.
+- 1,500 desks passed from up to three older builds to this one, and back. No release was lost or changed, and each waiting review was released as it was read, or refused. An older build refused any data that it couldn't read.
+- A write or a sync that fails during an approval, followed by more work or a `kill -9`. The replies were true, and the public saw nothing that wasn't saved.
+- 500 strangers who flood a full desk or read no replies, also with 256 MB of memory, 2,000 readers at once, and 100 reviews at once. Statisticians were served throughout.
+- A crowded desk whose sessions are partway through a line, half-closed connections, odd `TOKENS`, and whether an unreleased table takes longer to refuse than a missing one. It doesn't.
+
+### Bugs
+**1. A release can tell a new difference of two cells that earlier releases hide.**
+
+Release three tables of clinics by region and condition: `a` with asthma+heart, `b` with heart+arthritis, and `c` with no merges. `a` hides Holm/asthma+heart, and `b` hides Holm/asthma.
+- **Right:** `c` doesn't tell how far apart those two are. NOTES.md says that "a release tells no new sum or difference of the cells that earlier ones hide", with no exception. After `a` and `b`, it could be 5 as well as 6: swap one of Holm's heart patients for one of Skerry's asthma patients, and both releases still fit.
+- **Seen:** `c` shows Holm/heart as 6, which is that difference.
+- A new sum or difference was told by 169 of 35,475 random releases, from all three datasets, and never to a reader who knows which combinations are empty. It's minor, since what README.md calls proved still holds. It may be that the sentence in NOTES.md promises more than was meant.
+
+### For the owner to decide
+These follow on from the seven above.
+
+8. **Should a review warn that it shows a count which another table is waiting to withhold?** Make `travel`, commuting by region and mode with Holm+Skerry. Send `WITHHOLD travel Dunmere Total`, and review it. Before it's approved, another statistician releases commuting by region and shift. Their review says `hidden: 0 [small] and 0 (extra)` and nothing of the instruction, and Dunmere's 247 is then public for good. The first statistician finds out afterwards, from `ERR overtaken` and then `ERR conflict`. README.md protects a withheld count only once it's released.
+9. **Is a doubt of 5 enough for a large withheld count?** Release housing by region and tenure, withholding Ashford/owned, which is 506. The desk also hides Ashford/social, Skerry/owned and Skerry/social. Those last two add up to 15, so anyone can tell by subtraction that the withheld count is from 502 to 515, which is within 2%.
+10. **May the hidden cells point to what was withheld?** README.md says that they can hint at an instruction, and rule 13 in NOTES.md says that no reply tells of one. A copy of the program was given each of the 14 sets of counts that fit the table in question 9. None gave that table without an instruction. With just one, only withholding Ashford/owned or Ashford/social did. So a reader who knows how cells are picked learns that something was instructed, and most likely that the office finds one of those two figures sensitive.
