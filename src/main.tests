@@ -957,6 +957,15 @@ test "while there's room, a quiet visitor keeps their place for 15 minutes" {
   })
 }
 
+test "a statistician and a visitor can each pause for 70 seconds partway through a line" {
+  with_few_places(() => {
+    log_in("ann", "ann")
+    for connection in ["ann", "visitor"] { _ = write_bytes(connection, "REL", 10ms) }
+    wait(70s)
+    for connection in ["ann", "visitor"] { expect send(connection, "EASES") == "OK 0" }
+  })
+}
+
 const homes_shares = """
   OK 11
   homes: housing, region by tenure (edition 1), % of each row's total
