@@ -966,6 +966,50 @@ test "a statistician and a visitor can each pause for 70 seconds partway through
   })
 }
 
+// The caller is signed in, or has sent one public command, or has sent nothing.
+fn open_any_session() {
+  opening = each("LOGIN {token_of("ann")}\n", "RELEASES\n", "")
+  _ = write_bytes("caller", opening, 1s)
+}
+
+test "wherever in a line a session pauses, it gets 15 minutes and no more" {
+  with_few_places(() => {
+    open_any_session()
+    line = "RELEASES\r"
+    cut = each(0..=9)
+    _ = write_bytes("caller", line[..cut], 10ms)
+    wait(15m - 10s)
+    expect send("caller", line[cut..]) == "OK 0"
+
+    _ = write_bytes("caller", line[..cut], 10ms)
+    wait(15m + 10s)
+    expect is_closed("caller")
+  })
+}
+
+test "a line that's never finished doesn't hold a place, even if bytes keep coming" {
+  with_few_places(() => {
+    open_any_session()
+    since = checkpoint()
+    while not write_bytes("caller", "x", 10ms).is_closed() { wait(20s) }
+    expect checkpoint().at - since.at < 16m.ms()
+  })
+}
+
+test "partway through a line, a visitor gives way on a full desk, and a statistician doesn't" {
+  with_few_places(() => {
+    for connection in ["one", "two"] { log_in(connection, "ann") }
+    expect status("visitor", "RELEASES") == "OK"
+    for connection in ["one", "visitor", "two"] { _ = write_bytes(connection, "REL", 10ms) }
+    wait(each(6s, 14m))
+
+    log_in("newcomer", "ann")
+    expect is_closed("visitor")
+    expect status("latecomer", "RELEASES") == "busy"
+    for connection in ["one", "two"] { expect send(connection, "EASES") == "OK 0" }
+  })
+}
+
 const homes_shares = """
   OK 11
   homes: housing, region by tenure (edition 1), % of each row's total
