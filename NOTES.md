@@ -50,6 +50,6 @@
 - Commands may be in any case, but names and categories must match exactly. A table's name has 1 to 40 of `a-z`, `0-9` and `-`.
 - The desk holds up to 1,000 tables and 1,000 releases (`ERR full`).
 - A token is the rest of its `LOGIN` line, so it may have spaces inside. A `LOGIN` with no token changes nothing (`ERR usage`).
-- A connection is closed after a wrong token, a line over 1,024 bytes, 15 idle minutes, or an unknown command from the public.
+- A connection is closed after a wrong token, a line over 1,024 bytes, 15 idle minutes, or an unknown command from the public. A line has 15 minutes from its first byte, however many pauses it has.
 - A session is quiet while the desk is waiting for its next line, even if part of one has come. One that gives way is sent nothing, or `ERR busy` if it's partway through a line. A session whose replies are still being sent isn't quiet, but is closed if it reads none of them for a minute.
 - When a flood of new connections fills the desk, those that have sent nothing yet may give way in under 5 seconds.

@@ -17,10 +17,11 @@ import ./staff
 import ./state { database, State }
 
 const max_line_size = 1_024
+const max_quiet_time = 15m  // A person may be reading a table, even partway through a line.
 
 pub const options: listener.Options = listener.Options {
-  idle_timeout: 15m,  // A person may be reading a table.
-  request_read_timeout: 1m,
+  idle_timeout: max_quiet_time,
+  request_read_timeout: max_quiet_time,  // This is for a whole line, from its first byte.
   shutdown_timeout: 4s,
   evict_when_full: :any_idle,  // The listener takes 5 quiet seconds as idle.
   files_per_connection: 0,
