@@ -1,0 +1,2 @@
+
+439524888 20535 53 2 2178

@@ -1,0 +1,1 @@
+jþ|;EeBˆ$Ð­	Ã{ûÙéŒê-¢S¥ß]Nñ´Mú`)‹
