@@ -413,6 +413,97 @@ test "whatever is instructed and released, instructions are followed and nothing
   expect Review(everyone(), releases, [], withheld) succeeds
 }
 
+// ## When the search gives up
+
+// What a review would mark if it had just this much effort, or none if it would be refused. Few
+// histories use up the real allowance, but any will use up a small one.
+fn marks_within(
+  steps: Int,
+  layout: Layout,
+  earlier: [Release],
+  withheld: [Withheld] = [],
+  instructions: [Instruction] = [],
+) -> List<List<Mark>>? {
+  someone = Sleuth(clues.case_for(layout, earlier, withheld), steps)
+  snooper = Reader(sums_of(layout), history_of(earlier), small_counts(layout.dataset))
+  some(suppression.choose(layout.counts(), snooper, someone, instructions)) catch Exposed(_) {
+    none
+  }
+}
+
+// Draws some tables, a few with instructions, and releases those that pass.
+fn some_history(tables: Int, edit rng: random.Rng) -> (List<Release>, List<Withheld>) {
+  var releases = List<Release>(), withheld = List<Withheld>()
+  for _ in 0..tables {
+    layout = coarse_table(edit rng)
+    var instructions = some_instructions(layout, edit rng)
+    if rng.below(3) == 0 { instructions.clear() }
+    review = Review(layout, releases, instructions, withheld) catch _ { continue }
+    releases.push(review.release())
+    if review.withheld() is some(cells) { withheld.push(cells) }
+  }
+
+  (releases, withheld)
+}
+
+// The store lists releases by their tables' names, and that's all that a review sees of those.
+test "however soon the search gives up, the order of the releases changes no review" {
+  set_time_limit(120s)
+  var rng = random.new(u64(each(0..6)))
+  (releases, withheld) = some_history(6, edit rng)
+  layout = coarse_table(edit rng)
+
+  // Where the effort only just suffices, any change in the search shows.
+  var too_few = 0, enough = 1 << 25
+  while enough - too_few > 1_000 {
+    steps = (too_few + enough) / 2
+    is_refused = marks_within(steps, layout, releases, withheld) is none
+    if is_refused { too_few = steps } else { enough = steps }
+  }
+
+  var other_releases = copy releases, other_withheld = copy withheld
+  for steps in [too_few, enough, 2 * enough] {
+    rng.shuffle(edit other_releases)
+    rng.shuffle(edit other_withheld)
+    expect marks_within(steps, layout, other_releases, other_withheld)
+      == marks_within(steps, layout, releases, withheld)
+  }
+}
+
+test "with no search at all, a copy of a release passes, either way round, and hides the same" {
+  set_time_limit(120s)
+  var rng = random.new(u64(each(0..6)))
+  (releases, withheld) = some_history(6, edit rng)
+  for original in releases {
+    layout = original.layout
+    turned = layout.edited(
+      :pick(layout.dimension_name(layout.columns), layout.dimension_name(layout.rows))
+    )
+    marks = marks_within(0, layout, releases, withheld) else panic("a copy was refused")
+    turned_marks = marks_within(0, turned, releases, withheld) else panic("a copy was refused")
+    for at in positions(original.cells) {
+      is_shown = original.cells[at.row][at.column] is not none
+      expect (marks[at.row][at.column] is :shown) == is_shown
+      expect (turned_marks[at.column][at.row] is :shown) == is_shown
+    }
+  }
+}
+
+test "with no search at all, a table of totals that are shown passes, even after an older build" {
+  var rng = random.new(u64(each(0..6))), tried = 0
+  releases = older_releases(List.filled_by(6, _ => coarse_table(edit rng)))
+  for original in releases {
+    if original.cells.any(row => row[row.size - 1] is none) { continue }
+    layout = original.layout
+    totals = layout.edited(:merge(layout.columns.labels)) catch :merge { layout }
+    marks = marks_within(0, totals, releases) else panic("public totals were refused")
+    expect marks.all(row => row.all(mark => mark is :shown))
+    tried += 1
+  }
+
+  expect tried > 0
+}
+
 // ## After an older build
 
 // What the build of commit a2fdecf would have released. It guarded only against subtraction.
