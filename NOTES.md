@@ -20,6 +20,7 @@
 14. Every share that's given is the true one, to the nearest tenth, with an exact half going up.
 15. An edition's shares are the same for everyone, and never change.
 16. `SHARES` tells nothing that can't be worked out from `SHOW` of the same edition.
+17. Whether a review passes, and what it hides, never depends on the tables' names.
 
 ## Other rules
 - Any statistician may edit, review or approve any table, even their own. Tables aren't deleted.

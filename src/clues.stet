@@ -38,12 +38,29 @@ pub fn case_for(layout: Layout, earlier: [Release], withheld: [Withheld] = []) -
 
   Case {
     cells: cells_of(layout),
-    earlier: clues,
+    earlier: Clues { shown: in_order(clues.shown), hidden: named_in_order(clues.hidden) },
     truth,
     unmerged: unmerged_cells(layout.dataset),
     small: small_cells(layout.dataset),
-    withheld: withheld_cells(withheld),
+    withheld: named_in_order(withheld_cells(withheld)),
   }
+}
+
+// Releases come in the order of their tables' names, and the order of the cells decides where a
+// search gives up. So the cells are sorted by what they count, with the narrowest first.
+fn sort_key(cell: Cell) -> (Size, [Size]) { (cell.parts.size, cell.parts) }
+
+fn in_order(cells: Set<Cell>) -> Set<Cell> {
+  claim every cell: Cell { result.has(cell) == cells.has(cell) }
+
+  Set.of(cells.keys().sorted_by(cell => sort_key(cell)))
+}
+
+fn named_in_order(named: Map<Cell, Text>) -> Map<Cell, Text> {
+  claim every cell: Cell { result.has(cell) == named.has(cell) }
+
+  entries = named.entry_list().sorted_by(entry => sort_key(entry.key))
+  Map.of(entries, entry => (entry.key, entry.value))
 }
 
 fn add_release(edit clues: Clues, release: Release) {

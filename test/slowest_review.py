@@ -1,60 +1,26 @@
 #!/usr/bin/env python3
 """Times a review whose search reaches its limit, on a desk that has 1,000 releases of its dataset.
 
-Few reviews come near that limit. These tables were found by changing merges at random, and keeping
-each change that made the last review search for longer. desk.py gives every reply 10 seconds.
+desk.py gives every reply 10 seconds.
 """
 import time
 from concurrent.futures import ThreadPoolExecutor
 
 from desk import Session, start
+from hard_tables import NINE, release
 
 LIMIT = 1000  # of releases
-
-# Each line has a table's rows, its columns and its merges.
-TABLES = """
-condition region diabetes+heart+cancer Ashford+Brightwater+Caldmoor+Dunmere
-region condition Brightwater+Dunmere+Skerry Fernvale+Holm asthma+cancer+epilepsy
-region condition Brightwater+Caldmoor+Dunmere asthma+diabetes+heart+epilepsy arthritis+cancer
-condition region asthma+heart diabetes+cancer Brightwater+Fernvale+Holm Dunmere+Skerry
-region condition Ashford+Brightwater+Caldmoor+Fernvale+Holm+Skerry asthma+diabetes+heart+arthritis+cancer+epilepsy
-region visits Brightwater+Caldmoor
-condition region asthma+diabetes+heart+arthritis cancer+epilepsy Ashford+Brightwater+Caldmoor+Fernvale+Skerry
-condition region asthma+diabetes+heart Ashford+Brightwater+Caldmoor+Dunmere+Skerry
-region condition Ashford+Brightwater Caldmoor+Fernvale+Skerry asthma+arthritis+epilepsy
-condition region asthma+cancer arthritis+epilepsy Dunmere+Fernvale+Holm
-condition region asthma+epilepsy diabetes+heart+arthritis+cancer Ashford+Brightwater+Dunmere+Fernvale+Holm+Skerry
-visits region once+twice+monthly Ashford+Brightwater+Caldmoor+Dunmere+Fernvale+Skerry
-region condition Ashford+Caldmoor+Fernvale+Skerry Dunmere+Holm asthma+diabetes+cancer
-condition visits heart+epilepsy
-""".strip().splitlines()
-
-
-def merge(ann, table, groups):
-    for group in groups:
-        ann.run(f"MERGE {table} {group.replace('+', ' ')}")
-
-
-def release(ann, table, line):
-    rows, columns, *groups = line.split()
-    ann.run(f"NEW {table} clinics {rows} {columns}")
-    merge(ann, table, groups)
-    ann.run(f"APPROVE {table} {ann.run(f'REVIEW {table}')[0].split()[-3]}")
-
 
 server = start()
 try:
     ann, visitor = Session(signs_in=True), Session()
 
     # Repeats of the first table fill the desk, and tell a reader nothing new.
-    *earlier, slowest = TABLES
-    for number, line in enumerate(earlier[:1] * (LIMIT - len(earlier)) + earlier):
+    for number, line in enumerate(NINE[:1] * (LIMIT - len(NINE)) + NINE):
         release(ann, number, line)
 
-    rows, columns, *groups = slowest.split()
     ann.run("PICK 0 region visits")  # This drops its merged conditions.
-    ann.run(f"PICK 0 {rows} {columns}")
-    merge(ann, 0, groups)
+    ann.run("PICK 0 condition visits")
 
     with ThreadPoolExecutor() as pool:
         started = time.monotonic()
@@ -70,9 +36,9 @@ try:
     print(f"the review took {seconds:.1f} s, and the public waited {longest_wait:.3f} s at most")
     assert longest_wait < seconds / 2, "the public had to wait for the review"
 
-    # With a higher limit it would hide nothing. If this line changes, the search may no
+    # With a higher limit it would hide less. If this line changes, the search may no
     # longer reach its limit here, so find tables that make it.
-    assert "hidden: 0 [small] and 8 (extra)" in review.result(), review.result()
+    assert "hidden: 1 [small] and 23 (extra)" in review.result(), review.result()
 
     # A conflict can reach the limit twice, since the table is also tried without its instructions.
     ann.instruct_all("KEEP", 0)
