@@ -21,6 +21,7 @@
 15. An edition's shares are the same for everyone, and never change.
 16. `SHARES` tells nothing that can't be worked out from `SHOW` of the same edition.
 17. Whether a review passes, and what it hides, never depends on the tables' names.
+18. Without instructions, a table is never refused if releases already show all its cells, or if it has the same rows and columns as a release that this build made.
 
 ## Other rules
 - Any statistician may edit, review or approve any table, even their own. Tables aren't deleted.
@@ -34,7 +35,8 @@
   - Showing the cell would expose another count, but subtraction gives the cell to someone who knows which combinations are empty. For example, release commuting by region and mode with Ashford+Skerry, then with cycle+ferry, and then review it with Ashford+Fernvale.
 - `ERR exposed` names a cell of the table, or else one that an earlier release hides, by that release's labels, or a small count of an unmerged table, with its dimensions in the order of `DATASETS`.
 - A cell that's hidden only because the search reached its limit gets the same kind of reason as any other. A review isn't refused over an earlier release's cell, or an unmerged table's, until that cell's search has been offered all the effort that's left.
-- Every review checks all those cells again, withheld ones included, and is refused if its search can't tell. That can close a dataset for good. It did on 6 of about 5,800 desks that older builds had filled with random coarse tables, and hasn't been seen without such releases.
+- A table is a repeat if each of its cells is shown by some release, or hidden by one that this build made. That includes a copy with its rows and columns swapped. A repeat hides just what those releases hide, and needs no search unless it withholds a cell or keeps a hidden one. It never gets `ERR exposed`.
+- Every other review checks all the earlier releases' hidden and withheld cells again, and is refused if its search can't tell, because it ran out of effort, went too deep or met numbers that were too large. So after hard enough releases, any table that isn't a repeat can be refused for good, even a safe one. That includes a copy of an older build's release, and a table of new sums of shown cells. It's rare, but it doesn't take an older build's releases.
 - `KEEP`, `WITHHOLD` and `CLEAR` are edits, even if the cell already has that instruction. `CLEAR` of a zero or a small count gets `ERR uninstructed`.
 - `ERR instructed` names the first instruction in the worksheet's order, by the labels that its cell has before the edit.
 - A review takes the withheld cells and then the kept ones, each in the worksheet's order, and `ERR conflict` names the first that can't be followed along with those before it. So where a kept cell would give a withheld one away, it names the kept one.

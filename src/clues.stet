@@ -38,7 +38,7 @@ pub fn case_for(layout: Layout, earlier: [Release], withheld: [Withheld] = []) -
 
   Case {
     cells: cells_of(layout),
-    earlier: Clues { shown: in_order(clues.shown), hidden: named_in_order(clues.hidden) },
+    earlier: Clues { ..clues, shown: in_order(clues.shown), hidden: named_in_order(clues.hidden) },
     truth,
     unmerged: unmerged_cells(layout.dataset),
     small: small_cells(layout.dataset),
@@ -74,6 +74,7 @@ fn add_release(edit clues: Clues, release: Release) {
     cell = cells[at.row][at.column]
     if release.cells[at.row][at.column] is none {
       _ = clues.hidden.get_or_insert_by(cell, () => release.layout.cell_name(at))
+      if release.is_vetted { clues.vetted.add(cell) }
     } else {
       clues.shown.add(cell)
     }

@@ -7,7 +7,14 @@ import ./layout { Layout }
 import ./secrecy { Pattern }
 
 // A hidden cell is none. The last row and the last column are the totals.
-pub type Release { pub readonly layout: Layout, pub readonly cells: List<List<Int?>> }
+pub type Release {
+  pub readonly layout: Layout,
+  pub readonly cells: List<List<Int?>>,
+
+  // Its hidden cells are known to be protected. This is false if an older build saved it, since
+  // some of those hid too little.
+  pub readonly is_vetted: Bool = false,
+}
   // No row or column has exactly one hidden cell. A hidden total counts as one.
   claim every row in @cells { row.count(cell => cell is none) != 1 }
   // allow(slow-guard): a table has no more rows or columns than a dimension has categories.
@@ -30,8 +37,8 @@ pub spec fn patterns_of(releases: [Release]) -> [Pattern] {
 }
 
 // Panics if hiding just those cells would break one of the rules above.
-pub fn Release.new(layout: Layout, is_hidden: [List<Bool>]) -> Release {
-  claim result.layout == layout
+pub fn Release.new(layout: Layout, is_hidden: [List<Bool>], is_vetted: Bool = false) -> Release {
+  claim result.layout == layout and result.is_vetted == is_vetted
 
   // Every visible number is the true count, and nothing is left of a hidden one.
   spec rows = layout.rows.headings()
@@ -52,7 +59,7 @@ pub fn Release.new(layout: Layout, is_hidden: [List<Bool>]) -> Release {
     panic("a review has to hide every small count, and leave no hidden cell alone in its line")
   }
 
-  Release { layout, cells }
+  Release { layout, cells, is_vetted }
 }
 
 pub fn visible_cells(layout: Layout, is_hidden: [List<Bool>]) -> List<List<Int?>> {

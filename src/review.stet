@@ -151,7 +151,7 @@ spec fn Review.marks_every_cell(self) -> Bool {
 pub fn Review.release(self) -> Release {
   claim if @marks_every_cell() { result.pattern() == @pattern() }
 
-  Release(@layout, @is_hidden())
+  Release(@layout, @is_hidden(), is_vetted: true)
 }
 
 // These are all the cells that it withholds, and no others.

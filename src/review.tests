@@ -504,6 +504,35 @@ test "with no search at all, a table of totals that are shown passes, even after
   expect tried > 0
 }
 
+// The same table, as an older build would have saved it.
+fn unvetted(original: Release) -> Release {
+  Release(original.layout, original.cells.map(row => row.map(cell => cell is none)))
+}
+
+test "a copy gets the same marks and reasons that a search gives it" {
+  set_time_limit(120s)
+  var rng = random.new(u64(each(0..4)))
+  (releases, withheld) = some_history(6, edit rng)
+  older = releases.map(original => unvetted(original))
+  for original in releases {
+    expect Review(original.layout, releases, [], withheld).marks
+      == Review(original.layout, older, [], withheld).marks
+  }
+}
+
+test "a copy of an older build's release isn't taken for safe without a search" {
+  expect marks_within(0, travel(), [unvetted(release_all([travel()])[0])]) is none
+}
+
+test "with no search, a copy can keep what's shown, and any other instruction is a conflict" {
+  releases = release_all([travel()])
+  harmless = instruction(travel(), :keep, "Ashford/car")
+  expect marks_within(0, travel(), releases, [], [harmless]) == Review(travel(), releases).marks
+
+  given = instruction(travel(), each(Kind.all), "Caldmoor/cycle")
+  expect marks_within(0, travel(), releases, [], [harmless, given]) fails Conflict { at: given.at }
+}
+
 // ## After an older build
 
 // What the build of commit a2fdecf would have released. It guarded only against subtraction.

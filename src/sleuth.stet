@@ -135,7 +135,11 @@ fn Doubt.find_example(
 }
 
 // The cells of earlier releases, with a name for each that's hidden.
-pub data Clues { shown: Set<Cell> = Set(), hidden: Map<Cell, Text> = Map() }
+pub data Clues {
+  shown: Set<Cell> = Set(),
+  hidden: Map<Cell, Text> = Map(),
+  vetted: Set<Cell> = Set(),  // The hidden ones that are known to be protected.
+}
 
 pub spec fn Clues.allow(self, counts: [Int], truth: [Int]) -> Bool {
   (every cell in @shown { cell.exact_count(counts) == cell.exact_count(truth) })
@@ -150,6 +154,11 @@ pub data Case {
   unmerged: List<Cell> = [],          // The cells of any table are sums of these.
   small: Map<Cell, Text> = Map(),     // The unmerged tables' small counts, and their names.
   withheld: Map<Cell, Text> = Map(),  // The cells that earlier releases withheld, and their names.
+}
+
+// Earlier releases have every cell of the new table, and are known to protect those that they hide.
+pub fn Case.is_repeat(self) -> Bool {
+  @cells.all(row => row.all(cell => @earlier.shown.has(cell) or @earlier.vetted.has(cell)))
 }
 
 // Going by the earlier releases, the dataset could have these counts.

@@ -7,6 +7,9 @@
 //
 // Kept cells have their turns first, and withheld ones have none. So if a kept cell can't be shown,
 // hiding others wouldn't help.
+//
+// A table that only repeats earlier releases hides what they hide. That takes no search, so the
+// search's limit can't get it refused.
 part proofs/suppression
 
 import ./exposure { is_small, Position, positions }
@@ -117,6 +120,48 @@ pub fn choose(
   claim if succeeds { keeps_all_secrets((old sleuth).case, result) }
   claim if succeeds { follows((old sleuth).case, result, instructions) }
 
+  if not sleuth.case.is_repeat() { return search(counts, instructions, reader, sleuth) }
+
+  plain = mark_repeat(counts, reader, sleuth.case)
+  unmet = first_unmet(instructions, plain) else return plain
+  search(counts, instructions, reader, sleuth) catch Exposed(_) { fail Conflict { at: unmet.at } }
+}
+
+fn mark_repeat(counts: [List<Int>], reader: Reader, case: Case) -> List<List<Mark>> {
+  List.filled_by(counts.size, row => List.filled_by(counts[row].size, column => {
+    was_shown = case.earlier.shown.has(case.cells[row][column])
+    repeated_mark(counts, Position { row, column }, was_shown, reader)
+  }))
+}
+
+fn repeated_mark(counts: [List<Int>], cell: Position, was_shown: Bool, reader: Reader) -> Mark {
+  count = counts[cell.row][cell.column]
+  if was_shown and is_small(count) { panic("no release shows a small count") }
+  if was_shown { return :shown }
+  if count == 0 { panic("no release hides a zero") }
+  if is_small(count) { return :small }
+
+  exposed = exposure.find_exposed(counts, reader.unknown_cells_if_shown(cell))
+  if exposed is some(small) { :protects(small) } else { :protects_elsewhere }
+}
+
+// The first instruction that a table's marks wouldn't follow, if they were chosen without any.
+fn first_unmet(instructions: [Instruction], plain: [List<Mark>]) -> Instruction? {
+  instructions.first_where(
+    given => given.kind is :withhold or plain[given.at.row][given.at.column] is not :shown
+  )
+}
+
+fn search(
+  counts: [List<Int>],
+  instructions: [Instruction],
+  reader: Reader,
+  take sleuth: Sleuth,
+) -> List<List<Mark>> {
+  claim if succeeds { are_marks_of(result, counts) }
+  claim if succeeds { keeps_all_secrets((old sleuth).case, result) }
+  claim if succeeds { follows((old sleuth).case, result, instructions) }
+
   if exposure.find_exposed(counts, reader.unknown_cells()) is some(cell) {
     fail Exposed { place: :here(cell) }
   }
@@ -131,9 +176,7 @@ pub fn choose(
 
     // A table that's refused even without its instructions gets that refusal.
     plain = attempt(counts, [], reader, sleuth)
-    unmet = instructions.first_where(
-      given => given.kind is :withhold or plain[given.at.row][given.at.column] is not :shown
-    ) else return plain
+    unmet = first_unmet(instructions, plain) else return plain
 
     fail match failure {
       Conflict(conflict) => conflict
