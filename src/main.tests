@@ -881,6 +881,92 @@ test "a review that overlaps an instruction neither loses it nor ignores it" {
   })
 }
 
+// ## Warnings
+
+const nothing_hidden = "hidden: 0 [small] and 0 (extra)"
+
+fn warning(cell: Str, table: Str) -> Text {
+  "warning: this gives away {cell}, which {table} withholds"
+}
+
+fn make_travel_and_shifts() {
+  make_travel()
+  run_all(["NEW shifts commuting region shift"])
+}
+
+test "a waiting review warns that it shows a count which another table is to withhold" {
+  with_server(() => {
+    make_travel_and_shifts()
+    run_all(["WITHHOLD travel Dunmere Total"])
+    sheet = send("ann", "REVIEW shifts")
+    expect review_number(sheet) == "1"
+    expect sheet.ends_with("\n{nothing_hidden}\n{warning("Dunmere/Total", "travel")}")
+    expect send("bo", "DRAFT shifts") == sheet
+    restart()
+    expect send("later", "DRAFT shifts") == sheet
+
+    for request in [
+      "WITHHOLD shifts Dunmere Total",
+      "REVIEW shifts",
+      "APPROVE shifts 2",
+      "REVIEW travel",
+    ] {
+      reply = send("later", request)
+      expect reply.starts_with("OK ") and not reply.contains("warning")
+    }
+  })
+}
+
+test "warnings follow the instructions as they are now, a table at a time, and change no review" {
+  with_server(() => {
+    make_travel_and_shifts()
+    run_all(["REVIEW shifts", "WITHHOLD travel Dunmere car"])
+    expect send("ann", "DRAFT shifts").ends_with(nothing_hidden)
+
+    run_all(["WITHHOLD travel Holm Total", "NEW modes commuting mode region"])
+    run_all(["WITHHOLD modes Total Fernvale", "WITHHOLD modes Total Caldmoor"])
+    first = "{nothing_hidden}\n{warning("Total/Caldmoor", "modes")}"
+    for verb in ["DRAFT", "REVIEW"] {
+      sheet = send("ann", "{verb} shifts")
+      expect review_number(sheet) == "1"
+      expect sheet.ends_with("{first}\n{warning("Holm+Skerry/Total", "travel")}")
+    }
+
+    run_all(["CLEAR travel Holm Total"])
+    expect send("ann", "DRAFT shifts").ends_with(first)
+  })
+}
+
+test "a warning doesn't stop an approval or reach the public, and ends once the count is public" {
+  with_server(() => {
+    make_travel_and_shifts()
+    run_all(["WITHHOLD travel Dunmere Total", "REVIEW shifts"])
+    expect send("ann", "APPROVE shifts 1") == "OK 1\nreleased shifts edition 1"
+    expect send("ann", "DRAFT shifts").ends_with(nothing_hidden)
+
+    run_all(["NEW again commuting region shift"])
+    expect send("ann", "REVIEW again").ends_with(nothing_hidden)
+    expect publish("again").contains("\nDunmere,27,124,96,247\n")
+    for verb in ["SHOW", "DOWNLOAD", "SHARES"] {
+      expect send("visitor", "{verb} again").replace("again", "shifts")
+        == send("visitor", "{verb} shifts")
+    }
+  })
+}
+
+test "a warning allows for empty combinations, and comes between the reasons and the instructions" {
+  with_server(() => {
+    // Ashford has no ferry, so its cycle+ferry is its cycle.
+    make_travel()
+    run_all(["WITHHOLD travel Ashford cycle", "NEW t commuting region mode", "MERGE t cycle ferry"])
+    run_all(["KEEP t Total Total", "NEW homes housing region age", "WITHHOLD homes Total Total"])
+    lines = send("ann", "REVIEW t").lines().map(line => copy line)
+    [reason, warned, instructed] = lines.last_items(3) else panic("the review was refused")
+    expect reason.contains(" protects ") and instructed == "keep: Total/Total"
+    expect warned == warning("Ashford/cycle", "travel")
+  })
+}
+
 // ## A crowded desk
 
 const places = 3
