@@ -36,6 +36,29 @@ pub fn people_under(dataset: Dataset, row: Str, column: Str) -> List<Int> {
   })
 }
 
+// A snooper who goes only by the releases' labels, and has a method of their own: they keep an
+// orthonormal basis of the sums that they've seen, in floating point.
+pub data Snooper { basis: List<List<F64>> = [] }
+
+// Returns the unit vector of what's new in a cell, or none if it follows from what's been seen.
+fn Snooper.news(self, people: [Int]) -> List<F64>? {
+  var rest = people.map(count => if count > 0 { 1.0 } else { 0.0 })
+  for direction in @basis {
+    var along = 0.0
+    for at, value in direction { along += value * rest[at] }
+    for at, value in direction { rest[at] -= along * value }
+  }
+
+  length = rest.sum(value => value * value).sqrt()
+  if length < 1e-6 { none } else { rest.map(value => value / length) }
+}
+
+pub fn Snooper.see(edit self, people: [Int]) {
+  if @news(people) is some(direction) { @basis.push(direction) }
+}
+
+pub fn Snooper.knows(self, people: [Int]) -> Bool { @news(people) is none }
+
 pub fn with_totals(inner: [List<Int>]) -> List<List<Int>> {
   var counts: List<List<Int>> = inner.map(row => row + [row.sum()])
   totals = List.filled_by(counts[0].size, column => counts.sum(row => row[column]))

@@ -1,8 +1,11 @@
 // These tests run the real main on a simulated network, disk and clock.
+import random
 import tasks
 import server/scenarios {
   checkpoint, power_loss, send_sigterm, set_disk_fault, start, wait, write_bytes,
 }
+import ./datasets { Dataset }
+import ./helpers { people_under, Snooper }
 
 with scenarios
 
@@ -964,6 +967,112 @@ test "a warning allows for empty combinations, and comes between the reasons and
     [reason, warned, instructed] = lines.last_items(3) else panic("the review was refused")
     expect reason.contains(" protects ") and instructed == "keep: Total/Total"
     expect warned == warning("Ashford/cycle", "travel")
+  })
+}
+
+test "a worksheet warns of an instruction that was confirmed while its review was being made" {
+  with_server(() => {
+    make_travel_and_shifts()
+    simulate(only: [], () => {
+      (sheet, seen_after) = tasks.all(
+        () => send("ann", "REVIEW shifts"),
+        () => {
+          send("bo", "WITHHOLD travel Dunmere Total\nDRAFT shifts") + send("bo", "")
+        },
+      )
+
+      expected = warning("Dunmere/Total", "travel")
+      expect seen_after.contains("withhold: Dunmere/Total") and seen_after.contains("shifts: ")
+      later = if seen_after.contains("awaits approval") { seen_after } else { sheet }
+      expect later.ends_with(expected)
+    })
+  })
+}
+
+// Each cell of a worksheet's grid, as its row's label, its column's and what's printed there.
+fn grid_of(sheet: Str) -> List<(Text, Text, Text)> {
+  lines = sheet.lines()[2..].map(line => line.words().map(word => copy word))
+  var cells = List<(Text, Text, Text)>()
+  for row in lines[1..] {
+    for at in 1..row.size { cells.push((row[0], lines[0][at], row[at])) }
+    if row[0] == "Total" { break }
+  }
+
+  cells
+}
+
+fn see_shown(edit snooper: Snooper, sheet: Str) {
+  for (row, column, printed) in grid_of(sheet) {
+    if printed.to_int() is not none { snooper.see(people_under(:commuting, row, column)) }
+  }
+}
+
+// The warnings that a table's worksheet should have, going only by the desk's replies. `before` has
+// seen every release.
+fn expected_warnings(name: Str, sheet: Str, before: Snooper) -> List<Text> {
+  if not sheet.contains("awaits approval") { return [] }
+  var after = copy before, expected = List<Text>()
+  see_shown(edit after, sheet)
+  for listed in send("ann", "TABLES").lines()[1..] {
+    other = listed.cut(' ').0
+    if other == name { continue }
+    for line in send("ann", "DRAFT {other}").lines() {
+      cell = line.strip_prefix("withhold: ") else continue
+      labels = cell.split('/').list()
+      people = people_under(:commuting, labels[0], labels[1])
+      if before.knows(people) or not after.knows(people) { continue }
+      expected.push(warning(cell, other))
+      break
+    }
+  }
+
+  expected
+}
+
+fn make_any_table(name: Str, edit rng: random.Rng) {
+  var dimensions = copy Dataset.commuting.dimensions()
+  rng.shuffle(edit dimensions)
+  run_all(["NEW {name} commuting {dimensions[0].name} {dimensions[1].name}"])
+  for _ in 0..rng.below(3) {
+    var names = copy dimensions[rng.below(2)].categories
+    rng.shuffle(edit names)
+    _ = send("ann", "MERGE {name} {names[0]} {names[1]}")
+  }
+}
+
+test "whatever is instructed and released, a worksheet warns of just what it would give away" {
+  set_time_limit(120s)
+  var rng = random.new(u64(each(0..10)))
+  with_server(() => {
+    names = ["m", "b", "z", "10", "9", "a-1"]
+    for name in names { make_any_table(name, edit rng) }
+
+    var public = Snooper {}, warnings = 0
+    for step in 0..60 {
+      name = names[rng.below(names.size)]
+      cells = grid_of(send("ann", "DRAFT {name}"))
+      (row, column, _) = cells[rng.below(cells.size)]
+      request: Text = match rng.below(8) {
+        0..=2 => "WITHHOLD {name} {row} {column}"
+        3 => "KEEP {name} {row} {column}"
+        4..=5 => "REVIEW {name}"
+        else => "DRAFT {name}"
+      }
+
+      sheet = send("ann", request)
+      expected = expected_warnings(name, sheet, public)
+      expect sheet.lines().filter(line => line.starts_with("warning")).join("\n")
+        == expected.join("\n")
+      warnings += expected.size
+
+      // Releases come late, since a few of them leave little to give away.
+      if step >= 30 and rng.below(4) == 0 and review_number(sheet) is some(number) {
+        run_all(["APPROVE {name} {number}"])
+        see_shown(edit public, sheet)
+      }
+    }
+
+    expect warnings > 0
   })
 }
 

@@ -1,5 +1,5 @@
 import random
-import ./helpers { people_under, Plan, Step }
+import ./helpers { people_under, Plan, Snooper, Step }
 import ./instructions { Kind }
 import ./layout { Edit }
 import ./outsider { given_away, known_as_small, roughly_known }
@@ -83,23 +83,6 @@ test "a dataset's three unmerged tables hide the same number of cells in any ord
     == order.map(at => hidden[at])
 }
 
-// A snooper who goes only by the releases' labels, and has a method of their own: they keep an
-// orthonormal basis of the sums that they've seen, in floating point.
-type Snooper { basis: List<List<F64>> = [] }
-
-// Returns the unit vector of what's new in a cell, or none if it follows from what's been seen.
-fn Snooper.news(self, people: [Int]) -> List<F64>? {
-  var rest = people.map(count => if count > 0 { 1.0 } else { 0.0 })
-  for direction in @basis {
-    var along = 0.0
-    for at, value in direction { along += value * rest[at] }
-    for at, value in direction { rest[at] -= along * value }
-  }
-
-  length = rest.sum(value => value * value).sqrt()
-  if length < 1e-6 { none } else { rest.map(value => value / length) }
-}
-
 // Each cell as it's published, and the people who are really in it.
 fn cells_of(release: Release) -> List<(Int?, List<Int>)> {
   layout = release.layout
@@ -123,16 +106,16 @@ test "across any releases, what's shown is true and what's hidden can't be worke
   for (published, people) in cells {
     count = published else continue
     expect count == people.sum()
-    if snooper.news(people) is some(direction) { snooper.basis.push(direction) }
+    snooper.see(people)
   }
 
   for (published, people) in cells {
-    if published is none { expect snooper.news(people) is not none }
+    if published is none { expect not snooper.knows(people) }
   }
 
   // Nor can they work out a small count of a table that wasn't released.
   for (_, people) in cells_of(Review(unreleased.layout(dataset), []).release()) {
-    if 1 <= people.sum() <= 4 { expect snooper.news(people) is not none }
+    if 1 <= people.sum() <= 4 { expect not snooper.knows(people) }
   }
 }
 
