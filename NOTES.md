@@ -22,6 +22,8 @@
 16. `SHARES` tells nothing that can't be worked out from `SHOW` of the same edition.
 17. Whether a review passes, and what it hides, never depends on the tables' names.
 18. Without instructions, a table is never refused if releases already show all its cells, or if it has the same rows and columns as a release that this build made.
+19. No waiting review is shown without a warning for each table whose withheld count it would newly give away. The public never sees one.
+20. A review or a worksheet comes within 10 seconds, however many tables have instructions.
 
 ## Other rules
 - Any statistician may edit, review or approve any table, even their own. Tables aren't deleted.

@@ -153,7 +153,7 @@ fn add_cells(edit named: Map<Cell, Text>, layout: Layout, places: [Position]) {
   }
 }
 
-fn cells_of(layout: Layout) -> List<List<Cell>> {
+pub fn cells_of(layout: Layout) -> List<List<Cell>> {
   claim are_cells_of(result, layout)
 
   all = layout.dataset.combinations()

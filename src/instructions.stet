@@ -116,10 +116,15 @@ fn in_order(instructions: [Instruction]) -> List<Instruction> {
   instructions.sorted_by(given => (given.at.row, given.at.column))
 }
 
-// The cells that were withheld in one release. It's kept apart from the release, which is public.
+// The cells that a table withholds. A release's are saved apart from it, since it's public.
 pub data Withheld { layout: Layout, cells: List<Position> }
 
 pub Withheld is store.Row
+
+pub fn Design.withheld(self) -> Withheld? {
+  cells = @instructions.filter(given => given.kind is :withhold).map(given => given.at)
+  if cells.is_empty() { none } else { Withheld { layout: @layout, cells } }
+}
 
 pub spec fn Withheld.is_protected_in(self, tables: [Pattern]) -> Bool {
   every at in @cells { secrecy.is_withheld_in(@layout, at, tables) }

@@ -115,3 +115,36 @@ pub fn Reader.would_learn_secret(self, cell: Position) -> Bool {
   @cells_beyond_hidden[cell.row][cell.column].is_known()
     or @secrets.has(@cells[cell.row][cell.column])
 }
+
+// The ways in which a dataset's counts could change, without changing an empty combination or a
+// cell that's been shown. A reader can work out just the cells that none of them changes.
+//
+// That's what `Reader.knows` says too, but this is quick enough to ask of every table on a full
+// desk.
+pub type Leeway { ways: List<List<Weight>> }
+
+// `counts` has every combination, and a cell's parts are positions in it.
+pub fn Leeway.new(counts: [Int]) -> Leeway {
+  var ways = List<List<Weight>>()
+  for at, count in counts {
+    if count == 0 { continue }
+    ways.push(List.filled_by(counts.size, other => if other == at { 1 } else { 0 }))
+  }
+
+  Leeway { ways }
+}
+
+fn change_in(parts: [Size], way: [Weight]) -> Weight { parts.sum(part => way[part]) % prime }
+
+pub fn Leeway.fixes(self, parts: [Size]) -> Bool { @ways.all(way => change_in(parts, way) == 0) }
+
+// One way that changes the cell is used up in canceling what each of the others does to it.
+pub fn Leeway.show(edit self, parts: [Size]) {
+  at = @ways.find_where(way => change_in(parts, way) != 0) else return
+  used = @ways.swap_remove(at)
+  scale = inverse(change_in(parts, used))
+  for edit way in @ways {
+    factor = prime - change_in(parts, way) * scale % prime
+    for part, edit weight in way { weight = (weight + factor * used[part]) % prime }
+  }
+}

@@ -54,3 +54,19 @@ test "looking ahead agrees with showing the cell" (
 test "a weight times its inverse is 1" (weight: Weight) {
   expect weight == 0 or weight * inverse(weight) % prime == 1
 }
+
+test "leeway fixes just the cells that a reader knows" (
+  is_empty: [Bool; 7],
+  published: List<[Bool; 7]>,
+  cell: [Bool; 7],
+) {
+  all = List.filled_by(7, at => Size(at))
+  records = all.filter(at => not is_empty[at])
+  var leeway = Leeway(all.map(at => if is_empty[at] { 0 } else { 9 })), history = History {}
+  for shown in published {
+    leeway.show(all.filter(at => shown[at]))
+    history.shown.add(Sum.of(records.map(at => shown[at])))
+    someone = Reader([[Sum.of(records.map(at => cell[at]))]], history, Set())
+    expect leeway.fixes(all.filter(at => cell[at])) == someone.knows(first)
+  }
+}

@@ -166,8 +166,7 @@ pub spec fn Review.withholds_just(self, saved: Withheld?) -> Bool {
 pub fn Review.withheld(self) -> Withheld? {
   claim @withholds_just(result)
 
-  cells = @instructions.filter(given => given.kind is :withhold).map(given => given.at)
-  if cells.is_empty() { none } else { Withheld { layout: @layout, cells } }
+  @design().withheld()
 }
 
 fn Review.is_hidden(self) -> List<List<Bool>> {

@@ -23,14 +23,14 @@ pub fn run(who: Statistician, request: StaffRequest) -> List<Text> {
       dataset = Dataset.from_name(dataset_name) else fail Rejection.dataset
       layout = Layout(dataset, rows, columns)
       draft = database.change(rules.no_caller(), (state, _) => state.create(name, layout))
-      worksheet.show(name, draft)
+      show(name, draft)
     }
-    :draft(name) => worksheet.show(name, database.state().draft_to_show(name))
+    :draft(name) => show(name, database.state().draft_to_show(name))
     :change(name, change) => {
       draft = database.change(rules.no_caller(), (state, _) => state.change(name, change))
-      worksheet.show(name, draft)
+      show(name, draft)
     }
-    :review(name) => worksheet.show(name, review_table(name))
+    :review(name) => show(name, review_table(name))
     :approve(name, number) => {
       // The review keeps its number only if a new one finds the same.
       if database.state().needs_second_look(name, number) { _ = review_table(name) }
@@ -44,6 +44,9 @@ pub fn run(who: Statistician, request: StaffRequest) -> List<Text> {
     }
   }
 }
+
+// The state is read last, since other tables may have been instructed while this one was saved.
+fn show(name: Name, draft: Draft) -> List<Text> { worksheet.show(name, draft, database.state()) }
 
 // The work is done outside the change, so that other sessions don't wait for it.
 fn review_table(name: Name) -> Draft {

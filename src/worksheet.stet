@@ -1,5 +1,5 @@
-// Shows a draft to a statistician, with its true counts, the reason for each hidden cell and its
-// instructions.
+// Shows a draft to a statistician, with its true counts, the reason for each hidden cell, any
+// warnings and its instructions.
 import ./drafts { Draft }
 import ./exposure { Position, positions }
 import ./instructions { Design }
@@ -7,7 +7,9 @@ import ./layout { Layout }
 import ./protocol { Name }
 import ./render
 import ./review { Review }
+import ./state { State }
 import ./suppression { Mark }
+import ./warnings { Warning }
 
 pub fn stage(draft: Draft) -> Text {
   match draft {
@@ -17,15 +19,21 @@ pub fn stage(draft: Draft) -> Text {
   }
 }
 
-pub fn show(name: Name, draft: Draft) -> List<Text> {
+pub fn show(name: Name, draft: Draft, state: State) -> List<Text> {
   Design { layout, instructions } = draft.design()
   heading: List<Text> = ["{name}: {layout.title()} ({stage(draft)})"]
   body = match draft {
     :editing(_) => grid(layout, layout.counts().map(row => row.map(count => "{count}")))
-    :reviewed(review, _) | :released(review, _, _) => show_review(review)
+    :reviewed(review, _) =>
+      show_review(review) + warnings.find(name, review, state).map(found => warning_line(found))
+    :released(review, _, _) => show_review(review)
   }
 
   heading + body + instructions.map(given => "{given.kind.name}: {layout.cell_name(given.at)}")
+}
+
+fn warning_line(warning: Warning) -> Text {
+  "warning: this gives away {warning.cell_name}, which {warning.table} withholds"
 }
 
 fn grid(layout: Layout, cells: [List<Text>]) -> List<Text> {

@@ -7,7 +7,7 @@ spec fn stands_for(cell: Cell, layout: Layout, row: Heading, column: Heading) ->
   }
 }
 
-spec fn are_cells_of(cells: [List<Cell>], layout: Layout) -> Bool {
+pub spec fn are_cells_of(cells: [List<Cell>], layout: Layout) -> Bool {
   cells.size == layout.rows.all_headings().size and every r, row in layout.rows.all_headings() {
     cells[r].size == layout.columns.all_headings().size
       and every c, column in layout.columns.all_headings() {
