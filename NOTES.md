@@ -30,7 +30,8 @@
 - Totals are hidden if they're small, and otherwise only as a last resort.
 - Review numbers count up across all tables. A second review that finds the same keeps its number, and a rejected edit voids nothing.
 - A release voids the waiting reviews of its dataset's other tables, and any that are still being worked out (`ERR overtaken`). `DRAFT` and `TABLES` then say "needs review", and `DRAFT` shows the plain counts.
-- Adding and subtracting across releases finds no small count of any table that could be made, and a release tells no new sum or difference of the cells that earlier ones hide. That holds even for a reader who knows which combinations are empty.
+- Adding and subtracting across releases finds no small count of any table that could be made, even for a reader who knows which combinations are empty.
+- A release tells that reader no new sum or difference of the cells that earlier ones hide. Other readers may learn one, if that reader could already work it out.
 - Protecting a merged-away count only adds hidden cells, each of which "protects a count that earlier releases don't show". The other hidden cells and their reasons stay, and a review that's safe already gains none.
 - Where a cell can be neither shown nor safely hidden, the review is refused. That happens in two rare cases.
   - Releases saved by an older build have given away a count, such as Holm/epilepsy, and with it a sum that the new table has, such as Ashford+Holm/epilepsy.

@@ -396,6 +396,50 @@ test "whatever is instructed and released, instructions are followed and nothing
   expect Review(everyone(), releases, [], withheld) succeeds
 }
 
+// ## Sums and differences of hidden cells
+
+// How many independent sums and differences of the hidden cells the releases tell to someone who
+// knows which combinations are empty.
+fn sums_told(hidden: [List<Int>], releases: [Release]) -> Int {
+  var alone = Snooper {}, with_releases = Snooper {}
+  for (published, people) in releases.flat_map(release => cells_of(release)) {
+    if published is not none { with_releases.see(people) }
+  }
+
+  var told = 0
+  for people in hidden {
+    if with_releases.knows(people) and not alone.knows(people) { told += 1 }
+    alone.see(people)
+    with_releases.see(people)
+  }
+
+  told
+}
+
+fn expect_no_new_sums(releases: [Release]) {
+  var hidden = List<List<Int>>()
+  for at, release in releases {
+    expect sums_told(hidden, releases[..at + 1]) == sums_told(hidden, releases[..at])
+    for (published, people) in cells_of(release) {
+      if published is none { hidden.push(people) }
+    }
+  }
+}
+
+test "no release tells a new sum of earlier hidden cells to someone who knows what's empty" {
+  set_time_limit(120s)
+  var rng = random.new(u64(each(0..20)))
+  expect_no_new_sums(some_history(8, edit rng).0)
+}
+
+test "a release may tell a difference that's new only to someone who doesn't know what's empty" {
+  // The first two hide Holm/asthma+heart and Holm/asthma, and Skerry has no heart patients.
+  releases = release_all([care_with(["asthma heart"]), care_with(["heart arthritis"]), care()])
+  expect releases[0].cells[5][0] is none and releases[1].cells[5][0] is none
+  expect releases[2].cells[5][2] == 6
+  expect_no_new_sums(releases)
+}
+
 // ## When the search gives up
 
 // What a review would mark if it had just this much effort, or none if it would be refused. Few
