@@ -7,7 +7,7 @@ import ./exposure { Position }
 import ./instructions { Instruction, Withheld }
 import ./layout { belongs, Heading, Layout, truth_gives_true_counts, unmerged_layouts }
 import ./puzzle { Cell }
-import ./release { patterns_of, Release }
+import ./release { are_rightly_vetted, patterns_of, Release }
 import ./secrecy { is_plausible, is_secret, Pattern, Secret }
 import ./sleuth { Case, Clues }
 import ./suppression { Mark }
@@ -21,24 +21,77 @@ pub spec fn describes(case: Case, layout: Layout, earlier: [Pattern]) -> Bool {
     and has_all_small_cells(case.small, layout.dataset)
 }
 
+// Each of the table's cells is shown by one of the releases, or hidden by a vetted one.
+pub spec fn repeats(layout: Layout, releases: [Release]) -> Bool {
+  opaque
+
+  if cells_of(layout) returns cells {
+    every row in cells {
+      every cell in row {
+        any release in releases { settles(release, cell) }
+      }
+    }
+  }
+}
+
+spec fn settles(release: Release, cell: Cell) -> Bool {
+  opaque
+
+  if cells_of(release.layout) returns cells {
+    any at: Position {
+      at.item_of(cells) == cell
+        and (release.is_vetted or not release.pattern().hides(at.row, at.column))
+    }
+  }
+}
+
+pub proof fn a_copy_is_a_repeat(original: Release, releases: [Release]) {
+  require original.is_vetted, releases.has(original)
+
+  claim repeats(original.layout, releases)
+
+  prove if cells_of(original.layout) returns cells {
+    every r, row in cells {
+      every c, cell in row {
+        Position { row: r, column: c }.item_of(cells) == cell and settles(original, cell)
+      }
+    }
+  }
+}
+
 pub fn case_for(layout: Layout, earlier: [Release], withheld: [Withheld] = []) -> Case {
   proved require every release in earlier { release.layout.dataset == layout.dataset }
   claim describes(result, layout, patterns_of(earlier))
   claim has_withheld_cells(result.withheld, withheld)
+  claim are_vetted_in(result.earlier.vetted, earlier)
+  claim if repeats(layout, earlier) { result.is_repeat() }
 
   truth = layout.dataset.combinations().map(record => Int(record.count))
   var clues = Clues {}
   for at, release in earlier {
     invariant are_clues_of(clues, patterns_of(earlier)[..at], truth)
+    invariant are_vetted_in(clues.vetted, earlier)
+    invariant every done in earlier[..at] {
+      every cell: Cell {
+        if settles(done, cell) { clues.settle(cell) }
+      }
+    }
 
     spec before = clues
     add_release(edit clues, release)
     proof one_more_release(before, clues, patterns_of(earlier), at, truth)
   }
 
+  spec unsorted = clues
+  sorted = Clues { ..clues, shown: in_order(clues.shown), hidden: named_in_order(clues.hidden) }
+  proof sorting_keeps_clues(unsorted, sorted, patterns_of(earlier), truth)
+
+  cells = cells_of(layout)
+  proof repeats_are_settled(layout, earlier, cells, sorted)
+
   Case {
-    cells: cells_of(layout),
-    earlier: Clues { ..clues, shown: in_order(clues.shown), hidden: named_in_order(clues.hidden) },
+    cells,
+    earlier: sorted,
     truth,
     unmerged: unmerged_cells(layout.dataset),
     small: small_cells(layout.dataset),
@@ -65,11 +118,22 @@ fn named_in_order(named: Map<Cell, Text>) -> Map<Cell, Text> {
 
 fn add_release(edit clues: Clues, release: Release) {
   claim adds(clues, old clues, release.pattern())
+  claim every cell in clues.vetted {
+    (old clues).vetted.has(cell) or (release.is_vetted and hides_cell(release.pattern(), cell))
+  }
+
+  claim every cell: Cell {
+    if (old clues).settle(cell) or settles(release, cell) { clues.settle(cell) }
+  }
 
   cells = cells_of(release.layout)
   places = exposure.positions(cells)
   for index, at in places {
     invariant adds_cells(clues, old clues, release.pattern(), cells, places[..index])
+    invariant every cell in (old clues).vetted { clues.vetted.has(cell) }
+    invariant every done in places[..index] {
+      done.item_of(cells) is some(cell) and (not release.is_vetted or clues.settle(cell))
+    }
 
     cell = cells[at.row][at.column]
     if release.cells[at.row][at.column] is none {

@@ -36,6 +36,16 @@ pub spec fn patterns_of(releases: [Release]) -> [Pattern] {
   releases.map(release => release.pattern())
 }
 
+// All of these together give away no cell that a vetted one hides. That's so of any desk that an
+// older build saved, since it has no vetted release, and `State.rules` proves that it stays so.
+pub spec fn are_rightly_vetted(releases: [Release]) -> Bool {
+  opaque
+
+  every release in releases {
+    if release.is_vetted { release.pattern().is_protected_in(patterns_of(releases)) }
+  }
+}
+
 // Panics if hiding just those cells would break one of the rules above.
 pub fn Release.new(layout: Layout, is_hidden: [List<Bool>], is_vetted: Bool = false) -> Release {
   claim result.layout == layout and result.is_vetted == is_vetted

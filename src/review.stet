@@ -6,7 +6,7 @@ import ./exposure { Position, is_small, positions, smallest_safe_count }
 import ./instructions { Design, Instruction, Withheld }
 import ./layout { Layout }
 import ./reader { History, Reader, Sum }
-import ./release { patterns_of, Release }
+import ./release { are_rightly_vetted, patterns_of, Release }
 import ./secrecy { Pattern }
 import ./sleuth { Exposed, Sleuth }
 import ./suppression { Conflict, Mark }
@@ -56,9 +56,13 @@ pub fn Review.new(
 
   claim if succeeds { result.obeys_after(earlier, withheld) }
 
+  // A table that repeats what's public is never refused.
+  claim if instructions.is_empty() and clues.repeats(layout, earlier) { succeeds }
+
   // It shows no small count and hides no cell alone in its line, so those checks never stop a
   // release.
   claim if succeeds
+      and are_rightly_vetted(earlier)
       and layout.is_well_grouped()
       and release.visible_cells(layout, result.is_hidden()) returns cells {
     release.passes_checks(cells)
@@ -88,7 +92,17 @@ pub fn Review.new(
     instructions,
   }
 
-  proof clues.marks_are_safe(case, review.marks, review.pattern(), patterns_of(earlier))
+  proof clues.marks_leave_plausible_guesses(
+    case,
+    review.marks,
+    review.pattern(),
+    patterns_of(earlier),
+  )
+  prove if are_rightly_vetted(earlier) { review.pattern().is_safe_after(patterns_of(earlier)) } by {
+    clues.vetted_cells_are_secret(case, layout, earlier)
+    clues.marks_are_safe(case, review.marks, review.pattern(), patterns_of(earlier))
+  }
+
   spec after = patterns_of(earlier) + [review.pattern()]
   proof clues.new_cells_are_withheld(
     case,
@@ -106,7 +120,9 @@ pub fn Review.new(
     patterns_of(earlier),
     after,
   )
-  prove if layout.is_well_grouped() { release.is_releasable(review.pattern()) } by {
+  prove if are_rightly_vetted(earlier) and layout.is_well_grouped() {
+    release.is_releasable(review.pattern())
+  } by {
     secrecy.protected_cells_are_not_alone(review.pattern(), patterns_of(earlier))
     release.pattern_keeps_rules(review.pattern())
   }
@@ -126,7 +142,7 @@ pub spec fn Review.pattern(self) -> Pattern {
 pub spec fn Review.is_safe_after(self, earlier: [Release]) -> Bool {
   @releases_seen == earlier.size
     and @marks_every_cell()
-    and @pattern().is_safe_after(patterns_of(earlier))
+    and if are_rightly_vetted(earlier) { @pattern().is_safe_after(patterns_of(earlier)) }
 }
 
 // It shows each kept cell, and hides each withheld one. Nobody can tell roughly what one of those

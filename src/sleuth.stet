@@ -141,6 +141,11 @@ pub data Clues {
   vetted: Set<Cell> = Set(),  // The hidden ones that are known to be protected.
 }
 
+// The cell is shown already, or else it's hidden and known to be protected.
+pub fn Clues.settle(self, cell: Cell) -> Bool {
+  @shown.has(cell) or (@hidden.has(cell) and @vetted.has(cell))
+}
+
 pub spec fn Clues.allow(self, counts: [Int], truth: [Int]) -> Bool {
   (every cell in @shown { cell.exact_count(counts) == cell.exact_count(truth) })
     and (every cell, _ in @hidden { cell.exact_count(counts) != 0 })
@@ -156,10 +161,8 @@ pub data Case {
   withheld: Map<Cell, Text> = Map(),  // The cells that earlier releases withheld, and their names.
 }
 
-// Earlier releases have every cell of the new table, and are known to protect those that they hide.
-pub fn Case.is_repeat(self) -> Bool {
-  @cells.all(row => row.all(cell => @earlier.shown.has(cell) or @earlier.vetted.has(cell)))
-}
+// The new table would tell the reader nothing.
+pub fn Case.is_repeat(self) -> Bool { @cells.all(row => row.all(cell => @earlier.settle(cell))) }
 
 // Going by the earlier releases, the dataset could have these counts.
 pub spec fn Case.fits_before(self, counts: [Int]) -> Bool {
@@ -171,6 +174,16 @@ pub spec fn Case.is_given_away(self, cell: Cell, secret: Secret) -> Bool {
   every counts: List<Int> {
     not (@fits_before(counts)
       and secret.is_kept(cell.exact_count(@truth), cell.exact_count(counts)))
+  }
+}
+
+// They've given away no secret of a vetted cell.
+pub spec fn Case.is_rightly_vetted(self) -> Bool {
+  opaque
+
+  every cell in @earlier.vetted {
+    not @is_given_away(cell, :value)
+      and not (1 <= cell.exact_count(@truth) <= 4 and @is_given_away(cell, :smallness))
   }
 }
 

@@ -9,7 +9,7 @@ import ./instructions { Change, Design, Withheld }
 import ./layout { Layout }
 import ./protocol { Name }
 import ./rejection { Rejection }
-import ./release { patterns_of, Release }
+import ./release { are_rightly_vetted, patterns_of, Release }
 import ./review { Review }
 import ./secrecy { Pattern }
 
@@ -94,9 +94,18 @@ pub State is saved_state.Stored {
       if before.is_safe_to_approve(key.0)
           and before.releases.get(key) is none
           and after.releases.get(key) is some(release) {
-        release.pattern().is_safe_after(patterns_of(before.released(release.layout.dataset)))
+        earlier = before.released(release.layout.dataset)
+        (if are_rightly_vetted(earlier) { release.pattern().is_safe_after(patterns_of(earlier)) })
           and before.drafts.get(key.0) is some(draft)
           and draft.design().is_followed_by(release.pattern())
+      }
+    }
+
+    // A vetted release stays protected for good, so the condition above always holds.
+    proved require every dataset: Dataset {
+      if (every name: Name { before.is_safe_to_approve(name) })
+          and before.protects_vetted(dataset) {
+        after.protects_vetted(dataset)
       }
     }
 
@@ -135,6 +144,17 @@ spec fn State.protects_withheld(self, key: (Name, Edition)) -> Bool {
   if @withheld.get(key) is some(withheld) {
     withheld.is_protected_in(patterns_of(@released(withheld.layout.dataset)))
   }
+}
+
+spec fn State.protects_vetted(self, dataset: Dataset) -> Bool {
+  are_rightly_vetted(@released(dataset))
+}
+
+// This covers an empty desk, and any that an older build saved.
+pub proof fn an_unvetted_desk_is_rightly_vetted(releases: [Release]) {
+  require every release in releases { not release.is_vetted }
+
+  claim are_rightly_vetted(releases)
 }
 
 pub proof fn an_empty_desk_is_safe(name: Name, edition: Edition) {
@@ -261,6 +281,12 @@ pub fn State.approve(edit self, name: Name, number: ReviewNumber, approver: Str)
     }
   }
 
+  claim every dataset: Dataset {
+    if (old self).is_safe_to_approve(name) and (old self).protects_vetted(dataset) {
+      @protects_vetted(dataset)
+    }
+  }
+
   review = @draft(name).review_to_approve(number)
   if not @is_up_to_date(review) { fail Rejection.overtaken }
   if review.is_from_older_build() { fail Rejection.unreviewed }
@@ -274,6 +300,14 @@ pub fn State.approve(edit self, name: Name, number: ReviewNumber, approver: Str)
     }
   } by {
     withheld_stays_protected(old self, self, review, withheld, key)
+  }
+
+  prove every dataset: Dataset {
+    if (old self).is_safe_to_approve(name) and (old self).protects_vetted(dataset) {
+      @protects_vetted(dataset)
+    }
+  } by {
+    vetted_stays_protected(old self, self, review, withheld, dataset)
   }
 
   @drafts.put(name, :released(review, edition, approver))

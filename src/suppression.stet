@@ -117,8 +117,12 @@ pub fn choose(
   instructions: [Instruction] = [],
 ) -> List<List<Mark>> {
   claim if succeeds { are_marks_of(result, counts) }
-  claim if succeeds { keeps_all_secrets((old sleuth).case, result) }
+  claim if succeeds and (old sleuth).case.is_rightly_vetted() {
+    keeps_all_secrets((old sleuth).case, result)
+  }
+
   claim if succeeds { follows((old sleuth).case, result, instructions) }
+  claim if (old sleuth).case.is_repeat() and instructions.is_empty() { succeeds }
 
   if not sleuth.case.is_repeat() { return search(counts, instructions, reader, sleuth) }
 
@@ -128,13 +132,23 @@ pub fn choose(
 }
 
 fn mark_repeat(counts: [List<Int>], reader: Reader, case: Case) -> List<List<Mark>> {
-  List.filled_by(counts.size, row => List.filled_by(counts[row].size, column => {
+  proved require case.is_repeat()
+  claim are_marks_of(result, counts) and follows(case, result, [])
+  claim if case.is_rightly_vetted() { keeps_all_secrets(case, result) }
+
+  marks = List.filled_by(counts.size, row => List.filled_by(counts[row].size, column => {
     was_shown = case.earlier.shown.has(case.cells[row][column])
     repeated_mark(counts, Position { row, column }, was_shown, reader)
   }))
+
+  proof repeat_keeps_secrets(case, marks)
+  marks
 }
 
 fn repeated_mark(counts: [List<Int>], cell: Position, was_shown: Bool, reader: Reader) -> Mark {
+  claim (result is :shown) == was_shown
+  claim cell.item_of(counts) is some(n) and if was_shown { not (1 <= n <= 4) } else { n != 0 }
+
   count = counts[cell.row][cell.column]
   if was_shown and is_small(count) { panic("no release shows a small count") }
   if was_shown { return :shown }

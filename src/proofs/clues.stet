@@ -186,6 +186,101 @@ proof fn one_more_release(
   prove every pattern in tables[..at] { has_hidden_cells(clues, pattern) }
 }
 
+proof fn sorting_keeps_clues(clues: Clues, sorted: Clues, tables: [Pattern], truth: List<Int>) {
+  require are_clues_of(clues, tables, truth)
+  require every cell: Cell {
+    sorted.shown.has(cell) == clues.shown.has(cell)
+      and sorted.hidden.has(cell) == clues.hidden.has(cell)
+  }
+
+  claim are_clues_of(sorted, tables, truth)
+
+  prove every guess: List<Int> { sorted.allow(guess, truth) == clues.allow(guess, truth) }
+  prove every pattern in tables { has_hidden_cells(sorted, pattern) }
+}
+
+// ## Vetted cells
+
+spec fn hides_cell(pattern: Pattern, cell: Cell) -> Bool {
+  opaque
+
+  any r, row in pattern.layout.rows.all_headings() {
+    any c, column in pattern.layout.columns.all_headings() {
+      pattern.hides(r, c) and stands_for(cell, pattern.layout, row, column)
+    }
+  }
+}
+
+pub spec fn are_vetted_in(cells: Set<Cell>, releases: [Release]) -> Bool {
+  every cell in cells {
+    any release in releases { release.is_vetted and hides_cell(release.pattern(), cell) }
+  }
+}
+
+pub proof fn vetted_cells_are_secret(case: Case, layout: Layout, earlier: [Release]) {
+  require describes(case, layout, patterns_of(earlier)), are_vetted_in(case.earlier.vetted, earlier)
+  require every release in earlier { release.layout.dataset == layout.dataset }
+  require are_rightly_vetted(earlier)
+
+  claim case.is_rightly_vetted()
+
+  prove every guess: List<Int> {
+    case.fits_before(guess) == is_plausible(guess, layout.dataset, patterns_of(earlier))
+  }
+
+  prove every release in earlier {
+    every cell: Cell {
+      if release.is_vetted and hides_cell(release.pattern(), cell) {
+        not case.is_given_away(cell, :value)
+          and not (1 <= cell.exact_count(case.truth) <= 4 and case.is_given_away(cell, :smallness))
+      }
+    }
+  } by {
+    protected_is_not_given_away(case, release.pattern(), patterns_of(earlier), cell)
+  }
+}
+
+proof fn protected_is_not_given_away(case: Case, pattern: Pattern, tables: [Pattern], cell: Cell) {
+  spec layout = pattern.layout
+
+  require layout.dataset.has_counts(case.truth), pattern.is_protected_in(tables)
+  require hides_cell(pattern, cell)
+  require every guess: List<Int> {
+    case.fits_before(guess) == is_plausible(guess, layout.dataset, tables)
+  }
+
+  claim not case.is_given_away(cell, :value)
+  claim not (1 <= cell.exact_count(case.truth) <= 4 and case.is_given_away(cell, :smallness))
+
+  truth_gives_true_counts(layout, case.truth)
+  prove every row: Heading {
+    every column: Heading {
+      every secret: Secret {
+        if stands_for(cell, layout, row, column)
+            and is_secret(secret, layout, row, column, tables) {
+          not case.is_given_away(cell, secret)
+        }
+      }
+    }
+  }
+}
+
+proof fn repeats_are_settled(
+  layout: Layout,
+  earlier: [Release],
+  cells: List<List<Cell>>,
+  clues: Clues,
+) {
+  require cells_of(layout) returns _, cells == cells_of(layout)
+  require every release in earlier {
+    every cell: Cell {
+      if settles(release, cell) { clues.settle(cell) }
+    }
+  }
+
+  claim if repeats(layout, earlier) { cells.all(row => row.all(cell => clues.settle(cell))) }
+}
+
 // ## The unmerged tables
 
 spec fn has_small_cells(small: Map<Cell, Text>, layout: Layout) -> Bool {
@@ -208,24 +303,30 @@ spec fn has_all_small_cells(small: Map<Cell, Text>, dataset: Dataset) -> Bool {
 
 // ## The new table
 
-// Marks that keep the secrets of a case make a table that's safe to release.
-pub proof fn marks_are_safe(case: Case, marks: List<List<Mark>>, new: Pattern, earlier: [Pattern]) {
-  require describes(case, new.layout, earlier), suppression.keeps_all_secrets(case, marks)
-  require every pattern in earlier { pattern.layout.dataset == new.layout.dataset }
-  require case.cells.size <= 1 << 56, every line in case.cells { line.size <= 1 << 56 }
-  require every at: Position {
-    if at.item_of(case.cells) is not none {
-      at.item_of(marks) is some(mark) and new.hides(at.row, at.column) == (mark is not :shown)
+// The table hides just the cells that are marked so, and none of those is zero.
+pub spec fn are_marks_for(marks: [List<Mark>], case: Case, new: Pattern) -> Bool {
+  case.cells.size <= 1 << 56
+    and (every line in case.cells { line.size <= 1 << 56 })
+    and (every at: Position {
+      if at.item_of(case.cells) is not none {
+        at.item_of(marks) is some(mark) and new.hides(at.row, at.column) == (mark is not :shown)
+      }
+    })
+    and every r, row in new.layout.rows.all_headings() {
+      every c, column in new.layout.columns.all_headings() {
+        not new.hides(r, c) or new.layout.true_count(row, column) != 0
+      }
     }
-  }
+}
 
-  require every r, row in new.layout.rows.all_headings() {
-    every c, column in new.layout.columns.all_headings() {
-      not new.hides(r, c) or new.layout.true_count(row, column) != 0
-    }
-  }
+pub proof fn marks_leave_plausible_guesses(
+  case: Case,
+  marks: List<List<Mark>>,
+  new: Pattern,
+  earlier: [Pattern],
+) {
+  require describes(case, new.layout, earlier), are_marks_for(marks, case, new)
 
-  claim new.is_safe_after(earlier)
   claim are_guesses_of(case, marks, new.layout.dataset, earlier, earlier + [new])
 
   layout = new.layout
@@ -249,6 +350,20 @@ pub proof fn marks_are_safe(case: Case, marks: List<List<Mark>>, new: Pattern, e
 
     prove new.allows(guess)
   }
+}
+
+// Marks that keep the secrets of a case make a table that's safe to release.
+pub proof fn marks_are_safe(case: Case, marks: List<List<Mark>>, new: Pattern, earlier: [Pattern]) {
+  require describes(case, new.layout, earlier), are_marks_for(marks, case, new)
+  require every pattern in earlier { pattern.layout.dataset == new.layout.dataset }
+  require suppression.keeps_all_secrets(case, marks)
+
+  claim new.is_safe_after(earlier)
+
+  layout = new.layout
+  after = earlier + [new]
+  truth_gives_true_counts(layout, case.truth)
+  marks_leave_plausible_guesses(case, marks, new, earlier)
 
   prove every r, row in layout.rows.all_headings() {
     every c, column in layout.columns.all_headings() {

@@ -1,4 +1,4 @@
-// Why an approval leaves every withheld count protected.
+// Why an approval leaves every withheld count and every vetted release protected.
 part of state
 
 // The dataset has gained a release with this pattern, which withheld these cells, and nothing else.
@@ -45,6 +45,59 @@ proof fn order_is_ignored(withheld: Withheld, tables: [Pattern], others: [Patter
   prove every guess: List<Int> {
     if secrecy.is_plausible(guess, withheld.layout.dataset, tables) {
       secrecy.is_plausible(guess, withheld.layout.dataset, others)
+    }
+  }
+}
+
+proof fn vetted_stays_protected(
+  before: State,
+  after: State,
+  review: Review,
+  new: Withheld?,
+  dataset: Dataset,
+) {
+  require review.is_safe_after(before.released(review.layout.dataset))
+  require after.adds(before, review.pattern(), new), before.protects_vetted(dataset)
+
+  claim after.protects_vetted(dataset)
+
+  if dataset == review.layout.dataset {
+    safe_release_keeps_vetting(before.released(dataset), review.pattern(), after.released(dataset))
+  }
+}
+
+proof fn safe_release_keeps_vetting(before: [Release], new: Pattern, after: [Release]) {
+  require are_rightly_vetted(before), new.is_safe_after(patterns_of(before))
+  require every release in after { release.pattern() == new or before.has(release) }
+
+  claim are_rightly_vetted(after)
+
+  tables = patterns_of(before) + [new]
+  prove every pattern in patterns_of(after) { tables.has(pattern) }
+  prove every release in after {
+    if release.is_vetted { release.pattern().is_protected_in(patterns_of(after)) }
+  } by {
+    if release.pattern() != new {
+      prove patterns_of(before).has(release.pattern())
+      stays_protected(release.pattern(), patterns_of(before), tables)
+    }
+
+    fewer_tables_tell_less(release.pattern(), tables, patterns_of(after))
+  }
+}
+
+proof fn stays_protected(pattern: Pattern, before: [Pattern], after: [Pattern]) {
+  require pattern.is_protected_in(before), pattern.loses_no_secret(before, after)
+  claim pattern.is_protected_in(after)
+}
+
+proof fn fewer_tables_tell_less(pattern: Pattern, tables: [Pattern], others: [Pattern]) {
+  require pattern.is_protected_in(tables), every other in others { tables.has(other) }
+  claim pattern.is_protected_in(others)
+
+  prove every guess: List<Int> {
+    if secrecy.is_plausible(guess, pattern.layout.dataset, tables) {
+      secrecy.is_plausible(guess, pattern.layout.dataset, others)
     }
   }
 }

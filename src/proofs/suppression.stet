@@ -72,3 +72,26 @@ proof fn doubts_are_secrets(sleuth: Sleuth, marks: [List<Mark>]) {
     if sleuth.case.fits_after(sleuth.seen, counts) { fits_marked(sleuth.case, marks, counts) }
   }
 }
+
+// A repeat rules out no counts that fit the earlier releases.
+proof fn repeat_keeps_secrets(case: Case, marks: [List<Mark>]) {
+  require case.is_repeat()
+  require every at: Position {
+    if at.item_of(marks) is some(mark) {
+      at.item_of(case.cells) is some(cell) and (mark is :shown) == case.earlier.shown.has(cell)
+    }
+  }
+
+  claim follows(case, marks, [])
+  claim if case.is_rightly_vetted() { keeps_all_secrets(case, marks) }
+
+  prove every counts: List<Int> {
+    if case.fits_before(counts) { fits_marked(case, marks, counts) }
+  }
+
+  prove every cell: Cell {
+    every secret: secrecy.Secret {
+      keeps_secret(case, marks, cell, secret) or case.is_given_away(cell, secret)
+    }
+  }
+}
