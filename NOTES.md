@@ -1,7 +1,7 @@
 # Notes
 
 ## Open questions
-- **Is `x` right for a visible count's share when its row's total is hidden?** `SHARES` was asked to hide only hidden cells, but a count and its share give the total away. In clinics by region and condition, Holm/heart is 6, so 15.0% would tell that Holm's total is 40, and so that Skerry's is 4. Rules 3, 4, 8 and 12 come first, so that share is `x`. A statistician who wants a row's shares can `KEEP` its total before it's released, where that's safe.
+None.
 
 ## Rules that must always hold
 1. No row or column with a published total contains exactly one hidden cell.
@@ -38,7 +38,7 @@
   - Showing the cell would expose another count, but subtraction gives the cell to someone who knows which combinations are empty. For example, release commuting by region and mode with Ashford+Skerry, then with cycle+ferry, and then review it with Ashford+Fernvale.
 - `ERR exposed` names a cell of the table, or else one that an earlier release hides, by that release's labels, or a small count of an unmerged table, with its dimensions in the order of `DATASETS`.
 - A cell that's hidden only because the search reached its limit gets the same kind of reason as any other. A review isn't refused over an earlier release's cell, or an unmerged table's, until that cell's search has been offered all the effort that's left.
-- A table is a repeat if each of its cells is shown by some release, or hidden by one that this build made. That includes a copy with its rows and columns swapped. A repeat hides just what those releases hide, and needs no search unless it withholds a cell or keeps a hidden one. It never gets `ERR exposed`.
+- A table is a repeat if each of its cells is shown by some release, or hidden by one that this build made. That includes a copy with its rows and columns swapped. A repeat hides just what those releases hide, and needs no search unless it withholds a cell or keeps a hidden one. It never gets `ERR exposed`: if that search can't tell, `ERR conflict` names the first such instruction.
 - Every other review checks all the earlier releases' hidden and withheld cells again, and is refused if its search can't tell, because it ran out of effort, went too deep or met numbers that were too large. So after hard enough releases, any table that isn't a repeat can be refused for good, even a safe one. That includes a copy of an older build's release, and a table of new sums of shown cells. It's rare, but it doesn't take an older build's releases.
 - `KEEP`, `WITHHOLD` and `CLEAR` are edits, even if the cell already has that instruction. `CLEAR` of a zero or a small count gets `ERR uninstructed`.
 - `ERR instructed` names the first instruction in the worksheet's order, by the labels that its cell has before the edit.

@@ -205,7 +205,7 @@ pub spec fn Case.agrees_at(self, at: Position, counts: [Int]) -> Bool {
 
 // For all of a review's searches, and anew for each of its one or two calls of `protect_unmerged`.
 // A review has to answer within 10 seconds, and the one in test/slowest_review.py uses up this many
-// in one or two.
+// in about three.
 const max_steps = 1_000_000_000
 
 // Someone who has kept every earlier release, and is now being shown a new table.
