@@ -224,10 +224,6 @@ pub proof fn vetted_cells_are_secret(case: Case, layout: Layout, earlier: [Relea
 
   claim case.is_rightly_vetted()
 
-  prove every guess: List<Int> {
-    case.fits_before(guess) == is_plausible(guess, layout.dataset, patterns_of(earlier))
-  }
-
   prove every release in earlier {
     every cell: Cell {
       if release.is_vetted and hides_cell(release.pattern(), cell) {

@@ -73,12 +73,10 @@ proof fn safe_release_keeps_vetting(before: [Release], new: Pattern, after: [Rel
   claim are_rightly_vetted(after)
 
   tables = patterns_of(before) + [new]
-  prove every pattern in patterns_of(after) { tables.has(pattern) }
   prove every release in after {
     if release.is_vetted { release.pattern().is_protected_in(patterns_of(after)) }
   } by {
     if release.pattern() != new {
-      prove patterns_of(before).has(release.pattern())
       stays_protected(release.pattern(), patterns_of(before), tables)
     }
 

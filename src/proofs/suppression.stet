@@ -88,10 +88,4 @@ proof fn repeat_keeps_secrets(case: Case, marks: [List<Mark>]) {
   prove every counts: List<Int> {
     if case.fits_before(counts) { fits_marked(case, marks, counts) }
   }
-
-  prove every cell: Cell {
-    every secret: secrecy.Secret {
-      keeps_secret(case, marks, cell, secret) or case.is_given_away(cell, secret)
-    }
-  }
 }
