@@ -3,7 +3,7 @@
 import select
 import time
 
-from desk import Busy, Session, start
+from desk import Busy, Session, running_desk
 
 MAX_FILES = 100
 QUIET_SECONDS = 12
@@ -55,9 +55,5 @@ def statisticians_give_way_only_after_logout():
 
 
 for case in [idle_visitors_give_way, statisticians_give_way_only_after_logout]:
-    server = start(MAX_FILES)
-    try:
+    with running_desk(MAX_FILES):
         case()
-    finally:
-        server.kill()
-        server.wait()

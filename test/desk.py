@@ -1,13 +1,23 @@
 """Starts the built desk and talks to it. The test runner sets PROGRAM and PORT."""
 import os
 import resource
+import shutil
 import socket
 import subprocess
 import time
+from contextlib import contextmanager
+from pathlib import Path
 
 TOKEN = "ann-0123456789abcdef"
 PORT = int(os.environ["PORT"])
 MAX_SECONDS = 10  # for any reply. An APPROVE can hold a review too.
+
+# The dimensions of clinics, which is the largest dataset.
+CLINICS = {
+    "region": "Ashford Brightwater Caldmoor Dunmere Fernvale Holm Skerry".split(),
+    "condition": "asthma diabetes heart arthritis cancer epilepsy".split(),
+    "visits": "once twice quarterly monthly".split(),
+}
 
 
 class Busy(Exception):
@@ -46,6 +56,20 @@ class Session:
         assert status == "OK", f"{request} gave {status}"
         return lines
 
+    def create(self, table, layout):
+        """The layout has a dataset, rows, columns and any merges: "housing region age Holm+Skerry"."""
+        dataset, rows, columns, *groups = layout.split()
+        self.run(f"NEW {table} {dataset} {rows} {columns}")
+        for group in groups:
+            self.run(f"MERGE {table} {group.replace('+', ' ')}")
+
+    def release(self, table, layout=None):
+        """Reviews and approves a table, which is new if it's given a layout. Returns its download."""
+        if layout:
+            self.create(table, layout)
+        self.run(f"APPROVE {table} {review_number(self.run(f'REVIEW {table}'))}")
+        return self.run(f"DOWNLOAD {table}")
+
     def instruct_all(self, verb, table):
         """Sends KEEP, WITHHOLD or CLEAR for each of a table's cells that's 5 or more."""
         (_, *columns), *rows = [line.split() for line in self.run(f"DRAFT {table}")[1:]]
@@ -57,7 +81,27 @@ class Session:
                 return
 
 
-def start(max_files=None):
+def review_number(worksheet):
+    """Reads it from a heading that ends "(review 7 awaits approval)"."""
+    return worksheet[0].split()[-3]
+
+
+def all_merged(rows, columns):
+    """The layout of a table of clinics whose only count is the grand total."""
+    return f"clinics {rows} {columns} {'+'.join(CLINICS[rows])} {'+'.join(CLINICS[columns])}"
+
+
+def reset_data(saved=None):
+    """Removes the desk's data, and puts a copy of a saved folder in its place if one is named."""
+    shutil.rmtree("data", ignore_errors=True)
+    if saved:
+        shutil.copytree(Path(__file__).parent / saved, "data")
+
+
+@contextmanager
+def desk_process(max_files=None):
+    """Starts a desk on the data that's there, and kills it when the block ends."""
+
     def limit_files():
         resource.setrlimit(resource.RLIMIT_NOFILE, (max_files, max_files))
 
@@ -68,5 +112,21 @@ def start(max_files=None):
         stderr=open("log", "a"),
         preexec_fn=limit_files if max_files else None,
     )
-    assert server.stdout.readline().startswith(b"listening on"), open("log").read()
-    return server
+    try:
+        yield server
+    finally:
+        server.kill()
+        server.wait()
+
+
+@contextmanager
+def running_desk(max_files=None):
+    """Does that, and waits until the desk is listening."""
+    with desk_process(max_files) as server:
+        assert server.stdout.readline().startswith(b"listening on"), open("log").read()
+        yield server
+
+
+def shut_down(server):
+    server.terminate()
+    assert server.wait(20) == 0

@@ -6,16 +6,9 @@ from concurrent.futures import ThreadPoolExecutor
 from decimal import ROUND_HALF_UP, Decimal
 from itertools import takewhile
 
-from desk import Session, start
+from desk import CLINICS, Session, review_number, running_desk, shut_down
 
 LIMIT = 1000  # of tables, and of releases
-
-# The largest dataset's dimensions.
-CATEGORIES = {
-    "region": "Ashford Brightwater Caldmoor Dunmere Fernvale Holm Skerry".split(),
-    "condition": "asthma diabetes heart arthritis cancer epilepsy".split(),
-    "visits": "once twice quarterly monthly".split(),
-}
 
 
 def name(number):
@@ -36,27 +29,24 @@ def in_sessions(work, signs_in):
 
 def build(session, number):
     choice = random.Random(number)
-    rows, columns = choice.sample(list(CATEGORIES), 2)
-    session.run(f"NEW {name(number)} clinics {rows} {columns}")
-    merged = choice.sample(CATEGORIES[choice.choice([rows, columns])], choice.choice([2, 3]))
-    session.run(f"MERGE {name(number)} {' '.join(merged)}")
+    rows, columns = choice.sample(list(CLINICS), 2)
+    merged = choice.sample(CLINICS[choice.choice([rows, columns])], choice.choice([2, 3]))
+    session.create(name(number), f"clinics {rows} {columns} {'+'.join(merged)}")
 
 
 def review(session, table):
-    """Returns the review's number, from a heading that ends "(review 7 awaits approval)"."""
+    """Returns the review's number."""
     status, lines = session.send(f"REVIEW {table}")
     if status == "exposed":
         # Earlier releases leave no way to protect the smallest region, so do as the desk advises.
         session.run(f"MERGE {table} Skerry Holm Fernvale")
         status, lines = session.send(f"REVIEW {table}")
     assert status == "OK", f"REVIEW {table} gave {status}"
-    return lines[0].split()[-3]
+    return review_number(lines)
 
 
-def release(session, number):
+def grid_of(session, table):
     """Returns the table as statisticians see it, with its hidden counts in brackets."""
-    table = name(number)
-    session.run(f"APPROVE {table} {review(session, table)}")
     grid = takewhile(lambda line: not line.startswith("hidden:"), session.run(f"DRAFT {table}")[1:])
     return [line.split() for line in grid]
 
@@ -95,22 +85,19 @@ def check_limits(ann):
     assert ann.status("HELP".ljust(1025)) == "long"
 
 
-server = start()
-try:
+with running_desk():
     in_sessions(build, signs_in=True)
     ann = Session(signs_in=True)
-    worksheets = [release(ann, number) for number in range(LIMIT)]
+    worksheets = []
+    for table in map(name, range(LIMIT)):
+        ann.run(f"APPROVE {table} {review(ann, table)}")
+        worksheets.append(grid_of(ann, table))
     check_limits(ann)
 
-    server.kill()
-    server.wait()
-    server = start()
+with running_desk() as server:
     assert len(Session().run("RELEASES")) == LIMIT
     assert Session().run(f"SHOW {name(LIMIT - 1)} 1")[0].endswith("(edition 1)")
     in_sessions(lambda visitor, n: check_download(visitor, n, worksheets[n]), signs_in=False)
     in_sessions(check_shares, signs_in=False)
 
-    server.terminate()
-    assert server.wait(20) == 0
-finally:
-    server.kill()
+    shut_down(server)

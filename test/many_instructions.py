@@ -5,33 +5,26 @@ desk.py gives every reply 10 seconds.
 """
 from itertools import combinations
 
-from desk import Session, start
-
-REGIONS = "Ashford Brightwater Caldmoor Dunmere Fernvale Holm Skerry".split()
+from desk import CLINICS, Session, running_desk
 
 
-def release(ann, table):
-    ann.run(f"APPROVE {table} {ann.run(f'REVIEW {table}')[0].split()[-3]}")
-    return {cell for line in ann.run(f"DOWNLOAD {table}")[1:] for cell in line.split(",")[1:]}
+def values_in(download):
+    return {cell for line in download[1:] for cell in line.split(",")[1:]}
 
 
-server = start()
-try:
+with running_desk():
     ann = Session(signs_in=True)
-    ann.run("NEW care clinics region condition")
+    ann.create("care", "clinics region condition")
     ann.instruct_all("KEEP", "care")
     assert ann.status("REVIEW care") == "conflict"
     ann.instruct_all("WITHHOLD", "care")
-    assert release(ann, "care") == {"x", "0"}
+    assert values_in(ann.release("care")) == {"x", "0"}
 
     # Each review also has to protect all that the releases before it withheld.
-    for number, regions in enumerate(combinations(REGIONS, 2)):
-        ann.run(f"NEW {number} clinics region condition")
-        ann.run(f"MERGE {number} {' '.join(regions)}")
+    for number, regions in enumerate(combinations(CLINICS["region"], 2)):
+        ann.create(number, f"clinics region condition {'+'.join(regions)}")
         ann.instruct_all("WITHHOLD", number)
-        assert release(ann, number) <= {"x", "0"}
+        assert values_in(ann.release(number)) <= {"x", "0"}
 
     ann.instruct_all("CLEAR", "care")
-    assert release(ann, "care") == {"x", "0"}
-finally:
-    server.kill()
+    assert values_in(ann.release("care")) == {"x", "0"}

@@ -7,20 +7,17 @@ import random
 import time
 from concurrent.futures import ThreadPoolExecutor
 
-from desk import Session, start
-from hard_tables import create, release
+from desk import CLINICS, Session, running_desk
 
 SESSIONS = 16
-REGIONS = "Ashford Brightwater Caldmoor Dunmere Fernvale Holm Skerry".split()
-CONDITIONS = "asthma diabetes heart arthritis cancer epilepsy".split()
 OTHERS = sorted(str(number) for number in range(997))
 
 
 def instruct(tables):
     ann = Session(signs_in=True)
     for table in tables:
-        groups = ["+".join(random.Random(table).sample(names, 2)) for names in (REGIONS, CONDITIONS)]
-        create(ann, table, f"region condition {' '.join(groups)}")
+        groups = [random.Random(table).sample(CLINICS[name], 2) for name in ("region", "condition")]
+        ann.create(table, f"clinics region condition {' '.join(map('+'.join, groups))}")
         ann.instruct_all("WITHHOLD", table)
 
 
@@ -31,18 +28,15 @@ def warned_of(ann, request):
     return [line.split()[-2] for line in lines if line.startswith("warning: ")]
 
 
-server = start()
-try:
+with running_desk():
     with ThreadPoolExecutor(SESSIONS) as pool:
         list(pool.map(instruct, [OTHERS[first::SESSIONS] for first in range(SESSIONS)]))
 
     ann = Session(signs_in=True)
-    create(ann, "care", "region condition")
+    ann.create("care", "clinics region condition")
     assert warned_of(ann, "REVIEW care") == warned_of(ann, "DRAFT care") == OTHERS
 
     # This one gives away nothing new, so every withheld cell has to be looked at.
-    release(ann, "first", "region condition")
-    create(ann, "visits", "region visits")
+    ann.release("first", "clinics region condition")
+    ann.create("visits", "clinics region visits")
     assert warned_of(ann, "REVIEW visits") == warned_of(ann, "DRAFT visits") == []
-finally:
-    server.kill()

@@ -7,11 +7,7 @@ three, of clinics by region and condition, which together show that Fernvale/epi
   waiting   Review 3, of three, is waiting. So is review 6, of c, which is safe. Review 5, of b, was
             overtaken by the release of a.
 """
-import shutil
-from contextlib import contextmanager
-from pathlib import Path
-
-from desk import Session, start
+from desk import Session, all_merged, reset_data, running_desk
 
 DOWNLOADS = {
     "one": """
@@ -42,32 +38,22 @@ DOWNLOADS = {
         Total,764,489,282,337,146,2018""",
 }
 
-
-@contextmanager
-def desk(name):
-    shutil.rmtree("data", ignore_errors=True)
-    shutil.copytree(Path(__file__).parent / "merged_away" / name, "data")
-    server = start()
-    try:
-        yield Session(signs_in=True)
-    finally:
-        server.kill()
-        server.wait()
-
-
-with desk("released") as ann:
+reset_data("merged_away/released")
+with running_desk():
+    ann = Session(signs_in=True)
     for name, lines in DOWNLOADS.items():
         assert ann.run(f"DOWNLOAD {name}") == lines.split()
 
     # The count that they've given away doesn't stop a table that doesn't have it.
-    ann.run("NEW all clinics region visits")
-    ann.run("MERGE all Ashford Brightwater Caldmoor Dunmere Fernvale Holm Skerry")
-    ann.run("MERGE all once twice quarterly monthly")
+    ann.create("all", all_merged("region", "visits"))
     ann.run("REVIEW all")
     ann.run("APPROVE all 4")
     assert ann.run("DOWNLOAD all")[-1] == "Total,2018,2018"
 
-with desk("waiting") as ann:
+reset_data("merged_away/waiting")
+with running_desk():
+    ann = Session(signs_in=True)
+
     # A waiting review is approved only if it's safe.
     status = ann.status("APPROVE three 3")
     assert status == "stale", status

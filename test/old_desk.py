@@ -9,14 +9,10 @@ old_desk/ was written by the build of commit a2fdecf, and has these tables:
           is waiting, and hides too little.
   homes   housing by region and age, released. Review 7 of a merge is waiting, and is safe.
 """
-import shutil
-from pathlib import Path
+from desk import Session, reset_data, running_desk, shut_down
 
-from desk import Session, start
-
-shutil.copytree(Path(__file__).parent / "old_desk", "data")
-server = start()
-try:
+reset_data("old_desk")
+with running_desk() as server:
     ann = Session(signs_in=True)
     assert "Holm,x,12,6,x,x,x,x" in ann.run("DOWNLOAD care 2")
 
@@ -45,7 +41,4 @@ try:
         ann.run("REVIEW again")
         ann.run(f"APPROVE again {number}")
 
-    server.terminate()
-    assert server.wait(20) == 0
-finally:
-    server.kill()
+    shut_down(server)

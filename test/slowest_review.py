@@ -6,18 +6,17 @@ desk.py gives every reply 10 seconds.
 import time
 from concurrent.futures import ThreadPoolExecutor
 
-from desk import Session, start
-from hard_tables import NINE, release
+from desk import Session, running_desk
+from hard_tables import NINE
 
 LIMIT = 1000  # of releases
 
-server = start()
-try:
+with running_desk():
     ann, visitor = Session(signs_in=True), Session()
 
     # Repeats of the first table fill the desk, and tell a reader nothing new.
     for number, line in enumerate(NINE[:1] * (LIMIT - len(NINE)) + NINE):
-        release(ann, number, line)
+        ann.release(number, line)
 
     ann.run("PICK 0 region visits")  # This drops its merged conditions.
     ann.run("PICK 0 condition visits")
@@ -45,5 +44,3 @@ try:
     started = time.monotonic()
     assert ann.status("REVIEW 0") == "conflict"
     print(f"the conflict took {time.monotonic() - started:.1f} s")
-finally:
-    server.kill()

@@ -6,14 +6,10 @@ uninstructed_desk/ was written by the build of commit d228cfb, and has a table a
   health  clinics by region and condition, with Holm+Skerry. Review 2 is waiting.
   travel  commuting by region and mode, with Holm+Skerry. It's released.
 """
-import shutil
-from pathlib import Path
+from desk import Session, reset_data, running_desk
 
-from desk import Session, start
-
-shutil.copytree(Path(__file__).parent / "uninstructed_desk", "data")
-server = start()
-try:
+reset_data("uninstructed_desk")
+with running_desk():
     ann = Session(signs_in=True)
     assert ann.run("TABLES") == [
         "health  clinics, region by condition  review 2 awaits approval",
@@ -27,9 +23,5 @@ try:
     worksheet = ann.run("WITHHOLD homes Skerry other")
     assert worksheet[-1] == "withhold: Skerry/owned+other"
 
-    server.kill()
-    server.wait()
-    server = start()
+with running_desk():
     assert Session(signs_in=True).run("DRAFT homes") == worksheet
-finally:
-    server.kill()
