@@ -91,11 +91,11 @@ def all_merged(rows, columns):
     return f"clinics {rows} {columns} {'+'.join(CLINICS[rows])} {'+'.join(CLINICS[columns])}"
 
 
-def reset_data(saved=None):
-    """Removes the desk's data, and puts a copy of a saved folder in its place if one is named."""
+def reset_data(older=None):
+    """Empties the desk, or gives it a copy of the named folder of older_data/."""
     shutil.rmtree("data", ignore_errors=True)
-    if saved:
-        shutil.copytree(Path(__file__).parent / saved, "data")
+    if older:
+        shutil.copytree(Path(__file__).parent / "older_data" / older, "data")
 
 
 @contextmanager

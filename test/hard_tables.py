@@ -3,6 +3,7 @@
 Few reviews come near the search's limit. These tables were found by changing merges at random, and
 keeping each change that made the last review search for longer.
 """
+from desk import all_merged
 
 # Each line is a layout for Session.create.
 NINE = """
@@ -16,3 +17,11 @@ clinics region condition Ashford+Brightwater Caldmoor+Dunmere+Fernvale+Skerry as
 clinics condition region asthma+cancer heart+arthritis Brightwater+Dunmere+Fernvale+Holm
 clinics region visits
 """.strip().splitlines()
+
+NAMES = "bcdefghia"  # one letter for each table
+
+
+def release_grand_total(ann):
+    """All nine show this count, so it has to pass however hard they are to search."""
+    download = ann.release("z", all_merged("region", "condition"))
+    assert [line.split(",")[1:] for line in download[1:]] == [["2018", "2018"]] * 2

@@ -1,7 +1,7 @@
 #!/usr/bin/env python3
 """Opens data that the desk saved before its reviews allowed for bounds across tables.
 
-old_desk/ was written by the build of commit a2fdecf, and has these tables:
+It was written by the build of commit a2fdecf, and has these tables:
   care    clinics by region and condition. Edition 1 merges diabetes and epilepsy, and with edition 2
           it gives away Holm/epilepsy and Skerry/diabetes.
   again   the same as that edition 2. Review 3 is waiting.
@@ -11,7 +11,7 @@ old_desk/ was written by the build of commit a2fdecf, and has these tables:
 """
 from desk import Session, reset_data, running_desk, shut_down
 
-reset_data("old_desk")
+reset_data("1_before_bounds")
 with running_desk() as server:
     ann = Session(signs_in=True)
     assert "Holm,x,12,6,x,x,x,x" in ann.run("DOWNLOAD care 2")

@@ -1,14 +1,14 @@
 #!/usr/bin/env python3
 """Opens data that the desk saved before tables had instructions.
 
-uninstructed_desk/ was written by the build of commit d228cfb, and has a table at each stage:
+It was written by the build of commit d228cfb, and has a table at each stage:
   homes   housing by region and tenure, with owned+other. It needs review.
   health  clinics by region and condition, with Holm+Skerry. Review 2 is waiting.
   travel  commuting by region and mode, with Holm+Skerry. It's released.
 """
 from desk import Session, reset_data, running_desk
 
-reset_data("uninstructed_desk")
+reset_data("3_before_instructions")
 with running_desk():
     ann = Session(signs_in=True)
     assert ann.run("TABLES") == [

@@ -1,7 +1,7 @@
 #!/usr/bin/env python3
 """Opens data that the desk saved before its reviews protected the counts that are merged away.
 
-merged_away/ has two desks that the build of commit 1473c1b wrote. Each has the tables one, two and
+There are two desks that the build of commit 1473c1b wrote. Each has the tables one, two and
 three, of clinics by region and condition, which together show that Fernvale/epilepsy is small.
   released  All three are released.
   waiting   Review 3, of three, is waiting. So is review 6, of c, which is safe. Review 5, of b, was
@@ -38,7 +38,7 @@ DOWNLOADS = {
         Total,764,489,282,337,146,2018""",
 }
 
-reset_data("merged_away/released")
+reset_data("2_before_merged_away/released")
 with running_desk():
     ann = Session(signs_in=True)
     for name, lines in DOWNLOADS.items():
@@ -50,7 +50,7 @@ with running_desk():
     ann.run("APPROVE all 4")
     assert ann.run("DOWNLOAD all")[-1] == "Total,2018,2018"
 
-reset_data("merged_away/waiting")
+reset_data("2_before_merged_away/waiting")
 with running_desk():
     ann = Session(signs_in=True)
 
