@@ -1,0 +1,2 @@
+
+933682461 20621 53 2 2235

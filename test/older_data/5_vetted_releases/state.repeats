@@ -1,0 +1,1 @@
+WhQHËxç¢igq†èR&"‘P-ˆtÐüÄ¬®ŽŒH¼|†
