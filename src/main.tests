@@ -13,10 +13,16 @@ const greeting = "OK 1\nPublic Table Release Desk. HELP lists the commands.\n"
 
 fn token_of(name: Str) -> Text { "{name}-0123456789abcdef" }
 
+fn settings_with(tokens: Str) -> List<Text> { ["--listen", "127.0.0.1:8090", "TOKENS={tokens}"] }
+
+fn with_tokens(tokens: Str, scenario: fn()) {
+  settings = settings_with(tokens)
+  scenarios.run(main, settings: settings.map(setting => setting[..]), scenario)
+}
+
 // The connections "ann" and "bo" begin signed in, and any other is public.
 fn with_server(scenario: fn()) {
-  settings = ["--listen", "127.0.0.1:8090", "TOKENS=ann:{token_of("ann")},bo:{token_of("bo")}"]
-  scenarios.run(main, settings: settings.map(setting => setting[..]), () => {
+  with_tokens("ann:{token_of("ann")},bo:{token_of("bo")}", () => {
     for name in ["ann", "bo"] { log_in(name, name) }
     scenario()
   })
@@ -46,6 +52,38 @@ fn run_all(requests: [Str]) {
   for request in requests { expect status("ann", request) == "OK" }
 }
 
+fn is_closed(connection: Str) -> Bool { write_bytes(connection, "", 10ms).is_closed() }
+
+// Cuts the power, and starts the desk again. Afterward, the connection "later" is signed in.
+fn restart(statistician: Str = "ann") {
+  power_loss()
+  start([])
+  log_in("later", statistician)
+}
+
+// Reads it from a heading that ends "(review 7 awaits approval)".
+fn review_number(worksheet: Str) -> Text? {
+  (_, heading_end) = worksheet.cut_text("(review ")
+  try heading_end?.words().first()
+}
+
+// Reviews a table and approves it. Returns its download.
+fn publish(name: Str) -> Text {
+  number = review_number(send("ann", "REVIEW {name}")) else panic("the review was refused")
+  run_all(["APPROVE {name} {number}"])
+  send("visitor", "DOWNLOAD {name}")
+}
+
+fn make_travel() {
+  run_all(["NEW travel commuting region mode", "MERGE travel Holm Skerry"])
+}
+
+fn expect_alike_to_public(one: Str, other: Str) {
+  for verb in ["SHOW", "DOWNLOAD", "SHARES"] {
+    expect send("visitor", "{verb} {other}").replace(other, one) == send("visitor", "{verb} {one}")
+  }
+}
+
 test "a session begins with a greeting, skips blank lines and ends at QUIT" {
   with_server(() => {
     reply = write_bytes("visitor", "\r\nquit\r\nHELP\r\n", 1s)
@@ -63,9 +101,7 @@ test "a new table is saved, and a bad one is told why not" {
     expect status("ann", "NEW flats housing region shift") == "dimension"
     expect status("ann", "NEW flats housing age age") == "same"
 
-    power_loss()
-    start([])
-    log_in("later", "ann")
+    restart()
     expect status("later", "NEW homes housing region age") == "exists"
   })
 }
@@ -176,7 +212,8 @@ test "only a table's latest review can be approved, and any edit requires anothe
 
 test "the public browses and downloads a release, in which all hidden cells look alike" {
   with_server(() => {
-    run_all(["NEW travel commuting region mode", "REVIEW travel", "APPROVE travel 1"])
+    run_all(["NEW travel commuting region mode"])
+    _ = publish("travel")
     expect send("visitor", "RELEASES") == "OK 1\ntravel  edition 1  commuting, region by mode"
     expect send("visitor", "SHOW travel") == """
       OK 11
@@ -314,14 +351,13 @@ test "whatever statisticians do, a review is said to await approval just if it c
 
 test "a release tells the public nothing of how it was drafted, or who approved it" {
   with_server(() => {
-    run_all(["NEW one commuting region mode", "REVIEW one", "APPROVE one 1"])
+    run_all(["NEW one commuting region mode"])
+    _ = publish("one")
     run_all(["NEW two commuting mode shift", "REVIEW two", "MERGE two car bus", "REVIEW two"])
     run_all(["SPLIT two car", "PICK two region mode", "REVIEW two"])
     expect status("bo", "APPROVE two 4") == "OK"
 
-    for verb in ["SHOW", "DOWNLOAD", "SHARES"] {
-      expect send("visitor", "{verb} two").replace("two", "one") == send("visitor", "{verb} one")
-    }
+    expect_alike_to_public("one", "two")
   })
 }
 
@@ -368,9 +404,7 @@ test "a table whose review has been overtaken is shown as needing review" {
     run_all(["REVIEW a", "REVIEW b", "REVIEW c", "APPROVE a 1"])
     expect_only_b_needs_review("ann", plain_b)
 
-    power_loss()
-    start([])
-    log_in("later", "bo")
+    restart("bo")
     expect_only_b_needs_review("later", plain_b)
     expect review_number(send("later", "REVIEW b")) == "4"
   })
@@ -379,25 +413,13 @@ test "a table whose review has been overtaken is shown as needing review" {
 test "a review is refused if earlier releases would give a small count away" {
   with_server(() => {
     run_all(["NEW care clinics region condition", "MERGE care cancer epilepsy"])
-    run_all(["REVIEW care", "APPROVE care 1", "SPLIT care cancer"])
+    _ = publish("care")
+    run_all(["SPLIT care cancer"])
     expect send("ann", "REVIEW care")
       == "ERR exposed earlier releases would give away Holm/cancer; merge it with more"
     expect status("ann", "APPROVE care 2") == "unreviewed"
     run_all(["MERGE care Fernvale Holm Skerry", "REVIEW care"])
   })
-}
-
-// Reads it from a heading that ends "(review 7 awaits approval)".
-fn review_number(worksheet: Str) -> Text? {
-  (_, heading_end) = worksheet.cut_text("(review ")
-  try heading_end?.words().first()
-}
-
-// Reviews a table and approves it. Returns its download.
-fn publish(name: Str) -> Text {
-  number = review_number(send("ann", "REVIEW {name}")) else panic("the review was refused")
-  run_all(["APPROVE {name} {number}"])
-  send("visitor", "DOWNLOAD {name}")
 }
 
 test "a second edition hides more if two hidden cells would have to be 1 each" {
@@ -453,7 +475,7 @@ test "a review hides more if a count that was merged away would have to be small
 
 test "README.md's example, a first release, hides just six cells" {
   with_server(() => {
-    run_all(["NEW travel commuting region mode", "MERGE travel Holm Skerry"])
+    make_travel()
     expect publish("travel") == """
       OK 8
       region,car,bus,walk,cycle,ferry,Total
@@ -566,8 +588,7 @@ test "a wrong token closes the connection, even one that was signed in" {
 }
 
 test "a token may have spaces, and a wrong one that does is like any other" {
-  settings = ["--listen", "127.0.0.1:8090", "TOKENS=cy:four words and spaces"]
-  scenarios.run(main, settings: settings.map(setting => setting[..]), () => {
+  with_tokens("cy:four words and spaces", () => {
     expect send("cy", "LOGIN four words and spaces") == "OK 1\nsigned in as cy"
     reply = write_bytes("cy", "LOGIN four words\nTABLES\n", 1s)
     expect reply.bytes() == "ERR token that token isn't valid\n"
@@ -588,14 +609,13 @@ test "a line that isn't a command closes a stranger's connection, but not a stat
 
 test "a release and a waiting review survive a power failure" {
   with_server(() => {
-    run_all(["NEW travel commuting region mode", "REVIEW travel", "APPROVE travel 1"])
+    run_all(["NEW travel commuting region mode"])
+    _ = publish("travel")
     run_all(["MERGE travel car bus", "REVIEW travel"])
     (published, draft) = (send("visitor", "SHOW travel"), send("ann", "DRAFT travel"))
 
-    power_loss()
-    start([])
-    expect send("later", "SHOW travel") == published
-    log_in("later", "bo")
+    restart("bo")
+    expect send("newcomer", "SHOW travel") == published
     expect send("later", "DRAFT travel") == draft
     expect status("later", "APPROVE travel 2") == "OK"
   })
@@ -663,17 +683,6 @@ test "a shutdown doesn't wait for an idle client" {
 }
 
 // ## Instructions
-
-fn make_travel() {
-  run_all(["NEW travel commuting region mode", "MERGE travel Holm Skerry"])
-}
-
-// Afterward, "later" is signed in.
-fn restart() {
-  power_loss()
-  start([])
-  log_in("later", "ann")
-}
 
 fn instructed(cell: Str) -> Text {
   "ERR instructed the instruction for {cell} would be lost; CLEAR it first"
@@ -823,10 +832,7 @@ test "a withheld cell is marked for statisticians, and is an x like any other to
       each("DRAFT again", "KEEP again Holm owned", "WITHHOLD again Holm rented"),
     ])
     _ = publish("again")
-    for verb in ["SHOW", "DOWNLOAD", "SHARES"] {
-      expect send("visitor", "{verb} again").replace("again", "homes")
-        == send("visitor", "{verb} homes")
-    }
+    expect_alike_to_public("homes", "again")
   })
 }
 
@@ -862,7 +868,8 @@ test "an instruction affects no other table until it's released, and outlasts a 
 test "a table that's refused without its instructions gets the same refusal with them" {
   with_server(() => {
     run_all(["NEW care clinics region condition", "MERGE care cancer epilepsy"])
-    run_all(["REVIEW care", "APPROVE care 1", "SPLIT care cancer"])
+    _ = publish("care")
+    run_all(["SPLIT care cancer"])
     refusal = send("ann", "REVIEW care")
     run_all(["{each("KEEP", "WITHHOLD")} care Ashford asthma"])
     expect refusal.starts_with("ERR exposed ") and send("ann", "REVIEW care") == refusal
@@ -950,10 +957,7 @@ test "a warning doesn't stop an approval or reach the public, and ends once the 
     run_all(["NEW again commuting region shift"])
     expect send("ann", "REVIEW again").ends_with(nothing_hidden)
     expect publish("again").contains("\nDunmere,27,124,96,247\n")
-    for verb in ["SHOW", "DOWNLOAD", "SHARES"] {
-      expect send("visitor", "{verb} again").replace("again", "shifts")
-        == send("visitor", "{verb} shifts")
-    }
+    expect_alike_to_public("shifts", "again")
   })
 }
 
@@ -1081,7 +1085,7 @@ test "whatever is instructed and released, a worksheet warns of just what it wou
 const places = 3
 
 fn with_few_places(scenario: fn()) {
-  settings = ["--listen", "127.0.0.1:8090", "TOKENS=ann:{token_of("ann")}"]
+  settings = settings_with("ann:{token_of("ann")}")
   scenarios.run(small_desk, settings: settings.map(setting => setting[..]), scenario)
 }
 
@@ -1089,8 +1093,6 @@ fn small_desk() -> u8 {
   run_desk(listener.Options { ..talk.options, max_connections: places }) catch _ { return 1 }
   0
 }
-
-fn is_closed(connection: Str) -> Bool { write_bytes(connection, "", 10ms).is_closed() }
 
 data Caller { connection: Text, is_signed_in: Bool = false, is_quiet: Bool = false }
 
