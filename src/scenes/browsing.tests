@@ -46,6 +46,26 @@ test "the public browses and downloads a release, in which all hidden cells look
   })
 }
 
+test "releases are listed by name and then by edition's number, and the latest is shown" {
+  with_server(() => {
+    for name in ["a-1", "9", "10"] {
+      run_all(["NEW {name} commuting region shift"])
+      _ = publish(name)
+    }
+
+    for _ in 0..10 {
+      run_all(["PICK 9 region shift"])
+      _ = publish("9")
+    }
+
+    listed =
+      send("visitor", "RELEASES").lines()[1..].map(line => line.words().list()[..3].join(" "))
+    nines = List.filled_by(11, at => "9 edition {at + 1}")
+    expect listed.join(", ") == "10 edition 1, {nines.join(", ")}, a-1 edition 1"
+    expect send("visitor", "SHOW 9").contains("(edition 11)\n")
+  })
+}
+
 test "nothing that the public sees changes until an approval, and old editions stay" {
   with_server(() => {
     empty = public_view()

@@ -107,6 +107,40 @@ test "an instruction can't undo what an earlier release hid or showed" {
   })
 }
 
+test "a copy with its rows and columns swapped has its own reasons, and can't keep what's hidden" {
+  with_server(() => {
+    make_travel()
+    _ = publish("travel")
+    run_all(["NEW modes commuting mode region", "MERGE modes Holm Skerry"])
+    ending = """
+      hidden: 3 [small] and 3 (extra)
+        cycle/Caldmoor protects ferry/Caldmoor
+        cycle/Fernvale protects ferry/Fernvale
+        ferry/Holm+Skerry protects cycle/Holm+Skerry
+      """
+    expect send("ann", "REVIEW modes").ends_with(ending)
+
+    run_all(["KEEP modes ferry Holm"])
+    expect send("ann", "REVIEW modes") == conflict("ferry/Holm+Skerry")
+  })
+}
+
+test "an extra cell of a release can be withheld from its next edition" {
+  with_server(() => {
+    make_travel()
+    _ = publish("travel")
+    run_all(["WITHHOLD travel Caldmoor cycle"])
+    sheet = send("ann", "REVIEW travel")
+    ending = """
+      hidden: 3 [small], 1 \{withheld} and 2 (extra)
+        Fernvale/cycle protects Fernvale/ferry
+        Holm+Skerry/ferry protects Caldmoor/ferry
+      withhold: Caldmoor/cycle
+      """
+    expect sheet.contains(" \{29} ") and sheet.ends_with(ending)
+  })
+}
+
 test "kept cells that would give small counts away are a conflict, which changes nothing" {
   with_server(() => {
     make_travel()
@@ -157,6 +191,23 @@ test "a withheld cell is marked for statisticians, and is an x like any other to
     ])
     _ = publish("again")
     expect_alike_to_public("homes", "again")
+  })
+}
+
+test "once a released cell's instruction is cleared, the next edition still hides the same cells" {
+  with_server(() => {
+    run_all(["NEW homes housing region tenure", "WITHHOLD homes Skerry social"])
+    first = publish("homes")
+    run_all(["CLEAR homes Skerry social"])
+    ending = """
+      hidden: 0 [small] and 4 (extra)
+        Holm/rented protects a count that earlier releases don't show
+        Holm/social protects a count that earlier releases don't show
+        Skerry/rented protects a count that earlier releases don't show
+        Skerry/social protects a count that earlier releases don't show
+      """
+    expect send("ann", "REVIEW homes").ends_with(ending)
+    expect publish("homes") == first and send("visitor", "DOWNLOAD homes 2") == first
   })
 }
 

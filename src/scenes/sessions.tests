@@ -1,6 +1,6 @@
 // Beginning and ending a session, and signing in.
 import server/scenarios { checkpoint, send_sigterm, set_disk_fault, write_bytes }
-import ../main { greeting, run_all, send, status, with_server, with_tokens }
+import ../main { greeting, log_in, run_all, send, status, with_server, with_tokens }
 
 with scenarios
 
@@ -20,6 +20,17 @@ test "a line that isn't a command closes a stranger's connection, but not a stat
     expect status("ann", "HELLO") == "unknown"
     expect status("ann", "HELP") == "OK"
     expect status("talker", "x".repeat(1_025)) == "long"
+  })
+}
+
+test "a line that isn't UTF-8 is an unknown command" {
+  line = concat(["SHOW ", [0xFF], "\n"])
+  with_server(() => {
+    caller = each("ann", "visitor")
+    reply = write_bytes(caller, line, 1s)
+    expect reply.bytes().ends_with("ERR unknown there's no such command; try HELP\n")
+    expect reply.is_closed() == (caller == "visitor")
+    expect status("ann", "TABLES") == "OK"
   })
 }
 
@@ -69,6 +80,17 @@ test "only a session that's signed in may do a statistician's work" {
     expect status("ann", "LOGOUT") == "OK"
     expect status("ann", "NEW homes housing region age") == "denied"
     expect status("bo", "NEW homes housing region age") == "OK"
+  })
+}
+
+test "a LOGIN with no token changes nothing, and one with another's token signs in as them" {
+  with_server(() => {
+    expect status("ann", "LOGIN") == "usage"
+    run_all(["NEW shifts commuting region shift", "REVIEW shifts"])
+    log_in("ann", "bo")
+    run_all(["APPROVE shifts 1"])
+    expect send("ann", "TABLES")
+      == "OK 1\nshifts  commuting, region by shift  edition 1, approved by bo"
   })
 }
 

@@ -64,6 +64,23 @@ test "warnings follow the instructions as they are now, a table at a time, and c
   })
 }
 
+test "a void review has no warning, and a new one's follows the other table's labels" {
+  with_server(() => {
+    make_travel_and_shifts()
+    run_all(["WITHHOLD travel Dunmere Total", "REVIEW shifts", "NEW modes commuting mode shift"])
+    _ = publish("modes")
+    voided = send("ann", "DRAFT shifts")
+    expect voided.contains("(needs review)") and not voided.contains("warning")
+
+    sheet = send("ann", "REVIEW shifts")
+    expect review_number(sheet) == "3" and sheet.ends_with(warning("Dunmere/Total", "travel"))
+
+    run_all(["PICK travel mode region"])
+    later = send("ann", "DRAFT shifts")
+    expect review_number(later) == "3" and later.ends_with(warning("Total/Dunmere", "travel"))
+  })
+}
+
 test "a warning doesn't stop an approval or reach the public, and ends once the count is public" {
   with_server(() => {
     make_travel_and_shifts()
