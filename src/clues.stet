@@ -3,13 +3,14 @@
 part proofs/clues
 
 import ./datasets { Dataset }
-import ./exposure { Position }
 import ./instructions { Instruction, Withheld }
 import ./layout { belongs, Heading, Layout, truth_gives_true_counts, unmerged_layouts }
+import ./position { Position, positions }
 import ./puzzle { Cell }
 import ./release { are_rightly_vetted, patterns_of, Release }
 import ./secrecy { is_plausible, is_secret, Pattern, Secret }
 import ./sleuth { Case, Clues }
+import ./smallness { is_small }
 import ./suppression { Mark }
 
 // The sleuth is told just what a reader of the earlier tables knows, of each cell that they hide,
@@ -127,7 +128,7 @@ fn add_release(edit clues: Clues, release: Release) {
   }
 
   cells = cells_of(release.layout)
-  places = exposure.positions(cells)
+  places = positions(cells)
   for index, at in places {
     invariant adds_cells(clues, old clues, release.pattern(), cells, places[..index])
     invariant every cell in (old clues).vetted { clues.vetted.has(cell) }
@@ -177,7 +178,7 @@ fn add_small_cells(edit small: Map<Cell, Text>, layout: Layout) {
   claim has_small_cells(small, layout) and every cell, _ in old small { small.has(cell) }
 
   counts = layout.counts()
-  places = exposure.positions(counts).filter(at => exposure.is_small(counts[at.row][at.column]))
+  places = positions(counts).filter(at => is_small(counts[at.row][at.column]))
   add_cells(edit small, layout, places)
 
   prove every r, row in layout.rows.all_headings() {

@@ -9,38 +9,8 @@
 // carries its count. The totals then say that as much flows into each node as out of it. Another
 // table fits if it differs by a flow around a cycle of hidden cells.
 import graph
-
-pub const smallest_safe_count = 5
-
-// A zero identifies nobody, and is always shown. So a reader knows that a hidden cell isn't zero.
-pub fn is_small(count: Int) -> Bool { 0 < count < smallest_safe_count }
-
-pub data Position { row: Size, column: Size }
-
-pub spec fn Position.item_of<T: Exact>(self, cells: [List<T>]) -> T? {
-  if @row < cells.size and @column < cells[@row].size { some(cells[@row][@column]) } else { none }
-}
-
-pub fn positions<T>(cells: [List<T>]) -> List<Position> {
-  claim every at: Position {
-    result.has(at) == (at.row < cells.size and at.column < cells[at.row].size)
-  }
-
-  var all = List<Position>()
-  for row, line in cells {
-    for column in 0..line.size {
-      invariant every at: Position {
-        all.has(at)
-          == ((at.row < row and at.column < cells[at.row].size)
-            or (at.row == row and at.column < column))
-      }
-
-      all.push(Position { row, column })
-    }
-  }
-
-  all
-}
+import ./position { Position, positions }
+import ./smallness { is_small, smallest_safe_count }
 
 // Returns a small count that a reader could see or tell to be small. The last row and the last
 // column of `counts` are its totals.

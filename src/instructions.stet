@@ -1,9 +1,10 @@
 // What statisticians have asked a review to do with particular cells, and how edits affect that.
 import server/store
-import ./exposure { Position, smallest_safe_count }
 import ./layout { Edit, Layout }
+import ./position { Position }
 import ./rejection { Rejection }
 import ./secrecy { Pattern }
+import ./smallness { smallest_safe_count }
 
 pub type Kind = keep | withhold
 

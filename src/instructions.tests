@@ -1,8 +1,8 @@
 import random
 import ./datasets { Dataset }
-import ./exposure { positions }
 import ./helpers { people_under }
 import ./layout { Axis }
+import ./position { positions }
 
 // The model knows a cell only by its two labels, in either order.
 fn labels_of(cell_name: Str) -> List<Text> {

@@ -3,7 +3,7 @@ part proofs/layout
 
 import server/store
 import ./datasets { are_plain_names, Dataset, DimensionId, Record }
-import ./exposure { Position }
+import ./position { Position }
 import ./rejection { Rejection }
 
 // `labels` names the row or column that each of the dimension's categories is counted in. So no

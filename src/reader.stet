@@ -3,7 +3,7 @@
 // Every cell is a sum of some of its dataset's records, so it's a vector with a weight for each. A
 // reader can work a cell out if its vector is a linear combination of the published ones, which
 // Gaussian elimination decides. Empty records have no weight, as if the reader knew them all.
-import ./exposure { Position }
+import ./position { Position }
 
 // Weights are kept modulo a prime, so that they're exact and can't overflow. The answer differs
 // from that of fractions only if the prime happens to divide a determinant, a chance of about one

@@ -2,9 +2,9 @@
 part proofs/release
 
 import server/store
-import ./exposure
 import ./layout { Layout }
 import ./secrecy { Pattern }
+import ./smallness { is_small }
 
 // A hidden cell is none. The last row and the last column are the totals.
 pub type Release {
@@ -108,7 +108,7 @@ pub fn passes_checks(cells: [List<Int?>]) -> Bool {
 }
 
 fn shows_small_count(cells: [List<Int?>]) -> Bool {
-  cells.any(row => row.any(cell => cell is some(count) and exposure.is_small(count)))
+  cells.any(row => row.any(cell => cell is some(count) and is_small(count)))
 }
 
 fn has_lone_hidden_in_row(cells: [List<Int?>]) -> Bool {

@@ -2,13 +2,14 @@
 import server/store
 import ./clues
 import ./datasets { Dataset, DimensionId, Record }
-import ./exposure { Position, is_small, positions, smallest_safe_count }
 import ./instructions { Design, Instruction, Withheld }
 import ./layout { Layout }
+import ./position { Position, positions }
 import ./reader { History, Reader, Sum }
 import ./release { are_rightly_vetted, patterns_of, Release }
 import ./secrecy { Pattern }
 import ./sleuth { Exposed, Sleuth }
+import ./smallness { is_small, smallest_safe_count }
 import ./suppression { Conflict, Mark }
 
 // A review holds the layout and the instructions that it was made for, so it can't be applied to an

@@ -1,4 +1,5 @@
 import random
+import ./exposure
 import ./helpers { people_under, Plan, Snooper, Step }
 import ./instructions { Kind }
 import ./layout { Edit }
@@ -584,7 +585,7 @@ fn older_releases(layouts: [Layout]) -> List<Release> {
   releases
 }
 
-fn older_candidates(counts: [List<Int>]) -> List<exposure.Position> {
+fn older_candidates(counts: [List<Int>]) -> List<Position> {
   positions(counts).filter(at => counts[at.row][at.column] >= 5).sorted_by(at => {
     is_inner = at.row < counts.size - 1 and at.column < counts[0].size - 1
     lines = [counts[at.row], counts.map(row => row[at.column])]

@@ -6,8 +6,8 @@
 part proofs/secrecy
 
 import ./datasets { Dataset }
-import ./exposure { Position }
 import ./layout { Heading, Layout, totals_add_up, truth_gives_true_counts }
+import ./position { Position }
 
 // What a reader mustn't find out about a cell. Only a withheld cell's rough value is secret.
 pub type Secret = value | smallness | rough_value

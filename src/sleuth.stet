@@ -4,10 +4,11 @@
 // A doubt counts only while there's an example for it: counts for the whole dataset that fit all
 // that the reader knows, and give the cell another value. So a search that gives up can get a cell
 // hidden or a review refused, but can never get a cell shown.
-import ./exposure { is_small, Position, positions, smallest_safe_count }
+import ./position { Position }
 import ./puzzle { Cell, Outcome, Puzzle }
 import ./secrecy { Secret }
 import ./simplex { Effort, Limit }
+import ./smallness { is_small, smallest_safe_count }
 
 // A cell is in the table under review, or has this name in an earlier release or an unmerged table.
 pub type Place = here(Position) | earlier(name: Text) | unmerged(name: Text)

@@ -1,6 +1,6 @@
 // These tests break each rule in `State.rules` on purpose, which the commands never do.
-import ./exposure { Position }
 import ./instructions { Instruction }
+import ./position { Position }
 
 fn travel() -> Layout { Layout(:commuting, "region", "mode") }
 

@@ -12,12 +12,14 @@
 // search's limit can't get it refused.
 part proofs/suppression
 
-import ./exposure { is_small, Position, positions }
+import ./exposure
 import ./instructions { Instruction }
+import ./position { Position, positions }
 import ./puzzle { Cell }
 import ./reader { Reader }
 import ./sleuth { Case, Exposed, has_evidence, Sleuth }
 import ./secrecy
+import ./smallness { is_small, smallest_safe_count }
 
 // Whether a cell is hidden, and why. Only statisticians may see this.
 pub type Mark =
@@ -382,15 +384,13 @@ fn candidates(counts: [List<Int>], instructions: [Instruction]) -> List<Position
   }
 
   withheld = instructions.filter(instruction => instruction.kind is :withhold)
-  positions(counts)
-    .filter(at => counts[at.row][at.column] >= exposure.smallest_safe_count)
-    .sorted_by(at => {
-      is_inner = at.row < counts.size - 1 and at.column < counts[0].size - 1
-      lines = [
-        counts[at.row].any(count => is_small(count)) or withheld.any(cell => cell.at.row == at.row),
-        counts.any(row => is_small(row[at.column]))
-          or withheld.any(cell => cell.at.column == at.column),
-      ]
-      (is_inner, lines.count(has_secret => has_secret), -counts[at.row][at.column])
-    })
+  positions(counts).filter(at => counts[at.row][at.column] >= smallest_safe_count).sorted_by(at => {
+    is_inner = at.row < counts.size - 1 and at.column < counts[0].size - 1
+    lines = [
+      counts[at.row].any(count => is_small(count)) or withheld.any(cell => cell.at.row == at.row),
+      counts.any(row => is_small(row[at.column]))
+        or withheld.any(cell => cell.at.column == at.column),
+    ]
+    (is_inner, lines.count(has_secret => has_secret), -counts[at.row][at.column])
+  })
 }

@@ -4,7 +4,7 @@
 // Warnings go by the instructions as they are when a worksheet is sent. So they aren't saved, and
 // they're worked out with no wait in which another session could act.
 import ./clues
-import ./exposure { positions }
+import ./position { positions }
 import ./protocol { Name }
 import ./reader { Leeway }
 import ./review { Review }

@@ -1,9 +1,9 @@
 // Shows a draft to a statistician, with its true counts, the reason for each hidden cell, any
 // warnings and its instructions.
 import ./drafts { Draft }
-import ./exposure { Position, positions }
 import ./instructions { Design }
 import ./layout { Layout }
+import ./position { positions }
 import ./protocol { Name }
 import ./render
 import ./review { Review }
