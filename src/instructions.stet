@@ -84,9 +84,6 @@ fn Design.without_instruction(self, at: Position) -> Design {
   Design { ..self, instructions: @instructions.filter(given => given.at != at) }
 }
 
-// An edit would leave no cell with the labels of this one, which has an instruction.
-pub data Instructed { cell_name: Text }
-
 // Moves each instruction to the cell of the new layout that has the same two labels.
 fn Design.with_layout(self, new: Layout) -> Design {
   claim if succeeds {
@@ -106,7 +103,7 @@ fn Design.with_layout(self, new: Layout) -> Design {
     }
 
     at = new.cell_under(rows[given.at.row], columns[given.at.column])
-      else fail Instructed { cell_name: @layout.cell_name(given.at) }
+      else fail Rejection.instructed(@layout.cell_name(given.at))
     moved.push(Instruction { ..given, at })
   }
 

@@ -57,7 +57,7 @@ fn Trial.reshape(edit self, how: Edit) {
   lost = cell_names(@design.layout)
     .filter(name => @model.has(labels_of(name)) and not left.has(labels_of(name)))
   if lost.first() is some(first) {
-    expect @design.edited(:reshape(how)) fails Instructed { cell_name: first }
+    expect @design.edited(:reshape(how)) fails Rejection.instructed(first)
   } else {
     @design = @design.edited(:reshape(how))
     expect @design.layout == reshaped

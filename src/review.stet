@@ -6,6 +6,7 @@ import ./instructions { Design, Instruction, Withheld }
 import ./layout { Layout }
 import ./position { Position, positions }
 import ./reader { History, Reader, Sum }
+import ./rejection { Rejection }
 import ./release { are_rightly_vetted, patterns_of, Release }
 import ./secrecy { Pattern }
 import ./sleuth { Exposed, Sleuth }
@@ -27,12 +28,6 @@ pub type Review {
 }
 
 pub Review is store.Row
-
-// No choice of hidden cells can protect this count, given what's been released.
-pub data Unprotectable { cell_name: Text }
-
-// The table's instructions can't all be followed safely, and this cell's is part of the cause.
-pub data Unfollowable { cell_name: Text }
 
 // `earlier` is all that has been released from the layout's dataset, and `withheld` is what those
 // releases withheld.
@@ -73,14 +68,12 @@ pub fn Review.new(
   spec case = sleuth.case
   snooper = Reader(sums_of(layout), history_of(earlier), small_counts(layout.dataset))
   marks = suppression.choose(layout.counts(), snooper, sleuth, instructions) catch e {
-    match e {
-      Conflict(conflict) => fail Unfollowable { cell_name: layout.cell_name(conflict.at) }
-      Exposed(exposed) => fail Unprotectable {
-        cell_name: match exposed.place {
-          :here(at) => layout.cell_name(at)
-          :earlier(name) | :unmerged(name) => name
-        },
-      }
+    fail match e {
+      Conflict(conflict) => Rejection.conflict(layout.cell_name(conflict.at))
+      Exposed(exposed) => Rejection.exposed(match exposed.place {
+        :here(at) => layout.cell_name(at)
+        :earlier(name) | :unmerged(name) => name
+      })
     }
   }
 

@@ -181,7 +181,7 @@ test "a refusal can name a cell that only an earlier release has" {
     "diabetes heart",
     "cancer epilepsy",
   ])
-  expect Review(next, releases) fails Unprotectable { cell_name: "Holm+Skerry/cancer" }
+  expect Review(next, releases) fails Rejection.exposed("Holm+Skerry/cancer")
 }
 
 test "whatever is released, each hidden cell could be another count, and one that isn't small" (
@@ -239,10 +239,10 @@ test "a review is refused if hiding more can't protect a count that was merged a
     "Ashford+Caldmoor Brightwater+Dunmere+Fernvale+Holm asthma+heart+arthritis diabetes+epilepsy"
   next = clinics("region condition {merges}")
 
-  expect Review(next, releases) fails Unprotectable { cell_name: "Skerry/diabetes" }
+  expect Review(next, releases) fails Rejection.exposed("Skerry/diabetes")
   expect Review(next, releases, [
     instruction(next, each(Kind.all), "Total/Total"),
-  ]) fails Unprotectable { cell_name: "Skerry/diabetes" }
+  ]) fails Rejection.exposed("Skerry/diabetes")
   expect known_as_small(releases + [narrow_review(next, releases).release()]) == ["Skerry/diabetes"]
   expect Review(everyone(), releases) succeeds
 }
@@ -274,8 +274,8 @@ test "a review changes for a merged-away count only if it has to, and then only 
     narrow = narrow_review(layout, releases) catch _ { continue }
     at_risk = known_as_small(releases + [narrow.release()])
     had_to = had_to or not at_risk.is_empty()
-    review = Review(layout, releases) catch Unprotectable(refusal) {
-      expect at_risk.has(refusal.cell_name)
+    review = Review(layout, releases) catch :exposed(cell) {
+      expect at_risk.has(cell)
       continue
     }
 
@@ -322,9 +322,9 @@ test "a count that's hidden can't be withheld once a release has told roughly wh
     instruction(health, :keep, "Ashford/heart"),
     instruction(health, :withhold, "Dunmere/cancer"),
   ]
-  expect Review(health, release_all([health]), instructions) fails Unfollowable {
-    cell_name: "Dunmere/cancer",
-  }
+  expect Review(health, release_all([health]), instructions) fails Rejection.conflict(
+    "Dunmere/cancer"
+  )
 }
 
 test "a later edition hides more for a withheld count that it doesn't have" {
@@ -346,9 +346,7 @@ test "a cell can't be kept if a count that was merged away would then be known a
   instructions = positions(counts)
     .filter(at => shown[at.row][at.column] is some(count) and count > 0)
     .map(at => Instruction { at, kind: :keep })
-  expect Review(third, releases, instructions) fails Unfollowable {
-    cell_name: "Fernvale+Skerry/asthma",
-  }
+  expect Review(third, releases, instructions) fails Rejection.conflict("Fernvale+Skerry/asthma")
 
   // The cell that a review would hide for that count can be kept, and others are hidden in its
   // place.
@@ -373,9 +371,9 @@ test "whatever is instructed and released, instructions are followed and nothing
     instructions = some_instructions(layout, edit rng)
     review = Review(layout, releases, instructions, withheld) catch e {
       plain = some(Review(layout, releases, [], withheld)) catch _ { none }
-      expect (plain is none) == (e is Unprotectable(_))
-      if e is Unfollowable(cause) {
-        expect instructions.any(given => layout.cell_name(given.at) == cause.cell_name)
+      expect (plain is none) == (e is :exposed(_))
+      if e is :conflict(cell) {
+        expect instructions.any(given => layout.cell_name(given.at) == cell)
       }
 
       continue

@@ -6,12 +6,10 @@ import server/config
 import server/listener
 import server/saved_state
 import ./datasets
-import ./instructions { Instructed }
 import ./protocol { StaffRequest }
 import ./public
 import ./rejection { Rejection }
 import ./render
-import ./review { Unfollowable, Unprotectable }
 import ./sign_in { Statistician }
 import ./staff
 import ./state { database, State }
@@ -149,16 +147,7 @@ fn work(who: Statistician, request: StaffRequest) -> Reply {
   lines = staff.run(who, request) catch e {
     return match e {
       Rejection(reason) => reject(reason, who)
-      Unprotectable(small) => Reply {
-        text: "ERR exposed earlier releases would give away {small.cell_name}; merge it with more\n",
-      }
-      Unfollowable(cause) => Reply {
-        text: "ERR conflict the instruction for {cause.cell_name} can't be followed safely\n",
-      }
-      Instructed(lost) => Reply {
-        text: "ERR instructed the instruction for {lost.cell_name} would be lost; CLEAR it first\n",
-      }
-      error.Error(failure) => not_saved(failure)
+      error.Error(failure) => reject(not_saved(failure), who)
     }
   }
 
@@ -169,10 +158,8 @@ fn reject(reason: Rejection, who: Statistician?) -> Reply {
   // A stranger who sends something that isn't a command may be speaking another protocol, so their
   // later lines mustn't run. A statistician has only mistyped.
   is_last = reason is :token or (reason is :unknown and who is none)
-  Reply { text: rejected(reason), is_last }
+  Reply { text: reason.line(), is_last }
 }
-
-fn rejected(reason: Rejection) -> Text { "ERR {reason.name} {reason.message}\n" }
 
 fn ok(lines: [Text]) -> Text {
   claim result == "OK {lines.size}\n" + lines.flat_map(line => line.bytes + "\n")
@@ -182,17 +169,16 @@ fn ok(lines: [Text]) -> Text {
   text
 }
 
-fn not_saved(failure: error.Error) -> Reply {
+fn not_saved(failure: error.Error) -> Rejection {
   Log.line("can't save a change: {failure}")
-  outcome = if failure.had_no_effect() { "wasn't saved" } else { "may or may not have been saved" }
-  Reply { text: "ERR down the change {outcome}\n" }
+  :down(failure.had_no_effect())
 }
 
 // The listener calls this whenever a connection ends, unless handle_connection returned normally.
 pub fn send_goodbye(socket: net.Conn, reason: listener.EndReason) {
   match reason {
-    :full => _ = Net.write(socket, rejected(:busy))
-    :too_long => _ = Net.write(socket, "ERR long a line has at most {max_line_size} bytes\n")
+    :full => _ = Net.write(socket, Rejection.busy.line())
+    :too_long => _ = Net.write(socket, Rejection.long(max_line_size).line())
     :draining | :idle | :stopped(_) | :closed | :aborted => {}
   }
 }
