@@ -29,13 +29,13 @@ pub spec fn repeats(layout: Layout, releases: [Release]) -> Bool {
   if cells_of(layout) returns cells {
     every row in cells {
       every cell in row {
-        any release in releases { settles(release, cell) }
+        any release in releases { vouches_for(release, cell) }
       }
     }
   }
 }
 
-spec fn settles(release: Release, cell: Cell) -> Bool {
+spec fn vouches_for(release: Release, cell: Cell) -> Bool {
   opaque
 
   if cells_of(release.layout) returns cells {
@@ -54,7 +54,7 @@ pub proof fn a_copy_is_a_repeat(original: Release, releases: [Release]) {
   prove if cells_of(original.layout) returns cells {
     every r, row in cells {
       every c, cell in row {
-        Position { row: r, column: c }.item_of(cells) == cell and settles(original, cell)
+        Position { row: r, column: c }.item_of(cells) == cell and vouches_for(original, cell)
       }
     }
   }
@@ -74,7 +74,7 @@ pub fn case_for(layout: Layout, earlier: [Release], withheld: [Withheld] = []) -
     invariant are_vetted_in(clues.vetted, earlier)
     invariant every done in earlier[..at] {
       every cell: Cell {
-        if settles(done, cell) { clues.settle(cell) }
+        if vouches_for(done, cell) { clues.vouch_for(cell) }
       }
     }
 
@@ -88,7 +88,7 @@ pub fn case_for(layout: Layout, earlier: [Release], withheld: [Withheld] = []) -
   proof sorting_keeps_clues(unsorted, sorted, patterns_of(earlier), truth)
 
   cells = cells_of(layout)
-  proof repeats_are_settled(layout, earlier, cells, sorted)
+  proof repeats_are_vouched_for(layout, earlier, cells, sorted)
 
   Case {
     cells,
@@ -124,7 +124,7 @@ fn add_release(edit clues: Clues, release: Release) {
   }
 
   claim every cell: Cell {
-    if (old clues).settle(cell) or settles(release, cell) { clues.settle(cell) }
+    if (old clues).vouch_for(cell) or vouches_for(release, cell) { clues.vouch_for(cell) }
   }
 
   cells = cells_of(release.layout)
@@ -133,7 +133,7 @@ fn add_release(edit clues: Clues, release: Release) {
     invariant adds_cells(clues, old clues, release.pattern(), cells, places[..index])
     invariant every cell in (old clues).vetted { clues.vetted.has(cell) }
     invariant every done in places[..index] {
-      done.item_of(cells) is some(cell) and (not release.is_vetted or clues.settle(cell))
+      done.item_of(cells) is some(cell) and (not release.is_vetted or clues.vouch_for(cell))
     }
 
     cell = cells[at.row][at.column]

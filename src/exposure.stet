@@ -1,4 +1,4 @@
-// Works out whether a reader of one table could tell that a hidden count is small.
+// Works out whether one table, by itself, tells that a hidden count is small.
 //
 // It isn't enough to hide two cells in each row and column. Subtracting several totals together can
 // still isolate one cell, and two hidden cells that add up to 2 must both be 1. So a small count is

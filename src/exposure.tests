@@ -52,7 +52,7 @@ fn possible_counts(counts: [List<Int>], is_hidden: [List<Bool>], cell: Position)
   found
 }
 
-test "agrees with a reader who tries every table" (inner: [Few; 4], shown: [u16; 2]) {
+test "agrees with someone who tries every table" (inner: [Few; 4], shown: [u16; 2]) {
   counts = with_totals([[inner[0], inner[1]], [inner[2], inner[3]]])
   var is_hidden = counts.map(row => row.map(count => count > 0))
   for at in 0..9 {

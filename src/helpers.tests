@@ -23,8 +23,7 @@ pub fn Plan.layout(self, dataset: Dataset) -> Layout {
   layout
 }
 
-// How many people each of the dataset's records adds to a cell, going only by the labels that a
-// reader sees.
+// How many people each of the dataset's records adds to a cell, going only by its labels.
 pub fn people_under(dataset: Dataset, row: Str, column: Str) -> List<Int> {
   dataset.records().map(record => {
     names = List.filled_by(3, at => dataset.dimensions()[at].categories[record.categories[at]])

@@ -1,4 +1,4 @@
-// A reader who has every release of a dataset, and goes only by their labels and numbers.
+// An outsider who has every release of a dataset, and goes only by their labels and numbers.
 //
 // The desk's search suggests other counts to them, but they believe none until they've added it up
 // for themselves. So a fault in the search can't make a release look safe.

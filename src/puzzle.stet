@@ -1,7 +1,8 @@
-// Searches for other counts that a dataset could have, given all that a reader knows of it.
+// Searches for other counts that a dataset could have, given all that the sleuth knows of it.
 //
-// There's a count for each combination of categories, even an empty one. A reader knows that counts
-// are whole and not negative, what each shown cell adds up to, and that no hidden cell is zero.
+// There's a count for each combination of categories, even an empty one. The sleuth knows that
+// counts are whole and not negative, what each shown cell adds up to, and that no hidden cell is
+// zero.
 //
 // Across tables that's no longer a question about flows, as it is in exposure.stet. So this solves
 // it in fractions, and tries the whole numbers on either side of each one (branch and bound).
@@ -50,7 +51,7 @@ pub fn Puzzle.new(truth: List<Int>, unmerged: List<Cell> = []) -> Puzzle {
   Puzzle { truth, unmerged, tableau: Tableau(truth) }
 }
 
-// Tells the reader a cell's true count.
+// Tells the sleuth a cell's true count.
 pub fn Puzzle.show(edit self, cell: Cell) {
   claim @truth == old @truth
   claim every counts: List<Int> {
@@ -88,7 +89,7 @@ spec fn keeps_solutions(tableau: Tableau, before: Tableau, cell: Cell, truth: [I
   }
 }
 
-// Tells the reader that a cell isn't zero.
+// Tells the sleuth that a cell isn't zero.
 pub fn Puzzle.hide(edit self, cell: Cell) {
   claim @truth == old @truth
   claim every counts: List<Int> {

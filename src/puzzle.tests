@@ -22,7 +22,7 @@ test "two hidden cells that add up to 2 are both 1" {
   expect puzzle([1, 1], ["ab"], hidden: ["a", "b"]).ask(cell("a"), :at_least(2)) is :impossible
 }
 
-test "a reader doesn't know that a combination is empty until it's shown" {
+test "the sleuth doesn't know that a combination is empty until it's shown" {
   expect puzzle([3, 0], ["ab"]).ask(cell("a"), :at_most(2)) == :found([2, 1])
   expect puzzle([3, 0], ["ab", "b"]).ask(cell("a"), :at_most(2)) is :impossible
 }
@@ -39,7 +39,7 @@ test "a search that can't finish is undecided, and not impossible" {
   expect puzzle([1_000_000_000, 1_000_000_000], ["ab"]).ask(cell("a"), :at_most(5)) is :undecided
 }
 
-test "counts don't fit if they break anything that the reader knows" {
+test "counts don't fit if they break anything that the sleuth knows" {
   known = puzzle([1, 1, 1], ["abc"], hidden: ["a"])
   expect known.check([3, 0, 0])
   expect not known.check(each([2, 0, 0], [0, 3, 0], [4, -1, 0]))
@@ -52,7 +52,7 @@ fn masked(mask: Mask) -> Cell {
   Cell { parts: List.filled_by(6, at => Size(at)).filter(at => ((mask >> at) & 1) == 1) }
 }
 
-test "agrees with a reader who tries all counts" (
+test "agrees with someone who tries all counts" (
   few: [Few; 6],
   shown: [Mask; 3],
   hidden: [Mask; 2],

@@ -66,8 +66,8 @@ pub fn Review.new(
 
   sleuth = Sleuth(clues.case_for(layout, earlier, withheld))
   spec case = sleuth.case
-  snooper = Reader(sums_of(layout), history_of(earlier), small_counts(layout.dataset))
-  marks = suppression.choose(layout.counts(), snooper, sleuth, instructions) catch e {
+  reader = Reader(sums_of(layout), history_of(earlier), small_counts(layout.dataset))
+  marks = suppression.choose(layout.counts(), reader, sleuth, instructions) catch e {
     fail match e {
       Conflict(conflict) => Rejection.conflict(layout.cell_name(conflict.at))
       Exposed(exposed) => Rejection.exposed(match exposed.place {

@@ -251,8 +251,8 @@ test "a review is refused if hiding more can't protect a count that was merged a
 fn narrow_review(layout: Layout, earlier: [Release]) -> Review {
   var case = clues.case_for(layout, earlier)
   case.small = Map()
-  snooper = Reader(sums_of(layout), history_of(earlier), small_counts(layout.dataset))
-  marks = suppression.choose(layout.counts(), snooper, Sleuth(case))
+  reader = Reader(sums_of(layout), history_of(earlier), small_counts(layout.dataset))
+  marks = suppression.choose(layout.counts(), reader, Sleuth(case))
   Review { layout, marks, releases_seen: earlier.size }
 }
 
@@ -301,7 +301,7 @@ fn instruction(layout: Layout, kind: Kind, name: Str) -> Instruction {
   Instruction { at, kind }
 }
 
-test "withholding a cell that's hidden anyway keeps a reader from telling roughly what it is" {
+test "withholding a cell that's hidden anyway keeps anyone from telling roughly what it is" {
   names: List<Text> = ["Dunmere/cancer"]
   health = care_with(["Holm Skerry"])
   expect roughly_known(release_all([health]), names) == names
@@ -451,10 +451,8 @@ fn marks_within(
   instructions: [Instruction] = [],
 ) -> List<List<Mark>>? {
   someone = Sleuth(clues.case_for(layout, earlier, withheld), steps)
-  snooper = Reader(sums_of(layout), history_of(earlier), small_counts(layout.dataset))
-  some(suppression.choose(layout.counts(), snooper, someone, instructions)) catch Exposed(_) {
-    none
-  }
+  reader = Reader(sums_of(layout), history_of(earlier), small_counts(layout.dataset))
+  some(suppression.choose(layout.counts(), reader, someone, instructions)) catch Exposed(_) { none }
 }
 
 // Draws some tables, a few with instructions, and releases those that pass.

@@ -2,17 +2,18 @@
 // `Review.new` claims this of every review. It's written in terms of headings, and not of how a
 // review works.
 //
-// A reader's guess has a count for each combination of the dataset's categories.
+// It's about someone who goes by the releases alone, as the sleuth does. Their guess has a count
+// for each combination of the dataset's categories.
 part proofs/secrecy
 
 import ./datasets { Dataset }
 import ./layout { Heading, Layout, totals_add_up, truth_gives_true_counts }
 import ./position { Position }
 
-// What a reader mustn't find out about a cell. Only a withheld cell's rough value is secret.
+// What they mustn't find out about a cell. Only a withheld cell's rough value is secret.
 pub type Secret = value | smallness | rough_value
 
-// The secret of a cell's true count is kept from a reader who thinks that it could be the other.
+// The secret of a cell's true count is kept from someone who thinks that it could be the other.
 // They know that a hidden cell isn't 0, so it takes 5 or more to keep them from telling it's small.
 pub spec fn Secret.is_kept(self, count: Int, other: Int) -> Bool {
   match self {
@@ -29,7 +30,7 @@ pub spec fn Pattern.hides(self, r: Int, c: Int) -> Bool {
   0 <= r < @is_hidden.size and 0 <= c < @is_hidden[r].size and @is_hidden[r][c]
 }
 
-// The reader knows the true count of each cell that's shown, and that a hidden one isn't zero.
+// They know the true count of each cell that's shown, and that a hidden one isn't zero.
 pub spec fn Pattern.allows(self, guess: [Int]) -> Bool {
   every r, row in @layout.rows.all_headings() {
     every c, column in @layout.columns.all_headings() {
@@ -42,7 +43,7 @@ pub spec fn Pattern.allows(self, guess: [Int]) -> Bool {
   }
 }
 
-// A reader who has these tables can't rule the guess out.
+// Someone who has these tables can't rule the guess out.
 pub spec fn is_plausible(guess: [Int], dataset: Dataset, tables: [Pattern]) -> Bool {
   guess.size == dataset.combinations().size
     and (every count in guess { count >= 0 })

@@ -1,8 +1,10 @@
-// Keeps a reader who reasons from bounds, across all of a dataset's releases, in doubt about every
-// hidden cell, and every small count of the dataset's unmerged tables.
+// The sleuth is one of the two people that a review guards against, and reader.stet has the other.
+// They reason from bounds across all of a dataset's releases, but don't know which combinations are
+// empty. This keeps them in doubt about every hidden cell, and every small count of the dataset's
+// unmerged tables.
 //
 // A doubt counts only while there's an example for it: counts for the whole dataset that fit all
-// that the reader knows, and give the cell another value. So a search that gives up can get a cell
+// that the sleuth knows, and give the cell another value. So a search that gives up can get a cell
 // hidden or a review refused, but can never get a cell shown.
 import ./position { Position }
 import ./puzzle { Cell, Outcome, Puzzle }
@@ -13,10 +15,10 @@ import ./smallness { is_small, smallest_safe_count }
 // A cell is in the table under review, or has this name in an earlier release or an unmerged table.
 pub type Place = here(Position) | earlier(name: Text) | unmerged(name: Text)
 
-// The reader might work out this cell's count, or tell that it's small.
+// The sleuth might work out this cell's count, or tell that it's small.
 pub data Exposed { place: Place }
 
-// The reader has to think that the cell could be within one of the limits.
+// The sleuth has to think that the cell could be within one of the limits.
 data Doubt { place: Place, cell: Cell, secret: Secret, limits: List<Limit> }
 
 // The limits allow only counts that keep the secret.
@@ -55,7 +57,7 @@ spec fn has_all_doubts(doubts: [Doubt], cell: Cell, truth: [Int]) -> Bool {
     and (not (1 <= cell.exact_count(truth) <= 4) or has_doubt(doubts, cell, :smallness))
 }
 
-// The cell is hidden, so the reader knows that it isn't 0.
+// The cell is hidden, so the sleuth knows that it isn't 0.
 fn doubts_about(place: Place, cell: Cell, truth: [Int]) -> List<Doubt> {
   claim has_all_doubts(result, cell, truth)
   claim every doubt in result { doubt.cell == cell and doubt.is_right_for(truth) }
@@ -143,7 +145,7 @@ pub data Clues {
 }
 
 // The cell is shown already, or else it's hidden and known to be protected.
-pub fn Clues.settle(self, cell: Cell) -> Bool {
+pub fn Clues.vouch_for(self, cell: Cell) -> Bool {
   @shown.has(cell) or (@hidden.has(cell) and @vetted.has(cell))
 }
 
@@ -162,8 +164,8 @@ pub data Case {
   withheld: Map<Cell, Text> = Map(),  // The cells that earlier releases withheld, and their names.
 }
 
-// The new table would tell the reader nothing.
-pub fn Case.is_repeat(self) -> Bool { @cells.all(row => row.all(cell => @earlier.settle(cell))) }
+// The new table would tell the sleuth nothing.
+pub fn Case.is_repeat(self) -> Bool { @cells.all(row => row.all(cell => @earlier.vouch_for(cell))) }
 
 // Going by the earlier releases, the dataset could have these counts.
 pub spec fn Case.fits_before(self, counts: [Int]) -> Bool {
@@ -188,7 +190,7 @@ pub spec fn Case.is_rightly_vetted(self) -> Bool {
   }
 }
 
-// It still could, once the reader knows which cells of the new table aren't zero, and has seen
+// It still could, once the sleuth knows which cells of the new table aren't zero, and has seen
 // some.
 pub spec fn Case.fits_after(self, seen: Set<Position>, counts: [Int]) -> Bool {
   @fits_before(counts)
@@ -209,7 +211,7 @@ pub spec fn Case.agrees_at(self, at: Position, counts: [Int]) -> Bool {
 // in about three.
 const max_steps = 1_000_000_000
 
-// Someone who has kept every earlier release, and is now being shown a new table.
+// A sleuth who has every earlier release, and is now being shown a new table.
 pub type Sleuth {
   pub readonly case: Case,
   pub readonly seen: Set<Position> = Set(),
@@ -219,7 +221,7 @@ pub type Sleuth {
   examples: List<List<Int>> = [],
   effort: Effort,
 }
-  // Every doubt has an example, and every example fits all that the reader has been told.
+  // Every doubt has an example, and every example fits all that the sleuth has been told.
   claim every doubt in @doubts { doubt.has_example_in(@examples) }
   claim every counts in @examples { @puzzle.fits(counts) }
   claim every doubt in @doubts { doubt.is_right_for(@case.truth) }
@@ -240,7 +242,7 @@ pub fn Sleuth.new(take case: Case, steps: Int = max_steps) -> Sleuth {
   Sleuth { case, before, puzzle, effort: Effort { steps_left: steps } }
 }
 
-// Whether they're hidden or shown, the reader will know which of the new table's cells aren't zero.
+// Whether they're hidden or shown, the sleuth will know which of the new table's cells aren't zero.
 fn with_nothing_shown(before: Puzzle, case: Case) -> Puzzle {
   claim result.truth == before.truth
   claim every counts: List<Int> {
@@ -307,7 +309,7 @@ fn puzzle_of(clues: Clues, truth: List<Int>, unmerged: List<Cell>) -> Puzzle {
   puzzle
 }
 
-// The reader is being kept in doubt about this secret.
+// The sleuth is being kept in doubt about this secret.
 pub spec fn Sleuth.keeps(self, cell: Cell, secret: Secret) -> Bool {
   has_doubt(@doubts, cell, secret)
 }
@@ -348,7 +350,7 @@ pub spec fn Sleuth.continues(self, start: Sleuth) -> Bool {
   identical(@case, start.case) and start.doubts.is_prefix_of(@doubts)
 }
 
-// Some counts fit all that the reader has seen, and keep the secret.
+// Some counts fit all that the sleuth has seen, and keep the secret.
 pub proof fn has_evidence(sleuth: Sleuth, cell: Cell, secret: Secret) {
   require sleuth.keeps(cell, secret)
 
@@ -358,7 +360,7 @@ pub proof fn has_evidence(sleuth: Sleuth, cell: Cell, secret: Secret) {
   }
 }
 
-// From now on, keeps the reader in doubt about a cell of the new table.
+// From now on, keeps the sleuth in doubt about a cell of the new table.
 pub fn Sleuth.protect(edit self, at: Position) {
   claim @continues(old self) and identical(@seen, old @seen)
   claim if succeeds { @protects(at) }
@@ -392,7 +394,7 @@ fn Sleuth.add_doubt(edit self, doubt: Doubt) {
   @doubts.push(doubt)
 }
 
-// Keeps the reader in doubt about the cells that earlier releases hide.
+// Keeps the sleuth in doubt about the cells that earlier releases hide.
 pub fn Sleuth.protect_earlier(edit self) {
   claim @continues(old self) and identical(@seen, old @seen)
   claim if succeeds { @protects_earlier() }
@@ -408,7 +410,7 @@ pub fn Sleuth.withhold_earlier(edit self) {
   claim if succeeds { @withholds_earlier() }
 
   for entry in @case.withheld.entry_list() {
-    @settle(rough_doubt(:earlier(entry.value), entry.key, @case.truth))
+    @keep_unless_given_away(rough_doubt(:earlier(entry.value), entry.key, @case.truth))
   }
 }
 
@@ -423,11 +425,11 @@ fn Sleuth.protect_what_is_left(edit self, place: Place, cell: Cell) {
       @keeps(cell, done.secret) or @case.is_given_away(cell, done.secret)
     }
 
-    @settle(doubt)
+    @keep_unless_given_away(doubt)
   }
 }
 
-// Keeps the reader from telling that any count of the unmerged tables is small. These searches get
+// Keeps the sleuth from telling that any count of the unmerged tables is small. These searches get
 // a new allowance of steps, since the review may have spent its first on showing cells.
 pub fn Sleuth.protect_unmerged(edit self, steps: Int = max_steps) {
   claim @continues(old self) and identical(@seen, old @seen)
@@ -445,29 +447,29 @@ fn Sleuth.protect_small_count(edit self, place: Place, cell: Cell) {
 
   if not is_small(cell.count(@case.truth)) { panic("a case lists only small counts as small") }
   limits: List<Limit> = [:at_least(smallest_safe_count), :at_most(0)]
-  @settle(Doubt { place, cell, secret: :smallness, limits })
+  @keep_unless_given_away(Doubt { place, cell, secret: :smallness, limits })
 }
 
-// Keeps the reader in this doubt, or else finds that earlier releases have ended it. Then it's past
+// Keeps the sleuth in this doubt, or else finds that earlier releases have ended it. Then it's past
 // saving, and isn't held against the new table.
-fn Sleuth.settle(edit self, doubt: Doubt) {
+fn Sleuth.keep_unless_given_away(edit self, doubt: Doubt) {
   proved require doubt.is_right_for(@case.truth) and doubt.misses_none_in(@case)
   claim @continues(old self) and identical(@seen, old @seen)
   claim if succeeds {
     @keeps(doubt.cell, doubt.secret) or @case.is_given_away(doubt.cell, doubt.secret)
   }
 
-  if @try_to_settle(doubt) { return }
+  if @try_to_keep(doubt) { return }
 
   // Every later review has to make these searches too, so giving up would close the dataset for
   // good. They get all the effort that's left.
   share = replace(edit @effort.steps_per_search, max_steps)
-  is_settled = @try_to_settle(doubt)
+  is_decided = @try_to_keep(doubt)
   @effort.steps_per_search = share
-  if not is_settled { fail Exposed { place: doubt.place } }
+  if not is_decided { fail Exposed { place: doubt.place } }
 }
 
-fn Sleuth.try_to_settle(edit self, doubt: Doubt) -> Bool {
+fn Sleuth.try_to_keep(edit self, doubt: Doubt) -> Bool {
   proved require doubt.is_right_for(@case.truth) and doubt.misses_none_in(@case)
   claim @continues(old self) and identical(@seen, old @seen)
   claim if result {
@@ -481,7 +483,7 @@ fn Sleuth.try_to_settle(edit self, doubt: Doubt) -> Bool {
 
   if doubt.search(@before, edit @effort) is not :impossible { return false }
 
-  // This is no news to the reader, but each later search would have to work it out again.
+  // This is no news to the sleuth, but each later search would have to work it out again.
   if doubt.secret is :value {
     @before.show(doubt.cell)
     @puzzle.show(doubt.cell)
@@ -490,7 +492,7 @@ fn Sleuth.try_to_settle(edit self, doubt: Doubt) -> Bool {
   true
 }
 
-// Shows the reader these cells of the new table, or fails and shows none if that might end a doubt.
+// Shows the sleuth these cells of the new table, or fails and shows none if that might end a doubt.
 pub fn Sleuth.show(edit self, shown: [Position]) {
   claim identical(@case, old @case) and @doubts == old @doubts
   claim every at: Position {

@@ -228,8 +228,8 @@ fn attempt(
     hide_more(counts, instructions, edit marks, informed, edit sleuth) catch _ { fail exposed }
   }
 
-  proof settled_marks_keep_secrets(sleuth, marks)
-  proof settled_marks_follow(sleuth, marks, instructions)
+  proof upheld_marks_keep_secrets(sleuth, marks)
+  proof upheld_marks_follow(sleuth, marks, instructions)
   marks
 }
 
@@ -243,9 +243,7 @@ fn mark_cells(
   proved require withholds_all(sleuth, instructions)
   claim every given in instructions { given.kind is :keep or given.at.item_of(counts) is not none }
   claim sleuth.continues(old sleuth) and every at in (old sleuth).seen { sleuth.seen.has(at) }
-  claim if succeeds {
-    are_marks_of(result, counts) and are_settled(sleuth, result, [])
-  }
+  claim if succeeds { are_marks_of(result, counts) and upholds(sleuth, result, []) }
 
   var marks =
     counts.map(row => row.map(count => if is_small(count) { Mark.small } else { Mark.shown }))
@@ -257,7 +255,7 @@ fn mark_cells(
 
   waiting = candidates(counts, instructions)
   for index, cell in waiting {
-    invariant are_settled(sleuth, marks, waiting[index..])
+    invariant upholds(sleuth, marks, waiting[index..])
 
     if marks[cell.row][cell.column] is :withheld { continue }
     if sleuth.seen.has(cell) { continue }  // Hiding it would protect nothing.
@@ -283,13 +281,11 @@ fn hide_more(
   }
 
   claim sleuth.continues(old sleuth) and every at in (old sleuth).seen { sleuth.seen.has(at) }
-  claim if succeeds {
-    are_marks_of(marks, counts) and are_settled(sleuth, marks, [])
-  }
+  claim if succeeds { are_marks_of(marks, counts) and upholds(sleuth, marks, []) }
 
   waiting = candidates(counts, instructions)
   for index, cell in waiting {
-    invariant are_settled(sleuth, marks, waiting[index..])
+    invariant upholds(sleuth, marks, waiting[index..])
 
     if sleuth.seen.has(cell) or marks[cell.row][cell.column] is not :shown { continue }
     if show_if_safe(counts, cell, edit reader, edit sleuth) is :shown { continue }

@@ -261,7 +261,7 @@ proof fn protected_is_not_given_away(case: Case, pattern: Pattern, tables: [Patt
   }
 }
 
-proof fn repeats_are_settled(
+proof fn repeats_are_vouched_for(
   layout: Layout,
   earlier: [Release],
   cells: List<List<Cell>>,
@@ -270,11 +270,11 @@ proof fn repeats_are_settled(
   require cells_of(layout) returns _, cells == cells_of(layout)
   require every release in earlier {
     every cell: Cell {
-      if settles(release, cell) { clues.settle(cell) }
+      if vouches_for(release, cell) { clues.vouch_for(cell) }
     }
   }
 
-  claim if repeats(layout, earlier) { cells.all(row => row.all(cell => clues.settle(cell))) }
+  claim if repeats(layout, earlier) { cells.all(row => row.all(cell => clues.vouch_for(cell))) }
 }
 
 // ## The unmerged tables

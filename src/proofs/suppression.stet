@@ -5,7 +5,7 @@ import ../secrecy
 
 // Each hidden cell is protected, and each shown one has been seen unless it's still waiting its
 // turn.
-spec fn are_settled(sleuth: Sleuth, marks: [List<Mark>], waiting: [Position]) -> Bool {
+spec fn upholds(sleuth: Sleuth, marks: [List<Mark>], waiting: [Position]) -> Bool {
   every at: Position {
     if at.item_of(marks) is some(mark) {
       if mark is :shown { sleuth.seen.has(at) or waiting.has(at) } else { sleuth.protects(at) }
@@ -33,15 +33,15 @@ spec fn has_seen_kept(sleuth: Sleuth, instructions: [Instruction]) -> Bool {
   every given in instructions { given.kind is :withhold or sleuth.seen.has(given.at) }
 }
 
-proof fn settled_marks_keep_secrets(sleuth: Sleuth, marks: [List<Mark>]) {
-  require are_settled(sleuth, marks, []), sleuth.protects_earlier(), sleuth.protects_unmerged()
+proof fn upheld_marks_keep_secrets(sleuth: Sleuth, marks: [List<Mark>]) {
+  require upholds(sleuth, marks, []), sleuth.protects_earlier(), sleuth.protects_unmerged()
   claim keeps_all_secrets(sleuth.case, marks)
 
   doubts_are_secrets(sleuth, marks)
 }
 
-proof fn settled_marks_follow(sleuth: Sleuth, marks: [List<Mark>], instructions: [Instruction]) {
-  require are_settled(sleuth, marks, []), sleuth.withholds_earlier()
+proof fn upheld_marks_follow(sleuth: Sleuth, marks: [List<Mark>], instructions: [Instruction]) {
+  require upholds(sleuth, marks, []), sleuth.withholds_earlier()
   require withholds_all(sleuth, instructions), has_seen_kept(sleuth, instructions)
   require every given in instructions { given.kind is :keep or given.at.item_of(marks) is not none }
   claim follows(sleuth.case, marks, instructions)
@@ -61,7 +61,7 @@ proof fn seen_is_not_in_doubt(sleuth: Sleuth, at: Position) {
 }
 
 proof fn doubts_are_secrets(sleuth: Sleuth, marks: [List<Mark>]) {
-  require are_settled(sleuth, marks, [])
+  require upholds(sleuth, marks, [])
   claim every cell: Cell {
     every secret: secrecy.Secret {
       if sleuth.keeps(cell, secret) { keeps_secret(sleuth.case, marks, cell, secret) }
