@@ -2,14 +2,13 @@
 // of the dataset's combinations.
 part proofs/clues
 
+import ./case { Case, Cell, Clues }
 import ./datasets { Dataset }
 import ./instructions { Instruction, Withheld }
 import ./layout { belongs, Heading, Layout, truth_gives_true_counts, unmerged_layouts }
 import ./position { Position, positions }
-import ./puzzle { Cell }
 import ./release { are_rightly_vetted, patterns_of, Release }
 import ./secrecy { is_plausible, is_secret, Pattern, Secret }
-import ./sleuth { Case, Clues }
 import ./smallness { is_small }
 import ./suppression { Mark }
 

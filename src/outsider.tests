@@ -2,10 +2,11 @@
 //
 // The desk's search suggests other counts to them, but they believe none until they've added it up
 // for themselves. So a fault in the search can't make a release look safe.
+import ./case { Cell }
 import ./datasets { Dataset }
 import ./layout { Layout }
 import ./position { positions }
-import ./puzzle { Cell, Puzzle }
+import ./puzzle { Puzzle }
 import ./release { Release }
 import ./simplex { Effort, Limit }
 

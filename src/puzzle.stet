@@ -6,25 +6,8 @@
 //
 // Across tables that's no longer a question about flows, as it is in exposure.stet. So this solves
 // it in fractions, and tries the whole numbers on either side of each one (branch and bound).
+import ./case { Cell }
 import ./simplex { Effort, GaveUp, Limit, Tableau }
-
-// The positions of the combinations that a cell adds up.
-pub data Cell { parts: List<Size> }
-
-pub spec fn Cell.exact_count(self, counts: [Int]) -> Int { simplex.total(@parts, counts) }
-
-// There's a count for each of its parts.
-pub spec fn Cell.is_in(self, counts: [Int]) -> Bool { @parts.all(part => part < counts.size) }
-
-pub fn Cell.count(self, counts: [Int]) -> Int {
-  claim result == @exact_count(counts) and @is_in(counts)
-
-  @parts.sum(part => counts[part])
-}
-
-pub spec fn Cell.is_within(self, limit: Limit, counts: [Int]) -> Bool {
-  limit.is_kept(@parts, counts)
-}
 
 pub type Puzzle {
   pub readonly truth: List<Int>,

@@ -12,13 +12,13 @@
 // search's limit can't get it refused.
 part proofs/suppression
 
+import ./case { Case, Cell }
 import ./exposure
 import ./instructions { Instruction }
 import ./position { Position, positions }
-import ./puzzle { Cell }
 import ./reader { Reader }
-import ./sleuth { Case, Exposed, has_evidence, Sleuth }
 import ./secrecy
+import ./sleuth { Exposed, has_evidence, Sleuth }
 import ./smallness { is_small, smallest_safe_count }
 
 // Whether a cell is hidden, and why. Only statisticians may see this.

@@ -1,10 +1,9 @@
 import graph
 import random
+import ./case { Clues }
 import ./helpers { with_totals }
 import ./instructions { Kind }
-import ./puzzle { Cell }
 import ./reader { History, Sum }
-import ./sleuth { Case, Clues }
 
 // A table that follows no other, and its cells as sums of records. Each cell that isn't a total is
 // one combination.
