@@ -5,7 +5,7 @@ limits src/main.stet
   may listen on $--listen
   may read $BACKUP_SENT
   may edit $--data, data
-  only src/layout, src/review may use src/datasets.Dataset.records
+  only src/layout may use src/datasets.Dataset.records
   only src/clues may use src/datasets.Dataset.combinations
   only src/staff may use src/worksheet.stet
   only src/talk may use src/staff.stet, src/sign_in.verify

@@ -46,6 +46,7 @@ pub data Case {
   truth: List<Int>,
   unmerged: List<Cell> = [],          // The cells of any table are sums of these.
   small: Map<Cell, Text> = Map(),     // The unmerged tables' small counts, and their names.
+  small_sums: List<Cell> = [],        // Each small combination, and the small counts of any table.
   withheld: Map<Cell, Text> = Map(),  // The cells that earlier releases withheld, and their names.
 }
 

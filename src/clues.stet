@@ -1,5 +1,4 @@
-// Turns a table and the releases before it into a case for the sleuth, in which each cell is a sum
-// of the dataset's combinations.
+// Turns a table and the releases before it into a case, which is all that a review works from.
 part proofs/clues
 
 import ./case { Case, Cell, Clues }
@@ -9,11 +8,11 @@ import ./layout { belongs, Heading, Layout, truth_gives_true_counts, unmerged_la
 import ./position { Position, positions }
 import ./release { are_rightly_vetted, patterns_of, Release }
 import ./secrecy { is_plausible, is_secret, Pattern, Secret }
-import ./smallness { is_small }
+import ./smallness { is_small, smallest_safe_count }
 import ./suppression { Mark }
 
-// The sleuth is told just what a reader of the earlier tables knows, of each cell that they hide,
-// and of each small count of the unmerged tables.
+// The case has just what the earlier tables tell. It has each cell that they hide, and each small
+// count of the unmerged tables.
 pub spec fn describes(case: Case, layout: Layout, earlier: [Pattern]) -> Bool {
   layout.dataset.has_counts(case.truth)
     and are_cells_of(case.cells, layout)
@@ -89,12 +88,14 @@ pub fn case_for(layout: Layout, earlier: [Release], withheld: [Withheld] = []) -
   cells = cells_of(layout)
   proof repeats_are_vouched_for(layout, earlier, cells, sorted)
 
+  unmerged = unmerged_layouts(layout.dataset).map(table => inner_cells(table))
   Case {
     cells,
     earlier: sorted,
     truth,
-    unmerged: unmerged_cells(layout.dataset),
+    unmerged: unmerged.flat_map(table => table.join([])),
     small: small_cells(layout.dataset),
+    small_sums: small_sums(unmerged, truth),
     withheld: named_in_order(withheld_cells(withheld)),
   }
 }
@@ -147,18 +148,46 @@ fn add_release(edit clues: Clues, release: Release) {
   proof all_cells_are_added(clues, old clues, release.pattern(), cells, places)
 }
 
-// The cells of the dataset's three tables that have no merges, apart from their totals.
-fn unmerged_cells(dataset: Dataset) -> List<Cell> {
-  all = dataset.combinations()
-  every_part = List.filled_by(all.size, at => Size(at))
-  [(0, 1), (0, 2), (1, 2)].flat_map(((down, across)) => {
-    every_part
-      .group_by(at => (all[at].categories[down], all[at].categories[across]))
-      .map((_, parts) => Cell { parts })
-  })
+// A table's cells, apart from its totals.
+fn inner_cells(layout: Layout) -> List<List<Cell>> {
+  var cells = cells_of(layout)
+  _ = cells.pop()
+  for edit row in cells { _ = row.pop() }
+  cells
 }
 
-// The small counts of those three tables, totals included, with a name for each.
+// The small combinations, and the small counts that merging any of the unmerged tables could give.
+// They're secret even if no release has them, since two that merge one away differently could be
+// subtracted.
+fn small_sums(unmerged: [List<List<Cell>>], truth: [Int]) -> List<Cell> {
+  var sums = List.filled_by(truth.size, at => Cell { parts: [at] })
+  for table in unmerged {
+    for row in low_merges(table, truth) {
+      sums.append(low_merges(row.map(cell => List.filled(1, cell)), truth).join([]))
+    }
+  }
+
+  sums.filter(sum => is_small(sum.count(truth)))
+}
+
+// Every way to merge one or more of the lines that leaves some count below the smallest safe one.
+// Merging never lowers a count, so a merge that leaves none needn't be taken further.
+fn low_merges(lines: [List<Cell>], truth: [Int]) -> List<List<Cell>> {
+  var merges = List<List<Cell>>()
+  for line in lines {
+    var larger = merges.map(merge => {
+      List.filled_by(line.size, at => Cell { parts: merge[at].parts + line[at].parts })
+    })
+
+    larger.push(line)
+    larger.retain(merge => merge.any(cell => cell.count(truth) < smallest_safe_count))
+    merges.append(larger)
+  }
+
+  merges
+}
+
+// The small counts of the unmerged tables, totals included, with a name for each.
 fn small_cells(dataset: Dataset) -> Map<Cell, Text> {
   claim has_all_small_cells(result, dataset)
 

@@ -1,4 +1,5 @@
 // What several modules' tests share.
+import ./case { Cell }
 import ./datasets { Dataset, DimensionId }
 import ./layout { Edit, Layout }
 
@@ -57,6 +58,11 @@ pub fn Snooper.see(edit self, people: [Int]) {
 }
 
 pub fn Snooper.knows(self, people: [Int]) -> Bool { @news(people) is none }
+
+// Cells are written as letters, so "ab" is the first two combinations.
+pub fn cell(letters: Str) -> Cell {
+  Cell { parts: letters.bytes.map(letter => Size(letter - 'a')) }
+}
 
 pub fn with_totals(inner: [List<Int>]) -> List<List<Int>> {
   var counts: List<List<Int>> = inner.map(row => row + [row.sum()])

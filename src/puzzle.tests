@@ -1,9 +1,4 @@
-import ./helpers { every_sharing }
-
-// Cells are written as letters, so "ab" is the first two combinations.
-fn cell(letters: Str) -> Cell {
-  Cell { parts: letters.bytes.map(letter => Size(letter - 'a')) }
-}
+import ./helpers { cell, every_sharing }
 
 fn puzzle(truth: List<Int>, shown: [Str], hidden: [Str] = []) -> Puzzle {
   var known = Puzzle(truth)

@@ -1,11 +1,19 @@
-// Sums are written as letters, so "ab" is the first two of four records.
-fn sum(letters: Str) -> Sum { Sum.of("abcd".bytes.map(record => letters.has(record))) }
+import ./case { Clues }
+import ./helpers { cell }
 
-fn sums(words: [Str]) -> Set<Sum> { Set.of(words.map(letters => sum(letters))) }
-
+// The new table has one row. There are four combinations, and none is empty.
 fn reader(cells: [Str], shown: [Str], hidden: [Str] = [], secrets: [Str] = []) -> Reader {
-  history = History { shown: sums(shown), hidden: sums(hidden) }
-  Reader([cells.map(cell => sum(cell))], history, sums(secrets))
+  earlier = Clues {
+    shown: Set.of(shown.map(letters => cell(letters))),
+    hidden: Map.of(hidden, letters => (cell(letters), copy letters)),
+  }
+
+  Reader(Case {
+    cells: [cells.map(letters => cell(letters))],
+    earlier,
+    truth: [9, 9, 9, 9],
+    small_sums: secrets.map(letters => cell(letters)),
+  })
 }
 
 const first: Position = Position { row: 0, column: 0 }
@@ -37,36 +45,17 @@ test "nothing new may be learned of the cells that were hidden, not even their s
   expect someone.would_learn_secret(Position { row: 0, column: 1 })
 }
 
+fn letters_of(cells: [[Bool; 4]]) -> List<Text> {
+  cells.map(has_part => "abcd".bytes.filter(letter => has_part[letter - 'a']).utf8_lossy())
+}
+
 test "looking ahead agrees with showing the cell" (
   cells: [[Bool; 4]; 5],
   published: List<[Bool; 4]>,
 ) {
-  var someone = Reader(
-    [cells.map(cell => Sum.of(cell))],
-    History { shown: Set.of(published.first_items(3).map(cell => Sum.of(cell))) },
-    Set(),
-  )
+  (table, shown) = (letters_of(cells), letters_of(published.first_items(3)))
+  var someone = reader(table.map(word => word[..]), shown.map(word => word[..]))
   expected = someone.unknown_cells_if_shown(first)
   someone.show(first)
   expect someone.unknown_cells() == expected
-}
-
-test "a weight times its inverse is 1" (weight: Weight) {
-  expect weight == 0 or weight * inverse(weight) % prime == 1
-}
-
-test "leeway fixes just the cells that a reader knows" (
-  is_empty: [Bool; 7],
-  published: List<[Bool; 7]>,
-  cell: [Bool; 7],
-) {
-  all = List.filled_by(7, at => Size(at))
-  records = all.filter(at => not is_empty[at])
-  var leeway = Leeway(all.map(at => if is_empty[at] { 0 } else { 9 })), history = History {}
-  for shown in published {
-    leeway.show(all.filter(at => shown[at]))
-    history.shown.add(Sum.of(records.map(at => shown[at])))
-    someone = Reader([[Sum.of(records.map(at => cell[at]))]], history, Set())
-    expect leeway.fixes(all.filter(at => cell[at])) == someone.knows(first)
-  }
 }

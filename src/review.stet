@@ -1,16 +1,14 @@
 // The outcome of reviewing a table: which cells to hide, and why.
 import server/store
 import ./clues
-import ./datasets { Dataset, DimensionId, Record }
 import ./instructions { Design, Instruction, Withheld }
 import ./layout { Layout }
-import ./position { Position, positions }
-import ./reader { History, Reader, Sum }
+import ./position { Position }
+import ./reader { Reader }
 import ./rejection { Rejection }
 import ./release { are_rightly_vetted, patterns_of, Release }
 import ./secrecy { Pattern }
 import ./sleuth { Exposed, Sleuth }
-import ./smallness { is_small, smallest_safe_count }
 import ./suppression { Conflict, Mark }
 
 // A review holds the layout and the instructions that it was made for, so it can't be applied to an
@@ -66,7 +64,7 @@ pub fn Review.new(
 
   sleuth = Sleuth(clues.case_for(layout, earlier, withheld))
   spec case = sleuth.case
-  reader = Reader(sums_of(layout), history_of(earlier), small_counts(layout.dataset))
+  reader = Reader(sleuth.case)
   marks = suppression.choose(layout.counts(), reader, sleuth, instructions) catch e {
     fail match e {
       Conflict(conflict) => Rejection.conflict(layout.cell_name(conflict.at))
@@ -183,81 +181,4 @@ fn Review.is_hidden(self) -> List<List<Bool>> {
   claim result == @pattern().is_hidden
 
   @marks.map(row => row.map(mark => mark is not :shown))
-}
-
-fn history_of(releases: [Release]) -> History {
-  var history = History {}
-  for release in releases {
-    sums = sums_of(release.layout)
-    for at in positions(sums) {
-      edit cells = if release.cells[at.row][at.column] is none {
-        history.hidden
-      } else {
-        history.shown
-      }
-
-      cells.add(sums[at.row][at.column])
-    }
-  }
-
-  history
-}
-
-// The dataset's small records, and the small counts of any table that could be made from it.
-// They're secret even if no release has them, since two that merge one away differently could be
-// subtracted.
-fn small_counts(dataset: Dataset) -> Set<Sum> {
-  records = dataset.records()
-  var found = Set<Sum>()
-  for record in records {
-    if is_small(record.count) { found.add(Sum.of(records.map(other => other == record))) }
-  }
-
-  for (down, across) in [(0, 1), (0, 2), (1, 2)] {
-    columns = every_group(dataset, across)
-    for in_row in every_group(dataset, down) {
-      for in_column in columns {
-        if has_small_count(records, in_row, in_column) { found.add(cell_sum(in_row, in_column)) }
-      }
-    }
-  }
-
-  found
-}
-
-// For each way to merge some of a dimension's categories, which records it covers.
-fn every_group(dataset: Dataset, dimension: DimensionId) -> List<List<Bool>> {
-  var groups: List<List<Bool>> = [dataset.records().map(_ => false)]
-  for category in 0..dataset.dimensions()[dimension].categories.size {
-    larger = groups.map(group => List.filled_by(group.size, at => {
-      group[at] or dataset.records()[at].categories[dimension] == category
-    }))
-
-    groups.extend(larger)
-  }
-
-  groups
-}
-
-fn has_small_count(records: [Record], in_row: [Bool], in_column: [Bool]) -> Bool {
-  var count = 0
-  for at, record in records {
-    if in_row[at] and in_column[at] { count += record.count }
-    if count >= smallest_safe_count { return false }
-  }
-
-  is_small(count)
-}
-
-fn cell_sum(in_row: [Bool], in_column: [Bool]) -> Sum {
-  Sum.of(List.filled_by(in_row.size, at => in_row[at] and in_column[at]))
-}
-
-fn sums_of(layout: Layout) -> List<List<Sum>> {
-  records = layout.dataset.records()
-  in_rows =
-    layout.rows.headings().map(row => records.map(record => layout.rows.covers(row, record)))
-  in_columns = layout.columns.headings()
-    .map(column => records.map(record => layout.columns.covers(column, record)))
-  in_rows.map(in_row => in_columns.map(in_column => cell_sum(in_row, in_column)))
 }

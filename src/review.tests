@@ -1,9 +1,12 @@
 import random
 import ./exposure
+import ./datasets { Dataset }
 import ./helpers { people_under, Plan, Snooper, Step }
 import ./instructions { Kind }
 import ./layout { Edit }
 import ./outsider { given_away, known_as_small, roughly_known }
+import ./position { positions }
+import ./smallness { is_small }
 
 // Reviews and releases each layout in turn.
 fn release_all(layouts: [Layout]) -> List<Release> {
@@ -251,7 +254,7 @@ test "a review is refused if hiding more can't protect a count that was merged a
 fn narrow_review(layout: Layout, earlier: [Release]) -> Review {
   var case = clues.case_for(layout, earlier)
   case.small = Map()
-  reader = Reader(sums_of(layout), history_of(earlier), small_counts(layout.dataset))
+  reader = Reader(case)
   marks = suppression.choose(layout.counts(), reader, Sleuth(case))
   Review { layout, marks, releases_seen: earlier.size }
 }
@@ -451,7 +454,7 @@ fn marks_within(
   instructions: [Instruction] = [],
 ) -> List<List<Mark>>? {
   someone = Sleuth(clues.case_for(layout, earlier, withheld), steps)
-  reader = Reader(sums_of(layout), history_of(earlier), small_counts(layout.dataset))
+  reader = Reader(someone.case)
   some(suppression.choose(layout.counts(), reader, someone, instructions)) catch Exposed(_) { none }
 }
 
@@ -561,11 +564,10 @@ test "with no search, a copy can keep what's shown, and any other instruction is
 
 // What the build of commit a2fdecf would have released. It guarded only against subtraction.
 fn older_releases(layouts: [Layout]) -> List<Release> {
-  secrets = small_counts(:clinics)
   var releases = List<Release>()
   for layout in layouts {
     counts = layout.counts()
-    var someone = Reader(sums_of(layout), history_of(releases), secrets)
+    var someone = Reader(clues.case_for(layout, releases))
     if exposure.find_exposed(counts, someone.unknown_cells()) is not none { continue }
 
     var is_hidden = counts.map(row => row.map(count => is_small(count)))

@@ -1,9 +1,4 @@
-import ./helpers { every_sharing }
-
-// Cells are written as letters, so "ab" is the first two combinations.
-fn cell(letters: Str) -> Cell {
-  Cell { parts: letters.bytes.map(letter => Size(letter - 'a')) }
-}
+import ./helpers { cell, every_sharing }
 
 // The new table has one row.
 fn sleuth(

@@ -3,11 +3,9 @@ import random
 import ./case { Clues }
 import ./helpers { with_totals }
 import ./instructions { Kind }
-import ./reader { History, Sum }
 
-// A table that follows no other, and its cells as sums of records. Each cell that isn't a total is
-// one combination.
-fn lone_case(counts: [List<Int>]) -> (Case, List<List<Sum>>) {
+// A table that follows no other. Each cell that isn't a total is one combination.
+fn lone_case(counts: [List<Int>]) -> Case {
   (last_row, last_column) = (counts.size - 1, counts[0].size - 1)
   inner = positions(counts).filter(at => at.row < last_row and at.column < last_column)
   truth = inner.map(at => counts[at.row][at.column])
@@ -19,14 +17,12 @@ fn lone_case(counts: [List<Int>]) -> (Case, List<List<Sum>>) {
     }),
   }))
 
-  records = all.filter(part => truth[part] > 0)
-  sums = cells.map(row => row.map(cell => Sum.of(records.map(part => cell.parts.has(part)))))
-  (Case { cells, earlier: Clues {}, truth }, sums)
+  Case { cells, earlier: Clues {}, truth }
 }
 
 fn choose_alone(counts: [List<Int>], instructions: [Instruction] = []) -> List<List<Mark>> {
-  (case, sums) = lone_case(counts)
-  choose(counts, Reader(sums, History {}, Set()), Sleuth(case), instructions) catch Exposed(_) {
+  case = lone_case(counts)
+  choose(counts, Reader(case), Sleuth(case), instructions) catch Exposed(_) {
     panic("a table alone can always be protected")
   }
 }
@@ -122,8 +118,9 @@ test "a conflict names an instruction that's part of it" {
 
 test "when the effort runs out, a kept cell that would be shown anyway isn't blamed" {
   counts = with_totals([[50, 50, 50, 50], [50, 50, 50, 50], [50, 50, 50, 50]])
-  (case, sums) = lone_case(counts)
-  reader = Reader(sums, History {}, Set.of([sums[2][3]]))
+  var case = lone_case(counts)
+  case.small_sums = [case.cells[2][3]]
+  reader = Reader(case)
   var conflicts = 0
   for steps in 0..3_000 by 25 {
     sleuth = Sleuth(case, steps)

@@ -4,9 +4,9 @@
 // Warnings go by the instructions as they are when a worksheet is sent. So they aren't saved, and
 // they're worked out with no wait in which another session could act.
 import ./clues
+import ./leeway { Leeway }
 import ./position { positions }
 import ./protocol { Name }
-import ./reader { Leeway }
 import ./review { Review }
 import ./state { State }
 
@@ -28,8 +28,8 @@ pub fn find(name: Name, review: Review, state: State) -> List<Warning> uses noth
   others.filter_map(((other, withheld)) => {
     cells = clues.cells_of(withheld.layout)
     given_away = try withheld.cells.first_where(at => {
-      parts = cells[at.row][at.column].parts
-      after.fixes(parts) and not before.fixes(parts)
+      cell = cells[at.row][at.column]
+      after.fixes(cell) and not before.fixes(cell)
     })
 
     Warning { table: other, cell_name: withheld.layout.cell_name(given_away) }
@@ -39,12 +39,10 @@ pub fn find(name: Name, review: Review, state: State) -> List<Warning> uses noth
 // What the dataset's releases leave open, before and after this review's.
 fn leeway_around(review: Review, state: State) -> (Leeway, Leeway) {
   case = clues.case_for(review.layout, state.releases_from(review.layout.dataset))
-  var before = Leeway(case.truth)
-  for cell in case.earlier.shown { before.show(cell.parts) }
-
+  before = Leeway(case.truth, case.earlier.shown)
   var after = copy before
   for at in positions(case.cells) {
-    if review.marks[at.row][at.column] is :shown { after.show(case.cells[at.row][at.column].parts) }
+    if review.marks[at.row][at.column] is :shown { after.show(case.cells[at.row][at.column]) }
   }
 
   (before, after)

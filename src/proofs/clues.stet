@@ -1,4 +1,4 @@
-// Why what's proved of the sleuth's case is true of the tables that it describes.
+// Why what's proved of a case is true of the tables that it describes.
 part of clues
 
 spec fn stands_for(cell: Cell, layout: Layout, row: Heading, column: Heading) -> Bool {
