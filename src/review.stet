@@ -4,11 +4,10 @@ import ./clues
 import ./instructions { Design, Instruction, Withheld }
 import ./layout { Layout }
 import ./position { Position }
-import ./reader { Reader }
 import ./rejection { Rejection }
 import ./release { are_rightly_vetted, patterns_of, Release }
 import ./secrecy { Pattern }
-import ./sleuth { Exposed, Sleuth }
+import ./sleuth { Exposed }
 import ./suppression { Conflict, Mark }
 
 // A review holds the layout and the instructions that it was made for, so it can't be applied to an
@@ -62,10 +61,8 @@ pub fn Review.new(
     release.passes_checks(cells)
   }
 
-  sleuth = Sleuth(clues.case_for(layout, earlier, withheld))
-  spec case = sleuth.case
-  reader = Reader(sleuth.case)
-  marks = suppression.choose(layout.counts(), reader, sleuth, instructions) catch e {
+  case = clues.case_for(layout, earlier, withheld)
+  marks = suppression.choose(layout.counts(), case, instructions) catch e {
     fail match e {
       Conflict(conflict) => Rejection.conflict(layout.cell_name(conflict.at))
       Exposed(exposed) => Rejection.exposed(match exposed.place {

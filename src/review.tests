@@ -6,6 +6,8 @@ import ./instructions { Kind }
 import ./layout { Edit }
 import ./outsider { given_away, known_as_small, roughly_known }
 import ./position { positions }
+import ./reader { Reader }
+import ./sleuth { Sleuth }
 import ./smallness { is_small }
 
 // Reviews and releases each layout in turn.
@@ -254,8 +256,7 @@ test "a review is refused if hiding more can't protect a count that was merged a
 fn narrow_review(layout: Layout, earlier: [Release]) -> Review {
   var case = clues.case_for(layout, earlier)
   case.small = Map()
-  reader = Reader(case)
-  marks = suppression.choose(layout.counts(), reader, Sleuth(case))
+  marks = suppression.choose(layout.counts(), case)
   Review { layout, marks, releases_seen: earlier.size }
 }
 
@@ -453,9 +454,8 @@ fn marks_within(
   withheld: [Withheld] = [],
   instructions: [Instruction] = [],
 ) -> List<List<Mark>>? {
-  someone = Sleuth(clues.case_for(layout, earlier, withheld), steps)
-  reader = Reader(someone.case)
-  some(suppression.choose(layout.counts(), reader, someone, instructions)) catch Exposed(_) { none }
+  case = clues.case_for(layout, earlier, withheld)
+  some(suppression.choose(layout.counts(), case, instructions, steps)) catch Exposed(_) { none }
 }
 
 // Draws some tables, a few with instructions, and releases those that pass.

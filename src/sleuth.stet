@@ -141,7 +141,7 @@ fn Doubt.find_example(
 // For all of a review's searches, and anew for each of its one or two calls of `protect_unmerged`.
 // A review has to answer within 10 seconds, and the one in test/slowest_review.py uses up this many
 // in about three.
-const max_steps = 1_000_000_000
+pub const max_steps = 1_000_000_000
 
 // A sleuth who has every earlier release, and is now being shown a new table.
 pub type Sleuth {

@@ -18,7 +18,7 @@ import ./instructions { Instruction }
 import ./position { Position, positions }
 import ./reader { Reader }
 import ./secrecy
-import ./sleuth { Exposed, has_evidence, Sleuth }
+import ./sleuth { Exposed, has_evidence, max_steps, Sleuth }
 import ./smallness { is_small, smallest_safe_count }
 
 // Whether a cell is hidden, and why. Only statisticians may see this.
@@ -110,27 +110,26 @@ pub spec fn are_marks_of(marks: [List<Mark>], counts: [List<Int>]) -> Bool {
 // The last row and the last column of `counts` are its totals. Fails with `Exposed` if a count
 // would be exposed whatever else were hidden, and with `Conflict` if the instructions are to blame.
 //
-// There are two people to keep it from. `reader` only subtracts, but knows which combinations are
-// empty, and `sleuth` doesn't know that, but reasons from bounds.
+// There are two people to keep it from, a `Reader` and a `Sleuth`. `steps` limits the sleuth's
+// searches.
 pub fn choose(
   counts: [List<Int>],
-  reader: Reader,
-  take sleuth: Sleuth,
+  case: Case,
   instructions: [Instruction] = [],
+  steps: Int = max_steps,
 ) -> List<List<Mark>> {
+  proved require case.truth.all(count => count >= 0)
   claim if succeeds { are_marks_of(result, counts) }
-  claim if succeeds and (old sleuth).case.is_rightly_vetted() {
-    keeps_all_secrets((old sleuth).case, result)
-  }
+  claim if succeeds and case.is_rightly_vetted() { keeps_all_secrets(case, result) }
+  claim if succeeds { follows(case, result, instructions) }
+  claim if case.is_repeat() and instructions.is_empty() { succeeds }
 
-  claim if succeeds { follows((old sleuth).case, result, instructions) }
-  claim if (old sleuth).case.is_repeat() and instructions.is_empty() { succeeds }
+  trial = Trial { counts, instructions, reader: Reader(case), sleuth: Sleuth(case, steps) }
+  if not case.is_repeat() { return trial.search() }
 
-  if not sleuth.case.is_repeat() { return search(counts, instructions, reader, sleuth) }
-
-  plain = mark_repeat(counts, reader, sleuth.case)
+  plain = mark_repeat(counts, trial.reader, case)
   unmet = first_unmet(instructions, plain) else return plain
-  search(counts, instructions, reader, sleuth) catch Exposed(_) { fail Conflict { at: unmet.at } }
+  trial.search() catch Exposed(_) { fail Conflict { at: unmet.at } }
 }
 
 fn mark_repeat(counts: [List<Int>], reader: Reader, case: Case) -> List<List<Mark>> {
@@ -168,31 +167,34 @@ fn first_unmet(instructions: [Instruction], plain: [List<Mark>]) -> Instruction?
   )
 }
 
-fn search(
-  counts: [List<Int>],
-  instructions: [Instruction],
+// A table whose cells are being shown, one at a time, to the reader and the sleuth.
+type Trial {
+  counts: List<List<Int>>,
+  instructions: List<Instruction>,
   reader: Reader,
-  take sleuth: Sleuth,
-) -> List<List<Mark>> {
-  claim if succeeds { are_marks_of(result, counts) }
-  claim if succeeds { keeps_all_secrets((old sleuth).case, result) }
-  claim if succeeds { follows((old sleuth).case, result, instructions) }
+  sleuth: Sleuth,
+}
 
-  if exposure.find_exposed(counts, reader.unknown_cells()) is some(cell) {
+fn Trial.search(take self) -> List<List<Mark>> {
+  claim if succeeds { are_marks_of(result, old @counts) }
+  claim if succeeds { keeps_all_secrets((old @sleuth).case, result) }
+  claim if succeeds { follows((old @sleuth).case, result, old @instructions) }
+
+  if exposure.find_exposed(@counts, @reader.unknown_cells()) is some(cell) {
     fail Exposed { place: :here(cell) }
   }
 
-  show_known(counts, reader, edit sleuth)
-  protect_small(counts, edit sleuth)
-  sleuth.protect_earlier()
-  sleuth.withhold_earlier()
+  @show_known()
+  @protect_small()
+  @sleuth.protect_earlier()
+  @sleuth.withhold_earlier()
 
-  attempt(counts, instructions, reader, sleuth) catch failure {
-    if instructions.is_empty() { fail failure }
+  (copy self).attempt() catch failure {
+    if @instructions.is_empty() { fail failure }
 
     // A table that's refused even without its instructions gets that refusal.
-    plain = attempt(counts, [], reader, sleuth)
-    unmet = first_unmet(instructions, plain) else return plain
+    plain = Trial { ..self, instructions: [] }.attempt()
+    unmet = first_unmet(@instructions, plain) else return plain
 
     fail match failure {
       Conflict(conflict) => conflict
@@ -201,173 +203,137 @@ fn search(
   }
 }
 
-fn attempt(
-  counts: [List<Int>],
-  instructions: [Instruction],
-  reader: Reader,
-  take sleuth: Sleuth,
-) -> List<List<Mark>> {
-  proved require has_seen_zeros(sleuth, counts) and protects_small(sleuth, counts)
-  proved require sleuth.protects_earlier() and sleuth.withholds_earlier()
-  claim if succeeds { are_marks_of(result, counts) }
-  claim if succeeds { keeps_all_secrets((old sleuth).case, result) }
-  claim if succeeds { follows((old sleuth).case, result, instructions) }
+fn Trial.attempt(take self) -> List<List<Mark>> {
+  proved require has_seen_zeros(@sleuth, @counts) and protects_small(@sleuth, @counts)
+  proved require @sleuth.protects_earlier() and @sleuth.withholds_earlier()
+  claim if succeeds { are_marks_of(result, old @counts) }
+  claim if succeeds { keeps_all_secrets((old @sleuth).case, result) }
+  claim if succeeds { follows((old @sleuth).case, result, old @instructions) }
 
-  protect_withheld(instructions, edit sleuth)
-  informed = show_kept(counts, instructions, reader, edit sleuth)
-  var marks = mark_cells(counts, instructions, informed, edit sleuth)
+  first_reader = copy @reader
+  @protect_withheld()
+  @show_kept()
+  var marks = @first_marks()
+  @take_turns(edit marks, gives_reasons: true)
 
   // This comes last, so that it changes nothing in a table that's safe already.
-  sleuth.protect_unmerged() catch exposed {
-    sleuth.start_over()
-    show_known(counts, reader, edit sleuth)
-    sleuth.protect_unmerged()
-    _ = show_kept(counts, instructions, reader, edit sleuth)
+  @sleuth.protect_unmerged() catch exposed {
+    @reader = first_reader
+    @sleuth.start_over()
+    @show_known()
+    @sleuth.protect_unmerged()
+    @show_kept()
 
     // If a cell can be neither shown nor hidden, the refusal names the count that's at risk.
-    hide_more(counts, instructions, edit marks, informed, edit sleuth) catch _ { fail exposed }
+    @take_turns(edit marks, gives_reasons: false) catch _ { fail exposed }
   }
 
-  proof upheld_marks_keep_secrets(sleuth, marks)
-  proof upheld_marks_follow(sleuth, marks, instructions)
+  proof upheld_marks_keep_secrets(@sleuth, marks)
+  proof upheld_marks_follow(@sleuth, marks, @instructions)
   marks
 }
 
-fn mark_cells(
-  counts: [List<Int>],
-  instructions: [Instruction],
-  take reader: Reader,
-  edit sleuth: Sleuth,
-) -> List<List<Mark>> {
-  proved require has_seen_zeros(sleuth, counts) and protects_small(sleuth, counts)
-  proved require withholds_all(sleuth, instructions)
-  claim every given in instructions { given.kind is :keep or given.at.item_of(counts) is not none }
-  claim sleuth.continues(old sleuth) and every at in (old sleuth).seen { sleuth.seen.has(at) }
-  claim if succeeds { are_marks_of(result, counts) and upholds(sleuth, result, []) }
+// Hides just the small counts and the withheld ones.
+fn Trial.first_marks(self) -> List<List<Mark>> {
+  proved require protects_small(@sleuth, @counts) and withholds_all(@sleuth, @instructions)
+  proved require has_seen_zeros(@sleuth, @counts)
+  claim are_marks_of(result, @counts) and protects_hidden(@sleuth, result)
+  claim every given in @instructions {
+    given.kind is :keep or given.at.item_of(@counts) is not none
+  }
 
   var marks =
-    counts.map(row => row.map(count => if is_small(count) { Mark.small } else { Mark.shown }))
-  for instruction in instructions {
-    if instruction.kind is :withhold {
-      marks[instruction.at.row][instruction.at.column] = :withheld
-    }
-  }
-
-  waiting = candidates(counts, instructions)
-  for index, cell in waiting {
-    invariant upholds(sleuth, marks, waiting[index..])
-
-    if marks[cell.row][cell.column] is :withheld { continue }
-    if sleuth.seen.has(cell) { continue }  // Hiding it would protect nothing.
-    mark = show_if_safe(counts, cell, edit reader, edit sleuth)
-    if mark is not :shown { sleuth.protect(cell) }
-    marks[cell.row][cell.column] = mark
+    @counts.map(row => row.map(count => if is_small(count) { Mark.small } else { Mark.shown }))
+  for given in @instructions {
+    if given.kind is :withhold { marks[given.at.row][given.at.column] = :withheld }
   }
 
   marks
 }
 
-// Goes through the shown cells again, for a sleuth who has more to protect. What's hidden stays so.
-fn hide_more(
-  counts: [List<Int>],
-  instructions: [Instruction],
-  edit marks: List<List<Mark>>,
-  take reader: Reader,
-  edit sleuth: Sleuth,
-) {
-  proved require are_marks_of(marks, counts) and has_seen_zeros(sleuth, counts)
-  proved require every at: Position {
-    if at.item_of(marks) is some(mark) and mark is not :shown { sleuth.protects(at) }
-  }
+// Shows each cell that isn't hidden yet, or else hides it. If no reasons are to be given, each one
+// that it hides is marked as protecting a count elsewhere.
+fn Trial.take_turns(edit self, edit marks: List<List<Mark>>, gives_reasons: Bool) {
+  proved require are_marks_of(marks, @counts) and has_seen_zeros(@sleuth, @counts)
+  proved require protects_hidden(@sleuth, marks)
+  claim has_advanced(@sleuth, old @sleuth)
+  claim if succeeds { are_marks_of(marks, @counts) and upholds(@sleuth, marks, []) }
 
-  claim sleuth.continues(old sleuth) and every at in (old sleuth).seen { sleuth.seen.has(at) }
-  claim if succeeds { are_marks_of(marks, counts) and upholds(sleuth, marks, []) }
-
-  waiting = candidates(counts, instructions)
+  waiting = candidates(@counts, @instructions)
   for index, cell in waiting {
-    invariant upholds(sleuth, marks, waiting[index..])
+    invariant upholds(@sleuth, marks, waiting[index..])
 
-    if sleuth.seen.has(cell) or marks[cell.row][cell.column] is not :shown { continue }
-    if show_if_safe(counts, cell, edit reader, edit sleuth) is :shown { continue }
-    sleuth.protect(cell)
-    marks[cell.row][cell.column] = :protects_elsewhere
+    if marks[cell.row][cell.column] is not :shown { continue }
+    if @sleuth.seen.has(cell) { continue }  // Hiding it would protect nothing.
+    mark = @show_if_safe(cell)
+    if mark is :shown { continue }
+
+    @sleuth.protect(cell)
+    marks[cell.row][cell.column] = if gives_reasons { mark } else { :protects_elsewhere }
   }
 }
 
 // A zero, or a cell that can be found by subtraction, is never hidden, so the sleuth is shown it.
-fn show_known(counts: [List<Int>], reader: Reader, edit sleuth: Sleuth) {
-  claim sleuth.continues(old sleuth)
-  claim if succeeds { has_seen_zeros(sleuth, counts) }
+fn Trial.show_known(edit self) {
+  claim @sleuth.continues(old @sleuth)
+  claim if succeeds { has_seen_zeros(@sleuth, @counts) }
 
-  sleuth.show(positions(counts).filter(at => counts[at.row][at.column] < 1 or reader.knows(at)))
+  known = positions(@counts).filter(at => @counts[at.row][at.column] < 1 or @reader.knows(at))
+  @sleuth.show(known)
 }
 
-fn protect_small(counts: [List<Int>], edit sleuth: Sleuth) {
-  claim sleuth.continues(old sleuth) and identical(sleuth.seen, (old sleuth).seen)
-  claim if succeeds { protects_small(sleuth, counts) }
+fn Trial.protect_small(edit self) {
+  claim @sleuth.continues(old @sleuth) and identical(@sleuth.seen, (old @sleuth).seen)
+  claim if succeeds { protects_small(@sleuth, @counts) }
 
-  small = positions(counts).filter(at => is_small(counts[at.row][at.column]))
+  small = positions(@counts).filter(at => is_small(@counts[at.row][at.column]))
   for index, cell in small {
-    invariant every done in small[..index] { sleuth.protects(done) }
+    invariant every done in small[..index] { @sleuth.protects(done) }
 
-    sleuth.protect(cell)
+    @sleuth.protect(cell)
   }
 }
 
-fn protect_withheld(instructions: [Instruction], edit sleuth: Sleuth) {
-  claim sleuth.continues(old sleuth) and identical(sleuth.seen, (old sleuth).seen)
-  claim if succeeds { withholds_all(sleuth, instructions) }
+fn Trial.protect_withheld(edit self) {
+  claim @sleuth.continues(old @sleuth) and identical(@sleuth.seen, (old @sleuth).seen)
+  claim if succeeds { withholds_all(@sleuth, @instructions) }
 
-  for instruction in instructions {
-    if instruction.kind is not :withhold { continue }
-    sleuth.withhold(instruction.at) catch _ { fail Conflict { at: instruction.at } }
+  for given in @instructions {
+    if given.kind is not :withhold { continue }
+    @sleuth.withhold(given.at) catch _ { fail Conflict { at: given.at } }
   }
 }
 
-// Returns the reader as they are once they've seen the kept cells.
-fn show_kept(
-  counts: [List<Int>],
-  instructions: [Instruction],
-  take reader: Reader,
-  edit sleuth: Sleuth,
-) -> Reader {
-  require every given in instructions {
-    given.at.row < counts.size and given.at.column < counts[given.at.row].size
+fn Trial.show_kept(edit self) {
+  require every given in @instructions {
+    given.at.row < @counts.size and given.at.column < @counts[given.at.row].size
   }
 
-  claim sleuth.continues(old sleuth) and every at in (old sleuth).seen { sleuth.seen.has(at) }
-  claim if succeeds { has_seen_kept(sleuth, instructions) }
+  claim has_advanced(@sleuth, old @sleuth)
+  claim if succeeds { has_seen_kept(@sleuth, @instructions) }
 
-  for instruction in instructions {
-    at = instruction.at
-    if instruction.kind is not :keep or sleuth.seen.has(at) { continue }
-    if show_if_safe(counts, at, edit reader, edit sleuth) is not :shown { fail Conflict { at } }
+  for given in copy @instructions {
+    if given.kind is not :keep or @sleuth.seen.has(given.at) { continue }
+    if @show_if_safe(given.at) is not :shown { fail Conflict { at: given.at } }
   }
-
-  reader
 }
 
-fn show_if_safe(
-  counts: [List<Int>],
-  cell: Position,
-  edit reader: Reader,
-  edit sleuth: Sleuth,
-) -> Mark {
-  proved require cell.item_of(counts) is not none
-  claim sleuth.continues(old sleuth) and every at in (old sleuth).seen { sleuth.seen.has(at) }
-  claim if result is :shown { sleuth.seen.has(cell) }
+fn Trial.show_if_safe(edit self, cell: Position) -> Mark {
+  proved require cell.item_of(@counts) is not none
+  claim has_advanced(@sleuth, old @sleuth)
+  claim if result is :shown { @sleuth.seen.has(cell) }
 
-  is_unknown = reader.unknown_cells_if_shown(cell)
-  if exposure.find_exposed(counts, is_unknown) is some(exposed) { return :protects(exposed) }
-  if reader.would_learn_secret(cell) { return :protects_elsewhere }
+  is_unknown = @reader.unknown_cells_if_shown(cell)
+  if exposure.find_exposed(@counts, is_unknown) is some(exposed) { return :protects(exposed) }
+  if @reader.would_learn_secret(cell) { return :protects_elsewhere }
 
-  news = positions(counts)
-    .filter(at => at == cell or not (reader.knows(at) or is_unknown[at.row][at.column]))
-  sleuth.show(news) catch e {
+  news = positions(@counts)
+    .filter(at => at == cell or not (is_unknown[at.row][at.column] or @reader.knows(at)))
+  @sleuth.show(news) catch e {
     return if e.place is :here(exposed) { :protects(exposed) } else { :protects_elsewhere }
   }
 
-  reader.show(cell)
+  @reader.show(cell)
   :shown
 }
 

@@ -21,8 +21,7 @@ fn lone_case(counts: [List<Int>]) -> Case {
 }
 
 fn choose_alone(counts: [List<Int>], instructions: [Instruction] = []) -> List<List<Mark>> {
-  case = lone_case(counts)
-  choose(counts, Reader(case), Sleuth(case), instructions) catch Exposed(_) {
+  choose(counts, lone_case(counts), instructions) catch Exposed(_) {
     panic("a table alone can always be protected")
   }
 }
@@ -120,13 +119,11 @@ test "when the effort runs out, a kept cell that would be shown anyway isn't bla
   counts = with_totals([[50, 50, 50, 50], [50, 50, 50, 50], [50, 50, 50, 50]])
   var case = lone_case(counts)
   case.small_sums = [case.cells[2][3]]
-  reader = Reader(case)
   var conflicts = 0
   for steps in 0..3_000 by 25 {
-    sleuth = Sleuth(case, steps)
-    _ = choose(counts, reader, sleuth) catch _ { continue }
-    expect choose(counts, reader, sleuth, [keep(0, 0)]) succeeds
-    _ = choose(counts, reader, sleuth, [keep(0, 0), withhold(1, 1)]) catch Conflict(conflict) {
+    _ = choose(counts, case, [], steps) catch _ { continue }
+    expect choose(counts, case, [keep(0, 0)], steps) succeeds
+    _ = choose(counts, case, [keep(0, 0), withhold(1, 1)], steps) catch Conflict(conflict) {
       expect conflict.at == Position { row: 1, column: 1 }
       conflicts += 1
     }

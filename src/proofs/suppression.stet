@@ -13,6 +13,17 @@ spec fn upholds(sleuth: Sleuth, marks: [List<Mark>], waiting: [Position]) -> Boo
   }
 }
 
+spec fn protects_hidden(sleuth: Sleuth, marks: [List<Mark>]) -> Bool {
+  every at: Position {
+    if at.item_of(marks) is some(mark) and mark is not :shown { sleuth.protects(at) }
+  }
+}
+
+// The sleuth has dropped no doubt, and forgotten no cell.
+spec fn has_advanced(sleuth: Sleuth, start: Sleuth) -> Bool {
+  sleuth.continues(start) and every at in start.seen { sleuth.seen.has(at) }
+}
+
 spec fn has_seen_zeros(sleuth: Sleuth, counts: [List<Int>]) -> Bool {
   every at: Position {
     if at.item_of(counts) is some(count) and count < 1 { sleuth.seen.has(at) }
