@@ -26,10 +26,10 @@ pub spec fn Cell.is_within(self, limit: Limit, counts: [Int]) -> Bool {
 pub data Clues {
   shown: Set<Cell> = Set(),
   hidden: Map<Cell, Text> = Map(),
-  vetted: Set<Cell> = Set(),  // The hidden ones that are known to be protected.
+  vetted: Set<Cell> = Set(),  // Those that a vetted release hides (vetting.stet).
 }
 
-// The cell is shown already, or else it's hidden and known to be protected.
+// The cell is shown already, or else a vetted release hides it.
 pub fn Clues.vouch_for(self, cell: Cell) -> Bool {
   @shown.has(cell) or (@hidden.has(cell) and @vetted.has(cell))
 }
@@ -66,7 +66,7 @@ pub spec fn Case.is_given_away(self, cell: Cell, secret: Secret) -> Bool {
   }
 }
 
-// They've given away no secret of a vetted cell.
+// They've given away no secret of a vetted cell. This is `are_rightly_vetted`, said of a case.
 pub spec fn Case.is_rightly_vetted(self) -> Bool {
   opaque
 

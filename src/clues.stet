@@ -6,10 +6,11 @@ import ./datasets { Dataset }
 import ./instructions { Instruction, Withheld }
 import ./layout { belongs, Heading, Layout, truth_gives_true_counts, unmerged_layouts }
 import ./position { Position, positions }
-import ./release { are_rightly_vetted, patterns_of, Release }
+import ./release { patterns_of, Release }
 import ./secrecy { is_plausible, is_secret, Pattern, Secret }
 import ./smallness { is_small, smallest_safe_count }
 import ./suppression { Mark }
+import ./vetting { are_rightly_vetted }
 
 // The case has just what the earlier tables tell. It has each cell that they hide, and each small
 // count of the unmerged tables.

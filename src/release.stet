@@ -10,10 +10,7 @@ import ./smallness { is_small }
 pub type Release {
   pub readonly layout: Layout,
   pub readonly cells: List<List<Int?>>,
-
-  // Its hidden cells are known to be protected. This is false if an older build saved it, since
-  // some of those hid too little.
-  pub readonly is_vetted: Bool = false,
+  pub readonly is_vetted: Bool = false,  // vetting.stet explains this.
 }
   // No row or column has exactly one hidden cell. A hidden total counts as one.
   claim every row in @cells { row.count(cell => cell is none) != 1 }
@@ -36,19 +33,9 @@ pub spec fn patterns_of(releases: [Release]) -> [Pattern] {
   releases.map(release => release.pattern())
 }
 
-// All of these together give away no cell that a vetted one hides. That's so of any desk that an
-// older build saved, since it has no vetted release, and `State.rules` proves that it stays so.
-pub spec fn are_rightly_vetted(releases: [Release]) -> Bool {
-  opaque
-
-  every release in releases {
-    if release.is_vetted { release.pattern().is_protected_in(patterns_of(releases)) }
-  }
-}
-
 // Panics if hiding just those cells would break one of the rules above.
-pub fn Release.new(layout: Layout, is_hidden: [List<Bool>], is_vetted: Bool = false) -> Release {
-  claim result.layout == layout and result.is_vetted == is_vetted
+pub fn Release.new(layout: Layout, is_hidden: [List<Bool>]) -> Release {
+  claim result.layout == layout and result.is_vetted
 
   // Every visible number is the true count, and nothing is left of a hidden one.
   spec rows = layout.rows.headings()
@@ -69,7 +56,7 @@ pub fn Release.new(layout: Layout, is_hidden: [List<Bool>], is_vetted: Bool = fa
     panic("a review has to hide every small count, and leave no hidden cell alone in its line")
   }
 
-  Release { layout, cells, is_vetted }
+  Release { layout, cells, is_vetted: true }
 }
 
 pub fn visible_cells(layout: Layout, is_hidden: [List<Bool>]) -> List<List<Int?>> {

@@ -2,6 +2,9 @@
 import sim
 import tasks
 
+// The same table, as it would be read from older data.
+pub fn unvetted(release: Release) -> Release { Release { ..release, is_vetted: false } }
+
 // Hides the given cells of commuting by region and mode, along with its small counts if asked to.
 fn release_hiding(extra: [(Int, Int)], hides_small: Bool = true) -> Release {
   layout = Layout(:commuting, "region", "mode")

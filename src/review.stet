@@ -5,10 +5,11 @@ import ./instructions { Design, Instruction, Withheld }
 import ./layout { Layout }
 import ./position { Position }
 import ./rejection { Rejection }
-import ./release { are_rightly_vetted, patterns_of, Release }
+import ./release { patterns_of, Release }
 import ./secrecy { Pattern }
 import ./sleuth { Exposed }
 import ./suppression { Conflict, Mark }
+import ./vetting { are_rightly_vetted }
 
 // A review holds the layout and the instructions that it was made for, so it can't be applied to an
 // edited table. It's good only until the next release from its dataset.
@@ -17,7 +18,8 @@ pub type Review {
   pub readonly marks: List<List<Mark>>,
   pub readonly releases_seen: Size,
 
-  // Each of these is false in a review that was saved before the desk did that.
+  // Together, these two are the mark of a vetted review (vetting.stet). Each came with a new check,
+  // and dropping either would change the saved format.
   allows_for_bounds: Bool = false,
   protects_unmerged: Bool = false,
 
@@ -121,8 +123,7 @@ pub fn Review.new(
 
 pub fn Review.design(self) -> Design { Design { layout: @layout, instructions: @instructions } }
 
-// Such a review may hide too little.
-pub fn Review.is_from_older_build(self) -> Bool { not (@allows_for_bounds and @protects_unmerged) }
+pub fn Review.is_vetted(self) -> Bool { @allows_for_bounds and @protects_unmerged }
 
 pub spec fn Review.pattern(self) -> Pattern {
   Pattern { layout: @layout, is_hidden: @marks.map(row => row.map(mark => mark is not :shown)) }
@@ -156,7 +157,7 @@ spec fn Review.marks_every_cell(self) -> Bool {
 pub fn Review.release(self) -> Release {
   claim if @marks_every_cell() { result.pattern() == @pattern() }
 
-  Release(@layout, @is_hidden(), is_vetted: true)
+  Release(@layout, @is_hidden())
 }
 
 // These are all the cells that it withholds, and no others.

@@ -7,6 +7,7 @@ import ./layout { Edit }
 import ./outsider { given_away, known_as_small, roughly_known }
 import ./position { positions }
 import ./reader { Reader }
+import ./release { unvetted }
 import ./sleuth { Sleuth }
 import ./smallness { is_small }
 
@@ -531,11 +532,6 @@ test "with no search at all, a table of totals that are shown passes, even after
   expect tried > 0
 }
 
-// The same table, as an older build would have saved it.
-fn unvetted(original: Release) -> Release {
-  Release(original.layout, original.cells.map(row => row.map(cell => cell is none)))
-}
-
 test "a copy gets the same marks and reasons that a search gives it" {
   set_time_limit(120s)
   var rng = random.new(u64(each(0..4)))
@@ -577,7 +573,7 @@ fn older_releases(layouts: [Layout]) -> List<Release> {
       if is_risky { is_hidden[at.row][at.column] = true } else { someone.show(at) }
     }
 
-    releases.push(Release(layout, is_hidden))
+    releases.push(unvetted(Release(layout, is_hidden)))
   }
 
   releases

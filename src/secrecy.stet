@@ -65,6 +65,25 @@ pub spec fn is_secret(
   }
 }
 
+// A secret that some tables keep is kept by any selection of them, in any order.
+pub proof fn fewer_tables_tell_less(layout: Layout, tables: [Pattern], fewer: [Pattern]) {
+  require every pattern in fewer { tables.has(pattern) }
+
+  claim every secret: Secret {
+    every row: Heading {
+      every column: Heading {
+        if is_secret(secret, layout, row, column, tables) {
+          is_secret(secret, layout, row, column, fewer)
+        }
+      }
+    }
+  }
+
+  prove every guess: List<Int> {
+    if is_plausible(guess, layout.dataset, tables) { is_plausible(guess, layout.dataset, fewer) }
+  }
+}
+
 // With all these tables, nobody can tell the value of a cell that this one hides, or that it's
 // small.
 pub spec fn Pattern.is_protected_in(self, tables: [Pattern]) -> Bool {

@@ -9,9 +9,10 @@ import ./instructions { Change, Design, Withheld }
 import ./layout { Layout }
 import ./protocol { Name }
 import ./rejection { Rejection }
-import ./release { are_rightly_vetted, patterns_of, Release }
+import ./release { patterns_of, Release }
 import ./review { Review }
 import ./secrecy { Pattern }
+import ./vetting { are_rightly_vetted, safe_release_keeps_vetting }
 
 const max_tables = 1_000
 const max_releases = 1_000
@@ -41,7 +42,7 @@ pub State is saved_state.Stored {
     were_reviewed = after.releases.all_changes(before.releases, (key, _, release) => {
       before.drafts.get(key.0) is some(:reviewed(review, _))
         and before.is_up_to_date(review)
-        and not review.is_from_older_build()
+        and review.is_vetted()
         and release == review.release()
     })
 
@@ -101,7 +102,8 @@ pub State is saved_state.Stored {
       }
     }
 
-    // A vetted release stays protected for good, so the condition above always holds.
+    // A vetted release stays protected for good, so the condition above always holds
+    // (vetting.stet).
     proved require every dataset: Dataset {
       if (every name: Name { before.is_safe_to_approve(name) })
           and before.protects_vetted(dataset) {
@@ -131,7 +133,7 @@ spec fn State.follows(self, earlier: State, dataset: Dataset) -> Bool {
 
 // A waiting review is safe after the releases that there are now, or else it's been overtaken.
 spec fn State.is_safe_to_approve(self, name: Name) -> Bool {
-  if @drafts.get(name) is some(:reviewed(review, _)) and not review.is_from_older_build() {
+  if @drafts.get(name) is some(:reviewed(review, _)) and review.is_vetted() {
     earlier = @released(review.layout.dataset)
     (review.is_safe_after(earlier)
         and review.obeys_after(earlier, @withheld_in(review.layout.dataset)))
@@ -148,13 +150,6 @@ spec fn State.protects_withheld(self, key: (Name, Edition)) -> Bool {
 
 spec fn State.protects_vetted(self, dataset: Dataset) -> Bool {
   are_rightly_vetted(@released(dataset))
-}
-
-// This covers an empty desk, and any that an older build saved.
-pub proof fn an_unvetted_desk_is_rightly_vetted(releases: [Release]) {
-  require every release in releases { not release.is_vetted }
-
-  claim are_rightly_vetted(releases)
 }
 
 pub proof fn an_empty_desk_is_safe(name: Name, edition: Edition) {
@@ -223,11 +218,11 @@ fn State.is_up_to_date(self, review: Review) -> Bool {
   review.releases_seen == @releases_from(review.layout.dataset).size
 }
 
-// Whether this review could be approved, except that an older build made it.
+// Whether this review could be approved, except that it's unvetted.
 pub fn State.needs_second_look(self, name: Name, number: ReviewNumber) -> Bool {
   @drafts.get(name) is some(:reviewed(review, latest))
     and latest == number
-    and review.is_from_older_build()
+    and not review.is_vetted()
     and @is_up_to_date(review)
 }
 
@@ -289,7 +284,7 @@ pub fn State.approve(edit self, name: Name, number: ReviewNumber, approver: Str)
 
   review = @draft(name).review_to_approve(number)
   if not @is_up_to_date(review) { fail Rejection.overtaken }
-  if review.is_from_older_build() { fail Rejection.unreviewed }
+  if not review.is_vetted() { fail Rejection.unreviewed }
   if @releases.size() >= max_releases { fail Rejection.full }
   edition = Edition(@releases.count_under(name) + 1)
   withheld = review.withheld()

@@ -9,6 +9,7 @@ import ./datasets
 import ./protocol { StaffRequest }
 import ./public
 import ./rejection { Rejection }
+import ./release { Release }
 import ./render
 import ./sign_in { Statistician }
 import ./staff

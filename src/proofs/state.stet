@@ -34,18 +34,7 @@ proof fn withheld_stays_protected(
     tables = patterns_of(before.released(dataset)) + [review.pattern()]
     prove before.withheld.get(key) != withheld or before.withheld_in(dataset).has(withheld)
     prove withheld.is_protected_in(tables)
-    order_is_ignored(withheld, tables, patterns_of(after.released(dataset)))
-  }
-}
-
-proof fn order_is_ignored(withheld: Withheld, tables: [Pattern], others: [Pattern]) {
-  require withheld.is_protected_in(tables), every pattern in others { tables.has(pattern) }
-  claim withheld.is_protected_in(others)
-
-  prove every guess: List<Int> {
-    if secrecy.is_plausible(guess, withheld.layout.dataset, tables) {
-      secrecy.is_plausible(guess, withheld.layout.dataset, others)
-    }
+    secrecy.fewer_tables_tell_less(withheld.layout, tables, patterns_of(after.released(dataset)))
   }
 }
 
@@ -63,39 +52,5 @@ proof fn vetted_stays_protected(
 
   if dataset == review.layout.dataset {
     safe_release_keeps_vetting(before.released(dataset), review.pattern(), after.released(dataset))
-  }
-}
-
-proof fn safe_release_keeps_vetting(before: [Release], new: Pattern, after: [Release]) {
-  require are_rightly_vetted(before), new.is_safe_after(patterns_of(before))
-  require every release in after { release.pattern() == new or before.has(release) }
-
-  claim are_rightly_vetted(after)
-
-  tables = patterns_of(before) + [new]
-  prove every release in after {
-    if release.is_vetted { release.pattern().is_protected_in(patterns_of(after)) }
-  } by {
-    if release.pattern() != new {
-      stays_protected(release.pattern(), patterns_of(before), tables)
-    }
-
-    fewer_tables_tell_less(release.pattern(), tables, patterns_of(after))
-  }
-}
-
-proof fn stays_protected(pattern: Pattern, before: [Pattern], after: [Pattern]) {
-  require pattern.is_protected_in(before), pattern.loses_no_secret(before, after)
-  claim pattern.is_protected_in(after)
-}
-
-proof fn fewer_tables_tell_less(pattern: Pattern, tables: [Pattern], others: [Pattern]) {
-  require pattern.is_protected_in(tables), every other in others { tables.has(other) }
-  claim pattern.is_protected_in(others)
-
-  prove every guess: List<Int> {
-    if secrecy.is_plausible(guess, pattern.layout.dataset, tables) {
-      secrecy.is_plausible(guess, pattern.layout.dataset, others)
-    }
   }
 }
