@@ -1,5 +1,8 @@
 // The outcome of reviewing a table: which cells to hide, and why.
+part proofs/review
+
 import server/store
+import ./case { Case }
 import ./clues
 import ./instructions { Design, Instruction, Withheld }
 import ./layout { Layout }
@@ -7,7 +10,7 @@ import ./position { Position }
 import ./rejection { Rejection }
 import ./release { patterns_of, Release }
 import ./secrecy { Pattern }
-import ./sleuth { Exposed }
+import ./sleuth { Exposed, Place }
 import ./suppression { Conflict, Mark }
 import ./vetting { are_rightly_vetted }
 
@@ -64,13 +67,11 @@ pub fn Review.new(
   }
 
   case = clues.case_for(layout, earlier, withheld)
-  marks = suppression.choose(layout.counts(), case, instructions) catch e {
+  counts = layout.counts()
+  marks = suppression.choose(counts, case, instructions) catch e {
     fail match e {
       Conflict(conflict) => Rejection.conflict(layout.cell_name(conflict.at))
-      Exposed(exposed) => Rejection.exposed(match exposed.place {
-        :here(at) => layout.cell_name(at)
-        :earlier(name) | :unmerged(name) => name
-      })
+      Exposed(exposed) => Rejection.exposed(name_of(exposed.place, layout))
     }
   }
 
@@ -83,42 +84,15 @@ pub fn Review.new(
     instructions,
   }
 
-  proof clues.marks_leave_plausible_guesses(
-    case,
-    review.marks,
-    review.pattern(),
-    patterns_of(earlier),
-  )
-  prove if are_rightly_vetted(earlier) { review.pattern().is_safe_after(patterns_of(earlier)) } by {
-    clues.vetted_cells_are_secret(case, layout, earlier)
-    clues.marks_are_safe(case, review.marks, review.pattern(), patterns_of(earlier))
-  }
-
-  spec after = patterns_of(earlier) + [review.pattern()]
-  proof clues.new_cells_are_withheld(
-    case,
-    review.marks,
-    layout,
-    instructions,
-    patterns_of(earlier),
-    after,
-  )
-  proof clues.old_cells_stay_withheld(
-    case,
-    review.marks,
-    layout.dataset,
-    withheld,
-    patterns_of(earlier),
-    after,
-  )
-  prove if are_rightly_vetted(earlier) and layout.is_well_grouped() {
-    release.is_releasable(review.pattern())
-  } by {
-    secrecy.protected_cells_are_not_alone(review.pattern(), patterns_of(earlier))
-    release.pattern_keeps_rules(review.pattern())
-  }
-
+  proof chosen_marks_are_safe(review, counts, case, earlier, withheld)
   review
+}
+
+fn name_of(place: Place, layout: Layout) -> Text {
+  match place {
+    :here(at) => layout.cell_name(at)
+    :earlier(name) | :unmerged(name) => name
+  }
 }
 
 pub fn Review.design(self) -> Design { Design { layout: @layout, instructions: @instructions } }
