@@ -152,6 +152,16 @@ spec fn State.protects_vetted(self, dataset: Dataset) -> Bool {
   are_rightly_vetted(@released(dataset))
 }
 
+// Each withheld count and each vetted release that was protected still is.
+spec fn State.keeps_protections_of(self, before: State) -> Bool {
+  (every key: (Name, Edition) {
+    if before.protects_withheld(key) { @protects_withheld(key) }
+  })
+    and every dataset: Dataset {
+      if before.protects_vetted(dataset) { @protects_vetted(dataset) }
+    }
+}
+
 pub proof fn an_empty_desk_is_safe(name: Name, edition: Edition) {
   claim State {}.is_safe_to_approve(name) and State {}.protects_withheld((name, edition))
 }
@@ -270,17 +280,7 @@ pub fn State.approve(edit self, name: Name, number: ReviewNumber, approver: Str)
   }
 
   claim every dataset: Dataset { @follows(old self, dataset) }
-  claim every key: (Name, Edition) {
-    if (old self).is_safe_to_approve(name) and (old self).protects_withheld(key) {
-      @protects_withheld(key)
-    }
-  }
-
-  claim every dataset: Dataset {
-    if (old self).is_safe_to_approve(name) and (old self).protects_vetted(dataset) {
-      @protects_vetted(dataset)
-    }
-  }
+  claim if (old self).is_safe_to_approve(name) { @keeps_protections_of(old self) }
 
   review = @draft(name).review_to_approve(number)
   if not @is_up_to_date(review) { fail Rejection.overtaken }
@@ -289,22 +289,7 @@ pub fn State.approve(edit self, name: Name, number: ReviewNumber, approver: Str)
   edition = Edition(@releases.count_under(name) + 1)
   withheld = review.withheld()
   @add_release((name, edition), review.release(), withheld)
-  prove every key: (Name, Edition) {
-    if (old self).is_safe_to_approve(name) and (old self).protects_withheld(key) {
-      @protects_withheld(key)
-    }
-  } by {
-    withheld_stays_protected(old self, self, review, withheld, key)
-  }
-
-  prove every dataset: Dataset {
-    if (old self).is_safe_to_approve(name) and (old self).protects_vetted(dataset) {
-      @protects_vetted(dataset)
-    }
-  } by {
-    vetted_stays_protected(old self, self, review, withheld, dataset)
-  }
-
+  proof approval_keeps_protections(old self, self, review, withheld)
   @drafts.put(name, :released(review, edition, approver))
   edition
 }
@@ -315,25 +300,6 @@ fn State.add_release(edit self, key: (Name, Edition), release: Release, withheld
   claim every dataset: Dataset { @follows(old self, dataset) }
 
   @releases.insert(key, release)
-  prove every dataset: Dataset {
-    if dataset == release.layout.dataset {
-      @released(dataset).size > (old self).released(dataset).size
-    } else {
-      @released(dataset) == (old self).released(dataset)
-    }
-  }
-
-  prove every entry in @releases.entries() {
-    entry.1 == release or (old @releases).entries().has(entry)
-  }
-
-  prove every other in @released(release.layout.dataset) {
-    other == release or (old self).released(release.layout.dataset).has(other)
-  }
-
-  cells = withheld else return
-  @withheld.insert(key, cells)
-  prove every dataset: Dataset {
-    dataset == release.layout.dataset or @withheld_in(dataset) == (old self).withheld_in(dataset)
-  }
+  if withheld is some(cells) { @withheld.insert(key, cells) }
+  proof new_rows_add_a_release(old self, self, key, release, withheld)
 }
