@@ -3,6 +3,22 @@ import ./case { Cell }
 import ./datasets { Dataset, DimensionId }
 import ./layout { Edit, Layout }
 
+// The line has a dataset, rows, columns and any merges, as in "housing region age Holm+Skerry".
+pub fn layout_of(line: Str) -> Layout {
+  words = line.words().list()
+  dataset = Dataset.from_name(words[0]) else panic("there's no such dataset")
+  var layout = Layout(dataset, words[1], words[2])
+  for group in words[3..] {
+    layout = layout.edited(:merge(group.split('+').map(name => copy name)))
+  }
+
+  layout
+}
+
+pub fn travel(merges: Str = "") -> Layout { layout_of("commuting region mode {merges}") }
+
+pub fn care(merges: Str = "") -> Layout { layout_of("clinics region condition {merges}") }
+
 // A statistician's edits, in a form that tests can generate.
 pub data Plan { rows: DimensionId, uses_next: Bool, steps: List<Step> }
 

@@ -1,47 +1,75 @@
 import random
-import ./exposure
 import ./datasets { Dataset }
-import ./helpers { people_under, Plan, Snooper, Step }
+import ./helpers { care, layout_of, people_under, Plan, Snooper, Step, travel }
+import ./histories {
+  coarse_table, release_all, release_what_passes, some_history, some_instructions,
+}
 import ./instructions { Kind }
-import ./layout { Edit }
+import ./layout { unmerged_layouts }
+import ./older_desk { older_releases }
 import ./outsider { given_away, known_as_small, roughly_known }
 import ./position { positions }
-import ./reader { Reader }
 import ./release { unvetted }
 import ./sleuth { Sleuth }
-import ./smallness { is_small }
 
-// Reviews and releases each layout in turn.
-fn release_all(layouts: [Layout]) -> List<Release> {
-  var releases = List<Release>()
-  for layout in layouts { releases.push(Review(layout, releases).release()) }
-  releases
+// Its one count is the grand total, which every release shows.
+fn everyone() -> Layout {
+  conditions = "asthma+diabetes+heart+arthritis+cancer+epilepsy"
+  layout_of("clinics condition visits {conditions} once+twice+quarterly+monthly")
 }
 
-fn travel() -> Layout { Layout(:commuting, "region", "mode") }
+fn instruction(layout: Layout, kind: Kind, name: Str) -> Instruction {
+  at = positions(layout.counts()).first_where(at => layout.cell_name(at) == name)
+    else panic("there's no such cell")
+  Instruction { at, kind }
+}
+
+// Each cell as it's published, and the people who are really in it.
+fn published_cells(release: Release) -> List<(Int?, List<Int>)> {
+  layout = release.layout
+  (rows, columns) = (layout.rows.headings(), layout.columns.headings())
+  positions(release.cells).map(at => {
+    people = people_under(layout.dataset, "{rows[at.row]}", "{columns[at.column]}")
+    (release.cells[at.row][at.column], people)
+  })
+}
+
+// What a review would mark if it had just this much effort, or none if it would be refused. Few
+// histories use up the real allowance, but any will use up a small one.
+fn marks_within(
+  steps: Int,
+  layout: Layout,
+  earlier: [Release],
+  withheld: [Withheld] = [],
+  instructions: [Instruction] = [],
+) -> List<List<Mark>>? {
+  case = clues.case_for(layout, earlier, withheld)
+  some(suppression.choose(layout.counts(), case, instructions, steps)) catch Exposed(_) { none }
+}
+
+// ## Subtraction across releases
 
 test "a later edition keeps hiding what an earlier one hid" {
   // By itself, this table has no small count to protect.
-  merged =
-    travel().edited(:merge(["walk", "cycle", "ferry", "bus"])).edited(:merge(["Holm", "Skerry"]))
+  merged = travel("walk+cycle+ferry+bus Holm+Skerry")
   expect Review(merged, []).marks.all(row => row.all(mark => mark is :shown))
 
   // This one has none either, but it would show Caldmoor's 1 ferry passenger by subtraction.
-  revealing = travel().edited(:merge(["walk", "cycle"])).edited(:merge(["bus", "ferry"]))
+  revealing = travel("walk+cycle bus+ferry")
   expect Review(revealing, []).release().cells[2] == [172, 146, 114, 432]
   expect release_all([travel(), revealing])[1].cells[2] == [172, none, none, 432]
 }
 
 test "a later edition doesn't show that two hidden cells add up to 5" {
   // Skerry has 4 who walk and 1 who cycles.
-  merged = travel().edited(:merge(["walk", "cycle"])).edited(:merge(["bus", "ferry"]))
+  merged = travel("walk+cycle bus+ferry")
   expect Review(merged, []).release().cells[6][2] == 5
   expect release_all([travel(), merged])[1].cells[6][2] is none
 }
 
 test "two tables that merge a small count away differently can't be subtracted" {
-  with_cycle = travel().edited(:merge(["walk", "cycle", "ferry"]))
-  with_bus = travel().edited(:merge(["walk", "cycle"])).edited(:merge(["bus", "ferry"]))
+  with_cycle = travel("walk+cycle+ferry")
+  with_bus = travel("walk+cycle bus+ferry")
   releases = release_all([with_cycle, with_bus])
   expect releases[0].cells[2] == [172, 145, 115, 432]
   expect releases[1].cells[2] == [172, none, none, 432]
@@ -49,55 +77,17 @@ test "two tables that merge a small count away differently can't be subtracted" 
 
 test "subtraction doesn't give the small count of a group that no release has" {
   // Holm and Skerry have 4 cyclists between them, and Fernvale has 11.
-  merged = travel().edited(:merge(["bus", "ferry"]))
-  releases = release_all(["Fernvale", "Dunmere"].map(third => {
-    merged.edited(:merge(["Holm", "Skerry", third]))
-  }))
-
+  releases =
+    release_all(["Fernvale", "Dunmere"].map(third => travel("bus+ferry Holm+Skerry+{third}")))
   expect releases[0].cells[4] == [81, 97, 31, 15, 224]
   expect releases[1].cells[4][3] is none
 }
 
 test "a total that one table hides isn't shown by another" {
-  releases =
-    release_all([Layout(:clinics, "region", "condition"), Layout(:clinics, "visits", "region")])
+  releases = release_all([care(), layout_of("clinics visits region")])
   by_row = releases[0].cells.map(row => row[row.size - 1])
   expect by_row == [920, 439, 333, 206, 76, none, none, 2018]
   expect releases[1].cells.last() == by_row
-}
-
-test "the same table can be released again, with the same cells hidden" {
-  dataset = each(Dataset.all)
-  (rows, columns) = each((0, 1), (0, 2), (1, 2))
-  layout = Layout(dataset, dataset.dimensions()[rows].name, dataset.dimensions()[columns].name)
-  releases = release_all([layout, layout])
-  expect releases[0] == releases[1]
-}
-
-test "a dataset's three unmerged tables hide the same number of cells in any order" {
-  (dataset, hidden) = each(
-    (Dataset.housing, [7, 0, 0]),
-    (Dataset.commuting, [9, 0, 0]),
-    (Dataset.clinics, [14, 13, 4]),
-  )
-  order = each([0, 1, 2], [0, 2, 1], [1, 0, 2], [1, 2, 0], [2, 0, 1], [2, 1, 0])
-  releases = release_all(order.map(at => {
-    (rows, columns) = [(0, 1), (0, 2), (1, 2)][at]
-    Layout(dataset, dataset.dimensions()[rows].name, dataset.dimensions()[columns].name)
-  }))
-
-  expect releases.map(release => release.cells.sum(row => row.count(cell => cell is none)))
-    == order.map(at => hidden[at])
-}
-
-// Each cell as it's published, and the people who are really in it.
-fn cells_of(release: Release) -> List<(Int?, List<Int>)> {
-  layout = release.layout
-  (rows, columns) = (layout.rows.headings(), layout.columns.headings())
-  positions(release.cells).map(at => {
-    people = people_under(layout.dataset, "{rows[at.row]}", "{columns[at.column]}")
-    (release.cells[at.row][at.column], people)
-  })
 }
 
 test "across any releases, what's shown is true and what's hidden can't be worked out" (
@@ -109,7 +99,7 @@ test "across any releases, what's shown is true and what's hidden can't be worke
   releases = release_what_passes(plans.map(plan => plan.layout(dataset)))
 
   var snooper = Snooper {}
-  cells = releases.flat_map(release => cells_of(release))
+  cells = releases.flat_map(release => published_cells(release))
   for (published, people) in cells {
     count = published else continue
     expect count == people.sum()
@@ -121,72 +111,84 @@ test "across any releases, what's shown is true and what's hidden can't be worke
   }
 
   // Nor can they work out a small count of a table that wasn't released.
-  for (_, people) in cells_of(Review(unreleased.layout(dataset), []).release()) {
+  for (_, people) in published_cells(Review(unreleased.layout(dataset), []).release()) {
     if 1 <= people.sum() <= 4 { expect not snooper.knows(people) }
   }
 }
 
-// Releases each layout that isn't refused. A first release never is.
-fn release_what_passes(layouts: [Layout]) -> List<Release> {
-  var releases = release_all(layouts[..1])
-  for layout in layouts[1..] {
-    review = Review(layout, releases) catch _ { continue }
-    releases.push(review.release())
+// ## Sums and differences of hidden cells
+
+// How many independent sums and differences of the hidden cells the releases tell to someone who
+// knows which combinations are empty.
+fn sums_told(hidden: [List<Int>], releases: [Release]) -> Int {
+  var alone = Snooper {}, with_releases = Snooper {}
+  for (published, people) in releases.flat_map(release => published_cells(release)) {
+    if published is not none { with_releases.see(people) }
   }
 
-  releases
+  var told = 0
+  for people in hidden {
+    if with_releases.knows(people) and not alone.knows(people) { told += 1 }
+    alone.see(people)
+    with_releases.see(people)
+  }
+
+  told
 }
 
-fn care() -> Layout { Layout(:clinics, "region", "condition") }
+fn expect_no_new_sums(releases: [Release]) {
+  var hidden = List<List<Int>>()
+  for at, release in releases {
+    expect sums_told(hidden, releases[..at + 1]) == sums_told(hidden, releases[..at])
+    for (published, people) in published_cells(release) {
+      if published is none { hidden.push(people) }
+    }
+  }
+}
+
+test "no release tells a new sum of earlier hidden cells to someone who knows what's empty" {
+  set_time_limit(120s)
+  var rng = random.new(u64(each(0..20)))
+  expect_no_new_sums(some_history(8, edit rng).0)
+}
+
+test "a release may tell a difference that's new only to someone who doesn't know what's empty" {
+  // The first two hide Holm/asthma+heart and Holm/asthma, and Skerry has no heart patients.
+  releases = release_all([care("asthma+heart"), care("heart+arthritis"), care()])
+  expect releases[0].cells[5][0] is none and releases[1].cells[5][0] is none
+  expect releases[2].cells[5][2] == 6
+  expect_no_new_sums(releases)
+}
+
+// ## Bounds across releases
 
 test "the detail can follow a merged table, and gives nothing away" {
-  (detail, merge) = each(
-    (care(), Edit.merge(["diabetes", "epilepsy"])),
-    (travel(), Edit.merge(["bus", "walk", "cycle"])),
-  )
-  expect given_away(release_all([detail.edited(merge), detail])).keys() == []
+  (merged, detail) = each((care("diabetes+epilepsy"), care()), (travel("bus+walk+cycle"), travel()))
+  expect given_away(release_all([merged, detail])).keys() == []
 }
 
 test "an edition that hides enough leaves room for the next" {
-  visits = Layout(:clinics, "visits", "region")
-  merges: List<List<Text>> = [["twice", "monthly"], ["Caldmoor", "Skerry"], ["Fernvale", "Holm"]]
-  expect given_away(release_all(merges.map(names => visits.edited(:merge(names))))).keys() == []
+  layouts = ["twice+monthly", "Caldmoor+Skerry", "Fernvale+Holm"].map(
+    merge => layout_of("clinics visits region {merge}")
+  )
+  expect given_away(release_all(layouts)).keys() == []
 }
 
 test "three tables that are merged in different ways give nothing away" {
   releases = release_what_passes([
-    care().edited(:merge(["cancer", "asthma", "epilepsy"])),
-    care().edited(:merge(["asthma", "epilepsy", "heart"])),
-    care().edited(:merge(["asthma", "arthritis"])),
+    care("cancer+asthma+epilepsy"),
+    care("asthma+epilepsy+heart"),
+    care("asthma+arthritis"),
   ])
   expect given_away(releases).keys() == []
 }
 
-fn care_with(merges: [Str]) -> Layout {
-  var layout = care()
-  for names in merges {
-    layout = layout.edited(:merge(names.words().map(name => copy name)))
-  }
-
-  layout
-}
-
 test "a refusal can name a cell that only an earlier release has" {
   releases = release_all([
-    care_with([
-      "Ashford Skerry",
-      "Dunmere Fernvale",
-      "asthma diabetes heart arthritis",
-      "cancer epilepsy",
-    ]),
-    care_with(["Holm Skerry", "diabetes arthritis"]),
+    care("Ashford+Skerry Dunmere+Fernvale asthma+diabetes+heart+arthritis cancer+epilepsy"),
+    care("Holm+Skerry diabetes+arthritis"),
   ])
-  next = care_with([
-    "Ashford Caldmoor Holm",
-    "Brightwater Fernvale",
-    "diabetes heart",
-    "cancer epilepsy",
-  ])
+  next = care("Ashford+Caldmoor+Holm Brightwater+Fernvale diabetes+heart cancer+epilepsy")
   expect Review(next, releases) fails Rejection.exposed("Holm+Skerry/cancer")
 }
 
@@ -212,10 +214,18 @@ test "whatever is released, each hidden cell could be another count, and one tha
 // None of these has Fernvale/epilepsy as a cell, which is 3.
 fn three_merges() -> List<Layout> {
   [
-    care_with(["Dunmere Skerry", "asthma epilepsy"]),
-    care_with(["Dunmere Holm", "asthma diabetes heart cancer epilepsy"]),
-    care_with(["Dunmere Holm", "Fernvale Skerry", "arthritis epilepsy"]),
+    care("Dunmere+Skerry asthma+epilepsy"),
+    care("Dunmere+Holm asthma+diabetes+heart+cancer+epilepsy"),
+    care("Dunmere+Holm Fernvale+Skerry arthritis+epilepsy"),
   ]
+}
+
+// A review that protects only the cells that some release hides.
+fn narrow_review(layout: Layout, earlier: [Release]) -> Review {
+  var case = clues.case_for(layout, earlier)
+  case.small = Map()
+  marks = suppression.choose(layout.counts(), case)
+  Review { layout, marks, releases_seen: earlier.size }
 }
 
 test "three tables that each merge a count away don't show that it's small" {
@@ -239,11 +249,11 @@ test "a review is refused if hiding more can't protect a count that was merged a
       "Brightwater+Fernvale+Skerry Caldmoor+Dunmere+Holm asthma+arthritis heart+cancer+epilepsy",
       "Ashford+Caldmoor+Dunmere+Skerry Fernvale+Holm diabetes+arthritis heart+cancer+epilepsy",
       "Ashford+Holm+Skerry Caldmoor+Dunmere+Fernvale asthma+heart+arthritis+cancer diabetes+epilepsy",
-    ].map(merges => clinics("region condition {merges}"))
+    ].map(merges => care(merges))
   )
-  merges =
+  next = care(
     "Ashford+Caldmoor Brightwater+Dunmere+Fernvale+Holm asthma+heart+arthritis diabetes+epilepsy"
-  next = clinics("region condition {merges}")
+  )
 
   expect Review(next, releases) fails Rejection.exposed("Skerry/diabetes")
   expect Review(next, releases, [
@@ -251,14 +261,6 @@ test "a review is refused if hiding more can't protect a count that was merged a
   ]) fails Rejection.exposed("Skerry/diabetes")
   expect known_as_small(releases + [narrow_review(next, releases).release()]) == ["Skerry/diabetes"]
   expect Review(everyone(), releases) succeeds
-}
-
-// A review that protects only the cells that some release hides.
-fn narrow_review(layout: Layout, earlier: [Release]) -> Review {
-  var case = clues.case_for(layout, earlier)
-  case.small = Map()
-  marks = suppression.choose(layout.counts(), case)
-  Review { layout, marks, releases_seen: earlier.size }
 }
 
 test "a first release hides nothing for the sake of a count that it merges away" (
@@ -300,15 +302,9 @@ test "a review changes for a merged-away count only if it has to, and then only 
 
 // ## Instructions
 
-fn instruction(layout: Layout, kind: Kind, name: Str) -> Instruction {
-  at = positions(layout.counts()).first_where(at => layout.cell_name(at) == name)
-    else panic("there's no such cell")
-  Instruction { at, kind }
-}
-
 test "withholding a cell that's hidden anyway keeps anyone from telling roughly what it is" {
   names: List<Text> = ["Dunmere/cancer"]
-  health = care_with(["Holm Skerry"])
+  health = care("Holm+Skerry")
   expect roughly_known(release_all([health]), names) == names
 
   review = Review(health, [], [instruction(health, :withhold, names[0])])
@@ -316,13 +312,13 @@ test "withholding a cell that's hidden anyway keeps anyone from telling roughly 
 }
 
 test "a withheld 5 could be 10 or more, since a hidden cell isn't 0" {
-  homes = Layout(:housing, "region", "tenure")
+  homes = layout_of("housing region tenure")
   review = Review(homes, [], [instruction(homes, :withhold, "Skerry/social")])
   expect roughly_known([review.release()], ["Skerry/social"]) == []
 }
 
 test "a count that's hidden can't be withheld once a release has told roughly what it is" {
-  health = care_with(["Holm Skerry"])
+  health = care("Holm+Skerry")
   instructions = [
     instruction(health, :keep, "Ashford/heart"),
     instruction(health, :withhold, "Dunmere/cancer"),
@@ -334,7 +330,7 @@ test "a count that's hidden can't be withheld once a release has told roughly wh
 
 test "a later edition hides more for a withheld count that it doesn't have" {
   names: List<Text> = ["Holm/asthma+cancer"]
-  lungs = care_with(["asthma cancer"])
+  lungs = care("asthma+cancer")
   expect roughly_known(release_all([lungs, care()]), names) == names
 
   first = Review(lungs, [], [instruction(lungs, :withhold, names[0])])
@@ -358,13 +354,6 @@ test "a cell can't be kept if a count that was merged away would then be known a
   kept = Review(third, releases, [instruction(third, :keep, "Dunmere+Holm/arthritis+epilepsy")])
   expect kept.release().cells[3][3] == 32
   expect known_as_small(releases + [kept.release()]) == []
-}
-
-fn some_instructions(layout: Layout, edit rng: random.Rng) -> List<Instruction> {
-  counts = layout.counts()
-  positions(counts)
-    .filter(at => counts[at.row][at.column] >= 5 and rng.below(8) == 0)
-    .map(at => Instruction { at, kind: Kind.all[rng.below(2)] })
 }
 
 test "whatever is instructed and released, instructions are followed and nothing is given away" {
@@ -400,78 +389,18 @@ test "whatever is instructed and released, instructions are followed and nothing
   expect Review(everyone(), releases, [], withheld) succeeds
 }
 
-// ## Sums and differences of hidden cells
+// ## The order of the releases
 
-// How many independent sums and differences of the hidden cells the releases tell to someone who
-// knows which combinations are empty.
-fn sums_told(hidden: [List<Int>], releases: [Release]) -> Int {
-  var alone = Snooper {}, with_releases = Snooper {}
-  for (published, people) in releases.flat_map(release => cells_of(release)) {
-    if published is not none { with_releases.see(people) }
-  }
-
-  var told = 0
-  for people in hidden {
-    if with_releases.knows(people) and not alone.knows(people) { told += 1 }
-    alone.see(people)
-    with_releases.see(people)
-  }
-
-  told
-}
-
-fn expect_no_new_sums(releases: [Release]) {
-  var hidden = List<List<Int>>()
-  for at, release in releases {
-    expect sums_told(hidden, releases[..at + 1]) == sums_told(hidden, releases[..at])
-    for (published, people) in cells_of(release) {
-      if published is none { hidden.push(people) }
-    }
-  }
-}
-
-test "no release tells a new sum of earlier hidden cells to someone who knows what's empty" {
-  set_time_limit(120s)
-  var rng = random.new(u64(each(0..20)))
-  expect_no_new_sums(some_history(8, edit rng).0)
-}
-
-test "a release may tell a difference that's new only to someone who doesn't know what's empty" {
-  // The first two hide Holm/asthma+heart and Holm/asthma, and Skerry has no heart patients.
-  releases = release_all([care_with(["asthma heart"]), care_with(["heart arthritis"]), care()])
-  expect releases[0].cells[5][0] is none and releases[1].cells[5][0] is none
-  expect releases[2].cells[5][2] == 6
-  expect_no_new_sums(releases)
-}
-
-// ## When the search gives up
-
-// What a review would mark if it had just this much effort, or none if it would be refused. Few
-// histories use up the real allowance, but any will use up a small one.
-fn marks_within(
-  steps: Int,
-  layout: Layout,
-  earlier: [Release],
-  withheld: [Withheld] = [],
-  instructions: [Instruction] = [],
-) -> List<List<Mark>>? {
-  case = clues.case_for(layout, earlier, withheld)
-  some(suppression.choose(layout.counts(), case, instructions, steps)) catch Exposed(_) { none }
-}
-
-// Draws some tables, a few with instructions, and releases those that pass.
-fn some_history(tables: Int, edit rng: random.Rng) -> (List<Release>, List<Withheld>) {
-  var releases = List<Release>(), withheld = List<Withheld>()
-  for _ in 0..tables {
-    layout = coarse_table(edit rng)
-    var instructions = some_instructions(layout, edit rng)
-    if rng.below(3) == 0 { instructions.clear() }
-    review = Review(layout, releases, instructions, withheld) catch _ { continue }
-    releases.push(review.release())
-    if review.withheld() is some(cells) { withheld.push(cells) }
-  }
-
-  (releases, withheld)
+test "a dataset's three unmerged tables hide the same number of cells in any order" {
+  (dataset, hidden) = each(
+    (Dataset.housing, [7, 0, 0]),
+    (Dataset.commuting, [9, 0, 0]),
+    (Dataset.clinics, [14, 13, 4]),
+  )
+  order = each([0, 1, 2], [0, 2, 1], [1, 0, 2], [1, 2, 0], [2, 0, 1], [2, 1, 0])
+  releases = release_all(order.map(at => unmerged_layouts(dataset)[at]))
+  expect releases.map(release => release.cells.sum(row => row.count(cell => cell is none)))
+    == order.map(at => hidden[at])
 }
 
 // The store lists releases by their tables' names, and that's all that a review sees of those.
@@ -498,6 +427,14 @@ test "however soon the search gives up, the order of the releases changes no rev
   }
 }
 
+// ## Repeats
+
+test "the same table can be released again, with the same cells hidden" {
+  layout = unmerged_layouts(each(Dataset.all))[each(0..3)]
+  releases = release_all([layout, layout])
+  expect releases[0] == releases[1]
+}
+
 test "with no search at all, a copy of a release passes, either way round, and hides the same" {
   set_time_limit(120s)
   var rng = random.new(u64(each(0..6)))
@@ -517,7 +454,7 @@ test "with no search at all, a copy of a release passes, either way round, and h
   }
 }
 
-test "with no search at all, a table of totals that are shown passes, even after an older build" {
+test "with no search at all, a table of totals that are shown passes, even in older data" {
   var rng = random.new(u64(each(0..6))), tried = 0
   releases = older_releases(List.filled_by(6, _ => coarse_table(edit rng)))
   for original in releases {
@@ -543,7 +480,7 @@ test "a copy gets the same marks and reasons that a search gives it" {
   }
 }
 
-test "a copy of an older build's release isn't taken for safe without a search" {
+test "a copy of an unvetted release isn't taken for safe without a search" {
   expect marks_within(0, travel(), [unvetted(release_all([travel()])[0])]) is none
 }
 
@@ -556,61 +493,14 @@ test "with no search, a copy can keep what's shown, and any other instruction is
   expect marks_within(0, travel(), releases, [], [harmless, given]) fails Conflict { at: given.at }
 }
 
-// ## After an older build
-
-// What the build of commit a2fdecf would have released. It guarded only against subtraction.
-fn older_releases(layouts: [Layout]) -> List<Release> {
-  var releases = List<Release>()
-  for layout in layouts {
-    counts = layout.counts()
-    var someone = Reader(clues.case_for(layout, releases))
-    if exposure.find_exposed(counts, someone.unknown_cells()) is not none { continue }
-
-    var is_hidden = counts.map(row => row.map(count => is_small(count)))
-    for at in older_candidates(counts) {
-      is_risky = someone.would_learn_secret(at)
-        or exposure.find_exposed(counts, someone.unknown_cells_if_shown(at)) is not none
-      if is_risky { is_hidden[at.row][at.column] = true } else { someone.show(at) }
-    }
-
-    releases.push(unvetted(Release(layout, is_hidden)))
-  }
-
-  releases
-}
-
-fn older_candidates(counts: [List<Int>]) -> List<Position> {
-  positions(counts).filter(at => counts[at.row][at.column] >= 5).sorted_by(at => {
-    is_inner = at.row < counts.size - 1 and at.column < counts[0].size - 1
-    lines = [counts[at.row], counts.map(row => row[at.column])]
-    (is_inner, lines.count(line => line.any(count => is_small(count))), -counts[at.row][at.column])
-  })
-}
-
-// The line has a table's rows, its columns and its merges.
-fn clinics(line: Str) -> Layout {
-  words = line.words().list()
-  var layout = Layout(:clinics, words[0], words[1])
-  for group in words[2..] {
-    layout = layout.edited(:merge(group.split('+').map(name => copy name)))
-  }
-
-  layout
-}
-
-// Its one count is the grand total, which every release shows.
-fn everyone() -> Layout {
-  clinics(
-    "condition visits asthma+diabetes+heart+arthritis+cancer+epilepsy once+twice+quarterly+monthly"
-  )
-}
+// ## After unvetted releases
 
 fn expect_open_after(lines: [Str]) {
-  earlier = older_releases(lines.map(line => clinics(line)))
+  earlier = older_releases(lines.map(line => layout_of("clinics {line}")))
   expect Review(everyone(), earlier).release().cells == [[2018, 2018], [2018, 2018]]
 }
 
-test "a dataset stays open when an older build has given many of its counts away" {
+test "a dataset stays open when unvetted releases have given many of its counts away" {
   set_time_limit(120s)
   expect_open_after([
     "condition region Ashford+Fernvale Caldmoor+Dunmere asthma+diabetes+heart+epilepsy arthritis+cancer",
@@ -643,27 +533,9 @@ test "a dataset stays open when other counts fit its releases easily, but only i
   ])
 }
 
-// Deals each dimension's categories into three groups. Such coarse tables make the hardest
-// searches.
-fn coarse_table(edit rng: random.Rng) -> Layout {
-  var dimensions = copy Dataset.clinics.dimensions()
-  dimensions.remove(if rng.below(2) == 0 { 2 } else { rng.below(3) })
-
-  var line = "{dimensions[0].name} {dimensions[1].name}"
-  for dimension in dimensions {
-    var groups = List.filled(3, List<Text>())
-    for category in dimension.categories { groups[rng.below(3)].push(category) }
-    for group in groups {
-      if group.size > 1 { line.add(" {group.join("+")}") }
-    }
-  }
-
-  clinics(line)
-}
-
 // Few histories use up a review's effort, so this allows a tenth of it, to notice a wasteful
 // search.
-test "what an older build has released leaves most of a review's effort for the new table" {
+test "unvetted releases leave most of a review's effort for the new table" {
   set_time_limit(120s)
   var rng = random.new(u64(each(0..40)))
   earlier = older_releases(List.filled_by(25, _ => coarse_table(edit rng)))

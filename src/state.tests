@@ -1,8 +1,7 @@
 // These tests break each rule in `State.rules` on purpose, which the commands never do.
+import ./helpers { travel }
 import ./instructions { Instruction }
 import ./position { Position }
-
-fn travel() -> Layout { Layout(:commuting, "region", "mode") }
 
 fn reviewed(layout: Layout, earlier: [Release] = []) -> Review {
   Review(layout, earlier) catch _ { panic("the table can be protected") }
