@@ -12,7 +12,7 @@ import graph
 import ./position { Position, positions }
 import ./smallness { is_small, smallest_safe_count }
 
-// Returns a small count that a reader could see or tell to be small. The last row and the last
+// Returns a small count that someone could see or tell to be small. The last row and the last
 // column of `counts` are its totals.
 pub fn find_exposed(counts: [List<Int>], is_hidden: [List<Bool>]) -> Position? {
   hidden = positions(counts).filter(at => is_hidden[at.row][at.column])

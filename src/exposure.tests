@@ -29,7 +29,7 @@ test "hidden cells that add up to little give each other away" {
 
 type Few = Int where 0 <= it <= 6
 
-// The counts that a cell has in the tables that a reader can't rule out, found by trying them all.
+// The counts that a cell has in the tables that can't be ruled out, found by trying them all.
 fn possible_counts(counts: [List<Int>], is_hidden: [List<Bool>], cell: Position) -> Set<Int> {
   options = [(0, 0), (0, 1), (1, 0), (1, 1)].map(((r, c)) => {
     if is_hidden[r][c] { List.filled_by(11, n => n + 1) } else { List.filled(1, counts[r][c]) }

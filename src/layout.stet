@@ -245,7 +245,7 @@ spec fn names_label(axis: Axis, categories: [Text], name: Str, label: Text) -> B
   }
 }
 
-// The new label lists the categories, so that a reader can always tell what was counted.
+// The new label lists the categories, so that anyone can always tell what was counted.
 fn merged(axis: Axis, categories: [Text], names: [Text]) -> Axis {
   proved require are_plain_names(categories)
   claim if succeeds and axis.is_grouping_of(categories) {

@@ -85,7 +85,7 @@ fn doubts_about(place: Place, cell: Cell, truth: [Int]) -> List<Doubt> {
   [Doubt { place, cell, secret: :smallness, limits: [:at_least(smallest_safe_count)] }, of_value]
 }
 
-// A reader has to think that a withheld count could be this far from the truth.
+// The sleuth has to think that a withheld count could be this far from the truth.
 const withheld_margin = 5
 
 fn rough_doubt(place: Place, cell: Cell, truth: [Int]) -> Doubt {
