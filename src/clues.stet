@@ -69,7 +69,10 @@ pub fn case_for(layout: Layout, earlier: [Release], withheld: [Withheld] = []) -
   truth = layout.dataset.combinations().map(record => Int(record.count))
   var clues = Clues {}
   for at, release in earlier {
+    // The clues say just what the releases so far tell.
     invariant are_clues_of(clues, patterns_of(earlier)[..at], truth)
+
+    // A cell is vetted only if a vetted release hides it.
     invariant are_vetted_in(clues.vetted, earlier)
     invariant every done in earlier[..at] {
       every cell: Cell {
