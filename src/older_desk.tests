@@ -13,7 +13,7 @@ pub fn older_releases(layouts: [Layout]) -> List<Release> {
   for layout in layouts {
     counts = layout.counts()
     var someone = Reader(clues.case_for(layout, releases))
-    if exposure.find_exposed(counts, someone.unknown_cells()) is not none { continue }
+    if exposure.find_exposed(counts, someone.unknown_cells) is not none { continue }
 
     var is_hidden = counts.map(row => row.map(count => is_small(count)))
     for at in older_candidates(counts) {

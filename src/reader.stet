@@ -7,9 +7,10 @@ import ./position { Position }
 // A reader who has every earlier release, and is now being shown a new table.
 pub type Reader {
   cells: List<List<Cell>>,
-  secrets: List<Cell>,           // Other counts that they mustn't learn.
-  leeway: Leeway,                // What they don't know.
-  leeway_beyond_hidden: Leeway,  // What they wouldn't know even if earlier releases hid nothing.
+  pub readonly unknown_cells: List<List<Bool>>,  // For each cell, whether they can't work it out.
+  secrets: List<Cell>,                           // Other counts that they mustn't learn.
+  leeway: Leeway,                                // What they don't know.
+  leeway_beyond_hidden: Leeway,                  // That, if earlier releases had hidden nothing.
 }
 
 pub fn Reader.new(case: Case) -> Reader {
@@ -17,26 +18,28 @@ pub fn Reader.new(case: Case) -> Reader {
   var leeway_beyond_hidden = copy leeway
   for cell, _ in case.earlier.hidden { leeway_beyond_hidden.show(cell) }
 
-  Reader { cells: case.cells, secrets: case.small_sums, leeway, leeway_beyond_hidden }
+  Reader {
+    cells: case.cells,
+    unknown_cells: case.cells.map(row => row.map(cell => not leeway.fixes(cell))),
+    secrets: case.small_sums,
+    leeway,
+    leeway_beyond_hidden,
+  }
 }
 
 pub fn Reader.show(edit self, at: Position) {
+  @unknown_cells = @unknown_cells_if_shown(at)
   @leeway.show(@cells[at.row][at.column])
   @leeway_beyond_hidden.show(@cells[at.row][at.column])
 }
 
-pub fn Reader.knows(self, at: Position) -> Bool { @leeway.fixes(@cells[at.row][at.column]) }
-
-// For each cell, whether the reader can't work it out.
-pub fn Reader.unknown_cells(self) -> List<List<Bool>> {
-  @cells.map(row => row.map(cell => not @leeway.fixes(cell)))
-}
+pub fn Reader.knows(self, at: Position) -> Bool { not @unknown_cells[at.row][at.column] }
 
 // What `unknown_cells` would be after showing a cell.
 pub fn Reader.unknown_cells_if_shown(self, at: Position) -> List<List<Bool>> {
-  @cells.map(row => {
-    is_news = @leeway.newly_fixed_by(@cells[at.row][at.column], row)
-    List.filled_by(row.size, column => not (is_news[column] or @leeway.fixes(row[column])))
+  List.filled_by(@cells.size, row => {
+    is_news = @leeway.newly_fixed_by(@cells[at.row][at.column], @cells[row])
+    List.filled_by(is_news.size, column => @unknown_cells[row][column] and not is_news[column])
   })
 }
 

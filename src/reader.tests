@@ -19,12 +19,12 @@ fn reader(cells: [Str], shown: [Str], hidden: [Str] = [], secrets: [Str] = []) -
 const first: Position = Position { row: 0, column: 0 }
 
 test "a reader subtracts one table's number from another's" {
-  expect reader(["a", "c", "ac", ""], ["ab", "b"]).unknown_cells() == [[false, true, true, false]]
+  expect reader(["a", "c", "ac", ""], ["ab", "b"]).unknown_cells == [[false, true, true, false]]
 }
 
 test "a reader can halve, too" {
-  expect reader(["a", "d"], ["ab", "bc"]).unknown_cells() == [[true, true]]
-  expect reader(["a", "d"], ["ab", "bc", "ac"]).unknown_cells() == [[false, true]]
+  expect reader(["a", "d"], ["ab", "bc"]).unknown_cells == [[true, true]]
+  expect reader(["a", "d"], ["ab", "bc", "ac"]).unknown_cells == [[false, true]]
 }
 
 test "a secret is given away by the last number that's needed for it" {
@@ -49,7 +49,7 @@ fn letters_of(cells: [[Bool; 4]]) -> List<Text> {
   cells.map(has_part => "abcd".bytes.filter(letter => has_part[letter - 'a']).utf8_lossy())
 }
 
-test "looking ahead agrees with showing the cell" (
+test "looking ahead agrees with showing the cell, and with having had it from the start" (
   cells: [[Bool; 4]; 5],
   published: List<[Bool; 4]>,
 ) {
@@ -57,5 +57,9 @@ test "looking ahead agrees with showing the cell" (
   var someone = reader(table.map(word => word[..]), shown.map(word => word[..]))
   expected = someone.unknown_cells_if_shown(first)
   someone.show(first)
-  expect someone.unknown_cells() == expected
+  expect someone.unknown_cells == expected
+
+  all_shown = shown + [table[0]]
+  informed = reader(table.map(word => word[..]), all_shown.map(word => word[..]))
+  expect informed.unknown_cells == expected
 }

@@ -180,7 +180,7 @@ fn Trial.search(take self) -> List<List<Mark>> {
   claim if succeeds { keeps_all_secrets((old @sleuth).case, result) }
   claim if succeeds { follows((old @sleuth).case, result, old @instructions) }
 
-  if exposure.find_exposed(@counts, @reader.unknown_cells()) is some(cell) {
+  if exposure.find_exposed(@counts, @reader.unknown_cells) is some(cell) {
     fail Exposed { place: :here(cell) }
   }
 
